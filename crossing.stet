@@ -3,7 +3,9 @@
 pub module
 
 import ./engine/bid
+import ./engine/fraction
 
 pub type Point = bid.Point
 pub type Bid = bid.Bid
 pub type BidError = bid.BidError
+pub type Fraction = fraction.Fraction
