@@ -1,9 +1,42 @@
-// Helpers for writing a book of bids as lists of (price, lots).
+// Helpers for writing a book of bids as lists of (price, lots), and for drawing one at random.
 
 import crossing { Bid, Outcome, Point }
+import random { Rng }
 
 pub type Curve = List<(i32, i32)>
 
 pub fn clear(book: [Curve]) -> Outcome {
   crossing.clear(book.map(curve => Bid(curve.map(((price, lots)) => Point { price, lots }))))
+}
+
+// Tiny numbers make ties, steps and shared corners common. Huge ones make the bounds too coarse.
+pub type Scale = tiny | modest | any_size | extreme
+
+fn draw(edit rng: Rng, scale: Scale) -> i32 {
+  low = Int(i32.min_value())
+  high = Int(i32.max_value())
+  i32(match scale {
+    :tiny => rng.below(9) - 4
+    :modest => rng.below(201) - 100
+    :any_size => low + rng.below(1 << 32)
+    :extreme => [low, low + 1, -1, 0, 1, high - 1, high][rng.below(7)]
+  })
+}
+
+// Draws buyers, sellers, bids that do both, and repeats of an earlier bid.
+pub fn draw_book(edit rng: Rng, size: Size, prices: Scale, lots: Scale) -> List<Curve> {
+  var book = List<Curve>()
+  for _ in 0..size {
+    if rng.below(5) == 0 and rng.choice(book) is some(earlier) {
+      book.push(earlier)
+      continue
+    }
+
+    count = 1 + rng.below(5)
+    rising = List.filled_by(count, _ => draw(edit rng, prices)).sorted()
+    falling = List.filled_by(count, _ => draw(edit rng, lots)).sorted().reversed()
+    book.push(List.filled_by(count, at => (rising[at], falling[at])))
+  }
+
+  book
 }

@@ -1,0 +1,50 @@
+// A slow, plain auction. It looks at every price that a bid names, and uses only exact fractions.
+
+import ./books { Curve }
+import ./ratio { Ratio, total, whole }
+
+// Returns the least and the most lots that the bid accepts at this price.
+fn accepted(curve: Curve, price: Ratio) -> (Ratio, Ratio) {
+  (first_price, first_lots) = curve[0]
+  (last_price, last_lots) = curve[curve.size - 1]
+  before_start = whole(max(first_lots, 0))
+  after_end = whole(min(last_lots, 0))
+
+  var found = List<Ratio>()
+  if not whole(first_price).is_below(price) { found.push(before_start) }
+  for at, (from, lots) in curve {
+    if whole(from) == price { found.push(whole(lots)) }
+    (to, next_lots) = curve.get(at + 1) else continue
+    if whole(from).is_below(price) and price.is_below(whole(to)) {
+      slope = whole(Int(next_lots) - lots).over(whole(Int(to) - from))
+      found.push(whole(lots).plus(slope.times(price.minus(whole(from)))))
+    }
+  }
+
+  if not price.is_below(whole(last_price)) { found.push(after_end) }
+  (found[found.size - 1], found[0])
+}
+
+// Returns the exact price, or none if a side is missing.
+pub fn price(book: [Curve]) -> Ratio? {
+  points = book.flat_map(curve => curve)
+  if points.all(point => point.1 <= 0) or points.all(point => point.1 >= 0) { return none }
+
+  var named = points.map(point => Int(point.0)).sorted()
+  named.dedup()
+
+  var balancing = List<Ratio>()
+  for at, here in named {
+    least = total(book.map(curve => accepted(curve, whole(here)).0))
+    most = total(book.map(curve => accepted(curve, whole(here)).1))
+    if least.sign() <= 0 <= most.sign() { balancing.push(whole(here)) }
+
+    next = named.get(at + 1) else break
+    next_most = total(book.map(curve => accepted(curve, whole(next)).1))
+    if least.sign() > 0 > next_most.sign() {
+      balancing.push(whole(here).plus(whole(next - here).times(least.over(least.minus(next_most)))))
+    }
+  }
+
+  balancing[0].plus(balancing[balancing.size - 1]).over(whole(2))
+}
