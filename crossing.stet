@@ -2,9 +2,11 @@
 
 pub module
 
+import ./engine/awards { award }
 import ./engine/bid
 import ./engine/fraction
 import ./engine/search
+import ./engine/share { Share }
 
 pub type Point = bid.Point
 pub type Bid = bid.Bid
@@ -17,11 +19,17 @@ pub data Outcome {
   price: Fraction,
   // The nearest tick, with a half going away from zero. For another rule, use `price.round`.
   rounded_price: i32,
+  // The lots bought, which are also the lots sold. It's the exact volume, with a half rounded up.
+  volume: Int,
+  // Each bid's lots, in the order of the bids: positive if it buys, and negative if it sells. Each
+  // is the bid's quantity at the exact price, rounded up or down.
+  awards: List<Int>,
 }
 
 // Runs the auction.
 pub fn clear(bids: [Bid]) -> Outcome fails ClearError {
   found = search.find_crossing(bids)
   nearest = found.price.round(:half_up).to_int() else panic("the price is among the bids' prices")
-  Outcome { price: found.price, rounded_price: i32(nearest) }
+  (awards, volume) = award(found.lines, Share(found.share))
+  Outcome { price: found.price, rounded_price: i32(nearest), volume, awards }
 }

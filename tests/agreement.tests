@@ -5,7 +5,7 @@ import random
 
 import ./books { Curve, Scale, clear, draw_book }
 import ./model
-import ./ratio { Ratio }
+import ./ratio { Ratio, whole }
 
 fn expect_agreement(book: [Curve]) {
   price = model.price(book) else {
@@ -16,6 +16,23 @@ fn expect_agreement(book: [Curve]) {
   outcome = clear(book)
   expect Ratio { top: outcome.price.numerator, bottom: outcome.price.denominator } == price
   expect outcome.rounded_price == price.round(:half_up)
+
+  exact = model.quantities(book, price)
+  expect outcome.awards == model.awards(exact)
+
+  // These don't depend on how the model rounds.
+  expect outcome.awards.sum(lots => max(lots, 0)) == outcome.volume
+  expect outcome.awards.sum(lots => max(-lots, 0)) == outcome.volume
+  for at, lots in outcome.awards {
+    expect whole(lots).minus(exact[at]).abs().is_below(whole(1))
+    if lots > 0 {
+      expect book[at].any(point => not whole(point.0).is_below(price))
+    }
+
+    if lots < 0 {
+      expect book[at].any(point => not price.is_below(whole(point.0)))
+    }
+  }
 }
 
 test "random books clear as the model says" (seed: Int, prices: Scale, lots: Scale) {
@@ -23,11 +40,16 @@ test "random books clear as the model says" (seed: Int, prices: Scale, lots: Sca
   for size in [1, 2, 3, 5, 9] { expect_agreement(draw_book(edit rng, size, prices, lots)) }
 }
 
-test "the order of the bids never changes the price" (seed: Int, prices: Scale, lots: Scale) {
+test "the order of the bids never changes the price or the volume" (
+  seed: Int,
+  prices: Scale,
+  lots: Scale,
+) {
   var rng = random.new(seed)
   var book = draw_book(edit rng, 30, prices, lots)
   book.push([(0, 1), (1, -1)])  // This makes sure of both sides.
   before = clear(book)
   rng.shuffle(edit book)
-  expect clear(book).price == before.price
+  after = clear(book)
+  expect after.price == before.price and after.volume == before.volume
 }

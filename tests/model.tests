@@ -48,3 +48,47 @@ pub fn price(book: [Curve]) -> Ratio? {
 
   balancing[0].plus(balancing[balancing.size - 1]).over(whole(2))
 }
+
+fn bought(lots: Ratio) -> Ratio {
+  if lots.sign() > 0 { lots } else { whole(0) }
+}
+
+fn sold(lots: Ratio) -> Ratio { bought(whole(0).minus(lots)) }
+
+// Gives each bid its least, and shares what's left of the volume in proportion to the steps.
+fn fill(least: [Ratio], most: [Ratio], volume: Ratio) -> List<Ratio> {
+  steps = total(most).minus(total(least))
+  share = if steps.sign() == 0 { whole(0) } else { volume.minus(total(least)).over(steps) }
+  List.filled_by(least.size, at => least[at].plus(most[at].minus(least[at]).times(share)))
+}
+
+// Returns each bid's exact quantity at the clearing price, with as much traded as possible.
+pub fn quantities(book: [Curve], price: Ratio) -> List<Ratio> {
+  ranges = book.map(curve => accepted(curve, price))
+  most_bought = ranges.map(range => bought(range.1))
+  most_sold = ranges.map(range => sold(range.0))
+  demand = total(most_bought)
+  supply = total(most_sold)
+  volume = if demand.is_below(supply) { demand } else { supply }
+
+  buys = fill(ranges.map(range => bought(range.0)), most_bought, volume)
+  sales = fill(ranges.map(range => sold(range.1)), most_sold, volume)
+  List.filled_by(book.size, at => buys[at].minus(sales[at]))
+}
+
+// Rounds one side's sizes by the largest remainder. The sort is stable, so earlier bids win ties.
+fn apportion(sizes: [Ratio]) -> List<Int> {
+  var lots = sizes.map(size => size.round(:floor))
+  remainders = List.filled_by(sizes.size, at => sizes[at].minus(whole(lots[at])))
+  var order = List.filled_by(sizes.size, at => at)
+  order.sort_with((a, b) => remainders[b].is_below(remainders[a]))
+  spare = total(sizes).round(:half_up) - lots.sum()
+  for at in order[..spare] { lots[at] += 1 }
+  lots
+}
+
+pub fn awards(exact: [Ratio]) -> List<Int> {
+  buys = apportion(exact.map(bought))
+  sales = apportion(exact.map(sold))
+  List.filled_by(exact.size, at => buys[at] - sales[at])
+}
