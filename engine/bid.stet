@@ -62,27 +62,43 @@ internal fn Bid.last_price(self) -> i32 { @corners[@corners.size - 1].price }
 internal fn Bid.ever_buys(self) -> Bool { @corners[0].most > 0 }
 internal fn Bid.ever_sells(self) -> Bool { @corners[@corners.size - 1].least < 0 }
 
-// Returns the bid's quantity on the way from `place` to the next one.
-internal fn Bid.line_from(self, place: Place) -> Line {
-  price = place.price()
-  phase = place.phase()
-  passed = @corners.partition_point(corner => corner.price <= price)
-  if passed == 0 { return Line.level(@corners[0].most) }
+// One corner of a bid, and the straight line from it that reaches `end_lots` at `end_price`.
+internal type Piece { corner: Corner, end_price: Int, end_lots: i32 }
 
-  corner = @corners[passed - 1]
-  if corner.price == price {
-    if phase is :buying { return Line.step(corner.most, corner.at_full_volume()) }
-    if phase is :both { return Line.step(corner.at_full_volume(), corner.least) }
+// Returns the piece that covers this price. A level piece covers those beyond each end of the bid.
+internal inline fn Bid.piece_at(self, price: i32) -> Piece {
+  passed = @corners.partition_point(corner => corner.price <= price)
+  corner = if passed > 0 {
+    @corners[passed - 1]
+  } else {
+    Corner { price: i32.min_value(), most: @corners[0].most, least: @corners[0].most }
   }
 
-  next = @corners.get(passed) else return Line.level(corner.least)
-  if next.most == corner.least { return Line.level(corner.least) }
+  next = @corners.get(passed)
+    else return Piece { corner, end_price: Int(i32.max_value()) + 1, end_lots: corner.least }
+  Piece { corner, end_price: next.price, end_lots: next.most }
+}
+
+internal fn Piece.covers(self, price: i32) -> Bool { @corner.price <= price < @end_price }
+
+// Returns the bid's quantity on the way from `place` to the next one.
+internal inline fn Piece.line_from(self, place: Place) -> Line {
+  require @covers(place.price())
+
+  price = place.price()
+  phase = place.phase()
+  if @corner.price == price {
+    if phase is :buying { return Line.step(@corner.most, @corner.at_full_volume()) }
+    if phase is :both { return Line.step(@corner.at_full_volume(), @corner.least) }
+  }
+
+  if @end_lots == @corner.least { return Line.level(@end_lots) }
 
   Line {
-    start: Int(corner.least) * (Int(next.price) - price)
-      + Int(next.most) * (Int(price) - corner.price),
-    drop: if phase is :selling { u32(Int(corner.least) - next.most) } else { 0 },
-    width: u32(Int(next.price) - corner.price),
+    start: Int(@corner.least) * (@end_price - price)
+      + Int(@end_lots) * (Int(price) - @corner.price),
+    drop: if phase is :selling { u32(Int(@corner.least) - @end_lots) } else { 0 },
+    width: u32(@end_price - @corner.price),
   }
 }
 

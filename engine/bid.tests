@@ -1,5 +1,7 @@
 fn bid(points: [(i32, i32)]) -> Bid { Bid(points.map(((price, lots)) => Point { price, lots })) }
 
+fn Bid.line_from(self, place: Place) -> Line { @piece_at(place.price()).line_from(place) }
+
 test "points that are missing or out of line are refused" {
   expect bid([]) fails :no_points
   expect bid([(10, 5), (20, 4), (19, 3)]) fails :price_falls(2)

@@ -23,13 +23,14 @@ pub fn Bounds.whole(lots: Int) -> Bounds {
 }
 
 // Returns the tightest bounds on `numerator / width` lots.
-pub fn Bounds.ratio(numerator: Int, width: Width) -> Bounds {
+pub inline fn Bounds.ratio(numerator: Int, width: Width) -> Bounds {
   claim result.holds(numerator, width)
   claim result.high - result.low <= 1
 
-  scaled = i128(numerator) * one
-  low = scaled.floor_div(width)
-  Bounds { low, high: low + Int(low * width != scaled) }
+  // Two 64-bit divisions are much faster than one of 128 bits.
+  scaled_rest = u64(numerator.floor_mod(width)) * one
+  low = i128(numerator.floor_div(width)) * one + scaled_rest / width
+  Bounds { low, high: low + Int(scaled_rest % width != 0) }
 }
 
 pub fn Bounds.plus(self, other: Bounds) -> Bounds {

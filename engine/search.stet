@@ -1,6 +1,6 @@
 // Finds where demand meets supply.
 
-import ./bid { Bid }
+import ./bid { Bid, Piece }
 import ./bounds { Bounds }
 import ./fraction { Fraction }
 import ./line { Line }
@@ -37,12 +37,13 @@ pub fn find_crossing(bids: [Bid]) -> Crossing fails ClearError {
   first = Place(lowest, :buying)
   last = Place(highest, :selling)
 
-  place = last_place_with(bids, 0, first, last)
-  lines = lines_from(bids, place)
+  var search = Search { bids, pieces: bids.map(bid => bid.piece_at(lowest)) }
+  place = search.last_place_with(0, first, last)
+  lines = search.lines_from(place)
   excess = LongLine.sum(lines)
   if excess.start.is_zero() {
     // A range of places may balance. No bid's quantity rises, so all of them are level across it.
-    begin = Place { index: last_place_with(bids, 1, first, place).index + 1 }
+    begin = Place { index: search.last_place_with(1, first, place).index + 1 }
     price = Fraction.of(Int(begin.price()) + place.price(), 2)
     return Crossing { price, lines, share: Fraction.of(0) }
   }
@@ -57,29 +58,43 @@ pub fn find_crossing(bids: [Bid]) -> Crossing fails ClearError {
   Crossing { price, lines, share }
 }
 
+// Each bid's piece is kept from one probe to the next. The probes close in, so after the first few
+// most pieces still apply, and the bids' own memory isn't touched.
+type Search { bids: [Bid], pieces: List<Piece> } where pieces.size == bids.size
+
 // Returns the last place where the sign of demand minus supply is at least `least_sign`. That has
 // to be so at `from`, and not at `to`.
-fn last_place_with(bids: [Bid], least_sign: Int, from: Place, to: Place) -> Place {
+fn Search.last_place_with(edit self, least_sign: Int, from: Place, to: Place) -> Place {
   var low = from, high = to
   while high.index - low.index > 1 {
     decreases high.index - low.index
 
     middle = Place { index: low.index + (high.index - low.index) / 2 }
-    if excess_sign(bids, middle) >= least_sign { low = middle } else { high = middle }
+    if @excess_sign(middle) >= least_sign { low = middle } else { high = middle }
   }
 
   low
 }
 
 // Returns the sign of demand minus supply.
-fn excess_sign(bids: [Bid], place: Place) -> Int {
+fn Search.excess_sign(edit self, place: Place) -> Int {
+  @move_to(place.price())
   var excess = Bounds.whole(0)
-  for bid in bids {
-    line = bid.line_from(place)
+  for piece in @pieces {
+    line = piece.line_from(place)
     excess = excess.plus(Bounds.ratio(line.start, line.width))
   }
 
-  excess.sign() else LongLine.sum(lines_from(bids, place)).start.sign()
+  excess.sign() else LongLine.sum(@lines_from(place)).start.sign()
 }
 
-fn lines_from(bids: [Bid], place: Place) -> List<Line> { bids.map(bid => bid.line_from(place)) }
+fn Search.lines_from(edit self, place: Place) -> List<Line> {
+  @move_to(place.price())
+  @pieces.map(piece => piece.line_from(place))
+}
+
+fn Search.move_to(edit self, price: i32) {
+  for at, bid in @bids {
+    if not @pieces[at].covers(price) { @pieces[at] = bid.piece_at(price) }
+  }
+}
