@@ -22,3 +22,9 @@ test "a width that many lines share is only counted once" {
   sum = LongLine.sum(List.filled_by(900, at => Line { start: at, drop: 1, width: u32(5 + at % 3) }))
   expect sum.width.to_int() == 5 * 6 * 7
 }
+
+test "the small factors that widths share are only counted once" {
+  widths: [Width] = [1, 8, 12, 61 * 61, 67, 2 * 67, 1 << 31]
+  sum = LongLine.sum(widths.map(width => Line { start: 1, drop: 1, width }))
+  expect sum.width.to_int() == (1 << 31) * 3 * 61 * 61 * 67
+}
