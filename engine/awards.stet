@@ -12,9 +12,13 @@ type Remainder { bid: Size, rest: Quantity }
 
 // Returns each line's award, and the lots traded. The lines have to add up to zero at `share`.
 pub fn award(lines: [Line], share: Share) -> (List<Int>, Int) {
+  claim result.0.size == lines.size and result.0.sum() == 0
+
   var awards = List<Int>()
   var buyers = Side { is_buying: true }, sellers = Side { is_buying: false }
   for bid, line in lines {
+    invariant awards.size == bid and awards.sum() == buyers.lots + sellers.lots
+
     (lots, left) = share.split(line)
     awards.push(lots)
     edit side = if lots >= 0 { buyers } else { sellers }
@@ -32,6 +36,8 @@ pub fn award(lines: [Line], share: Share) -> (List<Int>, Int) {
 
 // Adds a lot to the awards with the largest remainders, until the side's total is `target`.
 fn Side.round_up_to(edit self, target: Int, share: Share, edit awards: [Int]) {
+  claim awards.sum() == (old awards).sum() + target - old @lots
+
   missing = target - @lots
   is_buying = @is_buying
   if missing < @remainders.size {

@@ -8,7 +8,7 @@ import /bench/books { Book, Shape }
 
 const size = 5_000
 
-type Wrong { shape: Shape, what: Text }
+data Wrong { shape: Shape, what: Text }
 
 // At a price p on one of its pieces, a bid wants `(level - slope * p) / width` lots.
 data Piece { level: i128, slope: Int, width: Int }
