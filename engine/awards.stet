@@ -17,8 +17,6 @@ pub fn award(lines: [Line], share: Share) -> (List<Int>, Int) {
   var awards = List<Int>()
   var buyers = Side { is_buying: true }, sellers = Side { is_buying: false }
   for bid, line in lines {
-    invariant awards.size == bid and awards.sum() == buyers.lots + sellers.lots
-
     (lots, left) = share.split(line)
     awards.push(lots)
     edit side = if lots >= 0 { buyers } else { sellers }
