@@ -51,3 +51,9 @@ test "the widest and steepest slope fits" {
   expect bid([(low, high), (high, low)]).line_from(Place(low, :selling))
     == Line { start: Int(high) * span, drop: span, width: span }
 }
+
+test "a refusal names the point" {
+  expect "{BidError.no_points}" == "a bid needs at least one point"
+  expect "{BidError.price_falls(2)}" == "point 2 has a lower price than the one before it"
+  expect "{BidError.lots_rise(1)}" == "point 1 buys more, or sells less, than the one before it"
+}

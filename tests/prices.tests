@@ -65,3 +65,8 @@ test "the largest numbers fit" {
   expect price([[(high, high)], [(high, low)]]) == "{high}"
   expect price([[(low, high)], [(low, low)]]) == "{low}"
 }
+
+test "a refusal names the missing side" {
+  expect "{crossing.ClearError.no_buyers}" == "no bid buys at any price"
+  expect "{crossing.ClearError.no_sellers}" == "no bid sells at any price"
+}
