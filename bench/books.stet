@@ -1,7 +1,7 @@
 // Large books of bids, for timing and for test/full_size.stet.
 
-import crossing { Point }
 import random { Rng }
+import ../crossing { Point }
 
 pub table Shape | title: Str {
   day_ahead     | "64 points a bid, as in a day-ahead market"

@@ -1,6 +1,6 @@
 // Times `clear` on each shape of book. It takes the number of bids, which is 5,000 by default.
 
-import crossing { Bid }
+import ../crossing { Bid }
 
 import ./books { Shape }
 

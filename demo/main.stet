@@ -1,6 +1,6 @@
 // Clears one hour of a small power market. Prices are in cents a MWh, and a lot is a MW.
 
-import crossing { Bid, Point }
+import ../crossing { Bid, Point }
 
 data Bidder { name: Str, bid: Bid }
 

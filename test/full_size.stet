@@ -1,8 +1,8 @@
 // Clears books of thousands of bids, and checks each answer against the bids' own points.
 
 import big { Integer }
-import crossing { Bid, Fraction, Outcome, Point }
 import random
+import ../crossing { Bid, Fraction, Outcome, Point }
 
 import /bench/books { Book, Shape }
 

@@ -1,7 +1,7 @@
 // Compares the package with the model on random books.
 
-import crossing
 import random
+import ../crossing
 
 import ./books { Curve, Scale, clear, draw_book }
 import ./model

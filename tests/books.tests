@@ -1,7 +1,7 @@
 // Helpers for writing a book of bids as lists of (price, lots), and for drawing one at random.
 
-import crossing { Bid, Outcome, Point }
 import random { Rng }
+import ../crossing { Bid, Outcome, Point }
 
 pub type Curve = List<(i32, i32)>
 

@@ -1,4 +1,4 @@
-import crossing { Fraction }
+import ../crossing { Fraction }
 
 import ./books { Curve, clear }
 
