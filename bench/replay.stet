@@ -19,7 +19,7 @@ fn read_outcome(outcome: Outcome, edit checksum: u64) {
 
 fn main() {
   var rng = random.new(1), checksum: u64 = 0
-  var total = 0s, making = 0s, long_prices = 0, bits = 0
+  var total = 0s, making = 0s, point_count = 0, long_prices = 0, bits = 0
   for _ in 0..hours {
     book = List.filled_by(bids_an_hour, _ => market.draw_bid(edit rng))
     changed = rng.below(bids_an_hour)
@@ -36,12 +36,14 @@ fn main() {
     bids.clear()  // Freeing the bids is part of the time.
     total += Clock.monotonic() - start
 
+    // This keeps the points alive until here, so that freeing them isn't timed.
+    point_count += book.sum(points => points.size) + new_points.size
     length = outcome.price.denominator.magnitude.bit_length()
     long_prices += Int(length > 64)
     bits = max(bits, length)
   }
 
-  Console.print("checksum {checksum.hex(16)}")
+  Console.print("checksum {checksum.hex(16)}, from {point_count} points")
   Console.print("{long_prices} of {hours} prices have long denominators, of up to {bits} bits")
   Log.line("{total.ms()} ms, of which {making.ms()} ms made the bids")
 }
