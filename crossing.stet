@@ -29,7 +29,7 @@ pub data Outcome {
 // Runs the auction.
 pub fn clear(bids: [Bid]) -> Outcome fails ClearError {
   // Every bid has an award, and lots bought equal lots sold.
-  claim if succeeds { result.awards.size == bids.size and result.awards.sum() == 0 }
+  tested claim if succeeds { result.awards.size == bids.size and result.awards.sum() == 0 }
 
   found = search.find_crossing(bids)
   nearest = found.price.round(:half_up).to_int() else panic("the price is among the bids' prices")

@@ -19,90 +19,134 @@ pub BidError is Shown {
   }
 }
 
-// All of a bid's points at one price. If `most` and `least` differ, the bid has a step there.
-type Corner { price: i32, most: i32, least: i32 } where least <= most
+// Most bids have no more points than this, and so need no memory of their own.
+const few = 9
+
+// A short bid repeats its last point to fill the array. That leaves its curve the same, and lets
+// every short bid take the same steps, with no branch that depends on its length.
+type Points = short([Point; few]) | long(List<Point>)
 
 // One bidder's curve. Make it once, and use it in any number of auctions.
-pub type Bid { corners: List<Corner> } where corners.size > 0 and is_falling(corners)
-
-fn is_falling(corners: [Corner]) -> Bool {
-  every at in 1..corners.size {
-    corners[at - 1].price < corners[at].price and corners[at - 1].least >= corners[at].most
-  }
-}
+pub type Bid { points: Points }
 
 // Joins the points by straight lines. From each point to the next, the price can't fall and the
 // lots can't rise. Two points at one price make a step.
 //
 // The bid buys nothing above its last price, and sells nothing below its first. So a single point
 // is a limit order.
-pub fn Bid.new(points: [Point]) -> Bid fails BidError {
-  first = points.first() else fail :no_points
-  var corners = List<Corner>()
-  var corner = Corner { price: first.price, most: max(first.lots, 0), least: first.lots }
+pub inline fn Bid.new(points: [Point]) -> Bid fails BidError {
+  if points.is_empty() { fail :no_points }
+  if points.size > few {
+    if not is_long_bid_in_line(points) { fail first_fault(points) }
+    return Bid { points: :long(copy points) }
+  }
+
+  var padded = [points[0]; few]
+  for at in 1..few { padded[at] = points[min(at, points.size - 1)] }
+  if not is_in_line(padded) { fail first_fault(points) }
+  Bid { points: :short(padded) }
+}
+
+// This doesn't stop at a fault, so that it can test many points at once.
+inline fn is_in_line(points: [Point]) -> Bool {
+  var faults: u32 = 0
   for at in 1..points.size {
-    Point { price, lots } = points[at]
-    if price < corner.price { fail :price_falls(at) }
-    if lots > corner.least { fail :lots_rise(at) }
-
-    if price == corner.price {
-      corner.least = lots
-    } else {
-      corners.push(corner)
-      corner = Corner { price, most: lots, least: lots }
-    }
+    faults |= u32(points[at].price < points[at - 1].price)
+    faults |= u32(points[at].lots > points[at - 1].lots)
   }
 
-  corners.push(Corner { ..corner, least: min(corner.least, 0) })
-  Bid { corners }
+  faults == 0
 }
 
-internal fn Bid.first_price(self) -> i32 { @corners[0].price }
-internal fn Bid.last_price(self) -> i32 { @corners[@corners.size - 1].price }
-internal fn Bid.ever_buys(self) -> Bool { @corners[0].most > 0 }
-internal fn Bid.ever_sells(self) -> Bool { @corners[@corners.size - 1].least < 0 }
+simd fn is_long_bid_in_line(points: [Point]) -> Bool { is_in_line(points) }
 
-// One corner of a bid, and the straight line from it that reaches `end_lots` at `end_price`.
-internal type Piece { corner: Corner, end_price: Int, end_lots: i32 }
+fn first_fault(points: [Point]) -> BidError {
+  for at in 1..points.size {
+    if points[at].price < points[at - 1].price { return :price_falls(at) }
+    if points[at].lots > points[at - 1].lots { return :lots_rise(at) }
+  }
 
-// Returns the piece that covers this price. A level piece covers those beyond each end of the bid.
+  panic("some point is out of line")
+}
+
+inline fn Bid.all_points(self) -> [Point] {
+  match @points {
+    :short(points) => points[..]
+    :long(points) => points[..]
+  }
+}
+
+internal fn Bid.first_price(self) -> i32 { @all_points()[0].price }
+internal fn Bid.last_price(self) -> i32 { @all_points()[@all_points().size - 1].price }
+internal fn Bid.ever_buys(self) -> Bool { @all_points()[0].lots > 0 }
+internal fn Bid.ever_sells(self) -> Bool { @all_points()[@all_points().size - 1].lots < 0 }
+
+// A straight part of a bid. It covers the prices from `from`, after any step there, up to `to`,
+// which it leaves out. Level pieces run from the bid's ends to the lowest and highest prices.
+internal data Piece { from: Point, to: Point }
+
+// Returns the piece that covers this price.
 internal inline fn Bid.piece_at(self, price: i32) -> Piece {
-  passed = @corners.partition_point(corner => corner.price <= price)
-  corner = if passed > 0 {
-    @corners[passed - 1]
-  } else {
-    Corner { price: i32.min_value(), most: @corners[0].most, least: @corners[0].most }
+  match @points {
+    :short(points) => piece_among(points, price)
+    :long(points) => piece_among(points, price)
   }
-
-  next = @corners.get(passed)
-    else return Piece { corner, end_price: Int(i32.max_value()) + 1, end_lots: corner.least }
-  Piece { corner, end_price: next.price, end_lots: next.most }
 }
 
-internal fn Piece.covers(self, price: i32) -> Bool { @corner.price <= price < @end_price }
+// Each `if` here chooses between two values, and needs no branch.
+inline fn piece_among(points: [Point], price: i32) -> Piece {
+  var at = 0, left = points.size - 1
+  while left > 1 {
+    decreases left
 
-// Returns the bid's quantity on the way from `place` to the next one.
-internal inline fn Piece.line_from(self, place: Place) -> Line {
-  require @covers(place.price())
+    half = left / 2
+    at += half * Int(points[at + half].price <= price)
+    left -= half
+  }
 
+  from = points[at]
+  to = points[at + 1]
+  is_before = price < from.price
+  is_after = price >= to.price
+  beyond = if is_before { max(from.lots, 0) } else { min(to.lots, 0) }
+  is_beyond = is_before | is_after
+  Piece {
+    from: Point {
+      price: if is_before { i32.min_value() } else if is_after { to.price } else { from.price },
+      lots: if is_beyond { beyond } else { from.lots },
+    },
+    to: Point {
+      price: if is_after { i32.max_value() } else if is_before { from.price } else { to.price },
+      lots: if is_beyond { beyond } else { to.lots },
+    },
+  }
+}
+
+internal fn Piece.covers(self, price: i32) -> Bool { @from.price <= price < @to.price }
+
+// Returns the bid's quantity on the way from `place` to the next one. `piece` is its piece there.
+internal inline fn Bid.line_from(self, place: Place, piece: Piece) -> Line {
+  Piece { from, to } = piece
   price = place.price()
   phase = place.phase()
-  if @corner.price == price {
-    if phase is :buying { return Line.step(@corner.most, @corner.at_full_volume()) }
-    if phase is :both { return Line.step(@corner.at_full_volume(), @corner.least) }
-  }
-
-  if @end_lots == @corner.least { return Line.level(@end_lots) }
+  if from.price == price and phase is not :selling { return @step(price, from.lots, phase) }
+  if from.lots == to.lots { return Line.level(from.lots) }
 
   Line {
-    start: Int(@corner.least) * (@end_price - price)
-      + Int(@end_lots) * (Int(price) - @corner.price),
-    drop: if phase is :selling { u32(Int(@corner.least) - @end_lots) } else { 0 },
-    width: u32(@end_price - @corner.price),
+    start: Int(from.lots) * (Int(to.price) - price) + Int(to.lots) * (Int(price) - from.price),
+    drop: if phase is :selling { u32(Int(from.lots) - to.lots) } else { 0 },
+    width: u32(Int(to.price) - from.price),
   }
 }
 
-// Returns the quantity when both the step's buying part and its selling part are filled.
-fn Corner.at_full_volume(self) -> i32 {
-  if @least >= 0 { @most } else if @most <= 0 { @least } else { @most + @least }
+// Returns one part of the step that ends at `least` lots: first what it sells, then what it buys.
+fn Bid.step(self, price: i32, least: i32, phase: Phase) -> Line {
+  most = if price == i32.min_value() {
+    max(@all_points()[0].lots, 0)
+  } else {
+    @piece_at(price - 1).to.lots
+  }
+
+  at_full_volume = max(most, 0) + min(least, 0)
+  if phase is :buying { Line.step(most, at_full_volume) } else { Line.step(at_full_volume, least) }
 }

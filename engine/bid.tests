@@ -1,6 +1,6 @@
 fn bid(points: [(i32, i32)]) -> Bid { Bid(points.map(((price, lots)) => Point { price, lots })) }
 
-fn Bid.line_from(self, place: Place) -> Line { @piece_at(place.price()).line_from(place) }
+fn Bid.line_at(self, place: Place) -> Line { @line_from(place, @piece_at(place.price())) }
 
 test "points that are missing or out of line are refused" {
   expect bid([]) fails :no_points
@@ -18,37 +18,37 @@ test "any points that are in line are accepted" (prices: List<i32>, lots: List<i
 
 test "a slope joins two points, and only moves between prices" {
   buyer = bid([(10, 9), (13, 2)])
-  expect buyer.line_from(Place(11, :buying)) == Line { start: 20, drop: 0, width: 3 }
-  expect buyer.line_from(Place(11, :selling)) == Line { start: 20, drop: 7, width: 3 }
+  expect buyer.line_at(Place(11, :buying)) == Line { start: 20, drop: 0, width: 3 }
+  expect buyer.line_at(Place(11, :selling)) == Line { start: 20, drop: 7, width: 3 }
 }
 
 test "a buyer stops at its last price" {
   buyer = bid([(10, 9)])
-  expect buyer.line_from(Place(-50, :selling)) == Line.level(9)
-  expect buyer.line_from(Place(10, :buying)) == Line.level(9)
-  expect buyer.line_from(Place(10, :both)) == Line.step(9, 0)
-  expect buyer.line_from(Place(10, :selling)) == Line.level(0)
+  expect buyer.line_at(Place(-50, :selling)) == Line.level(9)
+  expect buyer.line_at(Place(10, :buying)) == Line.level(9)
+  expect buyer.line_at(Place(10, :both)) == Line.step(9, 0)
+  expect buyer.line_at(Place(10, :selling)) == Line.level(0)
 }
 
 test "a seller starts at its first price" {
   seller = bid([(10, -9)])
-  expect seller.line_from(Place(9, :selling)) == Line.level(0)
-  expect seller.line_from(Place(10, :buying)) == Line.step(0, -9)
-  expect seller.line_from(Place(10, :both)) == Line.level(-9)
-  expect seller.line_from(Place(50, :buying)) == Line.level(-9)
+  expect seller.line_at(Place(9, :selling)) == Line.level(0)
+  expect seller.line_at(Place(10, :buying)) == Line.step(0, -9)
+  expect seller.line_at(Place(10, :both)) == Line.level(-9)
+  expect seller.line_at(Place(50, :buying)) == Line.level(-9)
 }
 
 test "a step through zero sells before it stops buying" {
   battery = bid([(10, 5), (10, 1), (10, -3)])
-  expect battery.line_from(Place(10, :buying)) == Line.step(5, 2)
-  expect battery.line_from(Place(10, :both)) == Line.step(2, -3)
+  expect battery.line_at(Place(10, :buying)) == Line.step(5, 2)
+  expect battery.line_at(Place(10, :both)) == Line.step(2, -3)
 }
 
 test "the widest and steepest slope fits" {
   low = i32.min_value()
   high = i32.max_value()
   span = u32.max_value()
-  expect bid([(low, high), (high, low)]).line_from(Place(low, :selling))
+  expect bid([(low, high), (high, low)]).line_at(Place(low, :selling))
     == Line { start: Int(high) * span, drop: span, width: span }
 }
 

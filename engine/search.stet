@@ -80,8 +80,8 @@ fn Search.last_place_with(edit self, least_sign: Int, from: Place, to: Place) ->
 fn Search.excess_sign(edit self, place: Place) -> Int {
   @move_to(place.price())
   var excess = Bounds.whole(0)
-  for piece in @pieces {
-    line = piece.line_from(place)
+  for at, piece in @pieces {
+    line = @bids[at].line_from(place, piece)
     excess = excess.plus(Bounds.ratio(line.start, line.width))
   }
 
@@ -90,7 +90,7 @@ fn Search.excess_sign(edit self, place: Place) -> Int {
 
 fn Search.lines_from(edit self, place: Place) -> List<Line> {
   @move_to(place.price())
-  @pieces.map(piece => piece.line_from(place))
+  List.filled_by(@bids.size, at => @bids[at].line_from(place, @pieces[at]))
 }
 
 fn Search.move_to(edit self, price: i32) {
