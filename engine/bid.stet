@@ -76,8 +76,7 @@ inline fn Bid.all_points(self) -> [Point] {
   }
 }
 
-internal fn Bid.first_price(self) -> i32 { @all_points()[0].price }
-internal fn Bid.last_price(self) -> i32 { @all_points()[@all_points().size - 1].price }
+internal fn Bid.middle_price(self) -> i32 { @all_points()[@all_points().size / 2].price }
 internal fn Bid.ever_buys(self) -> Bool { @all_points()[0].lots > 0 }
 internal fn Bid.ever_sells(self) -> Bool { @all_points()[@all_points().size - 1].lots < 0 }
 
@@ -121,8 +120,6 @@ inline fn piece_among(points: [Point], price: i32) -> Piece {
     },
   }
 }
-
-internal fn Piece.covers(self, price: i32) -> Bool { @from.price <= price < @to.price }
 
 // Returns the bid's quantity on the way from `place` to the next one. `piece` is its piece there.
 internal inline fn Bid.line_from(self, place: Place, piece: Piece) -> Line {

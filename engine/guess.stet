@@ -1,0 +1,120 @@
+// Guesses where demand meets supply, in floats. No answer depends on the guess, since the search
+// checks it with bounds and moves on from there if it's wrong. It only saves time.
+
+import masks { bitmask_x64 }
+
+import ./bid { Bid, Piece }
+import ./pieces { Pieces, each_lane, lanes }
+import ./place { Place }
+
+const most_samples = 63
+
+// This many F32s fill a vector.
+const row = 8
+
+// The middle of a sample of the bids' prices, and a fair first stride away from it.
+pub data Start { price: i32, stride: Int }
+
+pub fn Start.new(bids: [Bid]) -> Start {
+  require bids.size > 0
+
+  count = min(bids.size, most_samples)
+  prices = List.filled_by(count, at => bids[at * bids.size / count].middle_price()).sorted()
+  spread = Int(prices[count * 3 / 4]) - prices[count / 4]
+  Start { price: prices[count / 2], stride: 1 + spread / count.isqrt() }
+}
+
+// Demand minus supply just above a price, and how much it falls in a tick along the slopes there.
+type Estimate { price: Int, excess: F64, fall: F64 }
+
+// Returns what's probably the last place where demand is at least supply.
+pub fn last_covered_place(edit pieces: Pieces, first_stride: Int) -> Place {
+  // The crossing is above `low`, and not above `high`. An end that hasn't been tried is infinite.
+  var low = Estimate { price: Int(i32.min_value()) - 1, excess: F64.infinity(), fall: 0.0 }
+  var high = Estimate { price: Int(i32.max_value()) + 1, excess: -F64.infinity(), fall: 0.0 }
+  var here = estimate(pieces), stride = first_stride
+  loop {
+    decreases high.price - low.price
+
+    gap_before = high.price - low.price
+    if here.excess >= 0.0 { low = here } else { high = here }
+    if low.excess < low.fall { return Place(i32(low.price), :selling) }
+
+    gap = high.price - low.price
+    if gap == 1 { break }
+
+    var next = low.price + gap / 2
+    if not (low.excess - high.excess).is_finite() {
+      // Steps make the curve fall faster than its slopes alone, so a shorter move usually does.
+      reach = 1 + (0.7 * here.excess.abs() / here.fall).to_int_clamped(0, 1 << 33)
+      distance = if here.fall > 0.0 { min(reach, 4 * stride) } else { stride }
+      next = if here.excess >= 0.0 { here.price + distance } else { here.price - distance }
+      stride = min(4 * stride, 1 << 33)
+    } else if gap <= gap_before / 2 {
+      next = low.price + (F64(gap) * low.excess / (low.excess - high.excess)).to_int_clamped(0, gap)
+    }
+
+    here = here.moved(edit pieces, i32(next.clamp(low.price + 1, high.price - 1)))
+  }
+
+  // The steps at one price take demand from above supply to below it.
+  price = i32(min(high.price, i32.max_value()))
+  after = here.moved(edit pieces, price)
+  Place(price, if after.excess + F64(buying_steps(pieces)) >= 0.0 { :both } else { :buying })
+}
+
+simd fn estimate(pieces: Pieces) -> Estimate {
+  var excess = [F32(0); row], fall = [F32(0); row]
+  price = pieces.price
+  for block in pieces.blocks {
+    for first in 0..lanes by row {
+      for k in 0..row {
+        lane = first + k
+        from = block.from_prices[lane]
+        lots = F32(block.from_lots[lane])
+        slope = (lots - F32(block.to_lots[lane])) / max(distance(from, block.to_prices[lane]), 1.0)
+        excess[k] += lots - slope * distance(from, price)
+        fall[k] += slope
+      }
+    }
+  }
+
+  Estimate { price, excess: excess.sum(sum => F64(sum)), fall: fall.sum(sum => F64(sum)) }
+}
+
+// The difference may not fit in an i32, but wraps to the right u32.
+inline fn distance(from: i32, to: i32) -> F32 { F32(u32.wrap(to -% from)) }
+
+// Moves the pieces to another price, and corrects the estimate for the ones that change.
+simd fn Estimate.moved(self, edit pieces: Pieces, price: i32) -> Estimate {
+  var excess = @excess - @fall * F64(price - @price), fall = @fall
+  pieces.move_and_report(price, (before, after) => {
+    (lots_before, fall_before) = extend(before, price)
+    (lots_after, fall_after) = extend(after, price)
+    excess += lots_after - lots_before
+    fall += fall_after - fall_before
+  })
+
+  Estimate { price, excess, fall }
+}
+
+// Returns the lots on the piece's line at any price, and its fall in a tick.
+inline fn extend(piece: Piece, price: i32) -> (F64, F64) {
+  Piece { from, to } = piece
+  fall = F64(Int(from.lots) - to.lots) / F64(max(Int(to.price) - from.price, 1))
+  (F64(from.lots) - fall * F64(Int(price) - from.price), fall)
+}
+
+// Returns the lots in the buying parts of the steps at the pieces' price.
+simd fn buying_steps(pieces: Pieces) -> Int {
+  var lots = 0
+  price = pieces.price
+  for number, block in pieces.blocks {
+    each_lane(bitmask_x64(lane => block.from_prices[lane] == price), lane => {
+      bid = pieces.bids.get(number * lanes + lane) else return
+      lots += bid.line_from(Place(price, :both), block.piece(lane)).drop
+    })
+  }
+
+  lots
+}
