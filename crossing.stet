@@ -31,8 +31,11 @@ pub fn clear(bids: [Bid]) -> Outcome fails ClearError {
   // Every bid has an award, and lots bought equal lots sold.
   tested claim if succeeds { result.awards.size == bids.size and result.awards.sum() == 0 }
 
-  found = search.find_crossing(bids)
-  nearest = found.price.round(:half_up).to_int() else panic("the price is among the bids' prices")
-  (awards, volume) = award(found.lines, Share(found.share))
-  Outcome { price: found.price, rounded_price: i32(nearest), volume, awards }
+  var found = search.find_crossing(bids)
+  var awards = found.survey.levels.take()
+  var share = Share(found.survey)
+  volume = award(found.survey, edit share, edit awards)
+  price = found.price(edit share)
+  nearest = price.round(:half_up).to_int() else panic("the price is among the bids' prices")
+  Outcome { price, rounded_price: i32(nearest), volume, awards }
 }

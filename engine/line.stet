@@ -12,3 +12,5 @@ pub fn Line.step(from: i32, to: i32) -> Line {
 
   Line { start: from, drop: u32(Int(from) - to), width: 1 }
 }
+
+pub fn Line.minus(self, lots: Int) -> Line { Line { ..self, start: @start - lots * @width } }

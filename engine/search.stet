@@ -3,9 +3,9 @@
 import ./bid { Bid }
 import ./fraction { Fraction }
 import ./guess { Start }
-import ./line { Line }
 import ./pieces { Pieces }
 import ./place { Place }
+import ./share { Share }
 import ./survey { Survey }
 
 // An auction has no price unless some bid would buy and some bid would sell.
@@ -20,9 +20,9 @@ pub ClearError is Shown {
   }
 }
 
-// The exact price, and each bid's line. The lines add up to zero after `share` of the way, which
-// is at least 0 and less than 1.
-pub data Crossing { price: Fraction, lines: List<Line>, share: Fraction }
+// The survey of the last place where demand is at least supply. If they're equal there, a range of
+// places may balance, and `first_balanced` is where that begins.
+pub data Crossing { survey: Survey, first_balanced: Place? }
 
 pub fn find_crossing(bids: [Bid]) -> Crossing fails ClearError {
   if not bids.any(bid => bid.ever_buys()) { fail :no_buyers }
@@ -32,26 +32,22 @@ pub fn find_crossing(bids: [Bid]) -> Crossing fails ClearError {
   var pieces = Pieces(bids, start.price)
   guessed = guess.last_covered_place(edit pieces, start.stride)
   survey = last_place_with(0, guessed, edit pieces)
-  place = survey.place
-  var lines = survey.levels.map(lots => Line.level(i32(lots)))
-  for mover in survey.movers { lines[mover.bid] = mover.line }
+  if survey.start_sign() > 0 { return Crossing { survey, first_balanced: none } }
 
-  excess = survey.exact()
-  if excess.start.is_zero() {
-    // A range of places may balance. No bid's quantity rises, so all of them are level across it.
-    begin = Place { index: last_place_with(1, place, edit pieces).place.index + 1 }
-    price = Fraction.of(Int(begin.price()) + place.price(), 2)
-    return Crossing { price, lines, share: Fraction.of(0) }
-  }
+  // No bid's quantity rises, so all of them are level across the range.
+  last_short = last_place_with(1, survey.place, edit pieces).place
+  Crossing { survey, first_balanced: Place { index: last_short.index + 1 } }
+}
 
-  share = Fraction(excess.start, excess.drop)
-  price = if place.phase() is :selling {
-    share.plus(place.price())
+// Only a crossing on a slope needs the exact share. One at a step has a whole price.
+pub fn Crossing.price(self, edit share: Share) -> Fraction {
+  place = @survey.place
+  if @first_balanced is some(first) { return Fraction.of(Int(first.price()) + place.price(), 2) }
+  if place.phase() is :selling {
+    share.exact().plus(place.price())
   } else {
     Fraction.of(place.price())
   }
-
-  Crossing { price, lines, share }
 }
 
 // Surveys the last place where the sign of demand minus supply is at least `least_sign`. It tries

@@ -1,82 +1,108 @@
 // Compares quantities at the crossing. The crossing's fraction may have thousands of digits, so
-// bounds are tried first.
+// bounds are tried first, and the fraction isn't even worked out until something needs it.
 
 import big { Integer }
+import hint
 
-import ./bounds { Bounds, fraction_bits, one }
+import ./bounds { Bounds, fraction_bits }
 import ./fraction { Fraction }
 import ./line { Line }
 import ./long_line { LongLine }
+import ./survey { Mover, Survey }
 
-// How far along their lines the bids balance, exactly and as its first 64 binary digits.
-pub type Share { exact: Fraction, digits: u64 }
+// How far along their lines the bids balance, which is at least 0 and less than 1. Its first 64
+// binary digits are from `low` to `high`.
+pub type Share { survey: read Survey, low: u64, high: u64, known: Fraction? = none }
 
 // A line's value at a Share.
 pub data Quantity { line: Line, bounds: Bounds }
 
-// `exact` has to be at least 0 and less than 1.
-pub fn Share.new(take exact: Fraction) -> Share {
-  scaled = exact.numerator.shl(64).div_rounded(exact.denominator, :floor)?.to_i128()
-    else panic("a share is less than 1")
-  Share { exact, digits: u64(scaled) }
+// Demand has to be at least supply at the survey's place, and below it at the next.
+pub fn Share.new(survey: read Survey) -> Share {
+  Survey { excess, fall, .. } = survey
+
+  // Both are cut to 62 bits, and rounded outward.
+  cut = u64(fall.high >> 62).bit_width()
+  low = digits(max(excess.low, 0) >> cut, (fall.high >> cut) + 1)
+  high = digits((excess.high >> cut) + 1, fall.low >> cut)
+  Share { survey, low, high }
 }
 
-pub fn Share.quantity(self, line: Line) -> Quantity {
-  // The digits that are cut from the share and from the product each cost less than one unit.
-  most_dropped = ((i128(line.drop) * @digits) >> (64 - fraction_bits)) + 2
-  low = (i128(line.start) * one - most_dropped).floor_div(line.width)
-  Quantity { line, bounds: Bounds { low, high: low + 3 } }
+// Returns the first 64 binary digits of `part / whole`, or all ones if that's 1 or more.
+fn digits(part: i128, whole: i128) -> u64 {
+  if part >= whole { u64.max_value() } else { u64(part).div_wide(0, u64(whole)).0 }
 }
 
-// Splits a quantity into whole lots, rounded down, and what's left. That's none if nothing is.
-pub fn Share.split(self, line: Line) -> (Int, Quantity?) {
-  if line.drop == 0 and line.width == 1 { return (line.start, none) }
+pub fn Share.exact(edit self) -> edit Fraction {
+  if @known is none {
+    sum = @survey.exact()
+    @known = Fraction(sum.start, sum.drop)
+  }
 
-  quantity = @quantity(line)
+  @known else panic("it has just been worked out")
+}
+
+pub inline fn Share.quantity(self, mover: Mover) -> Quantity {
+  // The digits that are cut from the fall, the share and their product each cost at most one unit.
+  low = i128(mover.start) - mover.fall.mul_high(@high) - 3
+  high = i128(mover.start) - mover.fall.mul_high(@low) + 1
+  Quantity { line: mover.line, bounds: Bounds { low, high } }
+}
+
+// Returns the quantity's whole lots, rounded down.
+pub inline fn Share.floor(edit self, quantity: Quantity) -> Int {
   guess = Int(quantity.bounds.high >> fraction_bits)
-  rest = quantity.minus(guess)
-  sign = rest.bounds.sign() else @exact_sign(rest.line.start, line.drop)
-  if sign == 0 { return (guess, none) }
+  if quantity.bounds.minus(Bounds.whole(guess)).sign() == 1 { return guess }
 
-  // The bounds are much less than a lot apart, so the guess is at most one too high.
-  if sign > 0 { (guess, rest) } else { (guess - 1, rest.minus(-1)) }
+  hint.cold_path()
+  @exact_floor(quantity.line, guess)
+}
+
+fn Share.exact_floor(edit self, line: Line, at_most: Int) -> Int {
+  var lots = at_most
+  while @exact_sign(line.start - i128(lots) * line.width, line.drop) < 0 { lots -= 1 }
+  lots
 }
 
 // Returns -1, 0 or 1, as `a` is less than, equal to or more than `b`.
-pub fn Share.compare(self, a: Quantity, b: Quantity) -> Int {
+pub fn Share.compare(edit self, a: Quantity, b: Quantity) -> Int {
   a.bounds.minus(b.bounds).sign() else @exact_sign(
     i128(a.line.start) * b.line.width - i128(b.line.start) * a.line.width,
     i128(a.line.drop) * b.line.width - i128(b.line.drop) * a.line.width,
   )
 }
 
-// Returns the whole number nearest to the sum. A half goes up.
-pub fn Share.rounded_sum(self, quantities: [Quantity]) -> Int {
-  var sum = Bounds.ratio(1, 2)
-  for quantity in quantities { sum = sum.plus(quantity.bounds) }
+// Returns the whole number nearest to the sum of some lines, which is within `sum`. A half goes up.
+// It only asks for the lines if the bounds don't decide.
+pub fn Share.rounded_sum(edit self, sum: Bounds, lines: fn() -> List<Line>) -> Int {
+  raised = sum.plus(Bounds.ratio(1, 2))
+  guess = Int(raised.high >> fraction_bits)
+  if raised.minus(Bounds.whole(guess)).sign() == 1 { return guess }
 
-  guess = Int(sum.high >> fraction_bits)
-  if sum.minus(Bounds.whole(guess)).sign() == 1 { return guess }
-
-  LongLine { start, drop, width } = LongLine.sum(quantities.map(quantity => quantity.line))
-  numerator = start.mul(@exact.denominator).sub(drop.mul(@exact.numerator))
-  denominator = width.mul(@exact.denominator)
+  LongLine { start, drop, width } = LongLine.sum(lines())
+  exact = @exact()
+  numerator = start.mul(exact.denominator).sub(drop.mul(exact.numerator))
+  denominator = width.mul(exact.denominator)
   numerator.shl(1).add(denominator).div_rounded(denominator.shl(1), :floor)?.to_int()
     else panic("the exact sum is within its bounds")
 }
 
 // Returns the sign of `start - drop * share`.
-fn Share.exact_sign(self, start: i128, drop: i128) -> Int {
-  // Equal bids tie all the time, and take this way out.
-  if drop == 0 or @exact.numerator.is_zero() { return Int(start.sign()) }
+fn Share.exact_sign(edit self, start: i128, drop: i128) -> Int {
+  // Equal bids tie all the time, and take one of the first two ways out.
+  if drop == 0 { return Int(start.sign()) }
 
-  dropped = Integer.from_i128(drop).mul(@exact.numerator)
-  Integer.from_i128(start).mul(@exact.denominator).compare(dropped)
+  Fraction { numerator, denominator } = @exact()
+  if numerator.to_int() is some(top)
+      and denominator.to_int() is some(bottom)
+      and start.checked_mul(bottom) is some(left)
+      and drop.checked_mul(top) is some(right) {
+    return Int(left > right) - Int(left < right)
+  }
+
+  Integer.from_i128(start).mul(denominator).compare(Integer.from_i128(drop).mul(numerator))
 }
 
-fn Quantity.minus(self, lots: Int) -> Quantity {
-  Quantity {
-    line: Line { ..@line, start: @line.start - lots * @line.width },
-    bounds: @bounds.minus(Bounds.whole(lots)),
-  }
+pub fn Quantity.minus(self, lots: Int) -> Quantity {
+  Quantity { line: @line.minus(lots), bounds: @bounds.minus(Bounds.whole(lots)) }
 }

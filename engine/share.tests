@@ -1,40 +1,97 @@
+import ./bounds { one }
 import ./line { Width }
+import ./place { Place }
 
-// Returns a share that's `nudge` parts in 10^40 from a third, which its digits can't show.
-fn near_a_third(nudge: Int) -> Share {
-  large = Integer.from_int(10).pow(40)
-  Share(Fraction(large.add_int(3 * nudge), large.mul_int(3)))
+// Returns a survey of bids that have these lines.
+fn survey_of(lines: [Line]) -> Survey {
+  movers = lines.map(line => Mover(0, line))
+  excess = movers.sum(mover => i128(mover.start))
+  fall = movers.sum(mover => i128(mover.fall))
+  Survey {
+    place: Place(0, :selling),
+    levels: [],
+    level_excess: 0,
+    level_bought: 0,
+    movers,
+    excess: Bounds { low: excess, high: excess + movers.size },
+    fall: Bounds { low: fall, high: fall + movers.size },
+  }
 }
 
-test "the bounds hold the exact quantity" (start: Int, drop: u32, width: Width, a: u64, b: u64) {
-  numerator = Integer.from_i128(min(a, b))
-  denominator = Integer.from_i128(i128(max(a, b)) + 1)
-  bounds = Share(Fraction(numerator, denominator)).quantity(Line { start, drop, width }).bounds
+fn share_of(take exact: Fraction, survey: read Survey) -> Share {
+  scaled = exact.numerator.shl(64).div_rounded(exact.denominator, :floor)?.to_i128()
+    else panic("a share is less than 1")
+  Share { survey, low: u64(scaled), high: u64(scaled), known: exact }
+}
 
-  exact = denominator.mul_int(start).sub(numerator.mul_int(drop)).mul_int(one)
-  expect Integer.from_i128(bounds.low).mul(denominator).mul_int(width).compare(exact) <= 0
-  expect Integer.from_i128(bounds.high).mul(denominator).mul_int(width).compare(exact) >= 0
+// Returns a fraction that's `nudge` parts in 10^40 from a third, which its digits can't show.
+fn near_a_third(nudge: Int) -> Fraction {
+  large = Integer.from_int(10).pow(40)
+  Fraction(large.add_int(3 * nudge), large.mul_int(3))
+}
+
+// A bid's quantity always fits in an i32.
+fn line_of(lots: i32, rest: u32, drop: u32, width: Width) -> Line {
+  Line { start: Int(lots) * width + rest % width, drop, width }
+}
+
+fn expect_held(bounds: Bounds, line: Line, share: Fraction) {
+  Fraction { numerator, denominator } = share
+  exact = denominator.mul_int(line.start).sub(numerator.mul_int(line.drop)).mul_int(one)
+  expect Integer.from_i128(bounds.low).mul(denominator).mul_int(line.width).compare(exact) <= 0
+  expect Integer.from_i128(bounds.high).mul(denominator).mul_int(line.width).compare(exact) >= 0
+}
+
+test "the bounds hold the exact quantity" (
+  lots: i32,
+  rest: u32,
+  drop: u32,
+  width: Width,
+  a: u64,
+  b: u64,
+) {
+  exact = Fraction(Integer.from_i128(min(a, b)), Integer.from_i128(i128(max(a, b)) + 1))
+  line = line_of(lots, rest, drop, width)
+  survey = survey_of([])
+  expect_held(share_of(exact, survey).quantity(Mover(0, line)).bounds, line, exact)
+}
+
+test "a share that comes from a survey's bounds holds each quantity" (
+  parts: List<(u32, u32, Width)>,
+) {
+  // Each line reaches zero on the way, so their sum does.
+  lines =
+    parts.map(((a, b, width)) => Line { start: min(a, b) / 2, drop: max(max(a, b), 1), width })
+  if lines.is_empty() { return }
+
+  survey = survey_of(lines)
+  var share = Share(survey)
+  exact = copy share.exact()
+  for mover in survey.movers { expect_held(share.quantity(mover).bounds, mover.line, exact) }
 }
 
 test "a quantity that's a hair from a whole lot is rounded down correctly" {
-  line = Line { start: 15, drop: 3, width: 7 }  // This is 2 at a third.
-  expect near_a_third(-1).split(line) is (2, some(_))
-  expect near_a_third(0).split(line) is (2, none)
-  expect near_a_third(1).split(line) is (1, some(_))
+  (nudge, expected) = each((-1, 2), (0, 2), (1, 1))
+  survey = survey_of([Line { start: 15, drop: 3, width: 7 }])  // This is 2 at a third.
+  var share = share_of(near_a_third(nudge), survey)
+  expect share.floor(share.quantity(survey.movers[0])) == expected
 }
 
 test "quantities that are a hair apart are told apart" {
   nudge = each(-1, 0, 1)
-  share = near_a_third(nudge)
-  level = share.quantity(Line { start: 2, drop: 0, width: 3 })
-  falling = share.quantity(Line { start: 5, drop: 5, width: 5 })
+  survey = survey_of([Line { start: 2, drop: 0, width: 3 }, Line { start: 5, drop: 5, width: 5 }])
+  var share = share_of(near_a_third(nudge), survey)
+  level = share.quantity(survey.movers[0])
+  falling = share.quantity(survey.movers[1])
   expect share.compare(level, falling) == nudge
   expect share.compare(falling, level) == -nudge
 }
 
 test "a sum that's a hair from a half is rounded correctly" {
   (nudge, expected) = each((-1, 2), (0, 2), (1, 1))
-  share = near_a_third(nudge)
-  lines = [Line { start: 1, drop: 1, width: 1 }, Line { start: 5, drop: 0, width: 6 }]
-  expect share.rounded_sum(lines.map(line => share.quantity(line))) == expected
+  lines: List<Line> = [Line { start: 1, drop: 1, width: 1 }, Line { start: 5, drop: 0, width: 6 }]
+  survey = survey_of(lines)
+  var share = share_of(near_a_third(nudge), survey)
+  sum = share.quantity(survey.movers[0]).bounds.plus(share.quantity(survey.movers[1]).bounds)
+  expect share.rounded_sum(sum, () => lines) == expected
 }
