@@ -6,7 +6,7 @@
 import sorted
 
 import ./bounds { Bounds, one }
-import ./line { Line }
+import ./mover { Mover }
 import ./share { Quantity, Share }
 import ./survey { Survey }
 
@@ -95,11 +95,11 @@ simd fn round_down(survey: Survey, edit share: Share, edit awards: [Int]) -> Rem
   }
 }
 
-// Returns the lines of the buyers' remainders, given the awards rounded down.
-fn buyers_rests(survey: Survey, awards: [Int]) -> List<Line> {
+// Returns the buyers' remainders, given the awards rounded down.
+fn buyers_rests(survey: Survey, awards: [Int]) -> List<Mover> {
   survey.movers
     .filter(mover => side_of(awards[mover.bid]) == buyers)
-    .map(mover => mover.line.minus(awards[mover.bid]))
+    .map(mover => Mover(mover.bid, mover.line.minus(awards[mover.bid])))
 }
 
 // The smallest remainder that's rounded up is in the bin that this finds, or within the slack above

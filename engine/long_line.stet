@@ -1,113 +1,148 @@
 // Adds up lines exactly, in long integers.
 //
 // The time goes to long multiplication, and then to reducing the price, so it pays to keep the
-// common denominator short. Each width is split into its small prime factors and the rest. The
-// small parts share their least common multiple, and each different rest is a factor only once.
+// common denominator short. Partial fractions do that. They're packed into 64-bit words, the words
+// are added up in short runs, and only the runs' sums are added as Integers.
 
-import big { Integer }
+import big { Integer, Nat }
+import u128
 
-import ./line { Line, Width }
+import ./bounds { fraction_bits }
+import ./mover { Mover }
+import ./partial_fractions { Bins, Term, most_terms }
 
 // After a share `t` of the way, the quantity is `(start - drop * t) / width` lots. The width is
 // positive, and the parts may have a common factor.
 pub data LongLine { start: Integer, drop: Integer, width: Integer }
 
-// The sum of the lines whose width is `small * rest`.
-type Group { start: i128, drop: i128, small: Width, rest: Width }
+// Setting up bins takes longer than they save on fewer lines than this.
+const fewest_for_bins = 100
 
-const small_primes: [u32] = [2, 3, 5, 7, 11, 13, 17, 19, 23, 29, 31, 37, 41, 43, 47, 53, 59, 61]
+// The most words in a run.
+const run_size = 16
 
-// Returns the exact sum.
-pub fn LongLine.sum(take lines: List<Line>) -> LongLine {
-  var groups = group_by_width(lines)
-  multiple = small_multiple(groups)
-
-  groups.sort_by_int(group => group.rest)
-  var terms = List<LongLine>()
-  for same_rest in groups.chunks_by(group => group.rest) {
-    var term = LongLine.zero(same_rest[0].rest)
-    for group in same_rest {
-      scale = multiple.div_rounded(Integer.from_int(group.small), :down)
-        else panic("a width is never zero")
-      term.start = term.start.add(scale.mul(Integer.from_i128(group.start)))
-      term.drop = term.drop.add(scale.mul(Integer.from_i128(group.drop)))
-    }
-
-    terms.push(term)
+// Returns the exact sum of the movers' lines and some whole lots.
+pub simd fn LongLine.sum(movers: [Mover], lots: Int = 0) -> LongLine {
+  var packer = Packer { start: lots }
+  for mover in movers {
+    packer.start += mover.start >> fraction_bits
+    packer.drop += mover.fall >> fraction_bits
   }
 
-  var total = sum_in_pairs(terms)
-  total.width = total.width.mul(multiple)
-  total
-}
-
-fn group_by_width(take lines: List<Line>) -> List<Group> {
-  lines.sort_by_int(line => line.width)
-  var groups = List<Group>()
-  for same_width in lines.chunks_by(line => line.width) {
-    width = same_width[0].width
-    rest = without_small_primes(width)
-    groups.push(Group {
-      start: same_width.sum(line => i128(line.start)),
-      drop: same_width.sum(line => i128(line.drop)),
-      small: width / rest,
-      rest,
-    })
-  }
-
-  groups
-}
-
-fn without_small_primes(width: Width) -> Width {
-  var rest = width
-  for prime in small_primes {
-    while rest % prime == 0 {
-      decreases rest
-
-      rest /= prime
+  if movers.size < fewest_for_bins {
+    for term in movers.map(fractional_part).sorted_by(term => term.width) { packer.add(term) }
+  } else {
+    for part in movers.chunks(most_terms) {
+      var bins = Bins()
+      for mover in part { bins.add(fractional_part(mover)) }
+      bins.drain(term => packer.add(term))
     }
   }
 
-  rest
-}
-
-// Returns the least common multiple of the groups' small parts.
-fn small_multiple(groups: [Group]) -> Integer {
-  var multiple = Integer.from_int(1)
-  for prime in small_primes {
-    var power = Int(prime)
-    for group in groups {
-      while group.small % power == 0 {
-        multiple = multiple.mul_int(prime)
-        power *= prime
-      }
-    }
-  }
-
-  multiple
-}
-
-// Adding in pairs keeps the factors alike in size, which is when long multiplication is fastest.
-fn sum_in_pairs(take terms: List<LongLine>) -> LongLine {
-  while terms.size > 1 {
-    decreases terms.size
-
-    var sums = List.filled_by(terms.size / 2, at => terms[2 * at].plus(terms[2 * at + 1]))
-    if terms.size % 2 == 1 { sums.push(terms.remove(terms.size - 1)) }
-    terms = sums
-  }
-
-  terms.pop() else LongLine.zero(1)
-}
-
-fn LongLine.zero(width: Width) -> LongLine {
-  LongLine { start: Integer.from_int(0), drop: Integer.from_int(0), width: Integer.from_int(width) }
-}
-
-fn LongLine.plus(self, other: LongLine) -> LongLine {
+  packer.close_word()
+  LongLine { start, drop, width } = sum_of_words(packer.words)
   LongLine {
-    start: @start.mul(other.width).add(other.start.mul(@width)),
-    drop: @drop.mul(other.width).add(other.drop.mul(@width)),
-    width: @width.mul(other.width),
+    start: start.add(width.mul(Integer.from_i128(packer.start))),
+    drop: drop.add(width.mul(Integer.from_i128(packer.drop))),
+    width,
   }
 }
+
+// Returns the mover's line, less the whole lots in its start and in its fall.
+inline fn fractional_part(mover: Mover) -> Term {
+  width = mover.line.width
+  Term {
+    start: mover.line.start - (mover.start >> fraction_bits) * width,
+    drop: mover.line.drop - Int(mover.fall >> fraction_bits) * width,
+    width,
+  }
+}
+
+// A sum of a few terms, whose numbers are less than its width.
+type Word { start: u64, drop: u64, width: u64 }
+
+// A sum of terms, as whole lots, finished words and a word that still has room.
+type Packer {
+  start: i128 = 0,
+  drop: i128 = 0,
+  words: List<Word> = [],
+  open: OpenWord = OpenWord {},
+}
+
+// Its width is `earlier * last`, where `last` is the width of its latest term.
+type OpenWord { start: i128 = 0, drop: i128 = 0, earlier: Int = 1, last: Int = 1 }
+
+// A term that repeats the latest width takes no more room.
+inline fn Packer.add(edit self, term: Term) {
+  if term.width != @open.last {
+    if (@open.earlier * @open.last).checked_mul(term.width) is none { @close_word() }
+
+    @open = OpenWord {
+      start: @open.start * term.width,
+      drop: @open.drop * term.width,
+      earlier: @open.earlier * @open.last,
+      last: term.width,
+    }
+  }
+
+  @open.start += i128(term.start) * @open.earlier
+  @open.drop += i128(term.drop) * @open.earlier
+}
+
+fn Packer.close_word(edit self) {
+  width = @open.earlier * @open.last
+  start = @open.start.floor_div(width)
+  drop = @open.drop.floor_div(width)
+  @start += start
+  @drop += drop
+  @words.push(Word {
+    start: u64(@open.start - start * width),
+    drop: u64(@open.drop - drop * width),
+    width: u64(width),
+  })
+
+  @open = OpenWord {}
+}
+
+// Adding halves keeps the factors alike in size, which is when long multiplication is fastest.
+fn sum_of_words(words: [Word]) -> LongLine {
+  decreases words.size
+
+  if words.size <= run_size { return sum_of_run(words) }
+
+  left = sum_of_words(words[..words.size / 2])
+  right = sum_of_words(words[words.size / 2..])
+  LongLine {
+    start: left.start.mul(right.width).add(right.start.mul(left.width)),
+    drop: left.drop.mul(right.width).add(right.drop.mul(left.width)),
+    width: left.width.mul(right.width),
+  }
+}
+
+// Each word adds less than one lot and 63 bits of width, so `n` of them fit in `n` limbs.
+simd fn sum_of_run(words: [Word]) -> LongLine {
+  require words.size <= run_size
+
+  var start = [u64(0); run_size], drop = [u64(0); run_size], width = [u64(0); run_size]
+  width[0] = 1
+  for done, word in words {
+    var start_carry: u64 = 0, drop_carry: u64 = 0, width_carry: u64 = 0
+    for at in 0..=done {
+      (start[at], start_carry) =
+        multiply_add(start[at], word.width, width[at], word.start, start_carry)
+      (drop[at], drop_carry) = multiply_add(drop[at], word.width, width[at], word.drop, drop_carry)
+      (width[at], width_carry) = multiply_add(width[at], word.width, 0, 0, width_carry)
+    }
+  }
+
+  LongLine { start: integer(start), drop: integer(drop), width: integer(width) }
+}
+
+// Returns the low and high limbs of `a * b + c * d + carry`. `b` and `d` are below 2^63, so it
+// fits.
+inline fn multiply_add(a: u64, b: u64, c: u64, d: u64, carry: u64) -> (u64, u64) {
+  sum = u128.mul_wide(a, b).wrapping_add(u128.mul_wide(c, d)).wrapping_add(u128.U128 { low: carry })
+  (sum.low, sum.high)
+}
+
+fn integer(limbs: [u64]) -> Integer { Nat.from_limbs(limbs).to_integer() }

@@ -1,11 +1,11 @@
+import random
+
 import ./fraction { Fraction }
+import ./line { Line, Width }
 
-test "an empty sum is zero" {
-  sum = LongLine.sum([])
-  expect Fraction(sum.start, sum.width) == Fraction.of(0)
-}
+fn sum_of(lines: [Line]) -> LongLine { LongLine.sum(lines.map(line => Mover(0, line))) }
 
-test "a sum equals its lines added one at a time" (lines: List<Line>) {
+fn expect_plain_sum(lines: [Line]) {
   var start = Integer.from_int(0), drop = Integer.from_int(0), width = Integer.from_int(1)
   for line in lines {
     start = start.mul_int(line.width).add(width.mul_int(line.start))
@@ -13,18 +13,54 @@ test "a sum equals its lines added one at a time" (lines: List<Line>) {
     width = width.mul_int(line.width)
   }
 
-  sum = LongLine.sum(lines)
-  expect Fraction(sum.start, sum.width) == Fraction(start, width)
-  expect Fraction(sum.drop, sum.width) == Fraction(drop, width)
+  sum = sum_of(lines)
+  expect sum.width.sign() > 0
+  expect sum.start.mul(width) == start.mul(sum.width)
+  expect sum.drop.mul(width) == drop.mul(sum.width)
+}
+
+test "an empty sum is zero" {
+  sum = sum_of([])
+  expect Fraction(sum.start, sum.width) == Fraction.of(0)
+}
+
+test "a sum equals its lines added one at a time" (parts: List<(i32, u32, u32, Width)>) {
+  lines = parts.map(((lots, rest, drop, width)) => {
+    Line { start: Int(lots) * width + rest % width, drop, width }
+  })
+
+  expect_plain_sum(lines)
+  expect_plain_sum(lines.repeat(fewest_for_bins.ceil_div(max(lines.size, 1))))
+}
+
+test "a sum of many lines is exact for widths of any length" (seed: Int) {
+  var rng = random.new(seed)
+  bits = 1 + rng.below(32)
+  expect_plain_sum(List.filled_by(2 * fewest_for_bins, _ => {
+    width = u32(1 + rng.below((1 << bits) - 1))
+    lots = rng.below(1 << 32) - (1 << 31)
+    Line { start: lots * width + rng.below(width), drop: u32(rng.below(1 << 32)), width }
+  }))
+}
+
+test "the fullest words fit in a run" {
+  width = u64(Int.max_value())
+  sum = sum_of_run(List.filled(run_size, Word { start: width - 1, drop: 0, width }))
+  expect sum.width == Integer.from_i128(width).pow(run_size)
+  expect sum.start.mul_int(Int(width)) == sum.width.mul_int(Int(width) - 1).mul_int(run_size)
 }
 
 test "a width that many lines share is only counted once" {
-  sum = LongLine.sum(List.filled_by(900, at => Line { start: at, drop: 1, width: u32(5 + at % 3) }))
-  expect sum.width.to_int() == 5 * 6 * 7
+  widths: [Width] = [32_749, 32_771, 4_294_967_291]  // These are prime.
+  count = each(30, 900)
+  sum = sum_of(List.filled_by(count, at => Line { start: at, drop: 1, width: widths[at % 3] }))
+  expect sum.width.to_int() == 32_749 * 32_771 * 4_294_967_291
 }
 
-test "the small factors that widths share are only counted once" {
-  widths: [Width] = [1, 8, 12, 61 * 61, 67, 2 * 67, 1 << 31]
-  sum = LongLine.sum(widths.map(width => Line { start: 1, drop: 1, width }))
-  expect sum.width.to_int() == (1 << 31) * 3 * 61 * 61 * 67
+test "the factors that widths share are only counted once" {
+  widths: [Width] = [1, 8, 12, 61 * 61, 191, 2 * 191, 191 * 32_771, 2 * 32_771]
+  sum = sum_of(widths.repeat(101).map(width => Line { start: 1, drop: 1, width }))
+
+  // A small prime is counted as its highest power below 2^15.
+  expect sum.width.to_int() == (1 << 14) * 3.pow(9) * 61 * 61 * 191 * 32_771
 }

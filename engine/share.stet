@@ -8,7 +8,8 @@ import ./bounds { Bounds, fraction_bits }
 import ./fraction { Fraction }
 import ./line { Line }
 import ./long_line { LongLine }
-import ./survey { Mover, Survey }
+import ./mover { Mover }
+import ./survey { Survey }
 
 // How far along their lines the bids balance, which is at least 0 and less than 1. Its first 64
 // binary digits are from `low` to `high`.
@@ -72,14 +73,14 @@ pub fn Share.compare(edit self, a: Quantity, b: Quantity) -> Int {
   )
 }
 
-// Returns the whole number nearest to the sum of some lines, which is within `sum`. A half goes up.
-// It only asks for the lines if the bounds don't decide.
-pub fn Share.rounded_sum(edit self, sum: Bounds, lines: fn() -> List<Line>) -> Int {
+// Returns the whole number nearest to the sum of some movers, which is within `sum`. A half goes
+// up. It only asks for the movers if the bounds don't decide.
+pub fn Share.rounded_sum(edit self, sum: Bounds, movers: fn() -> List<Mover>) -> Int {
   raised = sum.plus(Bounds.ratio(1, 2))
   guess = Int(raised.high >> fraction_bits)
   if raised.minus(Bounds.whole(guess)).sign() == 1 { return guess }
 
-  LongLine { start, drop, width } = LongLine.sum(lines())
+  LongLine { start, drop, width } = LongLine.sum(movers())
   exact = @exact()
   numerator = start.mul(exact.denominator).sub(drop.mul(exact.numerator))
   denominator = width.mul(exact.denominator)

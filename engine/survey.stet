@@ -2,20 +2,11 @@
 
 import masks { Lane64, bitmask_x64 }
 
-import ./bounds { Bounds, fraction_bits, one }
-import ./line { Line }
+import ./bounds { Bounds, one }
 import ./long_line { LongLine }
+import ./mover { Mover }
 import ./pieces { Block, Pieces, each_lane, lanes }
 import ./place { Place }
-
-// A bid that's on a slope or a step. `start` and `fall` are its line's quantity at the place and
-// its fall on the way to the next, in the units of bounds. Each is too low by at most one unit.
-pub data Mover { bid: Size, line: Line, start: Int, fall: u64 }
-
-pub inline fn Mover.new(bid: Size, line: Line) -> Mover {
-  fall = if line.drop == 0 { 0 } else { (u64(line.drop) << fraction_bits) / line.width }
-  Mover { bid, line, start: Int(Bounds.ratio(line.start, line.width).low), fall }
-}
 
 pub data Survey {
   place: Place,
@@ -80,11 +71,7 @@ inline fn is_mover(block: Block, lane: Lane64, step_price: i32?) -> Bool {
 }
 
 // Returns demand minus supply exactly.
-pub fn Survey.exact(self) -> LongLine {
-  var lines = @movers.map(mover => mover.line)
-  lines.push(Line { start: @level_excess, drop: 0, width: 1 })
-  LongLine.sum(lines)
-}
+pub fn Survey.exact(self) -> LongLine { LongLine.sum(@movers, @level_excess) }
 
 // Returns the sign of demand minus supply at the place.
 pub fn Survey.start_sign(self) -> Int { @excess.sign() else @exact().start.sign() }

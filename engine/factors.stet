@@ -1,0 +1,68 @@
+// Splits a width into two parts that have no common factor.
+
+import arrays
+import masks { bitmask_x64 }
+
+import ./line { Width }
+
+// `power * rest` is the width, and `inverse * rest` is 1 modulo `power`. `power` has the width's
+// largest prime factor, and any others that are too large to look for.
+pub data Split { power: Width, rest: Width, inverse: Int }
+
+// Multiplying a u32 by an odd prime's inverse modulo 2^32 divides it by that prime, if it's a
+// multiple. If it isn't, the product is above the limit.
+const odd_primes: List<Int> = primes_below(314)[1..].list()
+const inverses: [u32; 64] = arrays.filled_by(at => wrapping_inverse(u32(odd_primes[at])))
+const limits: [u32; 64] = arrays.filled_by(at => u32.max_value() / u32(odd_primes[at]))
+
+pub inline fn Split.new(width: Width) -> Split {
+  odd = width >> width.trailing_zeros()
+  var power = if odd == 1 { width } else { odd }
+  var factors = bitmask_x64(at => odd *% inverses[at] <= limits[at])
+  while factors != 0 {
+    decreases factors
+
+    at = masks.first_set_bit(factors)
+    var without = power *% inverses[at]
+    while without *% inverses[at] <= limits[at] { without = without *% inverses[at] }
+    power = if without == 1 { power } else { without }
+    factors = masks.clear_first_set_bit(factors)
+  }
+
+  rest = width / power
+  Split { power, rest, inverse: inverse_modulo(rest, power) }
+}
+
+// This is Euclid's algorithm. The numbers have no common factor, and the result is at most half of
+// the modulus in size, or else 1.
+inline fn inverse_modulo(number: Width, modulus: Width) -> Int {
+  var larger = u32(modulus), smaller = u32(number), larger_factor = 0, smaller_factor = 1
+  while smaller > 1 {
+    decreases smaller
+
+    quotient = Int(larger / smaller)
+    (larger, smaller) = (smaller, larger % smaller)
+    (larger_factor, smaller_factor) = (smaller_factor, larger_factor - quotient * smaller_factor)
+  }
+
+  smaller_factor
+}
+
+// Each of Newton's steps doubles the three bits that are right to begin with.
+fn wrapping_inverse(odd: u32) -> u32 {
+  var inverse = odd
+  for _ in 0..4 { inverse = inverse *% (2 -% odd *% inverse) }
+  inverse
+}
+
+pub fn primes_below(limit: Size) -> List<Int> {
+  var primes = List<Int>(), is_composite = List.filled(limit, false)
+  for number in 2..limit {
+    if is_composite[number] { continue }
+
+    primes.push(number)
+    for factor in number..=(limit - 1) / number { is_composite[number * factor] = true }
+  }
+
+  primes
+}

@@ -1,0 +1,132 @@
+// Rewrites a sum of lines as one whose widths share almost no factors, so that their product is
+// about as short as a common denominator can be. It needs no long integers.
+//
+// A fraction over 12 is one over 3 plus one over 4. So each line is split into a part over its
+// width's largest prime and a part over the rest, and parts over the same prime are added up.
+
+import ./factors { Split, primes_below }
+import ./line { Width }
+
+// The quantity `(start - drop * t) / width`, where either number may be negative.
+pub data Term { start: Int, drop: Int, width: Width }
+
+// Widths below this are split by a table. It's 256 KB, and covers slopes of 327 euros in cents.
+const table_size = 1 << 15
+
+// Each bin adds up the parts over one denominator. The first is for whole lots, then comes the
+// highest power below `table_size` of each prime, and then the other rests, from the smallest up.
+// For each width, `1 / width` is `to_power` over one bin's denominator plus `to_rest` over
+// another's.
+type Layout { denominators: List<Width>, first_rest_bin: Size, routes: List<Route> }
+type Route { power_bin: u16, rest_bin: u16, to_power: i16, to_rest: i16 }
+
+const layout = lay_out()
+
+fn lay_out() -> Layout {
+  var denominators: List<Width> = [1], bins = List.filled(table_size, u16(0))
+  for prime in primes_below(table_size) {
+    var power = 1
+    while power * prime < table_size {
+      power *= prime
+      bins[power] = u16(denominators.size)
+    }
+
+    denominators.push(u32(power))
+  }
+
+  first_rest_bin = denominators.size
+  splits = List.filled_by(table_size, width => Split(u32(max(width, 1))))
+  var is_rest = List.filled(table_size, false)
+  for split in splits { is_rest[split.rest] = true }
+  for rest in 2..table_size {
+    if is_rest[rest] and bins[rest] == 0 {
+      bins[rest] = u16(denominators.size)
+      denominators.push(u32(rest))
+    }
+  }
+
+  routes = splits.map(split => {
+    Split { power, rest, inverse } = split
+    Route {
+      power_bin: bins[power],
+      rest_bin: bins[rest],
+      to_power: i16(inverse * (denominators[bins[power]] / power)),
+      to_rest: i16((1 - inverse * rest) / power * (denominators[bins[rest]] / rest)),
+    }
+  })
+
+  Layout { denominators, first_rest_bin, routes }
+}
+
+// A term adds less than 2^31 to any bin, so this many can't overflow one.
+pub const most_terms = 1 << 31
+
+type Bin { start: Int = 0, drop: Int = 0 }
+
+// A sum of up to `most_terms` terms. `wide` has the parts whose denominators are too large for
+// bins.
+pub type Bins { bins: List<Bin>, wide: List<Term> = [] }
+
+pub fn Bins.new() -> Bins { Bins { bins: List.filled(layout.denominators.size, Bin {}) } }
+
+// The term's numbers have to be smaller in size than its width.
+pub inline fn Bins.add(edit self, term: Term) {
+  if term.width < table_size { @route(term) } else { @add_wide(term) }
+}
+
+inline fn Bins.route(edit self, term: Term) {
+  Route { power_bin, rest_bin, to_power, to_rest } = layout.routes[term.width]
+  @bins[power_bin].start += term.start * to_power
+  @bins[power_bin].drop += term.drop * to_power
+  @bins[rest_bin].start += term.start * to_rest
+  @bins[rest_bin].drop += term.drop * to_rest
+}
+
+simd fn Bins.add_wide(edit self, term: Term) {
+  var left = term
+  while left.width >= table_size {
+    Split { power, rest, inverse } = Split(left.width)
+    part = Term {
+      start: left.start * inverse % power,
+      drop: left.drop * inverse % power,
+      width: power,
+    }
+
+    if power < table_size { @route(part) } else { @wide.push(part) }
+
+    left = Term {
+      start: (left.start - part.start * rest) / power,
+      drop: (left.drop - part.drop * rest) / power,
+      width: rest,
+    }
+  }
+
+  @route(left)
+}
+
+// Gives the sum's terms. Only the wide ones may repeat a width, and they come in order of width.
+pub inline fn Bins.drain(take self, visit: fn(Term)) {
+  var bins = self
+  bins.split_rests()
+  for at, bin in bins.bins[..layout.first_rest_bin] {
+    if bin.start | bin.drop != 0 {
+      visit(Term { start: bin.start, drop: bin.drop, width: layout.denominators[at] })
+    }
+  }
+
+  bins.wide.sort_by_int(term => term.width)
+  for term in bins.wide { visit(term) }
+}
+
+// A rest's own rest is smaller, so going down empties each bin for good.
+fn Bins.split_rests(edit self) {
+  for at in reverse layout.first_rest_bin..@bins.size {
+    Bin { start, drop } = @bins[at]
+    if start | drop == 0 { continue }
+
+    width = layout.denominators[at]
+    @bins[0].start += start / width
+    @bins[0].drop += drop / width
+    @route(Term { start: start % width, drop: drop % width, width })
+  }
+}
