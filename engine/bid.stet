@@ -76,7 +76,15 @@ inline fn Bid.all_points(self) -> [Point] {
   }
 }
 
-internal fn Bid.middle_price(self) -> i32 { @all_points()[@all_points().size / 2].price }
+// Returns the price of the middle point, not counting repeats of the last.
+internal inline fn Bid.middle_price(self) -> i32 {
+  match @points {
+    :short(points) => points[points.count(point => point != points[few - 1]) / 2].price
+    :long(points) => points[points.size / 2].price
+  }
+}
+
+internal fn Bid.is_long(self) -> Bool { @points is :long(_) }
 internal fn Bid.ever_buys(self) -> Bool { @all_points()[0].lots > 0 }
 internal fn Bid.ever_sells(self) -> Bool { @all_points()[@all_points().size - 1].lots < 0 }
 
@@ -85,26 +93,46 @@ internal fn Bid.ever_sells(self) -> Bool { @all_points()[@all_points().size - 1]
 internal data Piece { from: Point, to: Point }
 
 // Returns the piece that covers this price.
-internal inline fn Bid.piece_at(self, price: i32) -> Piece {
+internal inline fn Bid.piece_at(self, price: i32) -> Piece { @nearest_piece(price).covering(price) }
+
+// Returns the two points around this price, or the bid's first or last two if it's beyond them.
+internal inline fn Bid.nearest_piece(self, price: i32) -> Piece {
   match @points {
-    :short(points) => piece_among(points, price)
-    :long(points) => piece_among(points, price)
+    :short(points) => nearest_among(points, price, 3)
+    :long(points) => nearest_among(points, price, 6)
   }
 }
 
-// Each `if` here chooses between two values, and needs no branch.
-inline fn piece_among(points: [Point], price: i32) -> Piece {
+// A bisection of at least `steps` steps. Spare ones change nothing, and cost less than a loop whose
+// length the processor can't predict.
+inline fn nearest_among(points: [Point], price: i32, steps: Int) -> Piece {
+  require points.size >= 2
+
   var at = 0, left = points.size - 1
-  while left > 1 {
+  while left > 1 << steps {
+    invariant 0 <= at and 1 <= left and at + left < points.size
     decreases left
 
-    half = left / 2
-    at += half * Int(points[at + half].price <= price)
-    left -= half
+    (at, left) = halve(points, price, at, left)
   }
 
-  from = points[at]
-  to = points[at + 1]
+  for _ in 0..steps {
+    invariant 0 <= at and 1 <= left and at + left < points.size
+
+    (at, left) = halve(points, price, at, left)
+  }
+
+  Piece { from: points[at], to: points[at + 1] }
+}
+
+inline fn halve(points: [Point], price: i32, at: Int, left: Int) -> (Int, Int) {
+  half = left >> 1
+  (if points[at + half].price <= price { at + half } else { at }, left - half)
+}
+
+// Turns the piece that's nearest to a price into the one that covers it. This needs no branch.
+internal inline fn Piece.covering(self, price: i32) -> Piece {
+  Piece { from, to } = self
   is_before = price < from.price
   is_after = price >= to.price
   beyond = if is_before { max(from.lots, 0) } else { min(to.lots, 0) }

@@ -9,6 +9,9 @@ import ./place { Place }
 
 const most_samples = 63
 
+// Aiming at the crossing can creep, as across a range that balances. So later probes just bisect.
+const most_aimed_probes = 16
+
 // This many F32s fill a vector.
 const row = 8
 
@@ -21,7 +24,7 @@ pub fn Start.new(bids: [Bid]) -> Start {
   count = min(bids.size, most_samples)
   prices = List.filled_by(count, at => bids[at * bids.size / count].middle_price()).sorted()
   spread = Int(prices[count * 3 / 4]) - prices[count / 4]
-  Start { price: prices[count / 2], stride: 1 + spread / count.isqrt() }
+  Start { price: prices[count / 2], stride: 1 + spread / 2 }
 }
 
 // Demand minus supply just above a price, and how much it falls in a tick along the slopes there.
@@ -32,35 +35,43 @@ pub fn last_covered_place(edit pieces: Pieces, first_stride: Int) -> Place {
   // The crossing is above `low`, and not above `high`. An end that hasn't been tried is infinite.
   var low = Estimate { price: Int(i32.min_value()) - 1, excess: F64.infinity(), fall: 0.0 }
   var high = Estimate { price: Int(i32.max_value()) + 1, excess: -F64.infinity(), fall: 0.0 }
-  var here = estimate(pieces), stride = first_stride
+  var here = estimate(pieces), stride = first_stride, probes = 0
   loop {
-    decreases high.price - low.price
-
     gap_before = high.price - low.price
-    if here.excess >= 0.0 { low = here } else { high = here }
+    is_low = here.excess >= 0.0
+    if is_low { low = here } else { high = here }
     if low.excess < low.fall { return Place(i32(low.price), :selling) }
 
     gap = high.price - low.price
     if gap == 1 { break }
 
-    var next = low.price + gap / 2
-    if not (low.excess - high.excess).is_finite() {
-      // Steps make the curve fall faster than its slopes alone, so a shorter move usually does.
-      reach = 1 + (0.7 * here.excess.abs() / here.fall).to_int_clamped(0, 1 << 33)
-      distance = if here.fall > 0.0 { min(reach, 4 * stride) } else { stride }
-      next = if here.excess >= 0.0 { here.price + distance } else { here.price - distance }
-      stride = min(4 * stride, 1 << 33)
-    } else if gap <= gap_before / 2 {
-      next = low.price + (F64(gap) * low.excess / (low.excess - high.excess)).to_int_clamped(0, gap)
+    var distance = gap / 2
+    if probes < most_aimed_probes {
+      if not (low.excess - high.excess).is_finite() {
+        distance = min(here.reach() * 2 / 3, stride)
+        stride *= 2
+      } else if gap <= gap_before / 2 {
+        share = here.excess.abs() / (low.excess - high.excess)
+        distance = (F64(gap) * share).to_int_clamped(0, gap)
+      }
+
+      distance = min(distance, here.reach())
     }
 
+    next = if is_low { here.price + distance } else { here.price - distance }
     here = here.moved(edit pieces, i32(next.clamp(low.price + 1, high.price - 1)))
+    probes += 1
   }
 
   // The steps at one price take demand from above supply to below it.
   price = i32(min(high.price, i32.max_value()))
   after = here.moved(edit pieces, price)
   Place(price, if after.excess + F64(buying_steps(pieces)) >= 0.0 { :both } else { :buying })
+}
+
+// Steps only add to the fall along the slopes, so the crossing is seldom more ticks away than this.
+fn Estimate.reach(self) -> Int {
+  if @fall > 0.0 { (@excess.abs() / @fall).to_int_clamped(1, 1 << 33) } else { 1 << 33 }
 }
 
 simd fn estimate(pieces: Pieces) -> Estimate {
@@ -110,8 +121,8 @@ simd fn buying_steps(pieces: Pieces) -> Int {
   var lots = 0
   price = pieces.price
   for number, block in pieces.blocks {
-    each_lane(bitmask_x64(lane => block.from_prices[lane] == price), lane => {
-      bid = pieces.bids.get(number * lanes + lane) else return
+    each_lane(block.used & bitmask_x64(lane => block.from_prices[lane] == price), lane => {
+      bid = pieces.bids[number * lanes + lane]
       lots += bid.line_from(Place(price, :both), block.piece(lane)).drop
     })
   }

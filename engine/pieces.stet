@@ -14,6 +14,9 @@ pub data Block {
   to_prices: [i32; lanes] = [i32.max_value(); lanes],
   from_lots: [i32; lanes] = [0; lanes],
   to_lots: [i32; lanes] = [0; lanes],
+  // These have a bit for each lane that has a bid, and for each that has a long one.
+  used: u64 = 0,
+  long: u64 = 0,
 }
 
 pub inline fn Block.piece(self, lane: Lane64) -> Piece {
@@ -37,9 +40,19 @@ pub type Pieces {
 }
 
 pub simd fn Pieces.new(bids: [Bid], price: i32) -> Pieces {
-  var blocks = List.filled(bids.size.ceil_div(lanes), Block {})
-  for number, edit block in blocks {
-    for lane, bid in bids.chunk_up_to(number, lanes) { block.put(lane, bid.piece_at(price)) }
+  var blocks = List<Block>()
+  blocks.reserve_exact(bids.size.ceil_div(lanes))
+  var block = Block {}
+  for some_bids in bids.chunks(lanes) {
+    if some_bids.size < lanes { block = Block {} }
+
+    block.used = u64.max_value() >> (lanes - some_bids.size)
+    var long: u64 = 0
+    for bid in reverse some_bids { long = long <<% 1 | u64(bid.is_long()) }
+    block.long = long
+    each_bid(block.used, long, lane => block.put(lane, some_bids[lane].nearest_piece(price)))
+    for lane in 0..lanes { block.put(lane, block.piece(lane).covering(price)) }
+    blocks.push(block)
   }
 
   Pieces { bids, blocks, price }
@@ -58,13 +71,21 @@ pub inline fn Pieces.move_and_report(edit self, price: i32, report: fn(Piece, Pi
       bitmask_x64(lane => block.from_prices[lane] > price)
     }
 
-    each_lane(passed, lane => {
-      bid = @bids.get(number * lanes + lane) else return
-      piece = bid.piece_at(price)
+    if passed == 0 { continue }
+
+    some_bids = @bids[number * lanes..]
+    each_bid(passed & block.used, block.long, lane => {
+      piece = some_bids[lane].piece_at(price)
       report(block.piece(lane), piece)
       block.put(lane, piece)
     })
   }
+}
+
+// Visits the short bids and then the long ones, so that the processor can predict which is next.
+inline fn each_bid(mask: u64, long: u64, visit: fn(Lane64)) {
+  each_lane(mask & ~long, visit)
+  each_lane(mask & long, visit)
 }
 
 pub simd fn Pieces.move_to(edit self, price: i32) {

@@ -27,6 +27,13 @@ test "a range that balances gives its middle, and a half rounds away from zero" 
   expect below.price == Fraction.of(-11, 2) and below.rounded_price == -6
 }
 
+test "the widest range that balances is crossed quickly" {
+  low = i32.min_value()
+  high = i32.max_value()
+  expect price([[(high, 5)], [(low, -5)], [(low, -1), (low, -1)], [(high, 1)]]) == "-1/2"
+  expect price([[(high, 5)], [(low, -2)], [(low, -3)]]) == "-1/2"
+}
+
 test "if nothing trades, the price is between the best buyer and the best seller" {
   expect price([[(10, 5)], [(2, 7)], [(30, -5)]]) == "20"
 }
