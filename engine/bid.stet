@@ -1,7 +1,7 @@
 // A bid's curve, and the quantity that it gives at each place.
 
 import ./line { Line }
-import ./place { Phase, Place }
+import ./place { Phase }
 
 // A price in ticks, and the lots that are wanted at it. Positive lots buy, and negative lots sell.
 pub data Point { price: i32, lots: i32 }
@@ -149,23 +149,20 @@ internal inline fn Piece.covering(self, price: i32) -> Piece {
   }
 }
 
-// Returns the bid's quantity on the way from `place` to the next one. `piece` is its piece there.
-internal inline fn Bid.line_from(self, place: Place, piece: Piece) -> Line {
-  Piece { from, to } = piece
-  price = place.price()
-  phase = place.phase()
-  if from.price == price and phase is not :selling { return @step(price, from.lots, phase) }
-  if from.lots == to.lots { return Line.level(from.lots) }
+// Returns the quantity on a sloping piece, as the price stays put or moves up one tick.
+internal inline fn Piece.slope_from(self, price: i32, is_moving: Bool) -> Line {
+  require @from.price <= price < @to.price
 
+  Piece { from, to } = self
   Line {
     start: Int(from.lots) * (Int(to.price) - price) + Int(to.lots) * (Int(price) - from.price),
-    drop: if phase is :selling { u32(Int(from.lots) - to.lots) } else { 0 },
+    drop: if is_moving { u32(Int(from.lots) - to.lots) } else { 0 },
     width: u32(Int(to.price) - from.price),
   }
 }
 
 // Returns one part of the step that ends at `least` lots: first what it sells, then what it buys.
-fn Bid.step(self, price: i32, least: i32, phase: Phase) -> Line {
+internal inline fn Bid.step(self, price: i32, least: i32, phase: Phase) -> Line {
   most = if price == i32.min_value() {
     max(@all_points()[0].lots, 0)
   } else {

@@ -1,6 +1,16 @@
+import ./pieces { Pieces }
+import ./place { Place }
+import ./survey { Survey }
+
 fn bid(points: [(i32, i32)]) -> Bid { Bid(points.map(((price, lots)) => Point { price, lots })) }
 
-fn Bid.line_at(self, place: Place) -> Line { @line_from(place, @piece_at(place.price())) }
+// Returns the bid's quantity on the way from `place` to the next one, as a survey finds it.
+fn Bid.line_at(self, place: Place) -> Line {
+  bids = [self]
+  var pieces = Pieces(bids, 0)
+  found = Survey(edit pieces, place)
+  found.movers.first()?.line else Line.level(i32(found.levels[0]))
+}
 
 test "points that are missing or out of line are refused" {
   expect bid([]) fails :no_points

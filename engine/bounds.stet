@@ -22,15 +22,18 @@ pub fn Bounds.whole(lots: Int) -> Bounds {
   Bounds { low: i128(lots) * one, high: i128(lots) * one }
 }
 
-// Returns the tightest bounds on `numerator / width` lots.
+// Returns the tightest bounds on `numerator / width` lots, which has to fit an i32.
 pub inline fn Bounds.ratio(numerator: Int, width: Width) -> Bounds {
+  require -Int(width) <= numerator >> 31 < width
+
   claim result.holds(numerator, width)
   claim result.high - result.low <= 1
 
-  // Two 64-bit divisions are much faster than one of 128 bits.
-  scaled_rest = u64(numerator.floor_mod(width)) * one
-  low = i128(numerator.floor_div(width)) * one + scaled_rest / width
-  Bounds { low, high: low + Int(scaled_rest % width != 0) }
+  // With 2^31 lots added, it takes one unsigned division, whose quotient fits in 64 bits.
+  raised = u64(i128(numerator) + (Int(width) << 31))
+  (quotient, rest) = (raised >> fraction_bits).div_wide(u64(u32.wrap(raised)) * one, width)
+  low = i128(quotient) - (1 << 63)
+  Bounds { low, high: low + Int(rest != 0) }
 }
 
 pub fn Bounds.plus(self, other: Bounds) -> Bounds {

@@ -123,7 +123,7 @@ simd fn buying_steps(pieces: Pieces) -> Int {
   for number, block in pieces.blocks {
     each_lane(block.used & bitmask_x64(lane => block.from_prices[lane] == price), lane => {
       bid = pieces.bids[number * lanes + lane]
-      lots += bid.line_from(Place(price, :both), block.piece(lane)).drop
+      lots += bid.step(price, block.from_lots[lane], :both).drop
     })
   }
 

@@ -2,7 +2,6 @@
 // bounds are tried first, and the fraction isn't even worked out until something needs it.
 
 import big { Integer }
-import hint
 
 import ./bounds { Bounds, fraction_bits }
 import ./fraction { Fraction }
@@ -12,8 +11,18 @@ import ./mover { Mover }
 import ./survey { Survey }
 
 // How far along their lines the bids balance, which is at least 0 and less than 1. Its first 64
-// binary digits are from `low` to `high`.
-pub type Share { survey: read Survey, low: u64, high: u64, known: Fraction? = none }
+// binary digits are from `low` to `high`. The bounds on any mover's quantity are at most `slack`
+// apart, and those on a sum of n of them at most `slack + n * rounding_slack`.
+pub type Share {
+  survey: read Survey,
+  low: u64,
+  high: u64,
+  pub readonly slack: Size,
+  known: Fraction? = none,
+}
+
+// The units that rounding may add to the gap between a quantity's bounds.
+pub const rounding_slack = 5
 
 // A line's value at a Share.
 pub data Quantity { line: Line, bounds: Bounds }
@@ -24,9 +33,11 @@ pub fn Share.new(survey: read Survey) -> Share {
 
   // Both are cut to 62 bits, and rounded outward.
   cut = u64(fall.high >> 62).bit_width()
-  low = digits(max(excess.low, 0) >> cut, (fall.high >> cut) + 1)
+  most_fall = (fall.high >> cut) + 1
+  low = digits(max(excess.low, 0) >> cut, most_fall)
   high = digits((excess.high >> cut) + 1, fall.low >> cut)
-  Share { survey, low, high }
+  slack = Int(u64(most_fall).mul_high(high - low) + 1) << cut
+  Share { survey, low, high, slack: slack + rounding_slack }
 }
 
 // Returns the first 64 binary digits of `part / whole`, or all ones if that's 1 or more.
@@ -43,24 +54,26 @@ pub fn Share.exact(edit self) -> edit Fraction {
   @known else panic("it has just been worked out")
 }
 
-pub inline fn Share.quantity(self, mover: Mover) -> Quantity {
+pub fn Share.quantity(self, mover: Mover) -> Quantity {
   // The digits that are cut from the fall, the share and their product each cost at most one unit.
   low = i128(mover.start) - mover.fall.mul_high(@high) - 3
   high = i128(mover.start) - mover.fall.mul_high(@low) + 1
   Quantity { line: mover.line, bounds: Bounds { low, high } }
 }
 
-// Returns the quantity's whole lots, rounded down.
-pub inline fn Share.floor(edit self, quantity: Quantity) -> Int {
-  guess = Int(quantity.bounds.high >> fraction_bits)
-  if quantity.bounds.minus(Bounds.whole(guess)).sign() == 1 { return guess }
-
-  hint.cold_path()
-  @exact_floor(quantity.line, guess)
+// Returns the upper bound alone, which for a bid's quantity fits an Int. What's dropped may not, so
+// it's taken off in halves. Narrowing an i128 would cost a branch on whether the bid buys.
+pub inline fn Share.most(self, mover: Mover) -> Int {
+  dropped = mover.fall.mul_high(@low)
+  mover.start + 1 - Int(dropped / 2) - Int(dropped - dropped / 2)
 }
 
-fn Share.exact_floor(edit self, line: Line, at_most: Int) -> Int {
-  var lots = at_most
+// Returns the mover's whole lots, rounded down.
+pub fn Share.floor(edit self, mover: Mover) -> Int {
+  Quantity { line, bounds } = @quantity(mover)
+  var lots = Int(bounds.high >> fraction_bits)
+  if bounds.minus(Bounds.whole(lots)).sign() == 1 { return lots }
+
   while @exact_sign(line.start - i128(lots) * line.width, line.drop) < 0 { lots -= 1 }
   lots
 }

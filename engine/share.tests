@@ -21,7 +21,7 @@ fn survey_of(lines: [Line]) -> Survey {
 fn share_of(take exact: Fraction, survey: read Survey) -> Share {
   scaled = exact.numerator.shl(64).div_rounded(exact.denominator, :floor)?.to_i128()
     else panic("a share is less than 1")
-  Share { survey, low: u64(scaled), high: u64(scaled), known: exact }
+  Share { survey, low: u64(scaled), high: u64(scaled), slack: rounding_slack, known: exact }
 }
 
 // Returns a fraction that's `nudge` parts in 10^40 from a third, which its digits can't show.
@@ -67,14 +67,29 @@ test "a share that comes from a survey's bounds holds each quantity" (
   survey = survey_of(lines)
   var share = Share(survey)
   exact = copy share.exact()
-  for mover in survey.movers { expect_held(share.quantity(mover).bounds, mover.line, exact) }
+  var gaps = i128(0)
+  for mover in survey.movers {
+    bounds = share.quantity(mover).bounds
+    expect_held(bounds, mover.line, exact)
+    expect bounds.high - bounds.low <= share.slack
+    if bounds.high >= Int.min_value() { expect share.most(mover) == bounds.high }
+    gaps += bounds.high - bounds.low
+  }
+
+  expect gaps <= share.slack + lines.size * rounding_slack
+}
+
+test "the steepest bid's upper bound fits an Int all the way down" {
+  survey = survey_of([Line { start: i32.max_value(), drop: u32.max_value(), width: 1 }])
+  share = share_of(Fraction.of(each(0, 1, Int.max_value() - 1), Int.max_value()), survey)
+  expect share.most(survey.movers[0]) == share.quantity(survey.movers[0]).bounds.high
 }
 
 test "a quantity that's a hair from a whole lot is rounded down correctly" {
   (nudge, expected) = each((-1, 2), (0, 2), (1, 1))
   survey = survey_of([Line { start: 15, drop: 3, width: 7 }])  // This is 2 at a third.
   var share = share_of(near_a_third(nudge), survey)
-  expect share.floor(share.quantity(survey.movers[0])) == expected
+  expect share.floor(survey.movers[0]) == expected
 }
 
 test "quantities that are a hair apart are told apart" {

@@ -15,7 +15,6 @@ pub data Survey {
   // The sum of all the levels, and of those that buy.
   level_excess: Int,
   level_bought: Int,
-  // These are in the order of the bids.
   movers: List<Mover>,
   // Demand minus supply at the place, and how much that falls on the way to the next.
   excess: Bounds,
@@ -24,34 +23,30 @@ pub data Survey {
 
 pub simd fn Survey.new(edit pieces: Pieces, place: Place) -> Survey {
   pieces.move_to(place.price())
-  step_price = if place.phase() is :selling { none } else { some(place.price()) }
 
   var levels = List<Int>(), level_excess = 0, level_bought = 0, mover_count = 0
   levels.reserve_exact(pieces.blocks.size * lanes)
   for block in pieces.blocks {
+    var row = [0; lanes], excess = 0, bought = 0
     for lane in 0..lanes {
-      moves = is_mover(block, lane, step_price)
-      lots = if moves { 0 } else { block.from_lots[lane] }
-      levels.push(lots)
-      level_excess += lots
-      level_bought += max(lots, 0)
-      mover_count += Int(moves)
+      lots = if slopes(block, lane) | steps(block, lane, place) { 0 } else { block.from_lots[lane] }
+      row[lane] = lots
+      excess += lots
+      bought += max(lots, 0)
     }
+
+    levels.extend(row)
+    level_excess += excess
+    level_bought += bought
+    mover_count += bitmask_x64(lane => slopes(block, lane) | steps(block, lane, place)).count_ones()
   }
 
   levels.truncate(pieces.bids.size)
-
-  var movers = List<Mover>(), excess = i128(level_excess) * one, fall = i128(0)
-  movers.reserve_exact(mover_count)
-  for number, block in pieces.blocks {
-    each_lane(bitmask_x64(lane => is_mover(block, lane, step_price)), lane => {
-      at = number * lanes + lane
-      bid = pieces.bids.get(at) else return
-      mover = Mover(at, bid.line_from(place, block.piece(lane)))
-      excess += mover.start
-      fall += mover.fall
-      movers.push(mover)
-    })
+  movers = find_movers(pieces, place, mover_count)
+  var excess = i128(level_excess) * one, fall = i128(0)
+  for mover in movers {
+    excess += mover.start
+    fall += mover.fall
   }
 
   Survey {
@@ -65,9 +60,34 @@ pub simd fn Survey.new(edit pieces: Pieces, place: Place) -> Survey {
   }
 }
 
-inline fn is_mover(block: Block, lane: Lane64, step_price: i32?) -> Bool {
-  may_step = (step_price is not none) & (block.from_prices[lane] == (step_price else 0))
-  may_step | (block.from_lots[lane] != block.to_lots[lane])
+simd fn find_movers(pieces: Pieces, place: Place, count: Size) -> List<Mover> {
+  var movers = List<Mover>()
+  movers.reserve_exact(count)
+  price = place.price()
+  is_moving = place.phase() is :selling
+  for number, block in pieces.blocks {
+    first = number * lanes
+    stepping = block.used & bitmask_x64(lane => steps(block, lane, place))
+    each_lane(bitmask_x64(lane => slopes(block, lane)) & ~stepping, lane => {
+      movers.push(Mover(first + lane, block.piece(lane).slope_from(price, is_moving)))
+    })
+
+    each_lane(stepping, lane => {
+      step = pieces.bids[first + lane].step(price, block.from_lots[lane], place.phase())
+      movers.push(Mover(first + lane, step))
+    })
+  }
+
+  movers
+}
+
+inline fn slopes(block: Block, lane: Lane64) -> Bool {
+  block.from_lots[lane] != block.to_lots[lane]
+}
+
+// Whether the bid has a point at the place's price, and the way to the next place is along steps.
+inline fn steps(block: Block, lane: Lane64, place: Place) -> Bool {
+  (place.phase() is not :selling) & (block.from_prices[lane] == place.price())
 }
 
 // Returns demand minus supply exactly.
