@@ -2,6 +2,8 @@
 
 import big { Integer }
 
+import ./gcd { gcd }
+
 // A fraction in lowest terms, with a positive denominator, so `==` compares values.
 pub type Fraction { pub readonly numerator: Integer, pub readonly denominator: Integer }
   where denominator.sign() > 0
@@ -19,7 +21,7 @@ pub Fraction is Shown {
 pub fn Fraction.new(numerator: Integer, denominator: Integer) -> Fraction {
   require denominator.sign() > 0
 
-  common = numerator.magnitude.gcd(denominator.magnitude).to_integer()
+  common = gcd(numerator.magnitude, denominator.magnitude).to_integer()
   Fraction {
     numerator: quotient(numerator, common, :down),
     denominator: quotient(denominator, common, :down),
