@@ -36,37 +36,39 @@ pub type Bid { points: Points }
 // is a limit order.
 pub inline fn Bid.new(points: [Point]) -> Bid fails BidError {
   if points.is_empty() { fail :no_points }
+
   if points.size > few {
-    if not is_long_bid_in_line(points) { fail first_fault(points) }
+    if has_fault(points) {
+      for at in 1..points.size { check_order(points[at - 1], points[at], at) }
+    }
+
     return Bid { points: :long(copy points) }
   }
 
-  var padded = [points[0]; few]
-  for at in 1..few { padded[at] = points[min(at, points.size - 1)] }
-  if not is_in_line(padded) { fail first_fault(points) }
+  var padded = [points[0]; few], previous = points[0]
+  for at in 1..few {
+    point = points[min(at, points.size - 1)]
+    check_order(previous, point, at)
+    (padded[at], previous) = (point, point)
+  }
+
   Bid { points: :short(padded) }
 }
 
+inline fn check_order(previous: Point, point: Point, at: Int) fails BidError {
+  if point.price < previous.price { fail :price_falls(at) }
+  if point.lots > previous.lots { fail :lots_rise(at) }
+}
+
 // This doesn't stop at a fault, so that it can test many points at once.
-inline fn is_in_line(points: [Point]) -> Bool {
+simd fn has_fault(points: [Point]) -> Bool {
   var faults: u32 = 0
   for at in 1..points.size {
     faults |= u32(points[at].price < points[at - 1].price)
     faults |= u32(points[at].lots > points[at - 1].lots)
   }
 
-  faults == 0
-}
-
-simd fn is_long_bid_in_line(points: [Point]) -> Bool { is_in_line(points) }
-
-fn first_fault(points: [Point]) -> BidError {
-  for at in 1..points.size {
-    if points[at].price < points[at - 1].price { return :price_falls(at) }
-    if points[at].lots > points[at - 1].lots { return :lots_rise(at) }
-  }
-
-  panic("some point is out of line")
+  faults != 0
 }
 
 inline fn Bid.all_points(self) -> [Point] {

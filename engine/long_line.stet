@@ -25,6 +25,7 @@ const run_size = 16
 pub simd fn LongLine.sum(movers: [Mover], lots: Int = 0) -> LongLine {
   var packer = Packer { start: lots }
   for mover in movers {
+    partial_fractions.prefetch(mover.line.width)
     packer.start += mover.start >> fraction_bits
     packer.drop += mover.fall >> fraction_bits
   }

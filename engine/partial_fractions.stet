@@ -69,6 +69,9 @@ pub type Bins { bins: List<Bin>, wide: List<Term> = [] }
 
 pub fn Bins.new() -> Bins { Bins { bins: List.filled(layout.denominators.size, Bin {}) } }
 
+// Starts to load what `add` will need for this width, which is seldom in the cache.
+pub inline fn prefetch(width: Width) { layout.routes.prefetch(width) }
+
 // The term's numbers have to be smaller in size than its width.
 pub inline fn Bins.add(edit self, term: Term) {
   if term.width < table_size { @route(term) } else { @add_wide(term) }
