@@ -73,6 +73,8 @@ pub fn award(survey: Survey, edit share: Share, edit awards: [Int]) -> Int {
 
   missing = [more_bought - (raised - sellers_raised), less_sold - sellers_raised]
   for side in [buyers, sellers] {
+    if missing[side] == 0 { continue }
+
     var doubts = List<Remainder>()
     for at in in_doubt {
       if remainders.estimates[at].side != side { continue }

@@ -24,7 +24,9 @@ pub fn Start.new(bids: [Bid]) -> Start {
   count = min(bids.size, most_samples)
   prices = List.filled_by(count, at => bids[at * bids.size / count].middle_price()).sorted()
   spread = Int(prices[count * 3 / 4]) - prices[count / 4]
-  Start { price: prices[count / 2], stride: 1 + spread / 2 }
+
+  // If many bids step at the middle price, starting just below it saves passing them twice.
+  Start { price: i32(max(prices[count / 2] - Int(1), i32.min_value())), stride: 1 + spread / 2 }
 }
 
 // Demand minus supply just above a price, and how much it falls in a tick along the slopes there.
@@ -65,8 +67,8 @@ pub fn last_covered_place(edit pieces: Pieces, first_stride: Int) -> Place {
 
   // The steps at one price take demand from above supply to below it.
   price = i32(min(high.price, i32.max_value()))
-  after = here.moved(edit pieces, price)
-  Place(price, if after.excess + F64(buying_steps(pieces)) >= 0.0 { :both } else { :buying })
+  pieces.move_to(price)
+  Place(price, if high.excess + F64(buying_steps(pieces)) >= 0.0 { :both } else { :buying })
 }
 
 // Steps only add to the fall along the slopes, so the crossing is seldom more ticks away than this.

@@ -35,7 +35,10 @@ pub simd fn LongLine.sum(movers: [Mover], lots: Int = 0) -> LongLine {
   } else {
     for part in movers.chunks(most_terms) {
       var bins = Bins()
-      for mover in part { bins.add(fractional_part(mover)) }
+      for mover in part {
+        if mover.line.width > 1 { bins.add(fractional_part(mover)) }
+      }
+
       bins.drain(term => packer.add(term))
     }
   }
