@@ -29,7 +29,7 @@ pub data Outcome {
 // Runs the auction.
 pub fn clear(bids: [Bid]) -> Outcome fails ClearError {
   // Every bid has an award, and lots bought equal lots sold.
-  tested claim if succeeds { result.awards.size == bids.size and result.awards.sum() == 0 }
+  claim if succeeds { result.awards.size == bids.size and result.awards.sum() == 0 }
 
   var found = search.find_crossing(bids)
   var awards = found.survey.levels.take()

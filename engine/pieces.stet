@@ -37,7 +37,7 @@ pub type Pieces {
   pub readonly bids: [Bid],
   pub readonly blocks: List<Block>,
   pub readonly price: i32,
-}
+} where bids.size <= blocks.size * lanes
 
 pub simd fn Pieces.new(bids: [Bid], price: i32) -> Pieces {
   var blocks = List<Block>()

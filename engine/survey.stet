@@ -22,26 +22,27 @@ pub data Survey {
 }
 
 pub simd fn Survey.new(edit pieces: Pieces, place: Place) -> Survey {
+  claim result.levels.size == pieces.bids.size and result.levels.sum() == result.level_excess
+
   pieces.move_to(place.price())
 
-  var levels = List<Int>(), level_excess = 0, level_bought = 0, mover_count = 0
+  var levels = List<Int>(), level_bought = 0, mover_count = 0
   levels.reserve_exact(pieces.blocks.size * lanes)
   for block in pieces.blocks {
-    var row = [0; lanes], excess = 0, bought = 0
+    var row = [0; lanes], bought = 0
     for lane in 0..lanes {
       lots = if slopes(block, lane) | steps(block, lane, place) { 0 } else { block.from_lots[lane] }
       row[lane] = lots
-      excess += lots
       bought += max(lots, 0)
     }
 
     levels.extend(row)
-    level_excess += excess
     level_bought += bought
     mover_count += bitmask_x64(lane => slopes(block, lane) | steps(block, lane, place)).count_ones()
   }
 
   levels.truncate(pieces.bids.size)
+  level_excess = levels.sum()
   movers = find_movers(pieces, place, mover_count)
   var excess = i128(level_excess) * one, fall = i128(0)
   for mover in movers {

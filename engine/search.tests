@@ -1,0 +1,31 @@
+import random
+
+import /bench/market
+import /tests/plain/odd_books
+
+fn has_both_sides(bids: [Bid]) -> Bool {
+  bids.any(bid => bid.ever_buys()) and bids.any(bid => bid.ever_sells())
+}
+
+test "a wrong guess finds the same crossing" (seed: Int, size: u8, wild: Place, miss: i8) {
+  var rng = random.new(seed)
+  bids = odd_books.draw(edit rng, size).map(points => Bid(points))
+  if not has_both_sides(bids) { return }
+
+  right = find_crossing(bids).survey
+  lowest = Place(i32.min_value(), :buying)
+  highest = Place(i32.max_value(), :selling)
+  near = Place { index: (right.place.index + miss).clamp(lowest.index, highest.index) }
+  for guessed in [wild, near, lowest, highest] {
+    var pieces = Pieces(bids, wild.price())
+    expect last_place_with(0, guessed, edit pieces) == right
+  }
+}
+
+test "the guess is right in an ordinary market" {
+  var rng = random.new(each(0..10))
+  bids = List.filled_by(1_000, _ => Bid(market.draw_bid(edit rng)))
+  start = Start(bids)
+  var pieces = Pieces(bids, start.price)
+  expect guess.last_covered_place(edit pieces, start.stride) == find_crossing(bids).survey.place
+}
