@@ -28,6 +28,16 @@ type Points = short([Point; few]) | long(List<Point>)
 
 // One bidder's curve. Make it once, and use it in any number of auctions.
 pub type Bid { points: Points }
+  claim match @points {
+    :short(points) => is_in_line(points)
+    :long(points) => points.size > few and is_in_line(points)
+  }
+
+spec fn is_in_line(points: [Point]) -> Bool {
+  every at in 1..points.size {
+    points[at - 1].price <= points[at].price and points[at - 1].lots >= points[at].lots
+  }
+}
 
 // Joins the points by straight lines. From each point to the next, the price can't fall and the
 // lots can't rise. Two points at one price make a step.
@@ -62,8 +72,12 @@ inline fn check_order(previous: Point, point: Point, at: Int) fails BidError {
 
 // This doesn't stop at a fault, so that it can test many points at once.
 simd fn has_fault(points: [Point]) -> Bool {
+  claim result or is_in_line(points)
+
   var faults: u32 = 0
   for at in 1..points.size {
+    invariant faults != 0 or is_in_line(points[..min(at, points.size)])
+
     faults |= u32(points[at].price < points[at - 1].price)
     faults |= u32(points[at].lots > points[at - 1].lots)
   }
