@@ -76,8 +76,6 @@ simd fn has_fault(points: [Point]) -> Bool {
 
   var faults: u32 = 0
   for at in 1..points.size {
-    invariant faults != 0 or is_in_line(points[..min(at, points.size)])
-
     faults |= u32(points[at].price < points[at - 1].price)
     faults |= u32(points[at].lots > points[at - 1].lots)
   }

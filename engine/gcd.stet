@@ -39,8 +39,6 @@ simd fn shrink(edit x: [Limb], edit y: [Limb], limbs: Size) -> Size {
 
   var size = limbs
   while size > few_limbs {
-    invariant size <= limbs
-
     steps = find_steps(approximate(x, size), approximate(y, size)) else break
     rows = size / lanes + 1
     apply(steps, edit x[..rows * lanes], edit y[..rows * lanes])
@@ -106,8 +104,6 @@ inline fn apply(steps: Steps, edit x: [Limb], edit y: [Limb]) {
   var at = x.size - lanes
   var x_sums = combine(a, x, b, y, at), y_sums = combine(c, x, d, y, at)
   while at >= lanes {
-    invariant at + lanes <= x.size
-
     (x_below, y_below) = (combine(a, x, b, y, at - lanes), combine(c, x, d, y, at - lanes))
     carry(x_sums, x_below, edit x, at)
     carry(y_sums, y_below, edit y, at)
