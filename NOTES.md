@@ -19,7 +19,7 @@ SPEC.md is silent on these. Each has the answer that the package gives today.
 2. Lots bought always equal lots sold.
 3. Each award is less than one lot from the bid's exact quantity, so a whole quantity is never changed.
 4. The order of the bids never changes the price.
-5. A quick comparison is trusted only when its bounds exclude a tie.
+5. A quick comparison is trusted only when its bounds exclude a tie. Floats only guess.
 6. Nobody buys above their last price or sells below their first.
 
 ## Other rules

@@ -44,35 +44,47 @@ can, pro rata. On each side, the largest remainders are rounded away from zero u
 reached, and in a tie the earlier bid trades more. Those ties are all that the bids' order decides.
 
 ## How it works, and how fast
-A bisection adds up lower and upper bounds on demand minus supply in 128-bit fixed point. It turns
-to long integers only where those bounds allow a tie, and to solve the last segment. Awards are
-rounded in the same way, by bounds first.
+Floats guess where the bids cross, and decide nothing. Lower and upper bounds on demand minus
+supply, in 128-bit fixed point, then bracket the crossing, and the search moves on if the guess was
+wrong. It turns to long integers only where those bounds allow a tie, and to solve the last segment
+of a slope. Awards are rounded in the same way, by bounds first.
 
-These are typical times for `clear` on one core of a shared server, from bench/main.stet:
+Slopes are added up as partial fractions, which keeps their common denominator short. That uses a
+constant table of 256 KB. The package runs on one thread, and keeps nothing between calls.
+
+These times are for one core of a shared server, and can double when it's busy. bench/replay.stet
+replays a month: 744 auctions of 5,000 bids, each made, cleared, and cleared again with one bid
+changed. That takes **0.32 s**, in a process of 1.9 MB. An auction of two bids takes about 1 µs
+(bench/tiny.stet), and these are times for `clear` alone (bench/main.stet):
 
 | Book | 5,000 bids | 100,000 bids |
 |-|-:|-:|
-| 64 points a bid, as in a day-ahead market | 5 ms | 0.3 s |
-| One long slope a bid, all across the crossing | 6 ms | 0.2 s |
-| The same, with the largest prices and lots | 25 ms | 4 s |
-| Equal steps, so every remainder ties | 0.3 ms | 7 ms |
+| 64 points a bid, as in a day-ahead market | 0.4 ms | 30 ms |
+| One long slope a bid, all across the crossing | 1.1 ms | 35 ms |
+| The same, with the largest prices and lots | 6 ms | 1.5 s |
+| Equal steps, so every remainder ties | 0.2 ms | 9 ms |
 
 In the third row the price's denominator has 100,000 and 1,600,000 bits. Putting it in lowest terms
 takes time that grows with the square of its length.
 
 ## What's proved
 - Whenever `clear` returns, every bid has an award, and lots bought equal lots sold.
+- From each point of a `Bid` to the next, the price doesn't fall and the lots don't rise.
 - Bounds give a sign only if they exclude a tie, and that sign is right for any fraction that they
-  hold. The bounds on a ratio hold it, and adding or subtracting bounds keeps that so.
+  hold. The bounds on a ratio of lots that fits an `i32` hold it, and adding or subtracting bounds
+  keeps that so.
 
 ## What's only tested
-- The price is exact, and the order of the bids changes neither it nor the volume.
+- The price is exact and in lowest terms, and the order of the bids changes neither it nor the volume.
 - Each award is less than one lot from its exact quantity, and follows the rounding rules above.
 - Nobody buys above their last price or sells below their first.
-- The bounds on a quantity at the crossing hold it, and the search and the rounding use bounds only
-  as the proofs assume.
+- The bounds on a quantity at the crossing hold it, and the search and the rounding trust bounds
+  only when they exclude a tie. Rounding compares most remainders by its own allowance for error,
+  and not through the proved sign.
+- A wrong guess changes no answer.
 - `Bid` and `clear` accept all that they should, and don't panic.
 
 The tests compare random books with a plain model in exact fractions, try crossings a hair from a
-corner, and check books of 5,000 bids in long integers. Overflow is checked at run time wherever it
-isn't proved away, so it would panic and not give a wrong answer.
+corner, and check books of 5,000 bids in long integers. They also compare every answer and refusal
+with those of the plain engine in tests/plain, on day-ahead books and odd ones. Overflow is checked
+at run time wherever it isn't proved away, so it would panic and not give a wrong answer.

@@ -1,4 +1,4 @@
-// Fixed-point lower and upper bounds, and the one rule for when they may be trusted.
+// Fixed-point lower and upper bounds, and the rule for when they may be trusted.
 
 import ./line { Width }
 
@@ -44,8 +44,8 @@ pub fn Bounds.minus(self, other: Bounds) -> Bounds {
   Bounds { low: @low - other.high, high: @high - other.low }
 }
 
-// Returns the number's sign, as -1 or 1, or none if it might be zero. Every quick comparison goes
-// through here, and its caller turns to exact arithmetic on none.
+// Returns the number's sign, as -1 or 1, or none if it might be zero. Its callers turn to exact
+// arithmetic on none.
 pub fn Bounds.sign(self) -> Int? {
   claim (result is none) == @holds(0, 1)
   claim if result is some(sign) { sign == 1 or sign == -1 }
