@@ -3,7 +3,6 @@
 // Sellers' lots are negative, so rounding up means that they sell less. Counting the remainders in
 // bins shows roughly where each side's cutoff is, and only those near it have to be put in order.
 
-import hint
 import sorted
 
 import ./bounds { Bounds, fraction_bits, one }
@@ -78,8 +77,6 @@ simd fn round_down(movers: [Mover], edit share: Share, edit awards: [Int]) -> Re
     most = share.most(mover)
     var lots = most >> fraction_bits, rest = most & (one - 1)
     if rest <= share.slack {
-      hint.cold_path()
-
       // The quantity may be below these lots, and then its remainder is all but a whole lot.
       floor = share.floor(mover)
       if floor < lots { (lots, rest) = (floor, one - 1) }

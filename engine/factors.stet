@@ -1,6 +1,5 @@
 // Splits a width into two parts that have no common factor.
 
-import arrays
 import masks { bitmask_x64 }
 
 import ./line { Width }
@@ -11,9 +10,15 @@ pub data Split { power: Width, rest: Width, inverse: Int }
 
 // Multiplying a u32 by an odd prime's inverse modulo 2^32 divides it by that prime, if it's a
 // multiple. If it isn't, the product is above the limit.
-const odd_primes: List<Int> = primes_below(314)[1..].list()
-const inverses: [u32; 64] = arrays.filled_by(at => wrapping_inverse(u32(odd_primes[at])))
-const limits: [u32; 64] = arrays.filled_by(at => u32.max_value() / u32(odd_primes[at]))
+const inverses = for_odd_primes(wrapping_inverse)
+const limits = for_odd_primes(prime => u32.max_value() / prime)
+
+// Returns a value for each of the first 64 odd primes.
+fn for_odd_primes(value: fn(u32) -> u32) -> [u32; 64] {
+  var values = [u32(0); 64]
+  for at, prime in primes_below(314)[1..] { values[at] = value(u32(prime)) }
+  values
+}
 
 pub inline fn Split.new(width: Width) -> Split {
   odd = width >> width.trailing_zeros()
