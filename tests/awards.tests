@@ -47,3 +47,13 @@ test "the volume may be more than any one bid can hold" {
   outcome = clear([[(1, high)], [(1, high)], [(0, i32.min_value())], [(0, i32.min_value())]])
   expect outcome.volume == 2 * Int(high) and outcome.awards == [high, high, -high, -high]
 }
+
+test "a quantity that's a hair below a whole lot is told from it on the shallowest slopes" {
+  outcome = clear([
+    [(-2_147_483_643, 4), (2_147_483_645, -2)],
+    [(-2_147_483_644, 3), (2_147_483_645, -1)],
+    [(-2_147_483_648, 2), (2_147_483_647, 0)],
+  ])
+
+  expect outcome.awards == [-1, 0, 1] and outcome.volume == 1
+}

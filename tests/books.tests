@@ -40,3 +40,17 @@ pub fn draw_book(edit rng: Rng, size: Size, prices: Scale, lots: Scale) -> List<
 
   book
 }
+
+// Draws slopes of a few lots across almost every price. In a tick they fall by about as much as the
+// bounds round off, and they cross near 0, where each is a hair from a whole number of half lots.
+pub fn draw_shallow_book(edit rng: Rng, size: Size) -> List<Curve> {
+  var half_lots = List.filled_by(size - 1, _ => rng.below(3) - 1)
+  half_lots.push(-half_lots.sum())
+  half_lots.map(halves => {
+    first = halves.floor_div(2) + 1 + rng.below(3)
+    [
+      (i32.min_value() + i32(rng.below(6)), i32(first)),
+      (i32.max_value() - i32(rng.below(6)), i32(halves - first)),
+    ]
+  })
+}
