@@ -27,7 +27,7 @@ pub inline fn Bounds.ratio(numerator: Int, width: Width) -> Bounds {
   require -Int(width) <= numerator >> 31 < width
 
   claim result.holds(numerator, width)
-  claim result.high - result.low <= 1
+  claim result.high - result.low <= 1 and numerator * one < (result.low + 1) * width
 
   // With 2^31 lots added, it takes one unsigned division, whose quotient fits in 64 bits.
   raised = u64(i128(numerator) + (Int(width) << 31))

@@ -1,14 +1,48 @@
 // A bid that's on a slope or a step, and so may not have a whole number of lots.
 
-import ./bounds { Bounds, fraction_bits }
-import ./line { Line }
+import ./bounds { Bounds, fraction_bits, one }
+import ./grains { lot, lot_over }
+import ./line { Line, Width }
 
 // `start` is the line's first quantity and `fall` is how far it falls, both in the units of bounds
 // and rounded down.
-pub data Mover { bid: Size, line: Line, start: Int, fall: u64 }
+pub type Mover {
+  pub readonly bid: Size,
+  pub readonly line: Line,
+  pub readonly start: Int,
+  pub readonly fall: u64,
+}
+  claim is_rounded_down(@start, @line.start, @line.width)
+  claim is_rounded_down(@fall, @line.drop, @line.width)
+
+// Whether `numerator / denominator` lots, in the units of bounds, round down to `units`.
+pub spec fn is_rounded_down(units: Int, numerator: Int, denominator: Int) -> Bool {
+  opaque
+
+  units * denominator <= numerator * one < (units + 1) * denominator
+}
 
 // The line has to start at a quantity that fits an i32, as every bid's does.
 pub inline fn Mover.new(bid: Size, line: Line) -> Mover {
+  claim result.bid == bid and result.line == line
+
   fall = if line.drop == 0 { 0 } else { (u64(line.drop) << fraction_bits) / line.width }
   Mover { bid, line, start: Int(Bounds.ratio(line.start, line.width).low), fall }
+}
+
+pub proof fn Mover.is_near_its_line(self) {
+  claim is_rounded_down(@start, @line.exact_start(), lot())
+  claim is_rounded_down(@fall, @line.exact_fall(), lot())
+
+  rounds_alike_in_grains(@start, @line.start, @line.width)
+  rounds_alike_in_grains(@fall, @line.drop, @line.width)
+}
+
+proof fn rounds_alike_in_grains(units: Int, numerator: Int, width: Width) {
+  require is_rounded_down(units, numerator, width)
+
+  claim is_rounded_down(units, numerator * lot_over(width), lot())
+
+  scaling_keeps_order(units * width, numerator * one, lot_over(width))
+  scaling_keeps_order((units + 1) * width, numerator * one, lot_over(width))
 }
