@@ -21,6 +21,9 @@ fn for_odd_primes(value: fn(u32) -> u32) -> [u32; 64] {
 }
 
 pub inline fn Split.new(width: Width) -> Split {
+  claim result.power * result.rest == width and (result.power > 1 or width == 1)
+  claim (result.inverse * result.rest - 1) % result.power == 0
+
   odd = width >> width.trailing_zeros()
   var power = if odd == 1 { width } else { odd }
   var factors = bitmask_x64(at => odd *% inverses[at] <= limits[at])
@@ -35,21 +38,29 @@ pub inline fn Split.new(width: Width) -> Split {
   }
 
   rest = width / power
+  if power * rest != width { panic("the power is a factor of the width") }
   Split { power, rest, inverse: inverse_modulo(rest, power) }
 }
 
 // This is Euclid's algorithm. The numbers have no common factor, and the result is at most half of
 // the modulus in size, or else 1.
 inline fn inverse_modulo(number: Width, modulus: Width) -> Int {
+  claim (result * number - 1) % modulus == 0
+
   var larger = u32(modulus), smaller = u32(number), larger_factor = 0, smaller_factor = 1
+  spec var wraps = (1, 0)
   while smaller > 1 {
+    invariant larger == larger_factor * number + wraps.0 * modulus
+    invariant smaller == smaller_factor * number + wraps.1 * modulus
     decreases smaller
 
     quotient = Int(larger / smaller)
     (larger, smaller) = (smaller, larger % smaller)
     (larger_factor, smaller_factor) = (smaller_factor, larger_factor - quotient * smaller_factor)
+    spec wraps = (wraps.1, wraps.0 - quotient * wraps.1)
   }
 
+  if smaller == 0 { panic("the numbers have no common factor") }
   smaller_factor
 }
 

@@ -41,3 +41,20 @@ proof fn one_factor_is_left_out(last: Int, factor: Int) {
 
   if last > 0 { one_factor_is_left_out(last - 1, factor) }
 }
+
+pub proof fn whole_lots_come_out(numerator: Int, lots: Int, width: Int) {
+  require 0 < width <= u64.max_value()
+
+  claim numerator * lot_over(width) == lots * lot() + (numerator - lots * width) * lot_over(width)
+}
+
+pub proof fn a_common_factor_cancels(numerator: Int, width: Int, factor: Int) {
+  require width > 0, factor > 0, width * factor <= u64.max_value()
+
+  claim numerator * factor * lot_over(width * factor) == numerator * lot_over(width)
+
+  prove width <= width * factor
+
+  scaling_keeps_order(factor * lot_over(width * factor), lot_over(width), width)
+  prove factor * lot_over(width * factor) == lot_over(width)
+}

@@ -4,11 +4,17 @@
 // A fraction over 12 is one over 3 plus one over 4. So each line is split into a part over its
 // width's largest prime and a part over the rest, and parts over the same prime are added up.
 
+part proofs/partial_fractions
+
 import ./factors { Split, primes_below }
+import ./grains { lot, lot_over }
 import ./line { Width }
 
 // The quantity `(start - drop * t) / width`, where either number may be negative.
 pub data Term { start: Int, drop: Int, width: Width }
+
+pub spec fn Term.exact_start(self) -> Int { @start * lot_over(@width) }
+pub spec fn Term.exact_fall(self) -> Int { @drop * lot_over(@width) }
 
 // Widths below this are split by a table. It's 256 KB, and covers slopes of 327 euros in cents.
 const table_size = 1 << 15
@@ -58,6 +64,29 @@ fn lay_out() -> Layout {
   Layout { denominators, first_rest_bin, routes }
 }
 
+// The build works this out, so that proofs can rely on the table without knowing how it's made.
+const is_layout_right = check_layout()
+
+fn check_layout() -> Bool {
+  layout.denominators[0] == 1
+    and layout.first_rest_bin > 0
+    and layout.routes.size == table_size
+    and (every width in 1..table_size { adds_up(width) })
+    and every at in layout.first_rest_bin..layout.denominators.size { is_routed_below(at) }
+}
+
+fn adds_up(width: Int) -> Bool {
+  route = layout.routes[width]
+  power = Int(layout.denominators[route.power_bin])
+  rest = Int(layout.denominators[route.rest_bin])
+  (route.to_power * rest + route.to_rest * power) * width == power * rest
+}
+
+fn is_routed_below(bin: Int) -> Bool {
+  route = layout.routes[layout.denominators[bin]]
+  route.power_bin < bin and route.rest_bin < bin
+}
+
 // A term adds less than 2^31 to any bin, so this many can't overflow one.
 pub const most_terms = 1 << 31
 
@@ -66,28 +95,80 @@ type Bin { start: Int = 0, drop: Int = 0 }
 // A sum of up to `most_terms` terms. `wide` has the parts whose denominators are too large for
 // bins.
 pub type Bins { bins: List<Bin>, wide: List<Term> = [] }
+  claim @bins.size == layout.denominators.size
 
-pub fn Bins.new() -> Bins { Bins { bins: List.filled(layout.denominators.size, Bin {}) } }
+pub spec fn Bins.exact_start(self) -> Int {
+  start_in(@bins, @bins.size) + @wide.sum(term => term.exact_start())
+}
+
+pub spec fn Bins.exact_fall(self) -> Int {
+  fall_in(@bins, @bins.size) + @wide.sum(term => term.exact_fall())
+}
+
+// The grains in the first `count` bins.
+spec fn start_in(bins: [Bin], count: Int) -> Int {
+  opaque
+
+  range_list(0, count).sum(at => term_in(bins, at).exact_start())
+}
+
+spec fn fall_in(bins: [Bin], count: Int) -> Int {
+  opaque
+
+  range_list(0, count).sum(at => term_in(bins, at).exact_fall())
+}
+
+spec fn term_in(bins: [Bin], at: Int) -> Term {
+  bin = bins.get(at) else Bin {}
+  Term { start: bin.start, drop: bin.drop, width: width_of(at) }
+}
+
+spec fn width_of(bin: Int) -> Width {
+  opaque
+
+  layout.denominators.get(bin) else 1
+}
+
+pub fn Bins.new() -> Bins {
+  claim result.exact_start() == 0 and result.exact_fall() == 0
+
+  Bins { bins: List.filled(layout.denominators.size, Bin {}) }
+}
 
 // Starts to load what `add` will need for this width, which is seldom in the cache.
 pub inline fn prefetch(width: Width) { layout.routes.prefetch(width) }
 
 // The term's numbers have to be smaller in size than its width.
 pub inline fn Bins.add(edit self, term: Term) {
+  claim @exact_start() == (old self).exact_start() + term.exact_start()
+  claim @exact_fall() == (old self).exact_fall() + term.exact_fall()
+
   if term.width < table_size { @route(term) } else { @add_wide(term) }
 }
 
 inline fn Bins.route(edit self, term: Term) {
+  claim @wide == old @wide and is_routed(old @bins, term, @bins)
+  claim @exact_start() == (old self).exact_start() + term.exact_start()
+  claim @exact_fall() == (old self).exact_fall() + term.exact_fall()
+
   Route { power_bin, rest_bin, to_power, to_rest } = layout.routes[term.width]
   @bins[power_bin].start += term.start * to_power
   @bins[power_bin].drop += term.drop * to_power
   @bins[rest_bin].start += term.start * to_rest
   @bins[rest_bin].drop += term.drop * to_rest
+  proof routing_adds_the_term(old @bins, term, @bins, @bins.size)
 }
 
 simd fn Bins.add_wide(edit self, term: Term) {
+  claim @exact_start() == (old self).exact_start() + term.exact_start()
+  claim @exact_fall() == (old self).exact_fall() + term.exact_fall()
+
   var left = term
   while left.width >= table_size {
+    invariant @exact_start() + left.exact_start() == (old self).exact_start() + term.exact_start()
+    invariant @exact_fall() + left.exact_fall() == (old self).exact_fall() + term.exact_fall()
+    decreases left.width
+
     Split { power, rest, inverse } = Split(left.width)
     part = Term {
       start: left.start * inverse % power,
@@ -96,6 +177,11 @@ simd fn Bins.add_wide(edit self, term: Term) {
     }
 
     if power < table_size { @route(part) } else { @wide.push(part) }
+
+    proof {
+      a_split_is_exact(left.start, left.width, power, rest, inverse)
+      a_split_is_exact(left.drop, left.width, power, rest, inverse)
+    }
 
     left = Term {
       start: (left.start - part.start * rest) / power,
@@ -123,13 +209,26 @@ pub inline fn Bins.drain(take self, visit: fn(Term)) {
 
 // A rest's own rest is smaller, so going down empties each bin for good.
 fn Bins.split_rests(edit self) {
+  claim @wide == old @wide
+  claim start_in(@bins, layout.first_rest_bin) == start_in(old @bins, (old @bins).size)
+  claim fall_in(@bins, layout.first_rest_bin) == fall_in(old @bins, (old @bins).size)
+
   for at in reverse layout.first_rest_bin..@bins.size {
+    invariant start_in(@bins, at) == start_in(old @bins, (old @bins).size)
+    invariant fall_in(@bins, at) == fall_in(old @bins, (old @bins).size)
+
+    spec before = @bins
+    proof one_more_bin(before, at)
     Bin { start, drop } = @bins[at]
+    prove if start | drop == 0 { start == 0 and drop == 0 }
     if start | drop == 0 { continue }
 
     width = layout.denominators[at]
     @bins[0].start += start / width
     @bins[0].drop += drop / width
-    @route(Term { start: start % width, drop: drop % width, width })
+    spec between = @bins
+    rest = Term { start: start % width, drop: drop % width, width }
+    @route(rest)
+    proof a_bin_is_emptied(before, at, between, rest, @bins)
   }
 }
