@@ -11,8 +11,9 @@ import u128
 
 import ./bounds { fraction_bits }
 import ./grains { lot, lot_over }
-import ./mover { Mover }
-import ./partial_fractions { Bins, Term, most_terms }
+import ./mover { Mover, exact_fall, exact_start }
+import ./packer { Packer, Term, Word, total_fall, total_start }
+import ./partial_fractions { Bins, most_terms }
 
 // After a share `t` of the way, the quantity is `(start - drop * t) / width` lots. The width is
 // positive, and the parts may have a common factor.
@@ -32,95 +33,105 @@ const run_size = 16
 
 // Returns the exact sum of the movers' lines and some whole lots.
 pub simd fn LongLine.sum(movers: [Mover], lots: Int = 0) -> LongLine {
-  var packer = Packer { start: lots }
-  for mover in movers {
+  claim result.is_exactly(lots * lot() + exact_start(movers), exact_fall(movers))
+
+  var packer = Packer(lots)
+  for at, mover in movers {
+    invariant packer.exact_start()
+      == lots * lot() + exact_start(movers[..at]) - fractional_start(movers[..at])
+    invariant packer.exact_fall() == exact_fall(movers[..at]) - fractional_fall(movers[..at])
+
     partial_fractions.prefetch(mover.line.width)
     packer.start += mover.start >> fraction_bits
     packer.drop += mover.fall >> fraction_bits
   }
 
   if movers.size < fewest_for_bins {
-    for term in movers.map(fractional_part).sorted_by(term => term.width) { packer.add(term) }
+    pack_plainly(movers, edit packer)
   } else {
-    for part in movers.chunks(most_terms) {
-      var bins = Bins()
-      for mover in part {
-        if mover.line.width > 1 { bins.add(fractional_part(mover)) }
-      }
-
-      bins.drain(term => packer.add(term))
-    }
+    pack_by_bins(movers, edit packer)
   }
 
+  sum_of_packed(packer)
+}
+
+inline fn sum_of_packed(take packed: Packer) -> LongLine {
+  claim result.is_exactly(packed.exact_start(), packed.exact_fall())
+
+  var packer = packed
   packer.close_word()
   LongLine { start, drop, width } = sum_of_words(packer.words)
-  LongLine {
+  sum = LongLine {
     start: start.add(width.mul(Integer.from_i128(packer.start))),
     drop: drop.add(width.mul(Integer.from_i128(packer.drop))),
     width,
   }
+
+  prove packer.exact_start() == packer.start * lot() + total_start(packer.words)
+  prove packer.exact_fall() == packer.drop * lot() + total_fall(packer.words)
+  prove sum.is_exactly(
+    packer.start * lot() + total_start(packer.words),
+    packer.drop * lot() + total_fall(packer.words),
+  )
+  sum
+}
+
+inline fn pack_plainly(movers: [Mover], edit packer: Packer) {
+  claim packer.exact_start() == (old packer).exact_start() + fractional_start(movers)
+  claim packer.exact_fall() == (old packer).exact_fall() + fractional_fall(movers)
+
+  packer.add_all(movers.map(fractional_part).sorted_by(term => term.width))
+}
+
+inline fn pack_by_bins(movers: [Mover], edit packer: Packer) {
+  claim packer.exact_start() == (old packer).exact_start() + fractional_start(movers)
+  claim packer.exact_fall() == (old packer).exact_fall() + fractional_fall(movers)
+
+  var left = movers
+  while left.size > 0 {
+    invariant packer.exact_start() + fractional_start(left)
+      == (old packer).exact_start() + fractional_start(movers)
+    invariant packer.exact_fall() + fractional_fall(left)
+      == (old packer).exact_fall() + fractional_fall(movers)
+
+    count = min(left.size, most_terms)
+    fill_bins(left[..count]).drain(edit packer)
+    left = left[count..]
+  }
+}
+
+inline fn fill_bins(movers: [Mover]) -> Bins {
+  claim result.exact_start() == fractional_start(movers)
+  claim result.exact_fall() == fractional_fall(movers)
+
+  var bins = Bins()
+  for at, mover in movers {
+    invariant bins.exact_start() == fractional_start(movers[..at])
+    invariant bins.exact_fall() == fractional_fall(movers[..at])
+
+    proof a_width_of_one_leaves_no_fraction(mover)
+    if mover.line.width > 1 { bins.add(fractional_part(mover)) }
+  }
+
+  bins
 }
 
 // Returns the mover's line, less the whole lots in its start and in its fall.
 inline fn fractional_part(mover: Mover) -> Term {
+  claim result.exact_start() == start_past_lots(mover)
+    and result.exact_fall() == fall_past_lots(mover)
+
   width = mover.line.width
+  proof {
+    grains.whole_lots_come_out(mover.line.start, mover.start >> fraction_bits, width)
+    grains.whole_lots_come_out(mover.line.drop, mover.fall >> fraction_bits, width)
+  }
+
   Term {
     start: mover.line.start - (mover.start >> fraction_bits) * width,
     drop: mover.line.drop - Int(mover.fall >> fraction_bits) * width,
     width,
   }
-}
-
-// A sum of a few terms, whose numbers are less than its width.
-type Word { start: u64, drop: u64, width: u64 }
-  claim @start < @width and @drop < @width and @width < 1 << 63
-
-spec fn Word.exact_start(self) -> Int { @start * lot_over(@width) }
-spec fn Word.exact_fall(self) -> Int { @drop * lot_over(@width) }
-spec fn total_start(words: [Word]) -> Int { words.sum(word => word.exact_start()) }
-spec fn total_fall(words: [Word]) -> Int { words.sum(word => word.exact_fall()) }
-
-// A sum of terms, as whole lots, finished words and a word that still has room.
-type Packer {
-  start: i128 = 0,
-  drop: i128 = 0,
-  words: List<Word> = [],
-  open: OpenWord = OpenWord {},
-}
-
-// Its width is `earlier * last`, where `last` is the width of its latest term.
-type OpenWord { start: i128 = 0, drop: i128 = 0, earlier: Int = 1, last: Int = 1 }
-
-// A term that repeats the latest width takes no more room.
-inline fn Packer.add(edit self, term: Term) {
-  if term.width != @open.last {
-    if (@open.earlier * @open.last).checked_mul(term.width) is none { @close_word() }
-
-    @open = OpenWord {
-      start: @open.start * term.width,
-      drop: @open.drop * term.width,
-      earlier: @open.earlier * @open.last,
-      last: term.width,
-    }
-  }
-
-  @open.start += i128(term.start) * @open.earlier
-  @open.drop += i128(term.drop) * @open.earlier
-}
-
-fn Packer.close_word(edit self) {
-  width = @open.earlier * @open.last
-  start = @open.start.floor_div(width)
-  drop = @open.drop.floor_div(width)
-  @start += start
-  @drop += drop
-  @words.push(Word {
-    start: u64(@open.start - start * width),
-    drop: u64(@open.drop - drop * width),
-    width: u64(width),
-  })
-
-  @open = OpenWord {}
 }
 
 // Adding halves keeps the factors alike in size, which is when long multiplication is fastest.

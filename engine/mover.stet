@@ -22,6 +22,10 @@ pub spec fn is_rounded_down(units: Int, numerator: Int, denominator: Int) -> Boo
   units * denominator <= numerator * one < (units + 1) * denominator
 }
 
+// The sums of the movers' first quantities and of their falls, in grains.
+pub spec fn exact_start(movers: [Mover]) -> Int { movers.sum(mover => mover.line.exact_start()) }
+pub spec fn exact_fall(movers: [Mover]) -> Int { movers.sum(mover => mover.line.exact_fall()) }
+
 // The line has to start at a quantity that fits an i32, as every bid's does.
 pub inline fn Mover.new(bid: Size, line: Line) -> Mover {
   claim result.bid == bid and result.line == line

@@ -9,12 +9,7 @@ part proofs/partial_fractions
 import ./factors { Split, primes_below }
 import ./grains { lot, lot_over }
 import ./line { Width }
-
-// The quantity `(start - drop * t) / width`, where either number may be negative.
-pub data Term { start: Int, drop: Int, width: Width }
-
-pub spec fn Term.exact_start(self) -> Int { @start * lot_over(@width) }
-pub spec fn Term.exact_fall(self) -> Int { @drop * lot_over(@width) }
+import ./packer { Packer, Term }
 
 // Widths below this are split by a table. It's 256 KB, and covers slopes of 327 euros in cents.
 const table_size = 1 << 15
@@ -193,18 +188,27 @@ simd fn Bins.add_wide(edit self, term: Term) {
   @route(left)
 }
 
-// Gives the sum's terms. Only the wide ones may repeat a width, and they come in order of width.
-pub inline fn Bins.drain(take self, visit: fn(Term)) {
+// Packs the sum's terms. Only the wide ones may repeat a width, and they come in order of width.
+pub inline fn Bins.drain(take self, edit packer: Packer) {
+  claim packer.exact_start() == (old packer).exact_start() + @exact_start()
+  claim packer.exact_fall() == (old packer).exact_fall() + @exact_fall()
+
   var bins = self
   bins.split_rests()
   for at, bin in bins.bins[..layout.first_rest_bin] {
+    invariant packer.exact_start() == (old packer).exact_start() + start_in(bins.bins, at)
+    invariant packer.exact_fall() == (old packer).exact_fall() + fall_in(bins.bins, at)
+
+    proof one_more_bin(bins.bins, at)
+    prove width_of(at) == layout.denominators[at]
+    prove if bin.start | bin.drop == 0 { bin.start == 0 and bin.drop == 0 }
     if bin.start | bin.drop != 0 {
-      visit(Term { start: bin.start, drop: bin.drop, width: layout.denominators[at] })
+      packer.add(Term { start: bin.start, drop: bin.drop, width: layout.denominators[at] })
     }
   }
 
   bins.wide.sort_by_int(term => term.width)
-  for term in bins.wide { visit(term) }
+  packer.add_all(bins.wide)
 }
 
 // A rest's own rest is smaller, so going down empties each bin for good.
