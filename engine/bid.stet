@@ -1,5 +1,6 @@
 // A bid's curve, and the quantity that it gives at each place.
 
+import ./curve { is_in_line, piece_above }
 import ./line { Line }
 import ./place { Phase }
 
@@ -33,9 +34,13 @@ pub type Bid { points: Points }
     :long(points) => points.size > few and is_in_line(points)
   }
 
-spec fn is_in_line(points: [Point]) -> Bool {
-  every at in 1..points.size {
-    points[at - 1].price <= points[at].price and points[at - 1].lots >= points[at].lots
+// The bid's points, for claims. The last may be repeated.
+pub spec fn Bid.curve(self) -> [Point] {
+  claim result.size >= few and is_in_line(result)
+
+  match @points {
+    :short(points) => points[..]
+    :long(points) => points[..]
   }
 }
 
@@ -45,6 +50,25 @@ spec fn is_in_line(points: [Point]) -> Bool {
 // The bid buys nothing above its last price, and sells nothing below its first. So a single point
 // is a limit order.
 pub inline fn Bid.new(points: [Point]) -> Bid fails BidError {
+  claim never panics
+  claim succeeds == (points.size > 0 and is_in_line(points))
+  claim if fails :no_points { points.size == 0 }
+  claim if fails :price_falls(at) {
+    is_first_fault(points, at) and points[at].price < points[at - 1].price
+  }
+
+  claim if fails :lots_rise(at) {
+    is_first_fault(points, at) and points[at].lots > points[at - 1].lots
+  }
+
+  // The bid has these points, and then only repeats of the last. That's the same curve.
+  claim if succeeds { is_padded(points, result.curve()) }
+  claim if succeeds {
+    every price: Int {
+      piece_above(result.curve(), price) == piece_above(points, price)
+    }
+  }
+
   if points.is_empty() { fail :no_points }
 
   if points.size > few {
@@ -57,12 +81,34 @@ pub inline fn Bid.new(points: [Point]) -> Bid fails BidError {
 
   var padded = [points[0]; few], previous = points[0]
   for at in 1..few {
+    invariant previous == padded[at - 1] and is_in_line(padded[..at])
+    invariant every k in 0..at { padded[k] == points[min(k, points.size - 1)] }
+
     point = points[min(at, points.size - 1)]
     check_order(previous, point, at)
     (padded[at], previous) = (point, point)
   }
 
+  prove every price: Int { piece_above(padded, price) == piece_above(points, price) } by {
+    padding_keeps_the_curve(points, padded, price)
+  }
+
   Bid { points: :short(padded) }
+}
+
+spec fn is_first_fault(points: [Point], at: Int) -> Bool {
+  0 < at < points.size and is_in_line(points[..at])
+}
+
+spec fn is_padded(points: [Point], padded: [Point]) -> Bool {
+  0 < points.size <= padded.size
+    and every at, point in padded { point == points[min(at, points.size - 1)] }
+}
+
+proof fn padding_keeps_the_curve(points: [Point], padded: [Point], price: Int) {
+  require is_padded(points, padded)
+
+  claim piece_above(padded, price) == piece_above(points, price)
 }
 
 inline fn check_order(previous: Point, point: Point, at: Int) fails BidError {
@@ -107,10 +153,16 @@ internal fn Bid.ever_sells(self) -> Bool { @all_points()[@all_points().size - 1]
 internal data Piece { from: Point, to: Point }
 
 // Returns the piece that covers this price.
-internal inline fn Bid.piece_at(self, price: i32) -> Piece { @nearest_piece(price).covering(price) }
+internal inline fn Bid.piece_at(self, price: i32) -> Piece {
+  claim result == piece_above(@curve(), price)
+
+  @nearest_piece(price).covering(price)
+}
 
 // Returns the two points around this price, or the bid's first or last two if it's beyond them.
 internal inline fn Bid.nearest_piece(self, price: i32) -> Piece {
+  claim result.covering(price) == piece_above(@curve(), price)
+
   match @points {
     :short(points) => nearest_among(points, price, 3)
     :long(points) => nearest_among(points, price, 6)
@@ -122,21 +174,33 @@ internal inline fn Bid.nearest_piece(self, price: i32) -> Piece {
 inline fn nearest_among(points: [Point], price: i32, steps: Int) -> Piece {
   require points.size >= 2
 
+  proved require is_in_line(points), steps == 3 or steps == 6
+  claim result.covering(price) == piece_above(points, price)
+
+  proof curve.all_pairs_are_in_line(points)
   var at = 0, left = points.size - 1
   while left > 1 << steps {
     invariant 0 <= at and 1 <= left and at + left < points.size
+    invariant is_bracketed(points, price, at, at + left)
     decreases left
 
     (at, left) = halve(points, price, at, left)
   }
 
-  for _ in 0..steps {
+  for _done in 0..steps {
     invariant 0 <= at and 1 <= left and at + left < points.size
+    invariant is_bracketed(points, price, at, at + left) and left <= 1 << (steps - _done)
 
     (at, left) = halve(points, price, at, left)
   }
 
   Piece { from: points[at], to: points[at + 1] }
+}
+
+spec fn is_bracketed(points: [Point], price: Int, from: Int, to: Int) -> Bool {
+  0 <= from < to < points.size
+    and (from == 0 or points[from].price <= price)
+    and (to == points.size - 1 or price < points[to].price)
 }
 
 inline fn halve(points: [Point], price: i32, at: Int, left: Int) -> (Int, Int) {

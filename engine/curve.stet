@@ -1,0 +1,73 @@
+// What a bid's points mean. Claims are stated in these words, and none of this is built.
+
+import ./bid { Piece, Point }
+import ./grains { lot, lot_over }
+
+pub spec fn is_in_line(points: [Point]) -> Bool {
+  every at in 1..points.size {
+    points[at - 1].price <= points[at].price and points[at - 1].lots >= points[at].lots
+  }
+}
+
+// The straight part of the curve that's just above a price. Past its last point a bid buys nothing,
+// and before its first it sells nothing.
+pub spec fn piece_above(points: [Point], price: Int) -> Piece {
+  opaque
+
+  if points.size == 0 { return level(0, i32.min_value(), i32.max_value()) }
+
+  (first, last) = (points[0], points[points.size - 1])
+  next = points.find_where(point => point.price > price)
+    else return level(min(last.lots, 0), last.price, i32.max_value())
+  if next == 0 {
+    return level(max(first.lots, 0), i32.min_value(), first.price)
+  }
+
+  Piece { from: points[next - 1], to: points[next] }
+}
+
+pub spec fn level(lots: i32, from: i32, to: i32) -> Piece {
+  Piece { from: Point { price: from, lots }, to: Point { price: to, lots } }
+}
+
+// The grains on a piece's line at a price.
+pub spec fn along(piece: Piece, price: Int) -> Int {
+  opaque
+
+  Piece { from, to } = piece
+  if from.lots == to.lots { return from.lots * lot() }
+
+  weighted = from.lots * (to.price - price) + to.lots * (price - from.price)
+  weighted * lot_over(to.price - from.price)
+}
+
+// The most and the least grains that the bid accepts at a whole price. They differ at a step.
+pub spec fn most_at(points: [Point], price: Int) -> Int {
+  along(piece_above(points, price - 1), price)
+}
+
+pub spec fn least_at(points: [Point], price: Int) -> Int {
+  along(piece_above(points, price), price)
+}
+
+// The grains that the bid wants at the place with this index.
+pub spec fn wanted(points: [Point], place: Int) -> Int {
+  opaque
+
+  price = place.floor_div(3)
+  match place.floor_mod(3) {
+    0 => most_at(points, price)
+    1 => max(most_at(points, price), 0) + min(least_at(points, price), 0)
+    else => least_at(points, price)
+  }
+}
+
+pub proof fn all_pairs_are_in_line(points: [Point]) {
+  require is_in_line(points)
+
+  claim every j in 0..points.size {
+    every i in 0..j {
+      points[i].price <= points[j].price and points[i].lots >= points[j].lots
+    }
+  }
+}
