@@ -14,6 +14,9 @@ pub spec fn is_in_line(points: [Point]) -> Bool {
 pub spec fn piece_above(points: [Point], price: Int) -> Piece {
   opaque
 
+  claim result.from.price <= max(price, i32.min_value())
+  claim min(price + 1, i32.max_value()) <= result.to.price
+
   if points.size == 0 { return level(0, i32.min_value(), i32.max_value()) }
 
   (first, last) = (points[0], points[points.size - 1])
@@ -70,4 +73,13 @@ pub proof fn all_pairs_are_in_line(points: [Point]) {
       points[i].price <= points[j].price and points[i].lots >= points[j].lots
     }
   }
+}
+
+pub proof fn a_piece_lasts(points: [Point], price: Int, other: Int) {
+  require is_in_line(points)
+
+  piece = piece_above(points, price)
+  claim if piece.from.price <= other < piece.to.price { piece_above(points, other) == piece }
+
+  all_pairs_are_in_line(points)
 }
