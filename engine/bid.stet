@@ -1,8 +1,8 @@
 // A bid's curve, and the quantity that it gives at each place.
 
-import ./curve { is_in_line, piece_above }
+import ./curve { along, is_in_line, is_line_at, piece_above, steps_at }
 import ./line { Line }
-import ./place { Phase }
+import ./place { Phase, Place }
 
 // A price in ticks, and the lots that are wanted at it. Positive lots buy, and negative lots sell.
 pub data Point { price: i32, lots: i32 }
@@ -231,6 +231,9 @@ internal inline fn Piece.covering(self, price: i32) -> Piece {
 internal inline fn Piece.slope_from(self, price: i32, is_moving: Bool) -> Line {
   require @from.price <= price < @to.price
 
+  claim result.exact_start() == along(self, price)
+  claim result.exact_start() - result.exact_fall() == along(self, price + Int(is_moving))
+
   Piece { from, to } = self
   Line {
     start: Int(from.lots) * (Int(to.price) - price) + Int(to.lots) * (Int(price) - from.price),
@@ -241,6 +244,11 @@ internal inline fn Piece.slope_from(self, price: i32, is_moving: Bool) -> Line {
 
 // Returns one part of the step that ends at `least` lots: first what it sells, then what it buys.
 internal inline fn Bid.step(self, price: i32, least: i32, phase: Phase) -> Line {
+  spec place = Place(price, phase)
+  spec is_step = steps_at(@curve(), place) and least == piece_above(@curve(), price).from.lots
+  claim if is_step { is_line_at(result, @curve(), place.index) }
+
+  proof if is_step { curve.a_step_joins_two_pieces(@curve(), price) }
   most = if price == i32.min_value() {
     max(@all_points()[0].lots, 0)
   } else {

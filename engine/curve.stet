@@ -1,7 +1,9 @@
 // What a bid's points mean. Claims are stated in these words, and none of this is built.
 
-import ./bid { Piece, Point }
+import ./bid { Bid, Piece, Point }
 import ./grains { lot, lot_over }
+import ./line { Line }
+import ./place { Place }
 
 pub spec fn is_in_line(points: [Point]) -> Bool {
   every at in 1..points.size {
@@ -65,6 +67,27 @@ pub spec fn wanted(points: [Point], place: Int) -> Int {
   }
 }
 
+// Demand minus supply at a place, in grains.
+pub spec fn excess_at(bids: [Bid], place: Int) -> Int {
+  bids.sum(bid => wanted(bid.curve(), place))
+}
+
+// Whether the line is the bid's quantity on the way from a place to the next.
+pub spec fn is_line_at(line: Line, points: [Point], place: Int) -> Bool {
+  line.exact_start() == wanted(points, place)
+    and line.exact_start() - line.exact_fall() == wanted(points, place + 1)
+}
+
+// Whether the bid has a point at the place's price, and the way to the next place is along steps.
+pub spec fn steps_at(points: [Point], place: Place) -> Bool {
+  place.phase() is not :selling and piece_above(points, place.price()).from.price == place.price()
+}
+
+pub spec fn slopes_at(points: [Point], place: Place) -> Bool {
+  piece = piece_above(points, place.price())
+  piece.from.lots != piece.to.lots and not steps_at(points, place)
+}
+
 pub proof fn all_pairs_are_in_line(points: [Point]) {
   require is_in_line(points)
 
@@ -82,4 +105,33 @@ pub proof fn a_piece_lasts(points: [Point], price: Int, other: Int) {
   claim if piece.from.price <= other < piece.to.price { piece_above(points, other) == piece }
 
   all_pairs_are_in_line(points)
+}
+
+pub proof fn without_a_step_it_follows_its_piece(points: [Point], place: Place) {
+  require is_in_line(points), not steps_at(points, place)
+
+  piece = piece_above(points, place.price())
+  claim wanted(points, place.index) == along(piece, place.price())
+  claim wanted(points, place.index + 1)
+    == along(piece, place.price() + Int(place.phase() is :selling))
+
+  a_piece_lasts(points, place.price(), place.price() - 1)
+}
+
+pub proof fn a_step_joins_two_pieces(points: [Point], price: i32) {
+  require is_in_line(points), piece_above(points, price).from.price == price
+
+  claim most_at(points, price) == piece_above(points, price - 1).to.lots * lot()
+  claim least_at(points, price) == piece_above(points, price).from.lots * lot()
+
+  all_pairs_are_in_line(points)
+  a_piece_joins_its_ends(piece_above(points, price))
+  a_piece_joins_its_ends(piece_above(points, price - 1))
+}
+
+proof fn a_piece_joins_its_ends(piece: Piece) {
+  claim if piece.from.price < piece.to.price {
+    along(piece, piece.from.price) == piece.from.lots * lot()
+      and along(piece, piece.to.price) == piece.to.lots * lot()
+  }
 }

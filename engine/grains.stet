@@ -25,6 +25,8 @@ pub spec fn lot_over(width: Int) -> Int {
   product_except(u64.max_value(), width)
 }
 
+pub spec fn sign_of(number: Int) -> Int { Int(number > 0) - Int(number < 0) }
+
 // The product of the numbers from 1 to `last`, other than `left_out`.
 spec fn product_except(last: Int, left_out: Int) -> Int {
   opaque

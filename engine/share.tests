@@ -4,18 +4,7 @@ import ./place { Place }
 
 // Returns a survey of bids that have these lines.
 fn survey_of(lines: [Line]) -> Survey {
-  movers = lines.map(line => Mover(0, line))
-  excess = movers.sum(mover => i128(mover.start))
-  fall = movers.sum(mover => i128(mover.fall))
-  Survey {
-    place: Place(0, :selling),
-    levels: [],
-    level_excess: 0,
-    level_bought: 0,
-    movers,
-    excess: Bounds { low: excess, high: excess + movers.size },
-    fall: Bounds { low: fall, high: fall + movers.size },
-  }
+  Survey.add_up(Place(0, :selling), [], 0, lines.map(line => Mover(0, line)))
 }
 
 fn share_of(take exact: Fraction, survey: read Survey) -> Share {
