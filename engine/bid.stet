@@ -145,8 +145,20 @@ internal inline fn Bid.middle_price(self) -> i32 {
 }
 
 internal fn Bid.is_long(self) -> Bool { @points is :long(_) }
-internal fn Bid.ever_buys(self) -> Bool { @all_points()[0].lots > 0 }
-internal fn Bid.ever_sells(self) -> Bool { @all_points()[@all_points().size - 1].lots < 0 }
+
+internal fn Bid.ever_buys(self) -> Bool {
+  claim result == any point in @curve() { point.lots > 0 }
+
+  proof curve.all_pairs_are_in_line(@curve())
+  @all_points()[0].lots > 0
+}
+
+internal fn Bid.ever_sells(self) -> Bool {
+  claim result == any point in @curve() { point.lots < 0 }
+
+  proof curve.all_pairs_are_in_line(@curve())
+  @all_points()[@all_points().size - 1].lots < 0
+}
 
 // A straight part of a bid. It covers the prices from `from`, after any step there, up to `to`,
 // which it leaves out. Level pieces run from the bid's ends to the lowest and highest prices.

@@ -1,9 +1,11 @@
 // What a bid's points mean. Claims are stated in these words, and none of this is built.
 
+part proofs/curve
+
 import ./bid { Bid, Piece, Point }
 import ./grains { lot, lot_over }
 import ./line { Line }
-import ./place { Place }
+import ./place { Place, highest, lowest }
 
 pub spec fn is_in_line(points: [Point]) -> Bool {
   every at in 1..points.size {
@@ -88,50 +90,19 @@ pub spec fn slopes_at(points: [Point], place: Place) -> Bool {
   piece.from.lots != piece.to.lots and not steps_at(points, place)
 }
 
-pub proof fn all_pairs_are_in_line(points: [Point]) {
-  require is_in_line(points)
-
-  claim every j in 0..points.size {
-    every i in 0..j {
-      points[i].price <= points[j].price and points[i].lots >= points[j].lots
-    }
+pub spec fn has_a_buyer(bids: [Bid]) -> Bool {
+  any bid in bids {
+    any point in bid.curve() { point.lots > 0 }
   }
 }
 
-pub proof fn a_piece_lasts(points: [Point], price: Int, other: Int) {
-  require is_in_line(points)
-
-  piece = piece_above(points, price)
-  claim if piece.from.price <= other < piece.to.price { piece_above(points, other) == piece }
-
-  all_pairs_are_in_line(points)
-}
-
-pub proof fn without_a_step_it_follows_its_piece(points: [Point], place: Place) {
-  require is_in_line(points), not steps_at(points, place)
-
-  piece = piece_above(points, place.price())
-  claim wanted(points, place.index) == along(piece, place.price())
-  claim wanted(points, place.index + 1)
-    == along(piece, place.price() + Int(place.phase() is :selling))
-
-  a_piece_lasts(points, place.price(), place.price() - 1)
-}
-
-pub proof fn a_step_joins_two_pieces(points: [Point], price: i32) {
-  require is_in_line(points), piece_above(points, price).from.price == price
-
-  claim most_at(points, price) == piece_above(points, price - 1).to.lots * lot()
-  claim least_at(points, price) == piece_above(points, price).from.lots * lot()
-
-  all_pairs_are_in_line(points)
-  a_piece_joins_its_ends(piece_above(points, price))
-  a_piece_joins_its_ends(piece_above(points, price - 1))
-}
-
-proof fn a_piece_joins_its_ends(piece: Piece) {
-  claim if piece.from.price < piece.to.price {
-    along(piece, piece.from.price) == piece.from.lots * lot()
-      and along(piece, piece.to.price) == piece.to.lots * lot()
+pub spec fn has_a_seller(bids: [Bid]) -> Bool {
+  any bid in bids {
+    any point in bid.curve() { point.lots < 0 }
   }
+}
+
+// Whether this is the last place where the excess is at least `least` grains.
+pub spec fn is_last_with(least: Int, bids: [Bid], place: Int) -> Bool {
+  lowest <= place < highest and excess_at(bids, place) >= least > excess_at(bids, place + 1)
 }

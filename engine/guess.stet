@@ -34,6 +34,8 @@ type Estimate { price: Int, excess: F64, fall: F64 }
 
 // Returns what's probably the last place where demand is at least supply.
 pub fn last_covered_place(edit pieces: Pieces, first_stride: Int) -> Place {
+  claim pieces.bids == old pieces.bids
+
   // The crossing is above `low`, and not above `high`. An end that hasn't been tried is infinite.
   var low = Estimate { price: Int(i32.min_value()) - 1, excess: F64.infinity(), fall: 0.0 }
   var high = Estimate { price: Int(i32.max_value()) + 1, excess: -F64.infinity(), fall: 0.0 }
@@ -100,6 +102,8 @@ inline fn distance(from: i32, to: i32) -> F32 { F32(u32.wrap(to -% from)) }
 
 // Moves the pieces to another price, and corrects the estimate for the ones that change.
 simd fn Estimate.moved(self, edit pieces: Pieces, price: i32) -> Estimate {
+  claim pieces.bids == old pieces.bids and result.price == price
+
   var excess = @excess - @fall * F64(price - @price), fall = @fall
   pieces.move_and_report(price, (before, after) => {
     (lots_before, fall_before) = extend(before, price)

@@ -1,10 +1,11 @@
 // Finds where demand meets supply.
 
 import ./bid { Bid }
+import ./curve { excess_at, has_a_buyer, has_a_seller, is_last_with }
 import ./fraction { Fraction }
 import ./guess { Start }
 import ./pieces { Pieces }
-import ./place { Place }
+import ./place { Place, highest, lowest }
 import ./share { Share }
 import ./survey { Survey }
 
@@ -24,10 +25,22 @@ pub ClearError is Shown {
 // places may balance, and `first_balanced` is where that begins.
 pub data Crossing { survey: Survey, first_balanced: Place? }
 
+pub spec fn Crossing.is_of(self, bids: [Bid]) -> Bool {
+  @survey.is_of(bids) and is_last_with(0, bids, @survey.place.index) and match @first_balanced {
+    some(first) => @survey.exact_excess() == 0 and is_last_with(1, bids, first.index - 1)
+    none => @survey.exact_excess() > 0
+  }
+}
+
 pub fn find_crossing(bids: [Bid]) -> Crossing fails ClearError {
+  claim (fails :no_buyers) == not has_a_buyer(bids)
+  claim succeeds == (has_a_buyer(bids) and has_a_seller(bids))
+  claim if succeeds { result.is_of(bids) }
+
   if not bids.any(bid => bid.ever_buys()) { fail :no_buyers }
   if not bids.any(bid => bid.ever_sells()) { fail :no_sellers }
 
+  proof curve.the_ends_bracket_the_crossing(bids)
   start = Start(bids)
   var pieces = Pieces(bids, start.price)
   guessed = guess.last_covered_place(edit pieces, start.stride)
@@ -53,10 +66,21 @@ pub fn Crossing.price(self, edit share: Share) -> Fraction {
 // Surveys the last place where the sign of demand minus supply is at least `least_sign`. It tries
 // `guessed` first, then goes twice as far each time, and bisects once it has gone past.
 fn last_place_with(least_sign: Int, guessed: Place, edit pieces: Pieces) -> Survey {
-  // Nobody sells at the first of these, and nobody buys at the last.
-  var low = Place(i32.min_value(), :buying).index, high = Place(i32.max_value(), :selling).index
-  var index = guessed.index, reach = 1
+  spec bids = old pieces.bids
+  proved require 0 <= least_sign <= 1,
+    excess_at(bids, lowest) >= least_sign > excess_at(bids, highest)
+
+  claim pieces.bids == bids and result.is_of(bids)
+  claim is_last_with(least_sign, bids, result.place.index)
+
+  var low = lowest, high = highest, index = guessed.index, reach = 1
   loop {
+    invariant pieces.bids == bids and excess_at(bids, low) >= least_sign > excess_at(bids, high)
+    invariant lowest <= low <= index <= high <= highest and reach >= 1
+
+    // Only the guess can be at `high` itself.
+    decreases high - low + Int(index == high)
+
     survey = Survey(edit pieces, Place { index })
     if survey.start_sign() < least_sign {
       high = index

@@ -13,10 +13,8 @@ test "a wrong guess finds the same crossing" (seed: Int, size: u8, wild: Place, 
   if not has_both_sides(bids) { return }
 
   right = find_crossing(bids).survey
-  lowest = Place(i32.min_value(), :buying)
-  highest = Place(i32.max_value(), :selling)
-  near = Place { index: (right.place.index + miss).clamp(lowest.index, highest.index) }
-  for guessed in [wild, near, lowest, highest] {
+  near = Place { index: (right.place.index + miss).clamp(lowest, highest) }
+  for guessed in [wild, near, Place(i32.min_value(), :buying), Place(i32.max_value(), :selling)] {
     var pieces = Pieces(bids, wild.price())
     expect last_place_with(0, guessed, edit pieces) == right
   }
