@@ -55,7 +55,7 @@ pub fn award(survey: Survey, edit share: Share, edit awards: [Int]) -> Int {
     high: remainders.rest_bought + movers.size,
   }
 
-  more_bought = share.rounded_sum(rest_bought, () => buyers_rests(movers, awards))
+  more_bought = rest_bought.nearest() else share.rounded_sum(buyers_rests(movers, awards))
   less_sold = -survey.level_excess - remainders.lots - more_bought
   cutoffs = [
     remainders.cutoff(buyers, more_bought, share.slack),

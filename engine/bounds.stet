@@ -1,5 +1,6 @@
 // Fixed-point lower and upper bounds, and the rule for when they may be trusted.
 
+import ./grains { is_nearest }
 import ./line { Width }
 
 pub const fraction_bits = 32
@@ -53,11 +54,26 @@ pub fn Bounds.sign(self) -> Int? {
   if @low > 0 { 1 } else if @high < 0 { -1 } else { none }
 }
 
+// Returns the nearest whole number of lots, or none if the bounds reach a half.
+pub fn Bounds.nearest(self) -> Int? {
+  claim if result is some(lots) { lots * one - one / 2 < @low and @high < lots * one + one / 2 }
+
+  raised = @plus(Bounds.ratio(1, 2))
+  lots = Int(raised.high >> fraction_bits)
+  if raised.minus(Bounds.whole(lots)).sign() == 1 { lots } else { none }
+}
+
 // A quick comparison that gives an answer gives the exact one.
 pub proof fn a_trusted_sign_is_right(bounds: Bounds, numerator: Int, denominator: Int) {
   require bounds.holds(numerator, denominator)
 
   claim if bounds.sign() is some(sign) { sign * numerator > 0 }
+}
+
+pub proof fn a_trusted_rounding_is_right(bounds: Bounds, numerator: Int, denominator: Int) {
+  require bounds.holds(numerator, denominator)
+
+  claim if bounds.nearest() is some(lots) { is_nearest(lots, numerator, denominator) }
 }
 
 // Bounds on two fractions give bounds on their sum and on their difference.

@@ -15,3 +15,11 @@ test "three thirds can't be told from one" {
   expect third.plus(third).plus(third).minus(Bounds.whole(1)).sign() is none
   expect third.plus(third).minus(Bounds.whole(1)).sign() == -1
 }
+
+test "bounds that reach a half give no nearest lot" {
+  lots = each(-2, 0, 7)
+  half = i128(lots * one + one / 2)
+  expect Bounds { low: half - 9, high: half - 1 }.nearest() == lots
+  expect Bounds { low: half + 1, high: half + 9 }.nearest() == lots + 1
+  expect Bounds { low: half - each(0, 1), high: half + each(0, 1) }.nearest() is none
+}

@@ -3,12 +3,17 @@
 import big { Integer }
 
 import ./gcd { gcd }
+import ./grains { Ratio }
 
 // A fraction in lowest terms, with a positive denominator, so `==` compares values.
 pub type Fraction { pub readonly numerator: Integer, pub readonly denominator: Integer }
   where denominator.sign() > 0
 
 pub Fraction is Equal
+
+internal spec fn Fraction.value(self) -> Ratio {
+  Ratio { top: @numerator.value(), bottom: @denominator.value() }
+}
 
 // Prints as `-7/2`, or as `3` if it's whole. The parts may have thousands of digits.
 pub Fraction is Shown {
@@ -21,10 +26,12 @@ pub Fraction is Shown {
 pub fn Fraction.new(numerator: Integer, denominator: Integer) -> Fraction {
   require denominator.sign() > 0
 
+  claim result.value().is_same_as(Ratio { top: numerator.value(), bottom: denominator.value() })
+
   common = gcd(numerator.magnitude, denominator.magnitude).to_integer()
   Fraction {
-    numerator: quotient(numerator, common, :down),
-    denominator: quotient(denominator, common, :down),
+    numerator: divide_out(numerator, common),
+    denominator: divide_out(denominator, common),
   }
 }
 
@@ -32,12 +39,16 @@ pub fn Fraction.new(numerator: Integer, denominator: Integer) -> Fraction {
 pub fn Fraction.of(numerator: Int, denominator: Int = 1) -> Fraction {
   require denominator > 0
 
+  claim result.value().is_same_as(Ratio { top: numerator, bottom: denominator })
+
   Fraction(Integer.from_int(numerator), Integer.from_int(denominator))
 }
 
 // Rounds to a whole number.
 pub fn Fraction.round(self, rounding: Round) -> Integer {
-  quotient(@numerator, @denominator, rounding)
+  claim big.is_rounded_quotient(result.value(), @numerator.value(), @denominator.value(), rounding)
+
+  @numerator.div_rounded(@denominator, rounding) else panic("the denominator is positive")
 }
 
 // Returns the nearest float, or none if that would be infinite, which a price never is.
@@ -45,9 +56,16 @@ pub fn Fraction.to_float(self) -> F64? { @numerator.divide_to_float(@denominator
 
 // Adding a whole number leaves a fraction in lowest terms, so this needs no gcd.
 internal fn Fraction.plus(self, whole: Int) -> Fraction {
+  claim result.value() == @value().plus(whole)
+
   Fraction { numerator: @numerator.add(@denominator.mul_int(whole)), denominator: @denominator }
 }
 
-fn quotient(dividend: Integer, divisor: Integer, rounding: Round) -> Integer {
-  dividend.div_rounded(divisor, rounding) else panic("denominators and their factors aren't zero")
+// The gcd isn't proved. But the remainder comes free, and with it a wrong gcd can't change a value.
+fn divide_out(number: Integer, factor: Integer) -> Integer {
+  claim result.value() * factor.value() == number.value()
+
+  division = number.div_rem_truncated(factor) else panic("the gcd isn't zero")
+  if not division.remainder.is_zero() { panic("the gcd divides both parts") }
+  division.quotient
 }

@@ -25,6 +25,29 @@ pub spec fn lot_over(width: Int) -> Int {
   product_except(u64.max_value(), width)
 }
 
+// An exact number, which needn't be in lowest terms.
+pub spec data Ratio { top: Int, bottom: Int }
+
+pub spec fn Ratio.is_same_as(self, other: Ratio) -> Bool {
+  @bottom > 0 and other.bottom > 0 and @top * other.bottom == other.top * @bottom
+}
+
+pub spec fn Ratio.plus(self, whole: Int) -> Ratio { Ratio { ..self, top: @top + whole * @bottom } }
+
+// A quantity at a share of the way is counted in finer grains, of which a lot has this many.
+pub spec fn lot_at(share: Ratio) -> Int {
+  opaque
+
+  claim if share.bottom > 0 { result > 0 }
+
+  lot() * share.bottom
+}
+
+// Whether `whole` is the nearest whole number to `top / bottom`, with a half going up.
+pub spec fn is_nearest(whole: Int, top: Int, bottom: Int) -> Bool {
+  -bottom < 2 * (whole * bottom - top) <= bottom
+}
+
 pub spec fn sign_of(number: Int) -> Int { Int(number > 0) - Int(number < 0) }
 
 // The product of the numbers from 1 to `last`, other than `left_out`.
@@ -59,4 +82,15 @@ pub proof fn a_common_factor_cancels(numerator: Int, width: Int, factor: Int) {
 
   scaling_keeps_order(factor * lot_over(width * factor), lot_over(width), width)
   prove factor * lot_over(width * factor) == lot_over(width)
+}
+
+pub proof fn the_same_ratio_rounds_alike(a: Ratio, b: Ratio, whole: Int) {
+  require a.is_same_as(b), is_nearest(whole, a.top, a.bottom)
+
+  claim is_nearest(whole, b.top, b.bottom)
+
+  scaling_keeps_order(2 * a.top, (2 * whole - 1) * a.bottom, b.bottom)
+  scaling_keeps_order(2 * a.top, (2 * whole + 1) * a.bottom, b.bottom)
+  scaling_keeps_order(2 * b.top, (2 * whole - 1) * b.bottom, a.bottom)
+  scaling_keeps_order(2 * b.top, (2 * whole + 1) * b.bottom, a.bottom)
 }

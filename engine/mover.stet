@@ -1,7 +1,7 @@
 // A bid that's on a slope or a step, and so may not have a whole number of lots.
 
 import ./bounds { Bounds, fraction_bits, one }
-import ./grains { lot, lot_over }
+import ./grains { Ratio, lot, lot_over }
 import ./line { Line, Width }
 
 // `start` is the line's first quantity and `fall` is how far it falls, both in the units of bounds
@@ -26,6 +26,10 @@ pub spec fn is_rounded_down(units: Int, numerator: Int, denominator: Int) -> Boo
 pub spec fn exact_start(movers: [Mover]) -> Int { movers.sum(mover => mover.line.exact_start()) }
 pub spec fn exact_fall(movers: [Mover]) -> Int { movers.sum(mover => mover.line.exact_fall()) }
 
+pub spec fn total_at(movers: [Mover], share: Ratio) -> Int {
+  movers.sum(mover => mover.line.at(share))
+}
+
 // The line has to start at a quantity that fits an i32, as every bid's does.
 pub inline fn Mover.new(bid: Size, line: Line) -> Mover {
   claim result.bid == bid and result.line == line
@@ -49,4 +53,11 @@ proof fn rounds_alike_in_grains(units: Int, numerator: Int, width: Width) {
 
   scaling_keeps_order(units * width, numerator * one, lot_over(width))
   scaling_keeps_order((units + 1) * width, numerator * one, lot_over(width))
+}
+
+pub proof fn the_total_is_on_a_line(movers: [Mover], share: Ratio) {
+  claim total_at(movers, share)
+    == exact_start(movers) * share.bottom - exact_fall(movers) * share.top
+
+  if movers.size > 0 { the_total_is_on_a_line(movers[..movers.size - 1], share) }
 }

@@ -56,11 +56,7 @@ pub fn find_crossing(bids: [Bid]) -> Crossing fails ClearError {
 pub fn Crossing.price(self, edit share: Share) -> Fraction {
   place = @survey.place
   if @first_balanced is some(first) { return Fraction.of(Int(first.price()) + place.price(), 2) }
-  if place.phase() is :selling {
-    share.exact().plus(place.price())
-  } else {
-    Fraction.of(place.price())
-  }
+  if place.phase() is :selling { share.plus(place.price()) } else { Fraction.of(place.price()) }
 }
 
 // Surveys the last place where the sign of demand minus supply is at least `least_sign`. It tries

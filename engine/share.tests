@@ -97,5 +97,5 @@ test "a sum that's a hair from a half is rounded correctly" {
   survey = survey_of(lines)
   var share = share_of(near_a_third(nudge), survey)
   sum = share.quantity(survey.movers[0]).bounds.plus(share.quantity(survey.movers[1]).bounds)
-  expect share.rounded_sum(sum, () => survey.movers) == expected
+  expect sum.nearest() is none and share.rounded_sum(survey.movers) == expected
 }

@@ -7,7 +7,7 @@ import masks { Lane64, bitmask_x64 }
 import ./bid { Bid }
 import ./bounds { Bounds, one }
 import ./curve { excess_at, is_line_at, slopes_at, steps_at, wanted }
-import ./grains { lot, sign_of }
+import ./grains { Ratio, lot, sign_of }
 import ./long_line { LongLine }
 import ./mover { Mover, exact_fall, exact_start }
 import ./pieces { Block, Pieces, each_lane, lanes }
@@ -30,6 +30,11 @@ pub type Survey {
   claim 0 <= @fall.low and @movers.sum(mover => mover.fall) <= @fall.high
 
 pub spec fn Survey.exact_excess(self) -> Int { @level_excess * lot() + exact_start(@movers) }
+
+// How far along the way to the next place demand equals supply.
+pub spec fn Survey.share(self) -> Ratio {
+  Ratio { top: @exact_excess(), bottom: exact_fall(@movers) }
+}
 
 // Whether it has every bid's quantity, and the right sums of them.
 pub spec fn Survey.is_of(self, bids: [Bid]) -> Bool {
