@@ -2,7 +2,7 @@
 
 pub module
 
-import ./engine/awards { award }
+import ./engine/awards { award, no_bid_has_two_movers }
 import ./engine/bid
 import ./engine/fraction
 import ./engine/search
@@ -30,8 +30,10 @@ pub data Outcome {
 pub fn clear(bids: [Bid]) -> Outcome fails ClearError {
   // Every bid has an award, and lots bought equal lots sold.
   claim if succeeds { result.awards.size == bids.size and result.awards.sum() == 0 }
+  claim if succeeds { result.volume == result.awards.sum(lots => max(lots, 0)) }
 
   var found = search.find_crossing(bids)
+  proof no_bid_has_two_movers(found.survey.movers, bids.size)
   var awards = found.survey.levels.take()
   var share = Share(found.survey)
   volume = award(found.survey, edit share, edit awards)

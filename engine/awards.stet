@@ -3,12 +3,15 @@
 // Sellers' lots are negative, so rounding up means that they sell less. Counting the remainders in
 // bins shows roughly where each side's cutoff is, and only those near it have to be put in order.
 
+part proofs/awards
+
 import sorted
 
 import ./bounds { Bounds, fraction_bits, one }
-import ./mover { Mover }
+import ./grains { Ratio, is_nearest, lot_at }
+import ./mover { Mover, total_at }
 import ./share { Quantity, Share, rounding_slack }
-import ./survey { Survey }
+import ./survey { Survey, movers_for, movers_make_the_difference }
 
 const bins = 256
 const bin_size = one / bins
@@ -39,11 +42,23 @@ type Estimate { rest: u32, side: Side }
 // below `low`. Those between are in doubt.
 type Cutoff { low: Int, high: Int }
 type Doubt { mover: Size, side: Side }
-type Remainder { bid: Size, rest: Quantity }
+type Remainder { bid: Size, rest: Quantity, mover: ProofOnly<Size> }
 
 // Fills in the movers' awards, and returns the lots traded. `awards` starts as the survey's levels.
 pub fn award(survey: Survey, edit share: Share, edit awards: [Int]) -> Int {
+  spec exact = survey.share()
+  proved require share.survey == survey, is_ready(survey.movers, awards)
+  proved require survey.level_bought == bought(awards)
+
   claim awards.sum() == (old awards).sum() - survey.level_excess
+  claim keeps_levels(survey.movers, old awards, awards)
+  claim every mover in survey.movers { 0 <= extra(mover, exact, awards) <= 1 }
+  claim result == bought(awards)
+  claim is_nearest(
+    result,
+    survey.level_bought * lot_at(exact) + exactly_bought(survey.movers, exact),
+    lot_at(exact),
+  )
 
   movers = survey.movers
   remainders = round_down(movers, edit share, edit awards)
@@ -55,7 +70,15 @@ pub fn award(survey: Survey, edit share: Share, edit awards: [Int]) -> Int {
     high: remainders.rest_bought + movers.size,
   }
 
-  more_bought = rest_bought.nearest() else share.rounded_sum(buyers_rests(movers, awards))
+  spec floors = awards
+  proof if rest_bought.nearest() is not none {
+    bounds.a_trusted_rounding_is_right(rest_bought, rests_on(buyers, movers, exact), lot_at(exact))
+  }
+
+  more_bought =
+    rest_bought.nearest() else share.rounded_sum(buyers_rests(movers, awards, proof_only(exact)))
+  prove is_nearest(more_bought, rests_on(buyers, movers, exact), lot_at(exact))
+  proof floors_and_rests_add_up(movers, exact, old awards, floors)
   less_sold = -survey.level_excess - remainders.lots - more_bought
   cutoffs = [
     remainders.cutoff(buyers, more_bought, share.slack),
@@ -69,19 +92,46 @@ pub fn award(survey: Survey, edit share: Share, edit awards: [Int]) -> Int {
 }
 
 simd fn round_down(movers: [Mover], edit share: Share, edit awards: [Int]) -> Remainders {
+  spec exact = (old share).value()
+  proved require movers == share.survey.movers, is_ready(movers, awards)
+
+  claim share.is_like(old share) and keeps_levels(movers, old awards, awards)
+  claim every mover in movers { extra(mover, exact, awards) == 0 }
   claim awards.sum() == (old awards).sum() + result.lots
+  claim bought(awards) == bought(old awards) + result.lots_bought
+  claim are_estimates(result.estimates, movers, exact, share.slack)
+  claim is_within(result.rest_bought, share.slack + movers.size * rounding_slack, movers, exact)
 
   var estimates = List.filled(movers.size, Estimate { rest: 0, side: 0 }), counts = [[0; bins]; 2]
   var total = 0, lots_bought = 0, rest_bought = i128(0)
+  proof share.slack_covers_the_gaps()
   for at, mover in movers {
-    most = share.most(mover)
-    var lots = most >> fraction_bits, rest = most & (one - 1)
-    if rest <= share.slack {
-      // The quantity may be below these lots, and then its remainder is all but a whole lot.
-      floor = share.floor(mover)
-      if floor < lots { (lots, rest) = (floor, one - 1) }
+    invariant share.is_like(old share) and keeps_levels(movers, old awards, awards)
+    invariant every k, each in movers {
+      awards[each.bid] == if k < at { floor_of(each, exact) } else { 0 }
     }
 
+    invariant awards.sum() == (old awards).sum() + total
+    invariant bought(awards) == bought(old awards) + lots_bought
+    invariant estimates.size == movers.size
+    invariant every k in 0..at { is_estimate(estimates[k], movers[k], exact, share.slack) }
+    invariant is_within(
+      rest_bought,
+      movers[..at].sum(each => (old share).gap(each)),
+      movers[..at],
+      exact,
+    )
+
+    (lots, rest) = split(mover, edit share)
+    proof one_more_estimate(
+      movers,
+      at,
+      exact,
+      rest,
+      share.gap(mover),
+      rest_bought,
+      movers[..at].sum(each => (old share).gap(each)),
+    )
     side = side_of(lots)
     awards[mover.bid] += lots
     estimates[at] = Estimate { rest: u32(rest), side }
@@ -94,11 +144,47 @@ simd fn round_down(movers: [Mover], edit share: Share, edit awards: [Int]) -> Re
   Remainders { estimates, counts, lots: total, lots_bought, rest_bought }
 }
 
+// Returns a mover's whole lots, rounded down, and an estimate of its remainder.
+inline fn split(mover: Mover, edit share: Share) -> (Int, Int) {
+  proved require 0 <= share.gap(mover) <= share.slack
+
+  claim share.is_like(old share) and result.0 == floor_of(mover, share.value())
+  claim 0 <= result.1 < one and 0 <= result.1 - units_of(mover, share.value()) <= share.gap(mover)
+
+  most = share.most(mover)
+  proof bounds_give_floor_and_units(mover, share.value(), most - share.gap(mover), most)
+  var lots = most >> fraction_bits, rest = most & (one - 1)
+  if rest <= share.slack {
+    // The quantity may be below these lots, and then its remainder is all but a whole lot.
+    floor = share.floor(mover)
+    proof scaling_keeps_order(floor, floor_of(mover, share.value()), lot_at(share.value()))
+    if floor < lots { (lots, rest) = (floor, one - 1) }
+  }
+
+  (lots, rest)
+}
+
 // Returns the buyers' remainders, given the awards rounded down.
-fn buyers_rests(movers: [Mover], awards: [Int]) -> List<Mover> {
-  movers
-    .filter(mover => side_of(awards[mover.bid]) == buyers)
-    .map(mover => Mover(mover.bid, mover.line.minus(awards[mover.bid])))
+fn buyers_rests(movers: [Mover], awards: [Int], exact: ProofOnly<Ratio>) -> List<Mover> {
+  proved require every mover in movers {
+    mover.bid < awards.size and extra(mover, exact, awards) == 0
+  }
+
+  claim total_at(result, exact) == rests_on(buyers, movers, exact)
+
+  var rests = List<Mover>()
+  for at, mover in movers {
+    invariant total_at(rests, exact) == rests_on(buyers, movers[..at], exact)
+
+    lots = awards[mover.bid]
+    if side_of(lots) == sellers { continue }
+
+    rest = mover.line.minus(lots)
+    proof mover.line.minus_takes_off_lots(lots, rest, exact)
+    rests.push(Mover(mover.bid, rest))
+  }
+
+  rests
 }
 
 // The smallest remainder that's rounded up is in the bin that this finds, or within the slack below
@@ -123,10 +209,29 @@ fn raise_above(
   movers: [Mover],
   edit awards: [Int],
 ) -> ([Int; 2], List<Doubt>) {
+  proved require are_apart(movers, awards.size), estimates.size == movers.size
+  proved require every at, mover in movers { estimates[at].side == side_of(awards[mover.bid]) }
+
+  claim keeps_levels(movers, old awards, awards)
+  claim every at, mover in movers {
+    awards[mover.bid] == (old awards)[mover.bid] + Int(is_above(cutoffs, estimates[at]))
+  }
+
   claim awards.sum() == (old awards).sum() + result.0[buyers] + result.0[sellers]
+  claim bought(awards) == bought(old awards) + result.0[buyers]
+  claim are_doubts(result.1, cutoffs, estimates, estimates.size)
 
   var raised = 0, sellers_raised = 0, in_doubt = List<Doubt>()
   for at, Estimate { rest, side } in estimates {
+    invariant keeps_levels(movers, old awards, awards)
+    invariant every k, mover in movers {
+      awards[mover.bid] == (old awards)[mover.bid] + Int(k < at and is_above(cutoffs, estimates[k]))
+    }
+
+    invariant awards.sum() == (old awards).sum() + raised
+    invariant bought(awards) == bought(old awards) + raised - sellers_raised
+    invariant are_doubts(in_doubt, cutoffs, estimates, at)
+
     Cutoff { low, high } = cutoffs[side]
     is_raised = Int(rest > high)
     awards[movers[at].bid] += is_raised
@@ -147,23 +252,128 @@ fn raise_largest(
   edit share: Share,
   edit awards: [Int],
 ) {
+  spec exact = (old share).value()
+  proved require are_apart(movers, awards.size), is_in_order(in_doubt, movers.size)
+  proved require every at, mover in movers {
+    if is_listed(in_doubt, at, side) {
+      extra(mover, exact, awards) == 0 and side_of(awards[mover.bid]) == side
+    }
+  }
+
+  claim share.is_like(old share) and keeps_levels(movers, old awards, awards)
+  claim every at, mover in movers {
+    0 <= awards[mover.bid] - (old awards)[mover.bid] <= Int(is_listed(in_doubt, at, side))
+  }
+
+  claim every i, a in movers {
+    every j, b in movers {
+      if is_listed(in_doubt, i, side) and is_listed(in_doubt, j, side) {
+        is_fair_to(side, a, b, exact, awards)
+      }
+    }
+  }
+
   claim awards.sum() == (old awards).sum() + count
+  claim bought(awards) == bought(old awards) + if side == buyers { count } else { 0 }
 
   if count == 0 { return }
 
-  var remainders = in_doubt.filter(doubt => doubt.side == side).map(doubt => {
-    mover = movers[doubt.mover]
-    Remainder { bid: mover.bid, rest: share.quantity(mover).minus(awards[mover.bid]) }
-  })
+  remainders = remainders_in_doubt(in_doubt, side, movers, share, awards)
 
-  if count < remainders.size {
-    sorted.select_nth(edit remainders, count, (a, b) => {
-      order = share.compare(a.rest, b.rest)
+  // This only proposes the last one to raise, since `select_nth` has no claim about its order.
+  var order = List.filled_by(remainders.size, at => at)
+  sorted.select_nth(
+    edit order,
+    count - 1,
+    (a, b) => goes_first(remainders[a], remainders[b], side, edit share),
+  )
+  raised = raise_down_to(remainders[order[count - 1]], remainders, side, edit share, edit awards)
+  if raised != count { panic("the selection finds the remainder of that rank") }
+}
 
-      // In a tie, the earlier bid trades more.
-      if order != 0 { order > 0 } else if side == buyers { a.bid < b.bid } else { a.bid > b.bid }
-    })
+inline fn remainders_in_doubt(
+  in_doubt: [Doubt],
+  side: Side,
+  movers: [Mover],
+  share: Share,
+  awards: [Int],
+) -> List<Remainder> {
+  proved require are_apart(movers, awards.size), is_in_order(in_doubt, movers.size)
+  proved require every at, mover in movers {
+    if is_listed(in_doubt, at, side) { extra(mover, share.value(), awards) == 0 }
   }
 
-  for remainder in remainders[..count] { awards[remainder.bid] += 1 }
+  claim are_remainders(result, in_doubt, side, movers, share.value())
+
+  var remainders = List<Remainder>()
+  remainders.reserve_exact(in_doubt.size)
+  for at, doubt in in_doubt {
+    invariant are_remainders(remainders, in_doubt[..at], side, movers, share.value())
+
+    if doubt.side != side { continue }
+
+    mover = movers[doubt.mover]
+    rest = share.quantity(mover).minus(awards[mover.bid])
+    prove is_listed(in_doubt, doubt.mover, side)
+    proof mover.line.minus_takes_off_lots(awards[mover.bid], rest.line, share.value())
+    prove rest.is_held(share.value())
+    remainders.push(Remainder { bid: mover.bid, rest, mover: proof_only(doubt.mover) })
+  }
+
+  remainders
+}
+
+inline fn goes_first(a: Remainder, b: Remainder, side: Side, edit share: Share) -> Bool {
+  spec exact = (old share).value()
+  claim share.is_like(old share)
+  claim if a.rest.is_held(exact) and b.rest.is_held(exact) {
+    result == outranks(side, a.bid, a.rest.line.at(exact), b.bid, b.rest.line.at(exact))
+  }
+
+  order = share.compare(a.rest, b.rest)
+
+  // In a tie, the earlier bid trades more.
+  if order != 0 { order > 0 } else if side == buyers { a.bid < b.bid } else { a.bid > b.bid }
+}
+
+// Adds a lot for `last` and each remainder that goes before it, and returns how many those are.
+inline fn raise_down_to(
+  last: Remainder,
+  remainders: [Remainder],
+  side: Side,
+  edit share: Share,
+  edit awards: [Int],
+) -> Int {
+  spec exact = (old share).value()
+  proved require have_different_bids(remainders), last.rest.is_held(exact)
+  proved require every each in remainders {
+    each.rest.is_held(exact) and each.bid < awards.size and side_of(awards[each.bid]) == side
+  }
+
+  claim share.is_like(old share) and changes_only(remainders, old awards, awards)
+  claim every each in remainders {
+    awards[each.bid] == (old awards)[each.bid] + Int(reaches(each, last, side, exact))
+  }
+
+  claim awards.sum() == (old awards).sum() + result
+  claim bought(awards) == bought(old awards) + if side == buyers { result } else { 0 }
+
+  var raised = 0
+  for done, remainder in remainders {
+    invariant share.is_like(old share) and changes_only(remainders, old awards, awards)
+    invariant every at, each in remainders {
+      awards[each.bid]
+        == (old awards)[each.bid] + Int(at < done and reaches(each, last, side, exact))
+    }
+
+    invariant awards.sum() == (old awards).sum() + raised
+    invariant bought(awards) == bought(old awards) + if side == buyers { raised } else { 0 }
+
+    if goes_first(last, remainder, side, edit share) { continue }
+
+    awards[remainder.bid] += 1
+    raised += 1
+  }
+
+  raised
 }
