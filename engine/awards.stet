@@ -3,13 +3,13 @@
 // Sellers' lots are negative, so rounding up means that they sell less. Counting the remainders in
 // bins shows roughly where each side's cutoff is, and only those near it have to be put in order.
 
-part proofs/awards
+part proofs/awards, proofs/cutoff
 
 import sorted
 
 import ./bounds { Bounds, fraction_bits, one }
 import ./grains { Ratio, is_nearest, lot_at }
-import ./mover { Mover, total_at }
+import ./mover { Mover, the_total_is_on_a_line, total_at }
 import ./share { Quantity, Share, rounding_slack }
 import ./survey { Survey, movers_for, movers_make_the_difference }
 
@@ -53,6 +53,9 @@ pub fn award(survey: Survey, edit share: Share, edit awards: [Int]) -> Int {
   claim awards.sum() == (old awards).sum() - survey.level_excess
   claim keeps_levels(survey.movers, old awards, awards)
   claim every mover in survey.movers { 0 <= extra(mover, exact, awards) <= 1 }
+  claim every mover in survey.movers { extra(mover, exact, awards) <= rest_of(mover, exact) }
+  claim is_fair(buyers, survey.movers, exact, awards)
+    and is_fair(sellers, survey.movers, exact, awards)
   claim result == bought(awards)
   claim is_nearest(
     result,
@@ -88,6 +91,24 @@ pub fn award(survey: Survey, edit share: Share, edit awards: [Int]) -> Int {
   (raised, in_doubt) = raise_above(cutoffs, remainders.estimates, movers, edit awards)
   raise_largest(in_doubt, buyers, more_bought - raised[buyers], movers, edit share, edit awards)
   raise_largest(in_doubt, sellers, less_sold - raised[sellers], movers, edit share, edit awards)
+  proof {
+    awards_add_up(movers, exact, old awards, floors)
+    awards_add_up(movers, exact, old awards, awards)
+    prove extras_on(buyers, movers, exact, floors) == 0
+      and extras_on(sellers, movers, exact, floors) == 0
+    prove extras_on(buyers, movers, exact, awards) == more_bought
+    prove extras_on(sellers, movers, exact, awards) == less_sold
+    the_rests_make_whole_lots(survey, more_bought + less_sold)
+    the_largest_are_raised(
+      buyers, movers, exact, awards, remainders.estimates, cutoffs, share.slack,
+    )
+    the_largest_are_raised(
+      sellers, movers, exact, awards, remainders.estimates, cutoffs, share.slack,
+    )
+    no_whole_quantity_is_raised(buyers, movers, exact, awards)
+    no_whole_quantity_is_raised(sellers, movers, exact, awards)
+  }
+
   survey.level_bought + remainders.lots_bought + more_bought
 }
 
@@ -100,6 +121,7 @@ simd fn round_down(movers: [Mover], edit share: Share, edit awards: [Int]) -> Re
   claim awards.sum() == (old awards).sum() + result.lots
   claim bought(awards) == bought(old awards) + result.lots_bought
   claim are_estimates(result.estimates, movers, exact, share.slack)
+  claim are_counts(result.counts, result.estimates)
   claim is_within(result.rest_bought, share.slack + movers.size * rounding_slack, movers, exact)
 
   var estimates = List.filled(movers.size, Estimate { rest: 0, side: 0 }), counts = [[0; bins]; 2]
@@ -113,7 +135,7 @@ simd fn round_down(movers: [Mover], edit share: Share, edit awards: [Int]) -> Re
 
     invariant awards.sum() == (old awards).sum() + total
     invariant bought(awards) == bought(old awards) + lots_bought
-    invariant estimates.size == movers.size
+    invariant estimates.size == movers.size and are_counts(counts, estimates[..at])
     invariant every k in 0..at { is_estimate(estimates[k], movers[k], exact, share.slack) }
     invariant is_within(
       rest_bought,
@@ -190,11 +212,18 @@ fn buyers_rests(movers: [Mover], awards: [Int], exact: ProofOnly<Ratio>) -> List
 // The smallest remainder that's rounded up is in the bin that this finds, or within the slack below
 // it. So one whose bounds are wholly beyond those is no tie with it.
 fn Remainders.cutoff(self, side: Side, missing: Int, slack: Int) -> Cutoff {
+  proved require are_counts(@counts, @estimates), slack >= 0
+  claim if missing >= 0 { is_cutoff(result, @estimates, side, missing, slack) }
+
+  proof one_more_bin(@estimates, side, bins - 1)
   var bin = bins - 1, count = @counts[side][bin]
   while count < missing {
+    invariant 0 <= bin < bins and count == count_from(bin * bin_size, @estimates, side)
+    invariant count_from((bin + 1) * bin_size, @estimates, side) <= max(missing, 0)
     decreases bin
 
     bin -= 1
+    proof one_more_bin(@estimates, side, bin)
     count += @counts[side][bin]
   }
 
