@@ -2,11 +2,19 @@
 
 pub module
 
+import big
+
+import ./engine/auction { exact_lot, exact_price, exact_volume }
 import ./engine/awards { award, no_bid_has_two_movers }
 import ./engine/bid
+import ./engine/curve { has_a_buyer, has_a_seller }
 import ./engine/fraction
+import ./engine/grains { is_nearest }
+import ./engine/place { highest }
 import ./engine/search
 import ./engine/share { Share }
+
+pub type Ratio = grains.Ratio
 
 pub type Point = bid.Point
 pub type Bid = bid.Bid
@@ -28,15 +36,45 @@ pub data Outcome {
 
 // Runs the auction.
 pub fn clear(bids: [Bid]) -> Outcome fails ClearError {
+  // A book is refused just if no bid ever buys, or else if none ever sells.
+  claim succeeds == (has_a_buyer(bids) and has_a_seller(bids))
+  claim (fails :no_buyers) == not has_a_buyer(bids)
+
+  // The price is exact, and the rounded price is the nearest tick to it.
+  claim if succeeds { result.price.value().is_same_as(exact_price(bids)) }
+  claim if succeeds {
+    price = result.price.value()
+    big.is_rounded_quotient(result.rounded_price, price.top, price.bottom, :half_up)
+  }
+
   // Every bid has an award, and lots bought equal lots sold.
   claim if succeeds { result.awards.size == bids.size and result.awards.sum() == 0 }
+
+  // The volume is those lots, and the nearest whole number to the exact volume.
   claim if succeeds { result.volume == result.awards.sum(lots => max(lots, 0)) }
+  claim if succeeds {
+    is_nearest(result.volume, exact_volume(bids), exact_lot(bids))
+  }
+
+  // Each award is less than a lot from its exact quantity, and the largest remainders go up.
+  claim if succeeds { auction.are_within_a_lot(bids, result.awards) }
+  claim if succeeds { auction.favor_large_remainders(bids, result.awards) }
 
   var found = search.find_crossing(bids)
-  proof no_bid_has_two_movers(found.survey.movers, bids.size)
+  spec survey = found.survey
+  proof no_bid_has_two_movers(survey.movers, bids.size)
   var awards = found.survey.levels.take()
   var share = Share(found.survey)
   volume = award(found.survey, edit share, edit awards)
+  proof {
+    auction.a_survey_has_the_exact_volume(survey, bids)
+    auction.rounding_the_movers_rounds_the_bids(survey, bids, awards)
+    auction.there_is_one_last_place(0, bids, survey.place.index, highest)
+    if found.first_balanced is some(first) {
+      auction.there_is_one_last_place(1, bids, first.index - 1, highest)
+    }
+  }
+
   price = found.price(edit share)
   nearest = price.round(:half_up).to_int() else panic("the price is among the bids' prices")
   Outcome { price, rounded_price: i32(nearest), volume, awards }

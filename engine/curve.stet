@@ -3,7 +3,7 @@
 part proofs/curve
 
 import ./bid { Bid, Piece, Point }
-import ./grains { lot, lot_over }
+import ./grains { Ratio, lot, lot_over }
 import ./line { Line }
 import ./place { Place, highest, lowest }
 
@@ -55,6 +55,20 @@ pub spec fn most_at(points: [Point], price: Int) -> Int {
 
 pub spec fn least_at(points: [Point], price: Int) -> Int {
   along(piece_above(points, price), price)
+}
+
+// Whether the curve has this many grains at this price, which needn't be whole.
+pub spec fn accepts(points: [Point], price: Ratio, quantity: Ratio) -> Bool {
+  if price.bottom <= 0 or quantity.bottom <= 0 { return false }
+
+  (tick, past) = (price.top.floor_div(price.bottom), price.top.floor_mod(price.bottom))
+  least = least_at(points, tick)
+  if past == 0 {
+    return least * quantity.bottom <= quantity.top <= most_at(points, tick) * quantity.bottom
+  }
+
+  between = least * (price.bottom - past) + most_at(points, tick + 1) * past
+  quantity.is_same_as(Ratio { top: between, bottom: price.bottom })
 }
 
 // The grains that the bid wants at the place with this index.

@@ -11,7 +11,7 @@ pub type Fraction { pub readonly numerator: Integer, pub readonly denominator: I
 
 pub Fraction is Equal
 
-internal spec fn Fraction.value(self) -> Ratio {
+pub spec fn Fraction.value(self) -> Ratio {
   Ratio { top: @numerator.value(), bottom: @denominator.value() }
 }
 

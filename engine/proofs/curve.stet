@@ -106,3 +106,79 @@ pub proof fn the_ends_bracket_the_crossing(bids: [Bid]) {
     prove wanted(points, highest) == min(points[points.size - 1].lots, 0) * lot()
   }
 }
+
+pub proof fn it_accepts_no_trade_beyond_its_ends(points: [Point], price: Ratio, quantity: Ratio) {
+  require points.size > 0, is_in_line(points), accepts(points, price, quantity)
+
+  claim quantity.top <= 0 or price.top <= points[points.size - 1].price * price.bottom
+  claim quantity.top >= 0 or price.top >= points[0].price * price.bottom
+
+  all_pairs_are_in_line(points)
+  (tick, first, last) =
+    (price.top.floor_div(price.bottom), points[0].price, points[points.size - 1].price)
+  prove if tick >= last {
+    least_at(points, tick) <= 0 and most_at(points, tick + 1) == least_at(points, tick)
+  }
+
+  prove if tick > last { most_at(points, tick) <= 0 }
+  prove if tick < first {
+    least_at(points, tick) >= 0 and most_at(points, tick + 1) == least_at(points, tick)
+  }
+
+  scaling_keeps_order(tick, first, price.bottom)
+  scaling_keeps_order(tick, last, price.bottom)
+}
+
+proof fn a_place_is_within_its_step(points: [Point], place: Int) {
+  require is_in_line(points), lowest <= place <= highest
+
+  price = place.floor_div(3)
+  claim least_at(points, price) <= wanted(points, place) <= most_at(points, price)
+
+  a_quantity_never_rises(points, 3 * price, place)
+  a_quantity_never_rises(points, place, 3 * price + 2)
+}
+
+pub proof fn it_accepts_the_middle_of_a_level_range(
+  points: [Point],
+  first: Int,
+  last: Int,
+  scale: Int,
+) {
+  require is_in_line(points), lowest <= first <= last <= highest, scale > 0
+  require wanted(points, first) == wanted(points, last)
+
+  middle = Ratio { top: first.floor_div(3) + last.floor_div(3), bottom: 2 }
+  claim accepts(points, middle, Ratio { top: wanted(points, last) * scale, bottom: scale })
+
+  near = min(3 * middle.top.floor_div(2) + 2, last)
+  a_quantity_never_rises(points, first, near)
+  a_quantity_never_rises(points, near, last)
+  a_place_is_within_its_step(points, near)
+  if middle.top.floor_mod(2) == 1 {
+    a_quantity_never_rises(points, first, near + 1)
+    a_quantity_never_rises(points, near + 1, last)
+    prove least_at(points, middle.top.floor_div(2)) == wanted(points, last)
+    prove most_at(points, middle.top.floor_div(2) + 1) == wanted(points, last)
+  }
+}
+
+pub proof fn it_accepts_the_way_to_the_next_place(points: [Point], place: Int, share: Ratio) {
+  require is_in_line(points), lowest <= place < highest, 0 < share.top < share.bottom
+
+  tick = place.floor_div(3)
+  price = if place.floor_mod(3) == 2 { share.plus(tick) } else { Ratio { top: tick, bottom: 1 } }
+  (here, next) = (wanted(points, place), wanted(points, place + 1))
+  quantity = here * (share.bottom - share.top) + next * share.top
+  claim accepts(points, price, Ratio { top: quantity, bottom: share.bottom })
+
+  if place.floor_mod(3) == 2 {
+    prove price.top.floor_div(price.bottom) == tick
+      and price.top.floor_mod(price.bottom) == share.top
+    prove here == least_at(points, tick) and next == most_at(points, tick + 1)
+  } else {
+    a_place_is_within_its_step(points, place)
+    a_place_is_within_its_step(points, place + 1)
+    prove least_at(points, tick) * share.bottom <= quantity <= most_at(points, tick) * share.bottom
+  }
+}

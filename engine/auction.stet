@@ -1,0 +1,102 @@
+// The right answer for a book, in the words that `clear`'s claims use. None of this is built.
+//
+// proved.stet shows that this price and these quantities are what the bids asked for.
+
+part proofs/auction
+
+import ./bid { Bid }
+import ./curve { accepts, excess_at, has_a_buyer, has_a_seller, is_last_with, wanted }
+import ./grains { Ratio, is_nearest, lot, lot_at }
+import ./mover { Mover }
+import ./place { highest, lowest }
+import ./awards {
+  bought, exactly_bought, extra, floor_of, is_fair, is_fair_to, keeps_levels, rest_of,
+}
+import ./survey { Survey, movers_for, movers_make_the_difference }
+
+// The last place up to `from` where demand exceeds supply by at least `least` grains.
+pub spec fn last_with(least: Int, bids: [Bid], from: Int) -> Int {
+  opaque
+
+  decreases from - lowest
+
+  if from <= lowest or excess_at(bids, from) >= least {
+    from
+  } else {
+    last_with(least, bids, from - 1)
+  }
+}
+
+// Demand meets supply at `crossing_share` of the way from this place to the next.
+pub spec fn crossing_place(bids: [Bid]) -> Int { last_with(0, bids, highest) }
+
+pub spec fn crossing_share(bids: [Bid]) -> Ratio {
+  excess = excess_at(bids, crossing_place(bids))
+  Ratio { top: excess, bottom: excess - excess_at(bids, crossing_place(bids) + 1) }
+}
+
+pub spec fn exact_price(bids: [Bid]) -> Ratio {
+  (place, share) = (crossing_place(bids), crossing_share(bids))
+  if share.top == 0 {
+    first_balanced = last_with(1, bids, highest) + 1
+    return Ratio { top: first_balanced.floor_div(3) + place.floor_div(3), bottom: 2 }
+  }
+
+  is_on_a_slope = place.floor_mod(3) == 2
+  if is_on_a_slope {
+    share.plus(place.floor_div(3))
+  } else {
+    Ratio { top: place.floor_div(3), bottom: 1 }
+  }
+}
+
+// A bid's signed quantity at the crossing. A lot is `exact_lot` of these units.
+pub spec fn exact_quantity(bids: [Bid], bid: Bid) -> Int {
+  opaque
+
+  (place, share) = (crossing_place(bids), crossing_share(bids))
+  wanted(bid.curve(), place) * (share.bottom - share.top)
+    + wanted(bid.curve(), place + 1) * share.top
+}
+
+pub spec fn exact_lot(bids: [Bid]) -> Int { lot_at(crossing_share(bids)) }
+
+pub spec fn exact_grains(bids: [Bid], bid: Bid) -> Ratio {
+  Ratio { top: exact_quantity(bids, bid), bottom: crossing_share(bids).bottom }
+}
+
+pub spec fn exact_volume(bids: [Bid]) -> Int { bids.sum(bid => max(exact_quantity(bids, bid), 0)) }
+
+// How far a bid's award is above its exact quantity.
+pub spec fn error_of(bids: [Bid], awards: [Int], at: Int) -> Int {
+  require 0 <= at < bids.size, awards.size == bids.size
+
+  awards[at] * exact_lot(bids) - exact_quantity(bids, bids[at])
+}
+
+pub spec fn are_within_a_lot(bids: [Bid], awards: [Int]) -> Bool {
+  awards.size == bids.size and every at in 0..bids.size {
+    -exact_lot(bids) < error_of(bids, awards, at) < exact_lot(bids)
+  }
+}
+
+// Of two bids on one side, where one is rounded up and the other down, the first had the larger
+// remainder. If they tied, the earlier bid is the one that trades more.
+pub spec fn favor_large_remainders(bids: [Bid], awards: [Int]) -> Bool {
+  opaque
+
+  awards.size == bids.size and every up in 0..bids.size {
+    every down in 0..bids.size { is_in_turn(bids, awards, up, down) }
+  }
+}
+
+spec fn is_in_turn(bids: [Bid], awards: [Int], up: Int, down: Int) -> Bool {
+  require 0 <= up < bids.size, 0 <= down < bids.size, awards.size == bids.size
+
+  (gained, lost) = (error_of(bids, awards, up), -error_of(bids, awards, down))
+  buys = exact_quantity(bids, bids[up]) > 0
+  if gained <= 0 or lost <= 0 or buys != (exact_quantity(bids, bids[down]) > 0) { return true }
+
+  remainder = exact_lot(bids) - gained
+  remainder > lost or remainder == lost and if buys { up < down } else { down < up }
+}
