@@ -36,6 +36,8 @@ pub data Outcome {
 
 // Runs the auction.
 pub fn clear(bids: [Bid]) -> Outcome fails ClearError {
+  claim terminates
+
   // A book is refused just if no bid ever buys, or else if none ever sells.
   claim succeeds == (has_a_buyer(bids) and has_a_seller(bids))
   claim (fails :no_buyers) == not has_a_buyer(bids)

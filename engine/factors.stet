@@ -13,6 +13,9 @@ pub data Split { power: Width, rest: Width, inverse: Int }
 const inverses = for_odd_primes(wrapping_inverse)
 const limits = for_odd_primes(prime => u32.max_value() / prime)
 
+// No odd prime divides a u32 more often than this, since 3^21 is too large for one.
+const most_repeats = 20
+
 // Returns a value for each of the first 64 odd primes.
 fn for_odd_primes(value: fn(u32) -> u32) -> [u32; 64] {
   var values = [u32(0); 64]
@@ -32,7 +35,11 @@ pub inline fn Split.new(width: Width) -> Split {
 
     at = masks.first_set_bit(factors)
     var without = power *% inverses[at]
-    while without *% inverses[at] <= limits[at] { without = without *% inverses[at] }
+    for _ in 1..most_repeats {
+      if without *% inverses[at] > limits[at] { break }
+      without = without *% inverses[at]
+    }
+
     power = if without == 1 { power } else { without }
     factors = masks.clear_first_set_bit(factors)
   }

@@ -38,7 +38,12 @@ simd fn shrink(edit x: [Limb], edit y: [Limb], limbs: Size) -> Size {
   require x.size == y.size, limbs + lanes <= x.size
 
   var size = limbs
-  while size > few_limbs {
+
+  // A round takes at least a bit off one number. If one ever didn't, `Nat.gcd` would finish the
+  // job.
+  for _ in 0..2 * limbs * limb_bits {
+    if size <= few_limbs { break }
+
     steps = find_steps(approximate(x, size), approximate(y, size)) else break
     rows = size / lanes + 1
     apply(steps, edit x[..rows * lanes], edit y[..rows * lanes])
@@ -85,10 +90,12 @@ inline fn find_steps(x: F64, y: F64) -> Steps? {
   least = larger.abs() * (1.5 / F64(most_factor))
   if smaller.abs() <= least { return none }
 
-  while smaller.abs() > least {
+  // Each step at least halves the divisor, so it's small enough before these run out.
+  for _ in 0..limb_bits {
     times = rounder - (larger / smaller + rounder)
     (larger, smaller) = (smaller, times.mul_add(smaller, larger))
     (a, b, c, d) = (c, d, times.mul_add(c, a), times.mul_add(d, b))
+    if smaller.abs() <= least { break }
   }
 
   Steps { a: try factor(a), b: try factor(b), c: try factor(c), d: try factor(d) }

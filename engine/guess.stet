@@ -41,6 +41,9 @@ pub fn last_covered_place(edit pieces: Pieces, first_stride: Int) -> Place {
   var high = Estimate { price: Int(i32.max_value()) + 1, excess: -F64.infinity(), fall: 0.0 }
   var here = estimate(pieces), stride = first_stride, probes = 0
   loop {
+    invariant low.price < here.price < high.price
+    decreases high.price - low.price
+
     gap_before = high.price - low.price
     is_low = here.excess >= 0.0
     if is_low { low = here } else { high = here }
