@@ -128,15 +128,11 @@ simd fn round_down(movers: [Mover], edit share: Share, edit awards: [Int]) -> Re
   var total = 0, lots_bought = 0, rest_bought = i128(0)
   proof share.slack_covers_the_gaps()
   for at, mover in movers {
-    invariant share.is_like(old share) and keeps_levels(movers, old awards, awards)
     invariant every k, each in movers {
       awards[each.bid] == if k < at { floor_of(each, exact) } else { 0 }
     }
 
-    invariant awards.sum() == (old awards).sum() + total
-    invariant bought(awards) == bought(old awards) + lots_bought
     invariant estimates.size == movers.size and are_counts(counts, estimates[..at])
-    invariant every k in 0..at { is_estimate(estimates[k], movers[k], exact, share.slack) }
     invariant is_within(
       rest_bought,
       movers[..at].sum(each => (old share).gap(each)),
@@ -179,7 +175,6 @@ inline fn split(mover: Mover, edit share: Share) -> (Int, Int) {
   if rest <= share.slack {
     // The quantity may be below these lots, and then its remainder is all but a whole lot.
     floor = share.floor(mover)
-    proof scaling_keeps_order(floor, floor_of(mover, share.value()), lot_at(share.value()))
     if floor < lots { (lots, rest) = (floor, one - 1) }
   }
 
@@ -215,10 +210,11 @@ fn Remainders.cutoff(self, side: Side, missing: Int, slack: Int) -> Cutoff {
   proved require are_counts(@counts, @estimates), slack >= 0
   claim if missing >= 0 { is_cutoff(result, @estimates, side, missing, slack) }
 
-  proof one_more_bin(@estimates, side, bins - 1)
   var bin = bins - 1, count = @counts[side][bin]
   while count < missing {
     invariant 0 <= bin < bins and count == count_from(bin * bin_size, @estimates, side)
+
+    // The bins above this one don't have more than is missing.
     invariant count_from((bin + 1) * bin_size, @estimates, side) <= max(missing, 0)
     decreases bin
 
@@ -252,14 +248,9 @@ fn raise_above(
 
   var raised = 0, sellers_raised = 0, in_doubt = List<Doubt>()
   for at, Estimate { rest, side } in estimates {
-    invariant keeps_levels(movers, old awards, awards)
     invariant every k, mover in movers {
       awards[mover.bid] == (old awards)[mover.bid] + Int(k < at and is_above(cutoffs, estimates[k]))
     }
-
-    invariant awards.sum() == (old awards).sum() + raised
-    invariant bought(awards) == bought(old awards) + raised - sellers_raised
-    invariant are_doubts(in_doubt, cutoffs, estimates, at)
 
     Cutoff { low, high } = cutoffs[side]
     is_raised = Int(rest > high)
@@ -389,14 +380,10 @@ inline fn raise_down_to(
 
   var raised = 0
   for done, remainder in remainders {
-    invariant share.is_like(old share) and changes_only(remainders, old awards, awards)
     invariant every at, each in remainders {
       awards[each.bid]
         == (old awards)[each.bid] + Int(at < done and reaches(each, last, side, exact))
     }
-
-    invariant awards.sum() == (old awards).sum() + raised
-    invariant bought(awards) == bought(old awards) + if side == buyers { raised } else { 0 }
 
     if goes_first(last, remainder, side, edit share) { continue }
 

@@ -82,7 +82,6 @@ pub inline fn Bid.new(points: [Point]) -> Bid fails BidError {
   var padded = [points[0]; few], previous = points[0]
   for at in 1..few {
     invariant previous == padded[at - 1] and is_in_line(padded[..at])
-    invariant every k in 0..at { padded[k] == points[min(k, points.size - 1)] }
 
     point = points[min(at, points.size - 1)]
     check_order(previous, point, at)
@@ -149,14 +148,12 @@ internal fn Bid.is_long(self) -> Bool { @points is :long(_) }
 internal fn Bid.ever_buys(self) -> Bool {
   claim result == any point in @curve() { point.lots > 0 }
 
-  proof curve.all_pairs_are_in_line(@curve())
   @all_points()[0].lots > 0
 }
 
 internal fn Bid.ever_sells(self) -> Bool {
   claim result == any point in @curve() { point.lots < 0 }
 
-  proof curve.all_pairs_are_in_line(@curve())
   @all_points()[@all_points().size - 1].lots < 0
 }
 
@@ -192,7 +189,7 @@ inline fn nearest_among(points: [Point], price: i32, steps: Int) -> Piece {
   proof curve.all_pairs_are_in_line(points)
   var at = 0, left = points.size - 1
   while left > 1 << steps {
-    invariant 0 <= at and 1 <= left and at + left < points.size
+    // The price stays between these two points, unless it's beyond an end of the bid.
     invariant is_bracketed(points, price, at, at + left)
     decreases left
 
@@ -200,7 +197,6 @@ inline fn nearest_among(points: [Point], price: i32, steps: Int) -> Piece {
   }
 
   for _done in 0..steps {
-    invariant 0 <= at and 1 <= left and at + left < points.size
     invariant is_bracketed(points, price, at, at + left) and left <= 1 << (steps - _done)
 
     (at, left) = halve(points, price, at, left)

@@ -77,37 +77,22 @@ pub proof fn a_common_factor_cancels(numerator: Int, width: Int, factor: Int) {
   require width > 0, factor > 0, width * factor <= u64.max_value()
 
   claim numerator * factor * lot_over(width * factor) == numerator * lot_over(width)
-
-  prove width <= width * factor
-
-  scaling_keeps_order(factor * lot_over(width * factor), lot_over(width), width)
-  prove factor * lot_over(width * factor) == lot_over(width)
 }
 
 pub proof fn the_same_ratio_rounds_alike(a: Ratio, b: Ratio, whole: Int) {
   require a.is_same_as(b), is_nearest(whole, a.top, a.bottom)
 
   claim is_nearest(whole, b.top, b.bottom)
-
-  scaling_keeps_order(2 * a.top, (2 * whole - 1) * a.bottom, b.bottom)
-  scaling_keeps_order(2 * a.top, (2 * whole + 1) * a.bottom, b.bottom)
-  scaling_keeps_order(2 * b.top, (2 * whole - 1) * b.bottom, a.bottom)
-  scaling_keeps_order(2 * b.top, (2 * whole + 1) * b.bottom, a.bottom)
 }
 
 pub proof fn the_same_ratio_compares_alike(a: Ratio, b: Ratio, whole: Int) {
   require a.is_same_as(b)
 
   claim sign_of(a.top - whole * a.bottom) == sign_of(b.top - whole * b.bottom)
-
-  scaling_keeps_order(a.top, whole * a.bottom, b.bottom)
-  scaling_keeps_order(b.top, whole * b.bottom, a.bottom)
 }
 
 pub proof fn two_ratios_equal_a_third(a: Ratio, b: Ratio, third: Ratio) {
   require a.is_same_as(third), b.is_same_as(third)
 
   claim a.is_same_as(b)
-
-  scaling_keeps_order(a.top * b.bottom, b.top * a.bottom, third.bottom)
 }

@@ -32,6 +32,4 @@ pub proof fn Line.minus_takes_off_lots(self, lots: Int, less: Line, share: Ratio
   require less.start == @start - lots * @width, less.drop == @drop, less.width == @width
 
   claim less.at(share) == @at(share) - lots * lot_at(share)
-
-  grains.whole_lots_come_out(@start, lots, @width)
 }

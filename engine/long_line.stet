@@ -67,8 +67,6 @@ inline fn sum_of_packed(take packed: Packer) -> LongLine {
     width,
   }
 
-  prove packer.exact_start() == packer.start * lot() + total_start(packer.words)
-  prove packer.exact_fall() == packer.drop * lot() + total_fall(packer.words)
   prove sum.is_exactly(
     packer.start * lot() + total_start(packer.words),
     packer.drop * lot() + total_fall(packer.words),
@@ -122,11 +120,6 @@ inline fn fractional_part(mover: Mover) -> Term {
     and result.exact_fall() == fall_past_lots(mover)
 
   width = mover.line.width
-  proof {
-    grains.whole_lots_come_out(mover.line.start, mover.start >> fraction_bits, width)
-    grains.whole_lots_come_out(mover.line.drop, mover.fall >> fraction_bits, width)
-  }
-
   Term {
     start: mover.line.start - (mover.start >> fraction_bits) * width,
     drop: mover.line.drop - Int(mover.fall >> fraction_bits) * width,
@@ -146,8 +139,6 @@ fn sum_of_words(words: [Word]) -> LongLine {
   proof {
     (first, second) = (words[..words.size / 2], words[words.size / 2..])
     (b, d) = (left.width.value(), right.width.value())
-    prove total_start(words) == total_start(first) + total_start(second)
-    prove total_fall(words) == total_fall(first) + total_fall(second)
     fractions_add(
       left.start.value(),
       b,
@@ -155,14 +146,6 @@ fn sum_of_words(words: [Word]) -> LongLine {
       right.start.value(),
       d,
       total_start(second),
-    )
-    fractions_add(
-      left.drop.value(),
-      b,
-      total_fall(first),
-      right.drop.value(),
-      d,
-      total_fall(second),
     )
   }
 

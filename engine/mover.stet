@@ -41,18 +41,6 @@ pub inline fn Mover.new(bid: Size, line: Line) -> Mover {
 pub proof fn Mover.is_near_its_line(self) {
   claim is_rounded_down(@start, @line.exact_start(), lot())
   claim is_rounded_down(@fall, @line.exact_fall(), lot())
-
-  rounds_alike_in_grains(@start, @line.start, @line.width)
-  rounds_alike_in_grains(@fall, @line.drop, @line.width)
-}
-
-proof fn rounds_alike_in_grains(units: Int, numerator: Int, width: Width) {
-  require is_rounded_down(units, numerator, width)
-
-  claim is_rounded_down(units, numerator * lot_over(width), lot())
-
-  scaling_keeps_order(units * width, numerator * one, lot_over(width))
-  scaling_keeps_order((units + 1) * width, numerator * one, lot_over(width))
 }
 
 pub proof fn the_total_is_on_a_line(movers: [Mover], share: Ratio) {

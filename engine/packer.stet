@@ -48,11 +48,6 @@ pub inline fn Packer.add(edit self, term: Term) {
   if term.width != @open.last {
     if (@open.earlier * @open.last).checked_mul(term.width) is none { @close_word() }
 
-    proof {
-      grains.a_common_factor_cancels(@open.start, @open.earlier * @open.last, term.width)
-      grains.a_common_factor_cancels(@open.drop, @open.earlier * @open.last, term.width)
-    }
-
     @open = OpenWord {
       start: @open.start * term.width,
       drop: @open.drop * term.width,
@@ -75,13 +70,7 @@ pub inline fn Packer.add_all(edit self, terms: [Term]) {
   claim @exact_start() == (old self).exact_start() + terms.sum(term => term.exact_start())
   claim @exact_fall() == (old self).exact_fall() + terms.sum(term => term.exact_fall())
 
-  for at, term in terms {
-    invariant @exact_start()
-      == (old self).exact_start() + terms[..at].sum(done => done.exact_start())
-    invariant @exact_fall() == (old self).exact_fall() + terms[..at].sum(done => done.exact_fall())
-
-    @add(term)
-  }
+  for term in terms { @add(term) }
 }
 
 pub fn Packer.close_word(edit self) {

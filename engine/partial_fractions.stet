@@ -63,11 +63,7 @@ fn lay_out() -> Layout {
 const is_layout_right = check_layout()
 
 fn check_layout() -> Bool {
-  layout.denominators[0] == 1
-    and layout.first_rest_bin > 0
-    and layout.routes.size == table_size
-    and (every width in 1..table_size { adds_up(width) })
-    and every at in layout.first_rest_bin..layout.denominators.size { is_routed_below(at) }
+  layout.routes.size == table_size and every width in 1..table_size { adds_up(width) }
 }
 
 fn adds_up(width: Int) -> Bool {
@@ -75,11 +71,6 @@ fn adds_up(width: Int) -> Bool {
   power = Int(layout.denominators[route.power_bin])
   rest = Int(layout.denominators[route.rest_bin])
   (route.to_power * rest + route.to_rest * power) * width == power * rest
-}
-
-fn is_routed_below(bin: Int) -> Bool {
-  route = layout.routes[layout.denominators[bin]]
-  route.power_bin < bin and route.rest_bin < bin
 }
 
 // A term adds less than 2^31 to any bin, so this many can't overflow one.

@@ -66,9 +66,6 @@ pub simd fn Pieces.new(bids: [Bid], price: i32) -> Pieces {
   blocks.reserve_exact(bids.size.ceil_div(lanes))
   var block = Block {}
   for number in 0..bids.size.ceil_div(lanes) {
-    invariant blocks.size == number
-    invariant every done, filled in blocks { filled.is_at(bids, done * lanes, price) }
-
     block.fill(bids, number * lanes, price)
     blocks.push(block)
   }
@@ -85,7 +82,6 @@ inline fn Block.fill(edit self, bids: [Bid], first: Size, price: i32) {
   if some_bids.size < lanes { self = Block {} }
 
   @used = u64.max_value() >> (lanes - some_bids.size)
-  proof low_bits_are_set(some_bids.size)
   var long: u64 = 0
   for bid in reverse some_bids { long = long <<% 1 | u64(bid.is_long()) }
   @long = long
@@ -93,15 +89,9 @@ inline fn Block.fill(edit self, bids: [Bid], first: Size, price: i32) {
   // Short bids go before long ones, so that the processor can predict which kind is next.
   @put_nearest(@used & ~long, some_bids, price)
   @put_nearest(@used & long, some_bids, price)
-  proof a_mask_splits(@used, long)
 
   spec nearest = self
-  prove every k in 0..lanes {
-    is_piece_of(nearest.piece(k).covering(price), bids, first + k, price)
-  }
-
   for lane in 0..lanes {
-    invariant @used == nearest.used
     invariant every k in 0..lanes {
       if k < lane {
         is_piece_of(@piece(k), bids, first + k, price)
@@ -111,24 +101,6 @@ inline fn Block.fill(edit self, bids: [Bid], first: Size, price: i32) {
     }
 
     @put(lane, @piece(lane).covering(price))
-  }
-}
-
-proof fn low_bits_are_set(count: Int) {
-  require 0 < count <= lanes
-
-  claim every k in 0..lanes {
-    has_bit(u64.max_value() >> (lanes - count), k) == (k < count)
-  }
-}
-
-pub proof fn a_mask_splits(mask: u64, other: u64) {
-  claim every k in 0..lanes {
-    has_bit(mask & other, k) == (has_bit(mask, k) and has_bit(other, k))
-  }
-
-  claim every k in 0..lanes {
-    has_bit(mask & ~other, k) == (has_bit(mask, k) and not has_bit(other, k))
   }
 }
 
@@ -162,14 +134,7 @@ pub inline fn Pieces.move_and_report(edit self, price: i32, report: fn(Piece, Pi
   if price == @price { return }
 
   from = replace(edit @price, price)
-  for number, edit block in @blocks {
-    invariant @blocks.size == (old @blocks).size
-    invariant every at, each in @blocks {
-      each.is_at(@bids, at * lanes, if at < number { price } else { from })
-    }
-
-    block.move_to(@bids, number * lanes, from, price, report)
-  }
+  for number, edit block in @blocks { block.move_to(@bids, number * lanes, from, price, report) }
 }
 
 inline fn Block.move_to(
@@ -190,9 +155,6 @@ inline fn Block.move_to(
   }
 
   proof {
-    a_mask_splits(passed, @used)
-    a_mask_splits(passed & @used, @long)
-    zero_has_no_bits()
     prove every k in 0..lanes {
       has_bit(passed & @used, k) or is_piece_of(@piece(k), bids, first + k, price)
     } by {

@@ -148,8 +148,6 @@ pub fn Share.floor(edit self, mover: Mover) -> Int {
 fn Share.is_below(edit self, line: Line, lots: Int) -> Bool {
   claim result == (line.at(@value()) < lots * lot_at(@value()))
 
-  proof widths_are_crossed(line, Line { start: lots, drop: 0, width: 1 }, @value())
-  prove Line { start: lots, drop: 0, width: 1 }.at(@value()) == lots * lot_at(@value())
   @exact_sign(line.start - i128(lots) * line.width, line.drop) < 0
 }
 

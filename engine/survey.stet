@@ -131,8 +131,6 @@ inline fn level_row(block: Block, place: Place) -> ([Int; lanes], Int) {
 
   var row = [0; lanes], bought = 0
   for lane in 0..lanes {
-    invariant bought == row[..lane].sum(each => max(each, 0))
-
     lots = level_in(block, lane, place)
     row[lane] = lots
     bought += max(lots, 0)
@@ -154,7 +152,6 @@ simd fn find_movers(pieces: Pieces, place: Place, count: Size) -> List<Mover> {
   var movers = List<Mover>()
   movers.reserve_exact(count)
   for number, block in pieces.blocks {
-    invariant have_their_lines(movers, pieces.bids, place)
     invariant every at, bid in pieces.bids {
       movers_for(movers, at) == Int(at < number * lanes and moves(bid, place))
     }
@@ -184,7 +181,6 @@ inline fn add_movers(
   is_moving = place.phase() is :selling
   stepping = block.used & bitmask_x64(lane => steps(block, lane, place))
   sloping = bitmask_x64(lane => slopes(block, lane)) & ~stepping
-  proof lanes_match_bids(block, bids, first, place)
   prove every k in 0..lanes {
     has_bit(stepping, k) == (first + k < bids.size and steps_at(bids[first + k].curve(), place))
   }

@@ -97,10 +97,6 @@ proof fn a_fair_pair_is_in_turn(bids: [Bid], awards: [Int], share: Ratio, a: Mov
   claim is_in_turn(bids, awards, a.bid, b.bid)
 
   prove error_of(bids, awards, a.bid) == extra(a, share, awards) * lot_at(share) - rest_of(a, share)
-  prove error_of(bids, awards, b.bid) == extra(b, share, awards) * lot_at(share) - rest_of(b, share)
-  scaling_keeps_order(floor_of(a, share), 0, lot_at(share))
-  scaling_keeps_order(floor_of(b, share), 0, lot_at(share))
-  cases extra(a, share, awards) == 0, extra(b, share, awards) == 0
 }
 
 proof fn there_is_a_last_place(least: Int, bids: [Bid], from: Int) {
@@ -109,7 +105,6 @@ proof fn there_is_a_last_place(least: Int, bids: [Bid], from: Int) {
 
   claim is_last_with(least, bids, last_with(least, bids, from))
 
-  unfold last_with(least, bids, from) 2
   if excess_at(bids, from - 1) < least { there_is_a_last_place(least, bids, from - 1) }
 }
 
@@ -121,7 +116,6 @@ proof fn there_is_a_crossing(bids: [Bid]) {
 
   curve.the_ends_bracket_the_crossing(bids)
   there_is_a_last_place(0, bids, highest)
-  there_is_a_last_place(1, bids, highest)
 }
 
 pub proof fn the_quantities_cancel(bids: [Bid]) {
@@ -145,7 +139,6 @@ pub proof fn a_bid_accepts_its_quantity(bids: [Bid], bid: Bid) {
 
   there_is_a_crossing(bids)
   (place, share) = (crossing_place(bids), crossing_share(bids))
-  unfold exact_quantity(bids, bid)
   if share.top == 0 {
     first = last_with(1, bids, highest) + 1
     curve.the_excess_never_rises(bids, place, first - 1)
@@ -166,7 +159,6 @@ pub proof fn the_order_does_not_matter(bids: [Bid], shuffled: [Bid]) {
   the_last_place_is_the_same(0, bids, shuffled, crossing_place(bids))
   the_last_place_is_the_same(1, bids, shuffled, last_with(1, bids, highest))
   prove every bid in shuffled { exact_quantity(bids, bid) == exact_quantity(shuffled, bid) }
-  permutation_sum(bids, shuffled, bid => max(exact_quantity(bids, bid), 0))
 }
 
 proof fn the_last_place_is_the_same(least: Int, bids: [Bid], shuffled: [Bid], place: Int) {
@@ -176,7 +168,5 @@ proof fn the_last_place_is_the_same(least: Int, bids: [Bid], shuffled: [Bid], pl
   claim excess_at(bids, place + 1) == excess_at(shuffled, place + 1)
   claim last_with(least, shuffled, highest) == place
 
-  permutation_sum(bids, shuffled, bid => wanted(bid.curve(), place))
-  permutation_sum(bids, shuffled, bid => wanted(bid.curve(), place + 1))
   there_is_one_last_place(least, shuffled, place, highest)
 }

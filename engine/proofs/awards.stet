@@ -178,11 +178,6 @@ proof fn bounds_give_floor_and_units(mover: Mover, share: Ratio, low: Int, high:
 
   units = floor_of(mover, share) * one + units_of(mover, share)
   claim low <= units <= high and 0 <= units_of(mover, share) < one
-
-  scaling_keeps_order(low, units, lot_at(share))
-  scaling_keeps_order(high, units, lot_at(share))
-  scaling_keeps_order(units_of(mover, share), one, lot_at(share))
-  scaling_keeps_order(units_of(mover, share), 0, lot_at(share))
 }
 
 proof fn one_more_estimate(
@@ -201,7 +196,6 @@ proof fn one_more_estimate(
   claim is_within(sum + added, slack + gap, movers[..at + 1], share)
 
   scaling_keeps_order(rest - gap, units_of(movers[at], share), lot_at(share))
-  scaling_keeps_order(rest, units_of(movers[at], share), lot_at(share))
 }
 
 proof fn floors_and_rests_add_up(movers: [Mover], share: Ratio, levels: [Int], floors: [Int]) {
@@ -253,9 +247,6 @@ pub proof fn no_bid_has_two_movers(movers: [Mover], bids: Int) {
   if movers.last() is some(last) {
     rest = movers[..movers.size - 1]
     no_bid_has_two_movers(rest, bids)
-    prove every bid in 0..bids {
-      movers_for(movers, bid) == movers_for(rest, bid) + Int(bid == last.bid)
-    }
 
     prove (movers_for(rest, last.bid) == 0) == every mover in rest { mover.bid != last.bid }
   }

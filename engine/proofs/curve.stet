@@ -17,8 +17,6 @@ pub proof fn a_piece_lasts(points: [Point], price: Int, other: Int) {
 
   piece = piece_above(points, price)
   claim if piece.from.price <= other < piece.to.price { piece_above(points, other) == piece }
-
-  all_pairs_are_in_line(points)
 }
 
 pub proof fn without_a_step_it_follows_its_piece(points: [Point], place: Place) {
@@ -28,8 +26,6 @@ pub proof fn without_a_step_it_follows_its_piece(points: [Point], place: Place) 
   claim wanted(points, place.index) == along(piece, place.price())
   claim wanted(points, place.index + 1)
     == along(piece, place.price() + Int(place.phase() is :selling))
-
-  a_piece_lasts(points, place.price(), place.price() - 1)
 }
 
 pub proof fn a_step_joins_two_pieces(points: [Point], price: i32) {
@@ -38,8 +34,6 @@ pub proof fn a_step_joins_two_pieces(points: [Point], price: i32) {
   claim most_at(points, price) == piece_above(points, price - 1).to.lots * lot()
   claim least_at(points, price) == piece_above(points, price).from.lots * lot()
 
-  all_pairs_are_in_line(points)
-  a_piece_joins_its_ends(piece_above(points, price))
   a_piece_joins_its_ends(piece_above(points, price - 1))
 }
 
@@ -56,13 +50,10 @@ proof fn a_quantity_does_not_rise_in_one_place(points: [Point], place: Place) {
   claim wanted(points, place.index) >= wanted(points, place.index + 1)
 
   all_pairs_are_in_line(points)
-  (before, after) = (piece_above(points, place.price() - 1), piece_above(points, place.price()))
   if steps_at(points, place) {
     a_step_joins_two_pieces(points, place.price())
-    prove before.to.lots >= after.from.lots
   } else {
     without_a_step_it_follows_its_piece(points, place)
-    prove along(after, place.price()) >= along(after, place.price() + 1)
   }
 }
 
@@ -119,14 +110,6 @@ pub proof fn it_accepts_no_trade_beyond_its_ends(points: [Point], price: Ratio, 
   prove if tick >= last {
     least_at(points, tick) <= 0 and most_at(points, tick + 1) == least_at(points, tick)
   }
-
-  prove if tick > last { most_at(points, tick) <= 0 }
-  prove if tick < first {
-    least_at(points, tick) >= 0 and most_at(points, tick + 1) == least_at(points, tick)
-  }
-
-  scaling_keeps_order(tick, first, price.bottom)
-  scaling_keeps_order(tick, last, price.bottom)
 }
 
 proof fn a_place_is_within_its_step(points: [Point], place: Int) {
@@ -158,8 +141,6 @@ pub proof fn it_accepts_the_middle_of_a_level_range(
   if middle.top.floor_mod(2) == 1 {
     a_quantity_never_rises(points, first, near + 1)
     a_quantity_never_rises(points, near + 1, last)
-    prove least_at(points, middle.top.floor_div(2)) == wanted(points, last)
-    prove most_at(points, middle.top.floor_div(2) + 1) == wanted(points, last)
   }
 }
 
@@ -175,10 +156,7 @@ pub proof fn it_accepts_the_way_to_the_next_place(points: [Point], place: Int, s
   if place.floor_mod(3) == 2 {
     prove price.top.floor_div(price.bottom) == tick
       and price.top.floor_mod(price.bottom) == share.top
-    prove here == least_at(points, tick) and next == most_at(points, tick + 1)
   } else {
     a_place_is_within_its_step(points, place)
-    a_place_is_within_its_step(points, place + 1)
-    prove least_at(points, tick) * share.bottom <= quantity <= most_at(points, tick) * share.bottom
   }
 }

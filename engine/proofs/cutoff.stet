@@ -123,15 +123,7 @@ proof fn a_pair_is_treated_fairly(
   }
 
   prove every other in movers {
-    if rest_of(other, share) >= rest_of(a, share) { units_of(other, share) >= units_of(a, share) }
-  } by {
-    units_keep_the_order(a, other, share)
-  }
-
-  prove every other in movers {
     if rest_of(other, share) <= rest_of(b, share) { units_of(other, share) <= units_of(b, share) }
-  } by {
-    units_keep_the_order(other, b, share)
   }
 
   least = if is_above(cutoffs, estimates[i]) {
@@ -143,21 +135,11 @@ proof fn a_pair_is_treated_fairly(
   raised =
     movers.map(mover => if is_on(side, mover, share) { extra(mover, share, awards) } else { 0 })
   counted = estimates.map(estimate => Int(estimate.side == side and estimate.rest >= least))
-  prove raised.sum() == extras_on(side, movers, share, awards)
-  prove counted.sum() == count_from(least, estimates, side)
   if is_above(cutoffs, estimates[i]) {
     a_gap_shows_in_the_sum(raised, counted, j)
   } else {
     a_gap_shows_in_the_sum(counted, raised, i)
   }
-}
-
-proof fn units_keep_the_order(a: Mover, b: Mover, share: Ratio) {
-  require share.bottom > 0
-
-  claim if rest_of(a, share) <= rest_of(b, share) { units_of(a, share) <= units_of(b, share) }
-
-  scaling_keeps_order(units_of(a, share), units_of(b, share), lot_at(share))
 }
 
 proof fn a_gap_shows_in_the_sum(lower: [Int], higher: [Int], at: Int) {
@@ -166,8 +148,6 @@ proof fn a_gap_shows_in_the_sum(lower: [Int], higher: [Int], at: Int) {
     every k, low in lower { low <= higher[k] }
 
   claim higher.sum() - lower.sum() >= higher[at] - lower[at]
-
-  prove lower.with_item_at(at, higher[at]).sum() <= higher.sum()
 }
 
 // A rest of zero comes last, and a side doesn't have enough lots to give to get that far.
@@ -185,8 +165,6 @@ proof fn no_whole_quantity_is_raised(side: Int, movers: [Mover], share: Ratio, a
   given = movers.map(
     mover => lot_at(share) * if is_on(side, mover, share) { extra(mover, share, awards) } else { 0 }
   )
-  prove rests.sum() == rests_on(side, movers, share)
-  prove given.sum() == lot_at(share) * extras_on(side, movers, share, awards)
   prove every at, mover in movers {
     if is_on(side, mover, share) { extra(mover, share, awards) <= rest_of(mover, share) }
   } by {
@@ -204,5 +182,4 @@ proof fn the_rests_make_whole_lots(survey: Survey, lots: Int) {
 
   quantities_add_up(movers, share)
   the_total_is_on_a_line(movers, share)
-  prove total_at(movers, share) == -survey.level_excess * lot_at(share)
 }

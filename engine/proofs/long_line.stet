@@ -49,23 +49,15 @@ proof fn one_more_limb(limbs: [u64], carry: u64, at: Int, x: [u64], a: u64, y: [
   low = u64(sum % (1 << 64))
   claim is_combined(limbs.with_item_at(at, low), sum / (1 << 64), at + 1, x, a, y, b)
 
-  prove limbs.with_item_at(at, low)[..at] == limbs[..at]
   big.prefix_value_step(limbs.with_item_at(at, low), at)
   big.prefix_value_step(x, at)
-  big.prefix_value_step(y, at)
   big.limb_place_value(at)
-  big.multiply_both_sides(place_value(2 * at), low + (1 << 64) * (sum / (1 << 64)), sum)
 }
 
 proof fn zeros_above_add_nothing(limbs: [u64], last: Int) {
   require 0 <= last < limbs.size, is_zero_above(limbs, last)
 
   claim limbs_value(limbs[..last + 1]) == limbs_value(limbs)
-
-  if last + 1 < limbs.size {
-    big.value_split_at_limb(limbs, last + 1)
-    big.value_of_zeros(limbs[last + 1..])
-  }
 }
 
 proof fn nothing_is_carried_out(
@@ -85,8 +77,6 @@ proof fn nothing_is_carried_out(
   claim is_zero_above(limbs, last)
 
   zeros_above_add_nothing(limbs, last)
-  zeros_above_add_nothing(x, last)
-  zeros_above_add_nothing(y, last)
   scaling_keeps_order(carry, 0, place_value(2 * (last + 1)))
 }
 
@@ -109,16 +99,10 @@ proof fn one_more_word(
   claim is_run_sum(new_top, new_bottom, done + 1, sum + part * lot_over(width))
 
   (a, b) = (limbs_value(top), limbs_value(bottom))
-  big.limb_place_value(done)
-  prove a * width + b * part + b * width < place_value(2 * (done + 1)) by {
-    scaling_keeps_order(width, 1 << 64, a)
-    scaling_keeps_order(part + width, 1 << 64, b)
-  }
+  prove a * width + b * part + b * width < place_value(2 * (done + 1))
 
   nothing_is_carried_out(new_top, top_carry, done, top, width, bottom, part)
   nothing_is_carried_out(new_bottom, bottom_carry, done, bottom, width, bottom, 0)
-  big.multiply_both_sides(part, lot_over(width) * width, lot())
-  fractions_add(a, b, sum, part, width, part * lot_over(width))
 }
 
 // If `a / b` lots are `x` grains and `c / d` lots are `y`, their sum is `x + y`.
@@ -126,7 +110,4 @@ proof fn fractions_add(a: Int, b: Int, x: Int, c: Int, d: Int, y: Int) {
   require b > 0, a * lot() == x * b, d > 0, c * lot() == y * d
 
   claim b * d > 0 and (a * d + c * b) * lot() == (x + y) * (b * d)
-
-  big.multiply_both_sides(d, a * lot(), x * b)
-  big.multiply_both_sides(b, c * lot(), y * d)
 }

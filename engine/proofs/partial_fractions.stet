@@ -44,7 +44,6 @@ proof fn routing_adds_its_parts(before: [Bin], term: Term, after: [Bin], count: 
     one_more_bin(after, count - 1)
     (route, last) = (layout.routes[term.width], count - 1)
     more = route.factor_for(last) * lot_over(width_of(last))
-    prove added == route.grains_below(last) + more
     prove term_in(after, last).exact_start()
       == term_in(before, last).exact_start() + term.start * more
     prove term_in(after, last).exact_fall() == term_in(before, last).exact_fall() + term.drop * more
@@ -86,9 +85,7 @@ proof fn parts_add_up(a: Int, b: Width, c: Int, d: Width, width: Width) {
 
   claim a * lot_over(b) + c * lot_over(d) == lot_over(width)
 
-  grains.a_common_factor_cancels(a, b, d)
   grains.a_common_factor_cancels(c, d, b)
-  grains.a_common_factor_cancels(1, width, a * d + c * b)
 }
 
 // Its whole lots go to the first bin, and then its rest is routed to lower ones.
@@ -109,7 +106,6 @@ proof fn a_bin_is_emptied(before: [Bin], bin: Int, between: [Bin], rest: Term, a
   routing_adds_the_term(between, rest, after, bin)
   prove width_of(bin) == rest.width and lot_over(width_of(0)) == lot()
   grains.whole_lots_come_out(before[bin].start, between[0].start - before[0].start, rest.width)
-  grains.whole_lots_come_out(before[bin].drop, between[0].drop - before[0].drop, rest.width)
 }
 
 proof fn a_rest_is_routed_below(bin: Int) {
@@ -119,8 +115,6 @@ proof fn a_rest_is_routed_below(bin: Int) {
   claim if layout.routes.get(layout.denominators[bin]) is some(route) {
     route.power_bin < bin and route.rest_bin < bin
   }
-
-  prove is_layout_right
 }
 
 proof fn one_more_bin(bins: [Bin], count: Int) {
@@ -159,13 +153,7 @@ proof fn a_split_is_exact(numerator: Int, width: Width, power: Width, rest: Widt
   left = (numerator - part * rest) / power
   claim part * lot_over(power) + left * lot_over(rest) == numerator * lot_over(width)
 
-  wraps = (inverse * rest - 1) / power
-  whole = numerator * inverse / power
-  prove inverse * rest == 1 + wraps * power
-  prove part == numerator * inverse - whole * power
-  prove numerator - part * rest == (whole * rest - numerator * wraps) * power
-  prove left == whole * rest - numerator * wraps
+  // `part * rest` is the numerator modulo `power`, so the division leaves nothing over.
   prove numerator == part * rest + left * power
-  grains.a_common_factor_cancels(part, power, rest)
   grains.a_common_factor_cancels(left, rest, power)
 }

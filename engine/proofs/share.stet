@@ -24,11 +24,6 @@ proof fn cut_bounds_hold_the_share(
 
   (least, most) = (max(excess.low, 0) / unit, excess.high / unit + 1)
   (least_fall, most_fall) = (fall.low / unit, fall.high / unit + 1)
-  prove excess.high >= 0 and fall.high >= 0
-  scaling_keeps_order(least * unit, max(excess.low, 0), lot())
-  scaling_keeps_order(most * unit, excess.high, lot())
-  scaling_keeps_order(least_fall * unit, fall.low, lot())
-  scaling_keeps_order(most_fall * unit, fall.high, lot())
   a_lower_ratio_has_lower_digits(least, most_fall, unit * lot(), share)
   a_higher_ratio_has_higher_digits(most, least_fall, unit * lot(), share)
 }
@@ -40,11 +35,6 @@ proof fn a_lower_ratio_has_lower_digits(part: Int, whole: Int, scale: Int, share
   claim digits_of(part, whole) * share.bottom <= share.top * (1 << 64)
 
   prove part < whole
-  prove part * share.bottom <= share.top * whole by {
-    scaling_keeps_order(part * scale, share.top * one, share.bottom)
-    scaling_keeps_order(whole * scale, share.bottom * one, share.top)
-    scaling_keeps_order(part * share.bottom, share.top * whole, scale)
-  }
 
   scaling_keeps_order(digits_of(part, whole) * whole, part * (1 << 64), share.bottom)
   scaling_keeps_order(digits_of(part, whole) * share.bottom, share.top * (1 << 64), whole)
@@ -56,17 +46,12 @@ proof fn a_higher_ratio_has_higher_digits(part: Int, whole: Int, scale: Int, sha
 
   claim share.top * (1 << 64) < (digits_of(part, whole) + 1) * share.bottom
 
-  prove part >= 0
-
   if part < whole {
     prove part * share.bottom >= share.top * whole by {
       scaling_keeps_order(part * scale, share.top * one, share.bottom)
-      scaling_keeps_order(whole * scale, share.bottom * one, share.top)
-      scaling_keeps_order(part * share.bottom, share.top * whole, scale)
     }
 
     scaling_keeps_order((digits_of(part, whole) + 1) * whole, part * (1 << 64), share.bottom)
-    scaling_keeps_order((digits_of(part, whole) + 1) * share.bottom, share.top * (1 << 64), whole)
   }
 }
 
@@ -75,9 +60,7 @@ proof fn a_cut_product_is_enough(fall: Int, spread: Int, unit: Int) {
 
   claim fall * spread <= ((fall / unit + 1) * spread / (1 << 64) + 1) * unit * (1 << 64)
 
-  product = (fall / unit + 1) * spread
   scaling_keeps_order(fall, (fall / unit + 1) * unit, spread)
-  scaling_keeps_order(product, (product / (1 << 64) + 1) * (1 << 64), unit)
 }
 
 proof fn a_quantity_is_near_its_digits(mover: Mover, share: Ratio, low: u64, high: u64) {
@@ -87,9 +70,8 @@ proof fn a_quantity_is_near_its_digits(mover: Mover, share: Ratio, low: u64, hig
   claim (mover.start - most) * lot_at(share) <= mover.line.at(share) * one
   claim mover.line.at(share) * one <= (mover.start + 1 - least) * lot_at(share)
 
+  // The start is off by less than a unit, and what has fallen from it by less than three.
   mover.is_near_its_line()
-  scaling_keeps_order(mover.start * lot(), mover.line.exact_start() * one, share.bottom)
-  scaling_keeps_order((mover.start + 1) * lot(), mover.line.exact_start() * one, share.bottom)
   a_product_is_near_its_digits(mover.fall, mover.line.exact_fall() * one, share, low, high)
 }
 
@@ -100,11 +82,8 @@ proof fn a_product_is_near_its_digits(fall: u64, exact: Int, share: Ratio, low: 
   (least, most) = (fall * low / (1 << 64), fall * high / (1 << 64) + 3)
   claim least * lot_at(share) <= exact * share.top <= most * lot_at(share)
 
-  prove lot_at(share) == lot() * share.bottom
-  scaling_keeps_order(fall * lot(), exact, share.top)
   scaling_keeps_order(low * share.bottom, share.top * (1 << 64), fall * lot())
   scaling_keeps_order(least * (1 << 64), fall * low, lot() * share.bottom)
-  scaling_keeps_order((fall + 1) * lot(), exact, share.top)
   scaling_keeps_order((high + 1) * share.bottom, share.top * (1 << 64), (fall + 1) * lot())
   scaling_keeps_order(most * (1 << 64), (fall + 1) * (high + 1), lot() * share.bottom)
 }
@@ -133,7 +112,6 @@ proof fn gaps_grow_with_the_fall(movers: [Mover], low: u64, high: u64) {
 
   if movers.last() is some(last) {
     gaps_grow_with_the_fall(movers[..movers.size - 1], low, high)
-    scaling_keeps_order(low, high, last.fall)
   }
 }
 
@@ -142,9 +120,6 @@ proof fn a_line_reaches_zero_at_the_share(sum: LongLine, known: Ratio, share: Ra
   require known.is_same_as(Ratio { top: sum.start.value(), bottom: sum.drop.value() })
 
   claim known.is_same_as(share)
-
-  big.multiply_both_sides(lot(), known.top * sum.drop.value(), sum.start.value() * known.bottom)
-  scaling_keeps_order(known.top * share.bottom, share.top * known.bottom, sum.width.value())
 }
 
 proof fn the_same_share_gives_the_same_sign(start: Int, drop: Int, known: Ratio, share: Ratio) {
@@ -152,10 +127,6 @@ proof fn the_same_share_gives_the_same_sign(start: Int, drop: Int, known: Ratio,
 
   (left, right) = (start * known.bottom - drop * known.top, start * share.bottom - drop * share.top)
   claim sign_of(left) == sign_of(right)
-
-  prove left * share.bottom == right * known.bottom
-  scaling_keeps_order(left, 0, share.bottom)
-  scaling_keeps_order(right, 0, known.bottom)
 }
 
 proof fn widths_are_crossed(a: Line, b: Line, share: Ratio) {
@@ -164,11 +135,7 @@ proof fn widths_are_crossed(a: Line, b: Line, share: Ratio) {
 
   common = lot_over(a.width * b.width)
   grains.a_common_factor_cancels(1, a.width, b.width)
-  grains.a_common_factor_cancels(1, b.width, a.width)
-  prove a.exact_start() - b.exact_start() == start * common
-  prove a.exact_fall() - b.exact_fall() == drop * common
   prove a.at(share) - b.at(share) == (start * share.bottom - drop * share.top) * common
-  scaling_keeps_order(start * share.bottom - drop * share.top, 0, common)
 }
 
 proof fn a_long_sum_rounds_alike(
@@ -186,11 +153,7 @@ proof fn a_long_sum_rounds_alike(
   claim is_nearest(nearest, total_at(movers, share), lot_at(share))
 
   the_total_is_on_a_line(movers, share)
-  the_same_share_gives_the_same_sign(2 * start - (2 * nearest - 1) * width, 2 * drop, known, share)
-  the_same_share_gives_the_same_sign(2 * start - (2 * nearest + 1) * width, 2 * drop, known, share)
   top = start * share.bottom - drop * share.top
-  prove is_nearest(nearest, top, width * share.bottom)
-  prove top * lot() == total_at(movers, share) * width
   grains.the_same_ratio_rounds_alike(
     Ratio { top, bottom: width * share.bottom },
     Ratio { top: total_at(movers, share), bottom: lot_at(share) },

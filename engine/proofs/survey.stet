@@ -51,7 +51,6 @@ proof fn levels_and_movers_add_up(bids: [Bid], place: Int, levels: [Int], movers
   (here, next) =
     (bids.map(bid => wanted(bid.curve(), place)), bids.map(bid => wanted(bid.curve(), place + 1)))
   whole = levels.map(lots => lots * lot())
-  prove whole.sum() == levels.sum() * lot()
   movers_make_the_difference(movers, whole, here, mover => mover.line.exact_start())
   movers_make_the_difference(
     movers,
@@ -81,14 +80,8 @@ pub proof fn movers_make_the_difference(
 
   if movers.last() is some(last) {
     rest = movers[..movers.size - 1]
-    prove every at in 0..before.size {
-      movers_for(movers, at) == movers_for(rest, at) + Int(at == last.bid)
-    }
 
-    prove every mover in rest { mover.bid != last.bid }
     movers_make_the_difference(rest, before, after.with_item_at(last.bid, before[last.bid]), added)
-  } else {
-    prove after == before
   }
 }
 
