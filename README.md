@@ -68,23 +68,48 @@ In the third row the price's denominator has 100,000 and 1,600,000 bits. Putting
 takes time that grows with the square of its length.
 
 ## What's proved
-- Whenever `clear` returns, every bid has an award, and lots bought equal lots sold.
-- From each point of a `Bid` to the next, the price doesn't fall and the lots don't rise.
-- Bounds give a sign only if they exclude a tie, and that sign is right for any fraction that they
-  hold. The bounds on a ratio of lots that fits an `i32` hold it, and adding or subtracting bounds
-  keeps that so.
+The claims are on `clear`, on `Bid.new` and in proved.stet. engine/curve.stet says what a bid's
+points mean, and engine/auction.stet what the exact price and quantities are.
+
+`Bid(points)` never panics, accepts just the points that are in line, and keeps their curve. A
+refusal names the first point that's out of line.
+
+`clear` never loops forever. Unless it panics, then for any book, and whatever the floats guessed:
+- It refuses the book just if a side is missing, and says which.
+- The price is exact. Every bid accepts its exact quantity there, and those quantities add up to
+  zero. The rounded price is the nearest tick, with a half going away from zero.
+- Every bid has an award, and lots bought equal lots sold. `volume` is those lots, and is the exact
+  volume rounded to the nearest lot, with a half going up.
+- Each award is less than one lot from its exact quantity. On each side, it's the largest remainders
+  that are rounded away from zero, and in a tie the earlier bid trades more.
+- The order of the bids changes neither the price's value nor the volume.
+- Nobody buys above their last price or sells below their first.
+
+Those proofs go through the tuned code, including the partial fractions. They show that the 128-bit
+bounds hold the exact sums and quantities, that the rounding's allowance for error is enough, and
+that a quick comparison is trusted only when its bounds exclude a tie. They rely on the claims of
+Stet's library of long integers. A project that imports the package repeats part of the proof in its
+own first `stet prove`, which takes about half a minute.
+
+## What's checked at run time
+Three steps aren't proved, so their answers are checked on every call that takes them, and the
+proofs go on from the checks. A slip there would panic, and not give a wrong price or award.
+- The gcd divides both parts of the price.
+- The two parts that a wide slope's width is split into multiply to it, and have no common factor.
+- The library's selection picks the remainder of the right rank.
+
+Overflow and indexes are checked in the same way, wherever they aren't proved safe.
 
 ## What's only tested
-- The price is exact and in lowest terms, and the order of the bids changes neither it nor the volume.
-- Each award is less than one lot from its exact quantity, and follows the rounding rules above.
-- Nobody buys above their last price or sells below their first.
-- The bounds on a quantity at the crossing hold it, and the search and the rounding trust bounds
-  only when they exclude a tie. Rounding compares most remainders by its own allowance for error,
-  and not through the proved sign.
-- A wrong guess changes no answer.
-- `Bid` and `clear` accept all that they should, and don't panic.
+- `clear` doesn't panic, which includes that none of those checks fails.
+- The price is in lowest terms, which `==` on fractions relies on. No claim says that the gcd is the
+  greatest divisor.
+- Where several answers balance, the one that auction.stet chooses is the one described above: the
+  middle of a range of prices, and steps that trade all that they can, pro rata. `clear` is proved
+  to make auction.stet's choice.
+- Printing a fraction or an error, and `to_float`.
 
 The tests compare random books with a plain model in exact fractions, try crossings a hair from a
-corner, and check books of 5,000 bids in long integers. They also compare every answer and refusal
-with those of the plain engine in tests/plain, on day-ahead books and odd ones. Overflow is checked
-at run time wherever it isn't proved away, so it would panic and not give a wrong answer.
+corner and the shallowest slopes, and check books of 5,000 bids in long integers. They also compare
+every answer and refusal with those of the plain engine in tests/plain, on day-ahead books and odd
+ones.

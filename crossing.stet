@@ -14,13 +14,14 @@ import ./engine/place { highest }
 import ./engine/search
 import ./engine/share { Share }
 
-pub type Ratio = grains.Ratio
-
 pub type Point = bid.Point
 pub type Bid = bid.Bid
 pub type BidError = bid.BidError
 pub type ClearError = search.ClearError
 pub type Fraction = fraction.Fraction
+
+// What `Fraction.value` gives. Only claims can use it.
+pub type Ratio = grains.Ratio
 
 pub data Outcome {
   // Where demand equals supply, in ticks. If a range of prices balances, this is its middle.
