@@ -39,9 +39,12 @@ A `Bid` can be reused, so a replay need only rebuild the bids that it changes.
 | `volume` | The lots bought, and so also sold. It's the exact volume rounded to the nearest lot, and a half goes up. |
 | `awards` | Each bid's signed lots, in the order of the bids. |
 
-Awards come from the exact price, and not the rounded one. Steps at the price trade as much as they
-can, pro rata. On each side, the largest remainders are rounded away from zero until the volume is
-reached, and in a tie the earlier bid trades more. Those ties are all that the bids' order decides.
+Awards come from the exact price, and not the rounded one. Of the steps at the price, one side's are
+filled, and the other side's are cut pro rata. A step from buying to selling counts on both sides and
+is awarded its net, so it may trade with itself while another bid goes short.
+
+On each side, the largest remainders are rounded away from zero until the volume is reached, and in a
+tie the earlier bid trades more. Those ties are all that the bids' order decides.
 
 ## How it works, and how fast
 Floats guess where the bids cross, and decide nothing. Lower and upper bounds on demand minus
@@ -105,7 +108,7 @@ Overflow and indexes are checked in the same way, wherever they aren't proved sa
 - The price is in lowest terms, which `==` on fractions relies on. No claim says that the gcd is the
   greatest divisor.
 - Where several answers balance, the one that auction.stet chooses is the one described above: the
-  middle of a range of prices, and steps that trade all that they can, pro rata. `clear` is proved
+  middle of a range of prices, and how steps are filled. `clear` is proved
   to make auction.stet's choice.
 - Printing a fraction or an error, and `to_float`.
 
