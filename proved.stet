@@ -1,8 +1,8 @@
 // The rules that take more than one call of `clear`, or that judge its answer by the bids alone.
 
 import ./crossing { Bid, clear }
-import ./engine/auction { crossing_share, exact_price, exact_quantity }
-import ./engine/curve { accepts, has_a_buyer, has_a_seller }
+import ./engine/auction { crossing_share, exact_price, exact_quantity, unbought, unsold }
+import ./engine/curve { accepts, has_a_buyer, has_a_seller, least_at, most_at }
 import ./engine/grains { Ratio }
 
 // At the price that `clear` gives, every bid accepts its exact quantity, and those add up to zero.
@@ -17,6 +17,32 @@ pub proof fn the_price_balances_the_bids(bids: [Bid]) {
   }
 
   auction.the_quantities_cancel(bids)
+}
+
+// At no price is a buyer left wanting more while a seller is left with more to sell. That leaves
+// out a bid that steps from buying to selling there, which NOTES.md asks about.
+pub proof fn no_trade_is_missed(bids: [Bid], buyer: Bid, seller: Bid, price: i32) {
+  require has_a_buyer(bids), has_a_seller(bids)
+  require least_at(buyer.curve(), price) >= 0, most_at(seller.curve(), price) <= 0
+
+  claim unbought(bids, buyer, price) <= 0 or unsold(bids, seller, price) <= 0
+
+  auction.a_quantity_is_on_the_crossings_side(bids, buyer, 3 * price + 1)
+  auction.a_quantity_is_on_the_crossings_side(bids, seller, 3 * price + 1)
+}
+
+// Two steps on one side at the price are filled in the same proportion.
+pub proof fn steps_are_cut_pro_rata(bids: [Bid], one: Bid, other: Bid, price: i32) {
+  require has_a_buyer(bids), has_a_seller(bids), bids.has(one), bids.has(other)
+  require exact_price(bids).is_same_as(Ratio { top: price, bottom: 1 })
+  require least_at(one.curve(), price) >= 0 and least_at(other.curve(), price) >= 0
+    or most_at(one.curve(), price) <= 0 and most_at(other.curve(), price) <= 0
+
+  claim unbought(bids, one, price) * unsold(bids, other, price)
+    == unbought(bids, other, price) * unsold(bids, one, price)
+
+  auction.a_step_is_cut_by_the_share(bids, one, price)
+  auction.a_step_is_cut_by_the_share(bids, other, price)
 }
 
 pub proof fn the_order_changes_neither_price_nor_volume(bids: [Bid], shuffled: [Bid]) {

@@ -5,7 +5,9 @@
 part proofs/auction
 
 import ./bid { Bid }
-import ./curve { accepts, excess_at, has_a_buyer, has_a_seller, is_last_with, wanted }
+import ./curve {
+  accepts, excess_at, has_a_buyer, has_a_seller, is_last_with, least_at, most_at, wanted,
+}
 import ./grains { Ratio, is_nearest, lot, lot_at }
 import ./mover { Mover }
 import ./place { highest, lowest }
@@ -66,6 +68,16 @@ pub spec fn exact_grains(bids: [Bid], bid: Bid) -> Ratio {
 }
 
 pub spec fn exact_volume(bids: [Bid]) -> Int { bids.sum(bid => max(exact_quantity(bids, bid), 0)) }
+
+// How much more than its exact quantity a bid would buy at a whole price, and how much more it
+// would sell.
+pub spec fn unbought(bids: [Bid], bid: Bid, price: Int) -> Int {
+  most_at(bid.curve(), price) * crossing_share(bids).bottom - exact_quantity(bids, bid)
+}
+
+pub spec fn unsold(bids: [Bid], bid: Bid, price: Int) -> Int {
+  exact_quantity(bids, bid) - least_at(bid.curve(), price) * crossing_share(bids).bottom
+}
 
 // How far a bid's award is above its exact quantity.
 pub spec fn error_of(bids: [Bid], awards: [Int], at: Int) -> Int {

@@ -149,6 +149,51 @@ pub proof fn a_bid_accepts_its_quantity(bids: [Bid], bid: Bid) {
   }
 }
 
+pub proof fn a_quantity_is_on_the_crossings_side(bids: [Bid], bid: Bid, other: Int) {
+  require has_a_buyer(bids), has_a_seller(bids), lowest <= other <= highest
+
+  (place, share, quantity) = (crossing_place(bids), crossing_share(bids), exact_quantity(bids, bid))
+  there = wanted(bid.curve(), other) * share.bottom
+  claim if place < other { quantity >= there } else { quantity <= there }
+
+  there_is_a_crossing(bids)
+  curve.a_quantity_never_rises(bid.curve(), place, place + 1)
+  if place < other {
+    curve.a_quantity_never_rises(bid.curve(), place + 1, other)
+  } else {
+    curve.a_quantity_never_rises(bid.curve(), other, place)
+  }
+}
+
+// Whether a step that's taken on the way from the place `from` to the next is cut at the crossing.
+spec fn is_cut_from(from: Int, bids: [Bid], bid: Bid, price: Int) -> Bool {
+  (place, share) = (crossing_place(bids), crossing_share(bids))
+  size = most_at(bid.curve(), price) - least_at(bid.curve(), price)
+  passed = if place < from { 0 } else if place == from { share.top } else { share.bottom }
+  unbought(bids, bid, price) == size * passed
+    and unsold(bids, bid, price) == size * (share.bottom - passed)
+}
+
+pub proof fn a_step_is_cut_by_the_share(bids: [Bid], bid: Bid, price: i32) {
+  require has_a_buyer(bids), has_a_seller(bids), bids.has(bid)
+  require exact_price(bids).is_same_as(Ratio { top: price, bottom: 1 })
+
+  claim if most_at(bid.curve(), price) <= 0 { is_cut_from(3 * price, bids, bid, price) }
+  claim if least_at(bid.curve(), price) >= 0 { is_cut_from(3 * price + 1, bids, bid, price) }
+
+  a_bid_accepts_its_quantity(bids, bid)
+  Ratio { top, bottom } = exact_price(bids)
+  prove top.floor_div(bottom) == price and top.floor_mod(bottom) == 0
+  prove unbought(bids, bid, price) >= 0 and unsold(bids, bid, price) >= 0
+  a_quantity_is_on_the_crossings_side(bids, bid, 3 * price)
+  a_quantity_is_on_the_crossings_side(bids, bid, 3 * price + 1)
+  a_quantity_is_on_the_crossings_side(bids, bid, 3 * price + 2)
+  prove wanted(bid.curve(), 3 * price) == most_at(bid.curve(), price)
+  prove wanted(bid.curve(), 3 * price + 1)
+    == max(most_at(bid.curve(), price), 0) + min(least_at(bid.curve(), price), 0)
+  prove wanted(bid.curve(), 3 * price + 2) == least_at(bid.curve(), price)
+}
+
 pub proof fn the_order_does_not_matter(bids: [Bid], shuffled: [Bid]) {
   require is_permutation(bids, shuffled), has_a_buyer(bids), has_a_seller(bids)
 
