@@ -80,7 +80,8 @@ refusal names the first point that's out of line.
 `clear` never loops forever. Unless it panics, then for any book, and whatever the floats guessed:
 - It refuses the book just if a side is missing, and says which.
 - The price is exact. Every bid accepts its exact quantity there, and those quantities add up to
-  zero. The rounded price is the nearest tick, with a half going away from zero.
+  zero. If other prices balance too, it's their middle. The rounded price is the nearest tick, with
+  a half going away from zero.
 - Before rounding, no buyer is left wanting more while a seller has more to sell, and two steps on
   one side are filled in the same proportion. Neither is claimed of a step from buying to selling.
 - Every bid has an award, and lots bought equal lots sold. `volume` is those lots, and is the exact
@@ -109,7 +110,6 @@ Overflow and indexes are checked in the same way, wherever they aren't proved sa
 - `clear` doesn't panic, which includes that none of those checks fails.
 - The price is in lowest terms, which `==` on fractions relies on. No claim says that the gcd is the
   greatest divisor.
-- If a range of prices balances, the price is its middle.
 - A step from buying to selling gets the net of its two sides' shares.
 - Printing a fraction or an error, and `to_float`.
 

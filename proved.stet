@@ -2,7 +2,7 @@
 
 import ./crossing { Bid, clear }
 import ./engine/auction { crossing_share, exact_price, exact_quantity, unbought, unsold }
-import ./engine/curve { accepts, has_a_buyer, has_a_seller, least_at, most_at }
+import ./engine/curve { accepts, all_accept, has_a_buyer, has_a_seller, least_at, most_at }
 import ./engine/grains { Ratio }
 
 // At the price that `clear` gives, every bid accepts its exact quantity, and those add up to zero.
@@ -17,6 +17,22 @@ pub proof fn the_price_balances_the_bids(bids: [Bid]) {
   }
 
   auction.the_quantities_cancel(bids)
+}
+
+// The price is the middle of those that balance. If another one does, then so does the price that's
+// as far away on the other side.
+pub proof fn the_price_is_the_middle(bids: [Bid], other: Ratio, quantities: [Int], scale: Int) {
+  require has_a_buyer(bids), has_a_seller(bids), not other.is_same_as(exact_price(bids))
+  require all_accept(bids, other, quantities, scale), quantities.sum() == 0
+
+  opposite = other.mirrored_in(exact_price(bids))
+  claim every bid in bids {
+    accepts(bid.curve(), opposite, auction.exact_grains(bids, bid))
+  } by {
+    auction.a_bid_accepts_the_opposite_price(bids, bid, other)
+  }
+
+  curve.a_balance_shows_in_the_excess(bids, other, quantities, scale)
 }
 
 // At no price is a buyer left wanting more while a seller is left with more to sell. That leaves

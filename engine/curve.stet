@@ -71,6 +71,13 @@ pub spec fn accepts(points: [Point], price: Ratio, quantity: Ratio) -> Bool {
   quantity.is_same_as(Ratio { top: between, bottom: price.bottom })
 }
 
+// Whether each bid accepts its own quantity at this price. A grain is `scale` of their units.
+pub spec fn all_accept(bids: [Bid], price: Ratio, quantities: [Int], scale: Int) -> Bool {
+  quantities.size == bids.size and every at, bid in bids {
+    accepts(bid.curve(), price, Ratio { top: quantities[at], bottom: scale })
+  }
+}
+
 // The grains that the bid wants at the place with this index.
 pub spec fn wanted(points: [Point], place: Int) -> Int {
   opaque

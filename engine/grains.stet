@@ -34,6 +34,15 @@ pub spec fn Ratio.is_same_as(self, other: Ratio) -> Bool {
 
 pub spec fn Ratio.plus(self, whole: Int) -> Ratio { Ratio { ..self, top: @top + whole * @bottom } }
 
+// The number that's as far from `middle` on the other side.
+pub spec fn Ratio.mirrored_in(self, middle: Ratio) -> Ratio {
+  Ratio { top: 2 * middle.top * @bottom - @top * middle.bottom, bottom: @bottom * middle.bottom }
+}
+
+pub spec fn Ratio.is_between(self, low: Int, high: Int) -> Bool {
+  @bottom > 0 and low * @bottom <= @top <= high * @bottom
+}
+
 // A quantity at a share of the way is counted in finer grains, of which a lot has this many.
 pub spec fn lot_at(share: Ratio) -> Int {
   opaque

@@ -143,10 +143,116 @@ pub proof fn a_bid_accepts_its_quantity(bids: [Bid], bid: Bid) {
     first = last_with(1, bids, highest) + 1
     curve.the_excess_never_rises(bids, place, first - 1)
     curve.the_excess_never_rises(bids, first, place)
-    curve.it_accepts_the_middle_of_a_level_range(bid.curve(), first, place, share.bottom)
+    curve.it_accepts_all_of_a_level_range(
+      bid.curve(),
+      first,
+      place,
+      exact_price(bids),
+      share.bottom,
+    )
   } else {
     curve.it_accepts_the_way_to_the_next_place(bid.curve(), place, share)
   }
+}
+
+proof fn the_last_place_divides_them_all(least: Int, bids: [Bid], last: Int, place: Int) {
+  require is_last_with(least, bids, last)
+
+  claim (excess_at(bids, place) >= least) == (place <= last)
+
+  curve.the_excess_is_level_beyond_the_ends(bids, place)
+  within = min(max(place, lowest), highest)
+  curve.the_excess_never_rises(bids, within, last)
+  curve.the_excess_never_rises(bids, last + 1, within)
+}
+
+proof fn the_excess_changes_sign_once(bids: [Bid], place: Int) {
+  require has_a_buyer(bids), has_a_seller(bids)
+
+  claim (excess_at(bids, place) >= 0) == (place <= crossing_place(bids))
+  claim (excess_at(bids, place) > 0) == (place <= last_with(1, bids, highest))
+
+  there_is_a_crossing(bids)
+  the_last_place_divides_them_all(0, bids, crossing_place(bids), place)
+  the_last_place_divides_them_all(1, bids, last_with(1, bids, highest), place)
+}
+
+spec fn is_in_a_level_range(bids: [Bid], price: Ratio) -> Bool {
+  (first, last) = (last_with(1, bids, highest) + 1, crossing_place(bids))
+  crossing_share(bids).top == 0 and price.is_between(first.floor_div(3), last.floor_div(3))
+}
+
+proof fn only_a_range_has_other_prices(bids: [Bid], price: Ratio) {
+  require has_a_buyer(bids), has_a_seller(bids), curve.may_balance(bids, price)
+
+  claim price.is_same_as(exact_price(bids)) or is_in_a_level_range(bids, price)
+
+  (tick, past) = (price.top.floor_div(price.bottom), price.top.floor_mod(price.bottom))
+  if past == 0 {
+    a_balance_at_a_tick(bids, price, tick)
+  } else {
+    a_balance_between_ticks(bids, price, tick, past)
+  }
+}
+
+proof fn a_balance_at_a_tick(bids: [Bid], price: Ratio, tick: Int) {
+  require has_a_buyer(bids), has_a_seller(bids), price.bottom > 0, price.top == tick * price.bottom
+  require excess_at(bids, 3 * tick + 2) <= 0 <= excess_at(bids, 3 * tick)
+
+  claim price.is_same_as(exact_price(bids)) or is_in_a_level_range(bids, price)
+
+  place = crossing_place(bids)
+  the_excess_changes_sign_once(bids, 3 * tick)
+  the_excess_changes_sign_once(bids, 3 * tick + 2)
+  the_excess_changes_sign_once(bids, place)
+  if excess_at(bids, place) == 0 {
+    prove is_in_a_level_range(bids, price)
+  } else {
+    prove exact_price(bids) == Ratio { top: tick, bottom: 1 }
+  }
+}
+
+proof fn a_balance_between_ticks(bids: [Bid], price: Ratio, tick: Int, past: Int) {
+  (before, after) = (excess_at(bids, 3 * tick + 2), excess_at(bids, 3 * tick + 3))
+
+  require has_a_buyer(bids), has_a_seller(bids)
+  require 0 < past < price.bottom, price.top == tick * price.bottom + past
+  require before * (price.bottom - past) + after * past == 0
+
+  claim price.is_same_as(exact_price(bids)) or is_in_a_level_range(bids, price)
+
+  the_excess_changes_sign_once(bids, 3 * tick + 2)
+  the_excess_changes_sign_once(bids, 3 * tick + 3)
+  the_excess_changes_sign_once(bids, crossing_place(bids))
+  prove (before > 0) == (after < 0) and (before < 0) == (after > 0)
+  if before == 0 {
+    prove is_in_a_level_range(bids, price)
+  } else {
+    prove crossing_place(bids) == 3 * tick + 2
+    prove exact_price(bids) == Ratio { top: before, bottom: before - after }.plus(tick)
+    prove price.is_same_as(exact_price(bids))
+  }
+}
+
+pub proof fn a_bid_accepts_the_opposite_price(bids: [Bid], bid: Bid, other: Ratio) {
+  require has_a_buyer(bids), has_a_seller(bids), bids.has(bid)
+  require curve.may_balance(bids, other), not other.is_same_as(exact_price(bids))
+
+  opposite = other.mirrored_in(exact_price(bids))
+  claim accepts(bid.curve(), opposite, exact_grains(bids, bid))
+
+  there_is_a_crossing(bids)
+  only_a_range_has_other_prices(bids, other)
+  (first, place) = (last_with(1, bids, highest) + 1, crossing_place(bids))
+  curve.the_excess_never_rises(bids, place, first - 1)
+  curve.the_excess_never_rises(bids, first, place)
+  curve.it_accepts_all_of_a_level_range(
+    bid.curve(),
+    first,
+    place,
+    opposite,
+    crossing_share(bids).bottom,
+  )
 }
 
 pub proof fn a_quantity_is_on_the_crossings_side(bids: [Bid], bid: Bid, other: Int) {

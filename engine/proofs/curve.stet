@@ -122,23 +122,27 @@ proof fn a_place_is_within_its_step(points: [Point], place: Int) {
   a_quantity_never_rises(points, place, 3 * price + 2)
 }
 
-pub proof fn it_accepts_the_middle_of_a_level_range(
+pub proof fn it_accepts_all_of_a_level_range(
   points: [Point],
   first: Int,
   last: Int,
+  price: Ratio,
   scale: Int,
 ) {
   require is_in_line(points), lowest <= first <= last <= highest, scale > 0
   require wanted(points, first) == wanted(points, last)
+  require price.is_between(first.floor_div(3), last.floor_div(3))
 
-  middle = Ratio { top: first.floor_div(3) + last.floor_div(3), bottom: 2 }
-  claim accepts(points, middle, Ratio { top: wanted(points, last) * scale, bottom: scale })
+  claim accepts(points, price, Ratio { top: wanted(points, last) * scale, bottom: scale })
 
-  near = min(3 * middle.top.floor_div(2) + 2, last)
+  tick = price.top.floor_div(price.bottom)
+  prove first.floor_div(3) <= tick <= last.floor_div(3)
+  near = min(3 * tick + 2, last)
   a_quantity_never_rises(points, first, near)
   a_quantity_never_rises(points, near, last)
   a_place_is_within_its_step(points, near)
-  if middle.top.floor_mod(2) == 1 {
+  if price.top.floor_mod(price.bottom) > 0 {
+    prove tick < last.floor_div(3)
     a_quantity_never_rises(points, first, near + 1)
     a_quantity_never_rises(points, near + 1, last)
   }
@@ -158,5 +162,65 @@ pub proof fn it_accepts_the_way_to_the_next_place(points: [Point], place: Int, s
       and price.top.floor_mod(price.bottom) == share.top
   } else {
     a_place_is_within_its_step(points, place)
+  }
+}
+
+// Whether demand minus supply can be `total` grains at a price, going by the places around it.
+pub spec fn may_add_up_to(bids: [Bid], price: Ratio, total: Ratio) -> Bool {
+  if price.bottom <= 0 { return false }
+
+  (tick, past) = (price.top.floor_div(price.bottom), price.top.floor_mod(price.bottom))
+  least = excess_at(bids, 3 * tick + 2)
+  if past == 0 {
+    return least * total.bottom <= total.top <= excess_at(bids, 3 * tick) * total.bottom
+  }
+
+  between = least * (price.bottom - past) + excess_at(bids, 3 * tick + 3) * past
+  total.top * price.bottom == between * total.bottom
+}
+
+proof fn accepted_quantities_add_up(bids: [Bid], price: Ratio, quantities: [Int], scale: Int) {
+  require all_accept(bids, price, quantities, scale), price.bottom > 0
+
+  claim may_add_up_to(bids, price, Ratio { top: quantities.sum(), bottom: scale })
+
+  if bids.last() is some(last) {
+    accepted_quantities_add_up(bids[..bids.size - 1], price, quantities[..bids.size - 1], scale)
+    (points, tick) = (last.curve(), price.top.floor_div(price.bottom))
+    prove accepts(points, price, Ratio { top: quantities[bids.size - 1], bottom: scale })
+    prove wanted(points, 3 * tick) == most_at(points, tick)
+    prove wanted(points, 3 * tick + 2) == least_at(points, tick)
+    prove wanted(points, 3 * tick + 3) == most_at(points, tick + 1)
+  }
+}
+
+pub spec fn may_balance(bids: [Bid], price: Ratio) -> Bool {
+  may_add_up_to(bids, price, Ratio { top: 0, bottom: 1 })
+}
+
+pub proof fn a_balance_shows_in_the_excess(
+  bids: [Bid],
+  price: Ratio,
+  quantities: [Int],
+  scale: Int,
+) {
+  require bids.size > 0, all_accept(bids, price, quantities, scale), quantities.sum() == 0
+
+  claim may_balance(bids, price)
+
+  prove accepts(bids[0].curve(), price, Ratio { top: quantities[0], bottom: scale })
+
+  accepted_quantities_add_up(bids, price, quantities, scale)
+}
+
+pub proof fn the_excess_is_level_beyond_the_ends(bids: [Bid], place: Int) {
+  claim if place < lowest { excess_at(bids, place) == excess_at(bids, lowest) }
+  claim if place > highest { excess_at(bids, place) == excess_at(bids, highest) }
+
+  if bids.last() is some(last) {
+    the_excess_is_level_beyond_the_ends(bids[..bids.size - 1], place)
+    points = last.curve()
+    prove if place < lowest { wanted(points, place) == wanted(points, lowest) }
+    prove if place > highest { wanted(points, place) == wanted(points, highest) }
   }
 }
