@@ -10,3 +10,26 @@ test "a fraction rounds as it's told to" {
   expect Fraction.of(-5, 2).round(:half_even).to_int() == -2
   expect Fraction.of(-5, 2).to_float() == -2.5
 }
+
+test "a fraction with long parts is reduced, printed in full and made a float" (
+  top: i32,
+  zeros: u8,
+  threes: u8,
+) {
+  // This is `top / 8` and a hair more. Its parts are too large for floats, and share no factor.
+  digits = 400 + 40 * Int(zeros)
+  large = Integer.from_int(10).pow(digits)
+  (numerator, denominator) = (large.mul_int(top).add_int(1), large.mul_int(8))
+
+  common = Integer.from_int(3).pow(10 * Int(threes))
+  fraction = Fraction(numerator.mul(common), denominator.mul(common))
+  expect fraction.numerator == numerator and fraction.denominator == denominator
+  expect "{fraction}" == "{numerator}/8" + "0".repeat(digits)
+  expect fraction.to_float() == F64(top) / 8.0
+}
+
+test "only a fraction that's itself too large has no float" {
+  large = Integer.from_int(10).pow(400)
+  expect Fraction(large, Integer.from_int(3)).to_float() is none
+  expect Fraction(Integer.from_int(3), large).to_float() == 0.0
+}
