@@ -93,9 +93,10 @@ refusal names the first point that's out of line.
 
 Those proofs go through the tuned code, including the partial fractions. They show that the 128-bit
 bounds hold the exact sums and quantities, that the rounding's allowance for error is enough, and
-that a quick comparison is trusted only when its bounds exclude a tie. They rely on the claims of
-Stet's library of long integers. A project that imports the package repeats part of the proof in its
-own first `stet prove`, which takes about half a minute.
+that a quick comparison is trusted only when its bounds exclude a tie. Comparing demand with supply
+takes long integers only if the bounds allow one. The proofs rely on the claims of Stet's library of
+long integers. A project that imports the package repeats part of them in its own first
+`stet prove`, which takes under a minute.
 
 ## What's checked at run time
 Three steps aren't proved, so their answers are checked on every call that takes them, and the
@@ -111,6 +112,7 @@ Overflow and indexes are checked in the same way, wherever they aren't proved sa
 - The price is in lowest terms, which `==` on fractions relies on. No claim says that the gcd is the
   greatest divisor.
 - A step from buying to selling gets the net of its two sides' shares.
+- The bounds are tight enough to round an ordinary market without long integers.
 - Printing a fraction or an error, and `to_float`.
 
 The tests compare random books with a plain model in exact fractions, try crossings a hair from a

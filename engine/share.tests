@@ -1,6 +1,12 @@
+import random
+
+import /bench/market
+import ./awards { award }
+import ./bid { Bid }
 import ./bounds { one }
 import ./line { Width }
 import ./place { Place }
+import ./search { find_crossing }
 
 // Returns a survey of bids that have these lines.
 fn survey_of(lines: [Line]) -> Survey {
@@ -98,4 +104,13 @@ test "a sum that's a hair from a half is rounded correctly" {
   var share = share_of(near_a_third(nudge), survey)
   sum = share.quantity(survey.movers[0]).bounds.plus(share.quantity(survey.movers[1]).bounds)
   expect sum.nearest() is none and share.rounded_sum(survey.movers) == expected
+}
+
+// The claims only say that the slack is enough, so any larger one would meet them.
+test "an ordinary market is rounded by tight bounds alone" {
+  var rng = random.new(each(0..10))
+  survey = find_crossing(List.filled_by(1_000, _ => Bid(market.draw_bid(edit rng)))).survey
+  var share = Share(survey), awards = copy survey.levels
+  expect award(survey, edit share, edit awards) > 0
+  expect share.known is none and share.slack < one / 1_000_000
 }

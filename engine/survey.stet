@@ -232,6 +232,7 @@ pub fn Survey.exact(self) -> LongLine {
 // Returns the sign of demand minus supply at the place.
 pub fn Survey.start_sign(self) -> Int {
   claim result == sign_of(@exact_excess())
+  claim before LongLine.sum(_, _) { @excess.low <= 0 <= @excess.high }
 
   @excess.sign() else @exact().start.sign()
 }
@@ -239,6 +240,7 @@ pub fn Survey.start_sign(self) -> Int {
 // Returns the sign of demand minus supply at the next place.
 pub fn Survey.end_sign(self) -> Int {
   claim result == sign_of(@exact_excess() - exact_fall(@movers))
+  claim before LongLine.sum(_, _) { @excess.low <= @fall.high and @fall.low <= @excess.high }
 
   @excess.minus(@fall).sign() else {
     exact = @exact()
