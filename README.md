@@ -40,11 +40,11 @@ A `Bid` can be reused, so a replay need only rebuild the bids that it changes.
 | `awards` | Each bid's signed lots, in the order of the bids. |
 
 Awards come from the exact price, and not the rounded one. Of the steps at the price, one side's are
-filled, and the other side's are cut pro rata. A step from buying to selling counts on both sides and
-is awarded its net, so it may trade with itself while another bid goes short.
+filled, and the other side's are cut pro rata. A step from buying to selling counts on both sides
+and is awarded its net, so it may trade with itself while another bid goes short.
 
-On each side, the largest remainders are rounded away from zero until the volume is reached, and in a
-tie the earlier bid trades more. Those ties are all that the bids' order decides.
+On each side, the largest remainders are rounded away from zero until the volume is reached, and in
+a tie the earlier bid trades more. Those ties are all that the bids' order decides.
 
 ## How it works, and how fast
 Floats guess where the bids cross, and decide nothing. Lower and upper bounds on demand minus
@@ -68,7 +68,10 @@ changed. That takes **0.32 s**, in a process of 1.9 MB. An auction of two bids t
 | Equal steps, so every remainder ties | 0.2 ms | 9 ms |
 
 In the third row the price's denominator has 100,000 and 1,600,000 bits. Putting it in lowest terms
-takes time that grows with the square of its length.
+takes time that grows with the square of its length. So does rounding, if most quantities are within
+a billionth of a lot of a tie or of a whole number, since each then needs the long fraction. Such a
+book, of two-lot slopes that are billions of ticks wide, takes 80 ms for 5,000 bids and 22 s for
+100,000.
 
 ## What's proved
 The claims are on `clear`, on `Bid.new` and in proved.stet. engine/curve.stet says what a bid's
