@@ -174,6 +174,8 @@ proof fn the_excess_changes_sign_once(bids: [Bid], place: Int) {
 
   there_is_a_crossing(bids)
   the_last_place_divides_them_all(0, bids, crossing_place(bids), place)
+
+  // Grains are whole, so an excess above zero is at least one.
   the_last_place_divides_them_all(1, bids, last_with(1, bids, highest), place)
 }
 
@@ -205,11 +207,6 @@ proof fn a_balance_at_a_tick(bids: [Bid], price: Ratio, tick: Int) {
   the_excess_changes_sign_once(bids, 3 * tick)
   the_excess_changes_sign_once(bids, 3 * tick + 2)
   the_excess_changes_sign_once(bids, place)
-  if excess_at(bids, place) == 0 {
-    prove is_in_a_level_range(bids, price)
-  } else {
-    prove exact_price(bids) == Ratio { top: tick, bottom: 1 }
-  }
 }
 
 proof fn a_balance_between_ticks(bids: [Bid], price: Ratio, tick: Int, past: Int) {
@@ -224,13 +221,15 @@ proof fn a_balance_between_ticks(bids: [Bid], price: Ratio, tick: Int, past: Int
   the_excess_changes_sign_once(bids, 3 * tick + 2)
   the_excess_changes_sign_once(bids, 3 * tick + 3)
   the_excess_changes_sign_once(bids, crossing_place(bids))
+
+  // The excess is straight across the tick, so it's zero all the way or else changes sign once.
   prove (before > 0) == (after < 0) and (before < 0) == (after > 0)
+
+  // The first is a range that balances, and the second is the crossing itself.
   if before == 0 {
     prove is_in_a_level_range(bids, price)
   } else {
-    prove crossing_place(bids) == 3 * tick + 2
     prove exact_price(bids) == Ratio { top: before, bottom: before - after }.plus(tick)
-    prove price.is_same_as(exact_price(bids))
   }
 }
 
@@ -244,7 +243,6 @@ pub proof fn a_bid_accepts_the_opposite_price(bids: [Bid], bid: Bid, other: Rati
   there_is_a_crossing(bids)
   only_a_range_has_other_prices(bids, other)
   (first, place) = (last_with(1, bids, highest) + 1, crossing_place(bids))
-  curve.the_excess_never_rises(bids, place, first - 1)
   curve.the_excess_never_rises(bids, first, place)
   curve.it_accepts_all_of_a_level_range(
     bid.curve(),
@@ -271,7 +269,7 @@ pub proof fn a_quantity_is_on_the_crossings_side(bids: [Bid], bid: Bid, other: I
   }
 }
 
-// Whether a step that's taken on the way from the place `from` to the next is cut at the crossing.
+// Whether the bid's step, which runs from the place `from` to the next, is divided at the crossing.
 spec fn is_cut_from(from: Int, bids: [Bid], bid: Bid, price: Int) -> Bool {
   (place, share) = (crossing_place(bids), crossing_share(bids))
   size = most_at(bid.curve(), price) - least_at(bid.curve(), price)
@@ -294,10 +292,6 @@ pub proof fn a_step_is_cut_by_the_share(bids: [Bid], bid: Bid, price: i32) {
   a_quantity_is_on_the_crossings_side(bids, bid, 3 * price)
   a_quantity_is_on_the_crossings_side(bids, bid, 3 * price + 1)
   a_quantity_is_on_the_crossings_side(bids, bid, 3 * price + 2)
-  prove wanted(bid.curve(), 3 * price) == most_at(bid.curve(), price)
-  prove wanted(bid.curve(), 3 * price + 1)
-    == max(most_at(bid.curve(), price), 0) + min(least_at(bid.curve(), price), 0)
-  prove wanted(bid.curve(), 3 * price + 2) == least_at(bid.curve(), price)
 }
 
 pub proof fn the_order_does_not_matter(bids: [Bid], shuffled: [Bid]) {

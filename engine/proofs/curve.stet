@@ -33,15 +33,6 @@ pub proof fn a_step_joins_two_pieces(points: [Point], price: i32) {
 
   claim most_at(points, price) == piece_above(points, price - 1).to.lots * lot()
   claim least_at(points, price) == piece_above(points, price).from.lots * lot()
-
-  a_piece_joins_its_ends(piece_above(points, price - 1))
-}
-
-proof fn a_piece_joins_its_ends(piece: Piece) {
-  claim if piece.from.price < piece.to.price {
-    along(piece, piece.from.price) == piece.from.lots * lot()
-      and along(piece, piece.to.price) == piece.to.lots * lot()
-  }
 }
 
 proof fn a_quantity_does_not_rise_in_one_place(points: [Point], place: Place) {
@@ -50,11 +41,7 @@ proof fn a_quantity_does_not_rise_in_one_place(points: [Point], place: Place) {
   claim wanted(points, place.index) >= wanted(points, place.index + 1)
 
   all_pairs_are_in_line(points)
-  if steps_at(points, place) {
-    a_step_joins_two_pieces(points, place.price())
-  } else {
-    without_a_step_it_follows_its_piece(points, place)
-  }
+  if steps_at(points, place) { a_step_joins_two_pieces(points, place.price()) }
 }
 
 pub proof fn a_quantity_never_rises(points: [Point], low: Int, high: Int) {
@@ -136,13 +123,11 @@ pub proof fn it_accepts_all_of_a_level_range(
   claim accepts(points, price, Ratio { top: wanted(points, last) * scale, bottom: scale })
 
   tick = price.top.floor_div(price.bottom)
-  prove first.floor_div(3) <= tick <= last.floor_div(3)
   near = min(3 * tick + 2, last)
   a_quantity_never_rises(points, first, near)
   a_quantity_never_rises(points, near, last)
   a_place_is_within_its_step(points, near)
   if price.top.floor_mod(price.bottom) > 0 {
-    prove tick < last.floor_div(3)
     a_quantity_never_rises(points, first, near + 1)
     a_quantity_never_rises(points, near + 1, last)
   }
@@ -208,8 +193,6 @@ pub proof fn a_balance_shows_in_the_excess(
 
   claim may_balance(bids, price)
 
-  prove accepts(bids[0].curve(), price, Ratio { top: quantities[0], bottom: scale })
-
   accepted_quantities_add_up(bids, price, quantities, scale)
 }
 
@@ -220,7 +203,12 @@ pub proof fn the_excess_is_level_beyond_the_ends(bids: [Bid], place: Int) {
   if bids.last() is some(last) {
     the_excess_is_level_beyond_the_ends(bids[..bids.size - 1], place)
     points = last.curve()
-    prove if place < lowest { wanted(points, place) == wanted(points, lowest) }
-    prove if place > highest { wanted(points, place) == wanted(points, highest) }
+
+    // No point has a price beyond either end.
+    prove if place < lowest {
+      wanted(points, place) == wanted(points, lowest)
+    } else if place > highest {
+      wanted(points, place) == wanted(points, highest)
+    }
   }
 }
