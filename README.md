@@ -99,7 +99,7 @@ bounds hold the exact sums and quantities, that the rounding's allowance for err
 that a quick comparison is trusted only when its bounds exclude a tie. Comparing demand with supply
 takes long integers only if the bounds allow one. The proofs rely on the claims of Stet's library of
 long integers. A project that imports the package repeats part of them in its own first
-`stet prove`, which takes under a minute.
+`stet prove`, which takes about a minute.
 
 ## What's checked at run time
 Three steps aren't proved, so their answers are checked on every call that takes them, and the

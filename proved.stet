@@ -35,8 +35,9 @@ pub proof fn the_price_is_the_middle(bids: [Bid], other: Ratio, quantities: [Int
   curve.a_balance_shows_in_the_excess(bids, other, quantities, scale)
 }
 
-// At no price is a buyer left wanting more while a seller is left with more to sell. That leaves
-// out a bid that steps from buying to selling there, which NOTES.md asks about.
+// At no tick is a buyer left wanting more while a seller is left with more to sell. Between ticks,
+// a bid accepts only one quantity. This leaves out a bid that steps from buying to selling at the
+// tick, which NOTES.md asks about.
 pub proof fn no_trade_is_missed(bids: [Bid], buyer: Bid, seller: Bid, price: i32) {
   require has_a_buyer(bids), has_a_seller(bids)
   require least_at(buyer.curve(), price) >= 0, most_at(seller.curve(), price) <= 0
