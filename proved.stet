@@ -1,9 +1,14 @@
 // The rules that take more than one call of `clear`, or that judge its answer by the bids alone.
 
 import ./crossing { Bid, clear }
-import ./engine/auction { crossing_share, exact_price, exact_quantity, unbought, unsold }
-import ./engine/curve { accepts, all_accept, has_a_buyer, has_a_seller, least_at, most_at }
-import ./engine/grains { Ratio }
+import ./engine/auction {
+  clears_at, crossing_share, exact_price, exact_quantity, traded_two_way, unbought, unsold,
+}
+import ./engine/curve {
+  accepts, all_accept, all_offers_for, gap_at, has_a_buyer, has_a_seller, is_two_way, least_at,
+  most_at, offer_for,
+}
+import ./engine/grains { Ratio, sign_of }
 
 // At the price that `clear` gives, every bid accepts its exact quantity, and those add up to zero.
 pub proof fn the_price_balances_the_bids(bids: [Bid]) {
@@ -35,12 +40,13 @@ pub proof fn the_price_is_the_middle(bids: [Bid], other: Ratio, quantities: [Int
   curve.a_balance_shows_in_the_excess(bids, other, quantities, scale)
 }
 
-// At no tick is a buyer left wanting more while a seller is left with more to sell. Between ticks,
-// a bid accepts only one quantity. This leaves out a bid that steps from buying to selling at the
-// tick, which NOTES.md asks about.
+// At no tick is a buyer left wanting more while a seller is left with more to sell, unless both are
+// two-way. Between ticks, a bid accepts only one quantity.
 pub proof fn no_trade_is_missed(bids: [Bid], buyer: Bid, seller: Bid, price: i32) {
   require has_a_buyer(bids), has_a_seller(bids)
-  require least_at(buyer.curve(), price) >= 0, most_at(seller.curve(), price) <= 0
+  require least_at(buyer.curve(), price) >= 0 or is_two_way(buyer, price)
+  require most_at(seller.curve(), price) <= 0 or is_two_way(seller, price)
+  require not (is_two_way(buyer, price) and is_two_way(seller, price))
 
   claim unbought(bids, buyer, price) <= 0 or unsold(bids, seller, price) <= 0
 
@@ -60,6 +66,37 @@ pub proof fn steps_are_cut_pro_rata(bids: [Bid], one: Bid, other: Bid, price: i3
 
   auction.a_step_is_cut_by_the_share(bids, one, price)
   auction.a_step_is_cut_by_the_share(bids, other, price)
+}
+
+// Every two-way bid is on the side that fills the gap, and gets nothing if there's none. All are
+// filled in the same proportion of what they offer on that side.
+pub proof fn two_way_bids_share_one_side(bids: [Bid], one: Bid, other: Bid, price: i32) {
+  require clears_at(bids, price), bids.has(one), bids.has(other)
+  require is_two_way(one, price), is_two_way(other, price)
+
+  gap = gap_at(bids, price)
+  claim sign_of(exact_quantity(bids, one)) == -sign_of(gap)
+  claim exact_quantity(bids, one) * offer_for(gap, other, price)
+    == exact_quantity(bids, other) * offer_for(gap, one, price)
+}
+
+// Together they trade just the gap, or all that they offer if that's less.
+pub proof fn two_way_bids_only_fill_the_gap(bids: [Bid], price: i32) {
+  require clears_at(bids, price)
+
+  gap = gap_at(bids, price)
+  claim traded_two_way(bids, price)
+    == min(gap.abs(), all_offers_for(gap, bids, price)) * crossing_share(bids).bottom
+}
+
+// If they can cover the gap, an ordinary bid buys or sells all that it would.
+pub proof fn a_covered_gap_fills_every_ordinary_step(bids: [Bid], bid: Bid, price: i32) {
+  gap = gap_at(bids, price)
+
+  require clears_at(bids, price), gap.abs() <= all_offers_for(gap, bids, price), bids.has(bid)
+
+  claim if least_at(bid.curve(), price) >= 0 { unbought(bids, bid, price) == 0 }
+  claim if most_at(bid.curve(), price) <= 0 { unsold(bids, bid, price) == 0 }
 }
 
 pub proof fn the_order_changes_neither_price_nor_volume(bids: [Bid], shuffled: [Bid]) {

@@ -6,7 +6,8 @@ part proofs/auction
 
 import ./bid { Bid }
 import ./curve {
-  accepts, excess_at, has_a_buyer, has_a_seller, is_last_with, least_at, most_at, wanted,
+  accepts, excess_at, has_a_buyer, has_a_seller, is_last_with, is_two_way, least_at, most_at,
+  wanted,
 }
 import ./grains { Ratio, is_nearest, lot, lot_at }
 import ./mover { Mover }
@@ -68,6 +69,18 @@ pub spec fn exact_grains(bids: [Bid], bid: Bid) -> Ratio {
 }
 
 pub spec fn exact_volume(bids: [Bid]) -> Int { bids.sum(bid => max(exact_quantity(bids, bid), 0)) }
+
+// Whether the book has a price, and it's this whole one.
+pub spec fn clears_at(bids: [Bid], price: Int) -> Bool {
+  has_a_buyer(bids)
+    and has_a_seller(bids)
+    and exact_price(bids).is_same_as(Ratio { top: price, bottom: 1 })
+}
+
+// All that the two-way bids buy, plus all that they sell.
+pub spec fn traded_two_way(bids: [Bid], price: Int) -> Int {
+  bids.sum(bid => if is_two_way(bid, price) { exact_quantity(bids, bid).abs() } else { 0 })
+}
 
 // How much more than its exact quantity a bid would buy at a whole price, and how much more it
 // would sell.

@@ -57,6 +57,30 @@ pub spec fn least_at(points: [Point], price: Int) -> Int {
   along(piece_above(points, price), price)
 }
 
+// Whether the bid accepts both some purchase and some sale at a whole price. If not, it's ordinary.
+pub spec fn is_two_way(bid: Bid, price: Int) -> Bool {
+  least_at(bid.curve(), price) < 0 < most_at(bid.curve(), price)
+}
+
+// The most grains that the ordinary bids would buy at a whole price, less the most that they'd
+// sell.
+pub spec fn gap_at(bids: [Bid], price: Int) -> Int {
+  bids.sum(bid => if is_two_way(bid, price) {
+    0
+  } else {
+    max(most_at(bid.curve(), price), 0) - max(-least_at(bid.curve(), price), 0)
+  })
+}
+
+// The grains that a two-way bid offers on the side that would fill a gap.
+pub spec fn offer_for(gap: Int, bid: Bid, price: Int) -> Int {
+  if gap > 0 { -least_at(bid.curve(), price) } else { most_at(bid.curve(), price) }
+}
+
+pub spec fn all_offers_for(gap: Int, bids: [Bid], price: Int) -> Int {
+  bids.sum(bid => if is_two_way(bid, price) { offer_for(gap, bid, price) } else { 0 })
+}
+
 // Whether the curve has this many grains at this price, which needn't be whole.
 pub spec fn accepts(points: [Point], price: Ratio, quantity: Ratio) -> Bool {
   if price.bottom <= 0 or quantity.bottom <= 0 { return false }

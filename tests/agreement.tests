@@ -3,7 +3,7 @@
 import random
 import ../crossing
 
-import ./books { Curve, Scale, clear, draw_book, draw_shallow_book }
+import ./books { Curve, Scale, clear, draw_book, draw_shallow_book, draw_stepped_book }
 import ./model
 import ./ratio { Ratio, whole }
 
@@ -38,6 +38,17 @@ fn expect_agreement(book: [Curve]) {
 test "random books clear as the model says" (seed: Int, prices: Scale, lots: Scale) {
   var rng = random.new(seed)
   for size in [1, 2, 3, 5, 9] { expect_agreement(draw_book(edit rng, size, prices, lots)) }
+}
+
+test "books with many steps at one price clear as the model says" (
+  seed: Int,
+  prices: Scale,
+  lots: Scale,
+) {
+  var rng = random.new(seed)
+  for size in [1, 2, 3, 5, 9] {
+    expect_agreement(draw_stepped_book(edit rng, size, prices, lots))
+  }
 }
 
 test "books of the shallowest slopes clear as the model says" (seed: Int) {

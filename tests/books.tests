@@ -41,6 +41,20 @@ pub fn draw_book(edit rng: Rng, size: Size, prices: Scale, lots: Scale) -> List<
   book
 }
 
+// Adds steps at one price to a drawn book. Many go through zero, and the book often clears there.
+pub fn draw_stepped_book(edit rng: Rng, size: Size, prices: Scale, lots: Scale) -> List<Curve> {
+  others = rng.below(size)
+  var book = draw_book(edit rng, others, prices, lots)
+  price = draw(edit rng, prices)
+  for _ in others..size {
+    count = 1 + rng.below(3)
+    book.push(List.filled_by(count, _ => (price, draw(edit rng, lots))).sorted().reversed())
+  }
+
+  rng.shuffle(edit book)
+  book
+}
+
 // Draws slopes of a few lots across almost every price. In a tick they fall by about as much as the
 // bounds round off, and they cross near 0, where each is a hair from a whole number of half lots.
 pub fn draw_shallow_book(edit rng: Rng, size: Size) -> List<Curve> {

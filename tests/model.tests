@@ -62,18 +62,37 @@ fn fill(least: [Ratio], most: [Ratio], volume: Ratio) -> List<Ratio> {
   List.filled_by(least.size, at => least[at].plus(most[at].minus(least[at]).times(share)))
 }
 
-// Returns each bid's exact quantity at the clearing price, with as much traded as possible.
+fn smaller(a: Ratio, b: Ratio) -> Ratio {
+  if a.is_below(b) { a } else { b }
+}
+
+fn is_two_way(range: (Ratio, Ratio)) -> Bool { range.0.sign() < 0 < range.1.sign() }
+
+// Returns each bid's exact quantity at the clearing price. Ordinary bids go first, and two-way bids
+// fill what they can of the gap.
 pub fn quantities(book: [Curve], price: Ratio) -> List<Ratio> {
   ranges = book.map(curve => accepted(curve, price))
-  most_bought = ranges.map(range => bought(range.1))
-  most_sold = ranges.map(range => sold(range.0))
-  demand = total(most_bought)
-  supply = total(most_sold)
-  volume = if demand.is_below(supply) { demand } else { supply }
+  ordinary = ranges.map(range => if is_two_way(range) { (whole(0), whole(0)) } else { range })
+  most_bought = ordinary.map(range => bought(range.1))
+  most_sold = ordinary.map(range => sold(range.0))
+  gap = total(most_bought).minus(total(most_sold))
 
-  buys = fill(ranges.map(range => bought(range.0)), most_bought, volume)
-  sales = fill(ranges.map(range => sold(range.1)), most_sold, volume)
-  List.filled_by(book.size, at => buys[at].minus(sales[at]))
+  offers = ranges.map(range => {
+    if not is_two_way(range) { whole(0) } else if gap.sign() > 0 { sold(range.0) } else { range.1 }
+  })
+
+  covered = smaller(gap.abs(), total(offers))
+  covers = fill(List.filled(book.size, whole(0)), offers, covered)
+
+  // The side with too many lots trades with all of the other side, and then with the two-way bids.
+  volume = smaller(total(most_bought), total(most_sold)).plus(covered)
+  buys =
+    fill(ordinary.map(range => bought(range.0)), most_bought, smaller(total(most_bought), volume))
+  sales = fill(ordinary.map(range => sold(range.1)), most_sold, smaller(total(most_sold), volume))
+  List.filled_by(
+    book.size,
+    at => buys[at].minus(sales[at]).minus(covers[at].times(whole(gap.sign()))),
+  )
 }
 
 // Rounds one side's sizes by the largest remainder. The sort is stable, so earlier bids win ties.
