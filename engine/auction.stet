@@ -11,7 +11,7 @@ import ./curve {
 }
 import ./grains { Ratio, is_nearest, lot, lot_at }
 import ./mover { Mover }
-import ./place { highest, lowest }
+import ./place { highest, lowest, phases, place_of }
 import ./awards {
   bought, exactly_bought, extra, floor_of, is_fair, is_fair_to, keeps_levels, rest_of,
 }
@@ -42,14 +42,14 @@ pub spec fn exact_price(bids: [Bid]) -> Ratio {
   (place, share) = (crossing_place(bids), crossing_share(bids))
   if share.top == 0 {
     first_balanced = last_with(1, bids, highest) + 1
-    return Ratio { top: first_balanced.floor_div(3) + place.floor_div(3), bottom: 2 }
+    return Ratio { top: first_balanced.floor_div(phases) + place.floor_div(phases), bottom: 2 }
   }
 
-  is_on_a_slope = place.floor_mod(3) == 2
+  is_on_a_slope = place.floor_mod(phases) == phases - 1
   if is_on_a_slope {
-    share.plus(place.floor_div(3))
+    share.plus(place.floor_div(phases))
   } else {
-    Ratio { top: place.floor_div(3), bottom: 1 }
+    Ratio { top: place.floor_div(phases), bottom: 1 }
   }
 }
 

@@ -1,8 +1,9 @@
 // A bid's curve, and the quantity that it gives at each place.
 
-import ./curve { along, is_in_line, is_line_at, piece_above, steps_at }
+import ./curve { along, is_in_line, least_at, most_at, piece_above }
+import ./grains { lot }
 import ./line { Line }
-import ./place { Phase, Place }
+import ./place { Phase, phases }
 
 // A price in ticks, and the lots that are wanted at it. Positive lots buy, and negative lots sell.
 pub data Point { price: i32, lots: i32 }
@@ -250,11 +251,14 @@ internal inline fn Piece.slope_from(self, price: i32, is_moving: Bool) -> Line {
   }
 }
 
-// Returns one part of the step that ends at `least` lots: first what it sells, then what it buys.
-internal inline fn Bid.step(self, price: i32, least: i32, phase: Phase) -> Line {
-  spec place = Place(price, phase)
-  spec is_step = steps_at(@curve(), place) and least == piece_above(@curve(), price).from.lots
-  claim if is_step { is_line_at(result, @curve(), place.index) }
+// All that a bid accepts at a price where it has a point.
+internal data Step { most: i32, least: i32 }
+
+// Returns the step at this price, which ends at `least` lots.
+internal inline fn Bid.step(self, price: i32, least: i32) -> Step {
+  spec is_step = piece_above(@curve(), price).from == Point { price, lots: least }
+  claim if is_step { result.most * lot() == most_at(@curve(), price) }
+  claim if is_step { result.least * lot() == least_at(@curve(), price) }
 
   proof if is_step { curve.a_step_joins_two_pieces(@curve(), price) }
   most = if price == i32.min_value() {
@@ -263,6 +267,21 @@ internal inline fn Bid.step(self, price: i32, least: i32, phase: Phase) -> Line 
     @piece_at(price - 1).to.lots
   }
 
-  at_full_volume = max(most, 0) + min(least, 0)
-  if phase is :buying { Line.step(most, at_full_volume) } else { Line.step(at_full_volume, least) }
+  Step { most, least }
+}
+
+// Returns the bid's lots in each phase.
+internal inline fn Step.lots(self) -> [i32; phases] {
+  rather_buys = if @most > 0 { @most } else { @least }
+  rather_sells = if @least < 0 { @least } else { @most }
+  is_two_way = (@least < 0) & (@most > 0)
+  [@most, rather_buys, if is_two_way { 0 } else { rather_buys }, rather_sells, @least]
+}
+
+// Returns the part of the step that's between this phase and the next.
+internal inline fn Step.line_from(self, phase: Phase) -> Line {
+  require phase is not :selling
+
+  lots = @lots()
+  Line.step(lots[Int(phase)], lots[Int(phase) + 1])
 }

@@ -35,8 +35,8 @@ test "a slope joins two points, and only moves between prices" {
 test "a buyer stops at its last price" {
   buyer = bid([(10, 9)])
   expect buyer.line_at(Place(-50, :selling)) == Line.level(9)
-  expect buyer.line_at(Place(10, :buying)) == Line.level(9)
-  expect buyer.line_at(Place(10, :both)) == Line.step(9, 0)
+  expect buyer.line_at(Place(10, each(:buying, :two_way_buying, :ordinary))) == Line.level(9)
+  expect buyer.line_at(Place(10, :two_way_selling)) == Line.step(9, 0)
   expect buyer.line_at(Place(10, :selling)) == Line.level(0)
 }
 
@@ -44,14 +44,17 @@ test "a seller starts at its first price" {
   seller = bid([(10, -9)])
   expect seller.line_at(Place(9, :selling)) == Line.level(0)
   expect seller.line_at(Place(10, :buying)) == Line.step(0, -9)
-  expect seller.line_at(Place(10, :both)) == Line.level(-9)
+  expect seller.line_at(Place(10, each(:two_way_buying, :ordinary, :two_way_selling)))
+    == Line.level(-9)
   expect seller.line_at(Place(50, :buying)) == Line.level(-9)
 }
 
-test "a step through zero sells before it stops buying" {
+test "a step through zero stops buying before it sells" {
   battery = bid([(10, 5), (10, 1), (10, -3)])
-  expect battery.line_at(Place(10, :buying)) == Line.step(5, 2)
-  expect battery.line_at(Place(10, :both)) == Line.step(2, -3)
+  expect battery.line_at(Place(10, :buying)) == Line.level(5)
+  expect battery.line_at(Place(10, :two_way_buying)) == Line.step(5, 0)
+  expect battery.line_at(Place(10, :ordinary)) == Line.step(0, -3)
+  expect battery.line_at(Place(10, :two_way_selling)) == Line.level(-3)
 }
 
 test "the widest and steepest slope fits" {

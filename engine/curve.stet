@@ -5,7 +5,7 @@ part proofs/curve
 import ./bid { Bid, Piece, Point }
 import ./grains { Ratio, lot, lot_over }
 import ./line { Line }
-import ./place { Place, highest, lowest }
+import ./place { Place, highest, lowest, phases, place_of }
 
 pub spec fn is_in_line(points: [Point]) -> Bool {
   every at in 1..points.size {
@@ -106,11 +106,14 @@ pub spec fn all_accept(bids: [Bid], price: Ratio, quantities: [Int], scale: Int)
 pub spec fn wanted(points: [Point], place: Int) -> Int {
   opaque
 
-  price = place.floor_div(3)
-  match place.floor_mod(3) {
-    0 => most_at(points, price)
-    1 => max(most_at(points, price), 0) + min(least_at(points, price), 0)
-    else => least_at(points, price)
+  price = place.floor_div(phases)
+  (most, least) = (most_at(points, price), least_at(points, price))
+  match place.floor_mod(phases) {
+    0 => most
+    1 => if most <= 0 { least } else { most }
+    2 => if most <= 0 { least } else if least >= 0 { most } else { 0 }
+    3 => if least >= 0 { most } else { least }
+    else => least
   }
 }
 

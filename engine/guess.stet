@@ -5,7 +5,7 @@ import masks { bitmask_x64 }
 
 import ./bid { Bid, Piece }
 import ./pieces { Pieces, each_lane, lanes }
-import ./place { Place }
+import ./place { Phase, Place, phases }
 
 const most_samples = 63
 
@@ -73,7 +73,7 @@ pub fn last_covered_place(edit pieces: Pieces, first_stride: Int) -> Place {
   // The steps at one price take demand from above supply to below it.
   price = i32(min(high.price, i32.max_value()))
   pieces.move_to(price)
-  Place(price, if high.excess + F64(buying_steps(pieces)) >= 0.0 { :both } else { :buying })
+  Place(price, last_covered_phase(pieces, high.excess))
 }
 
 // Steps only add to the fall along the slopes, so the crossing is seldom more ticks away than this.
@@ -125,16 +125,17 @@ inline fn extend(piece: Piece, price: i32) -> (F64, F64) {
   (F64(from.lots) - fall * F64(Int(price) - from.price), fall)
 }
 
-// Returns the lots in the buying parts of the steps at the pieces' price.
-simd fn buying_steps(pieces: Pieces) -> Int {
-  var lots = 0
+// Returns the phase from which the steps at the pieces' price take demand below supply. `excess` is
+// what's left after all of them.
+simd fn last_covered_phase(pieces: Pieces, excess: F64) -> Phase {
+  var to_fall = [0; phases]
   price = pieces.price
   for number, block in pieces.blocks {
     each_lane(block.used & bitmask_x64(lane => block.from_prices[lane] == price), lane => {
-      bid = pieces.bids[number * lanes + lane]
-      lots += bid.step(price, block.from_lots[lane], :both).drop
+      step = pieces.bids[number * lanes + lane].step(price, block.from_lots[lane])
+      for phase, lots in step.lots() { to_fall[phase] += Int(lots) - step.least }
     })
   }
 
-  lots
+  Phase.all[to_fall[1..phases - 1].count(lots => excess + F64(lots) >= 0.0)]
 }

@@ -2,6 +2,7 @@ import random
 
 import /bench/market
 import /tests/plain/odd_books
+import ./bid { Point }
 
 fn has_both_sides(bids: [Bid]) -> Bool {
   bids.any(bid => bid.ever_buys()) and bids.any(bid => bid.ever_sells())
@@ -26,4 +27,14 @@ test "the guess is right in an ordinary market" {
   start = Start(bids)
   var pieces = Pieces(bids, start.price)
   expect guess.last_covered_place(edit pieces, start.stride) == find_crossing(bids).survey.place
+}
+
+test "the guess finds which of the steps at the price are cut" {
+  (lots, phase) =
+    each((-15, place.Phase.buying), (-5, :two_way_buying), (5, :ordinary), (15, :two_way_selling))
+  battery = Bid([Point { price: 50, lots: 10 }, Point { price: 50, lots: -10 }])
+  bids = [battery, Bid([Point { price: 50, lots: i32(lots) }])]
+  var pieces = Pieces(bids, 0)
+  expect guess.last_covered_place(edit pieces, 1) == Place(50, phase)
+  expect find_crossing(bids).survey.place == Place(50, phase)
 }

@@ -208,8 +208,8 @@ inline fn add_movers(
         == movers_for(sloped, at) + Int(has_bit(stepping, at - first) and at - first < lane)
     }
 
-    step = bids[first + lane].step(price, block.from_lots[lane], place.phase())
-    movers.push(Mover(first + lane, step))
+    step = bids[first + lane].step(price, block.from_lots[lane])
+    movers.push(Mover(first + lane, step.line_from(place.phase())))
   })
 }
 

@@ -38,16 +38,6 @@ test "bids that don't meet trade nothing" {
   expect outcome.awards == [0, 0] and outcome.volume == 0
 }
 
-test "a step through zero is awarded its net" {
-  expect clear([[(50, 10), (50, -10)], [(50, 10)]]).awards == [-5, 5]
-}
-
-// NOTES.md asks whether this is wanted.
-test "a step through zero may trade with itself, and leave another bid unfilled" {
-  outcome = clear([[(50, 1000), (50, -10)], [(50, 10)]])
-  expect outcome.awards == [0, 0] and outcome.volume == 0
-}
-
 test "the volume may be more than any one bid can hold" {
   high = i32.max_value()
   outcome = clear([[(1, high)], [(1, high)], [(0, i32.min_value())], [(0, i32.min_value())]])

@@ -14,6 +14,7 @@ fn expect_trades(book: [Curve], volume: Int, awards: [Int], price: Int = 50) {
 test "a two-way bid trades with the others, and not with itself" {
   expect_trades([[(50, 1000), (50, -10)], [(50, 10)]], 10, [-10, 10])
   expect_trades([[(50, 10), (50, -1000)], [(50, -10)]], 10, [10, -10])
+  expect_trades([[(50, 10), (50, -10)], [(50, 10)]], 10, [-10, 10])
 }
 
 test "if the gap is covered, every ordinary step is filled" {

@@ -181,7 +181,8 @@ proof fn the_excess_changes_sign_once(bids: [Bid], place: Int) {
 
 spec fn is_in_a_level_range(bids: [Bid], price: Ratio) -> Bool {
   (first, last) = (last_with(1, bids, highest) + 1, crossing_place(bids))
-  crossing_share(bids).top == 0 and price.is_between(first.floor_div(3), last.floor_div(3))
+  crossing_share(bids).top == 0
+    and price.is_between(first.floor_div(phases), last.floor_div(phases))
 }
 
 proof fn only_a_range_has_other_prices(bids: [Bid], price: Ratio) {
@@ -199,18 +200,19 @@ proof fn only_a_range_has_other_prices(bids: [Bid], price: Ratio) {
 
 proof fn a_balance_at_a_tick(bids: [Bid], price: Ratio, tick: Int) {
   require has_a_buyer(bids), has_a_seller(bids), price.bottom > 0, price.top == tick * price.bottom
-  require excess_at(bids, 3 * tick + 2) <= 0 <= excess_at(bids, 3 * tick)
+  require excess_at(bids, place_of(tick, :selling)) <= 0 <= excess_at(bids, place_of(tick, :buying))
 
   claim price.is_same_as(exact_price(bids)) or is_in_a_level_range(bids, price)
 
   place = crossing_place(bids)
-  the_excess_changes_sign_once(bids, 3 * tick)
-  the_excess_changes_sign_once(bids, 3 * tick + 2)
+  the_excess_changes_sign_once(bids, place_of(tick, :buying))
+  the_excess_changes_sign_once(bids, place_of(tick, :selling))
   the_excess_changes_sign_once(bids, place)
 }
 
 proof fn a_balance_between_ticks(bids: [Bid], price: Ratio, tick: Int, past: Int) {
-  (before, after) = (excess_at(bids, 3 * tick + 2), excess_at(bids, 3 * tick + 3))
+  (before, after) =
+    (excess_at(bids, place_of(tick, :selling)), excess_at(bids, place_of(tick + 1, :buying)))
 
   require has_a_buyer(bids), has_a_seller(bids)
   require 0 < past < price.bottom, price.top == tick * price.bottom + past
@@ -218,8 +220,8 @@ proof fn a_balance_between_ticks(bids: [Bid], price: Ratio, tick: Int, past: Int
 
   claim price.is_same_as(exact_price(bids)) or is_in_a_level_range(bids, price)
 
-  the_excess_changes_sign_once(bids, 3 * tick + 2)
-  the_excess_changes_sign_once(bids, 3 * tick + 3)
+  the_excess_changes_sign_once(bids, place_of(tick, :selling))
+  the_excess_changes_sign_once(bids, place_of(tick + 1, :buying))
   the_excess_changes_sign_once(bids, crossing_place(bids))
 
   // The excess is straight across the tick, so it's zero all the way or else changes sign once.
@@ -282,16 +284,21 @@ pub proof fn a_step_is_cut_by_the_share(bids: [Bid], bid: Bid, price: i32) {
   require has_a_buyer(bids), has_a_seller(bids), bids.has(bid)
   require exact_price(bids).is_same_as(Ratio { top: price, bottom: 1 })
 
-  claim if most_at(bid.curve(), price) <= 0 { is_cut_from(3 * price, bids, bid, price) }
-  claim if least_at(bid.curve(), price) >= 0 { is_cut_from(3 * price + 1, bids, bid, price) }
+  claim if most_at(bid.curve(), price) <= 0 {
+    is_cut_from(place_of(price, :buying), bids, bid, price)
+  }
+
+  claim if least_at(bid.curve(), price) >= 0 {
+    is_cut_from(place_of(price, :two_way_selling), bids, bid, price)
+  }
 
   a_bid_accepts_its_quantity(bids, bid)
   Ratio { top, bottom } = exact_price(bids)
   prove top.floor_div(bottom) == price and top.floor_mod(bottom) == 0
   prove unbought(bids, bid, price) >= 0 and unsold(bids, bid, price) >= 0
-  a_quantity_is_on_the_crossings_side(bids, bid, 3 * price)
-  a_quantity_is_on_the_crossings_side(bids, bid, 3 * price + 1)
-  a_quantity_is_on_the_crossings_side(bids, bid, 3 * price + 2)
+  a_quantity_is_on_the_crossings_side(bids, bid, place_of(price, :buying))
+  a_quantity_is_on_the_crossings_side(bids, bid, place_of(price, :two_way_selling))
+  a_quantity_is_on_the_crossings_side(bids, bid, place_of(price, :selling))
 }
 
 pub proof fn the_order_does_not_matter(bids: [Bid], shuffled: [Bid]) {

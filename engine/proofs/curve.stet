@@ -102,11 +102,11 @@ pub proof fn it_accepts_no_trade_beyond_its_ends(points: [Point], price: Ratio, 
 proof fn a_place_is_within_its_step(points: [Point], place: Int) {
   require is_in_line(points), lowest <= place <= highest
 
-  price = place.floor_div(3)
+  price = place.floor_div(phases)
   claim least_at(points, price) <= wanted(points, place) <= most_at(points, price)
 
-  a_quantity_never_rises(points, 3 * price, place)
-  a_quantity_never_rises(points, place, 3 * price + 2)
+  a_quantity_never_rises(points, place_of(price, :buying), place)
+  a_quantity_never_rises(points, place, place_of(price, :selling))
 }
 
 pub proof fn it_accepts_all_of_a_level_range(
@@ -118,12 +118,12 @@ pub proof fn it_accepts_all_of_a_level_range(
 ) {
   require is_in_line(points), lowest <= first <= last <= highest, scale > 0
   require wanted(points, first) == wanted(points, last)
-  require price.is_between(first.floor_div(3), last.floor_div(3))
+  require price.is_between(first.floor_div(phases), last.floor_div(phases))
 
   claim accepts(points, price, Ratio { top: wanted(points, last) * scale, bottom: scale })
 
   tick = price.top.floor_div(price.bottom)
-  near = min(3 * tick + 2, last)
+  near = min(place_of(tick, :selling), last)
   a_quantity_never_rises(points, first, near)
   a_quantity_never_rises(points, near, last)
   a_place_is_within_its_step(points, near)
@@ -136,13 +136,18 @@ pub proof fn it_accepts_all_of_a_level_range(
 pub proof fn it_accepts_the_way_to_the_next_place(points: [Point], place: Int, share: Ratio) {
   require is_in_line(points), lowest <= place < highest, 0 < share.top < share.bottom
 
-  tick = place.floor_div(3)
-  price = if place.floor_mod(3) == 2 { share.plus(tick) } else { Ratio { top: tick, bottom: 1 } }
+  tick = place.floor_div(phases)
+  price = if place.floor_mod(phases) == phases - 1 {
+    share.plus(tick)
+  } else {
+    Ratio { top: tick, bottom: 1 }
+  }
+
   (here, next) = (wanted(points, place), wanted(points, place + 1))
   quantity = here * (share.bottom - share.top) + next * share.top
   claim accepts(points, price, Ratio { top: quantity, bottom: share.bottom })
 
-  if place.floor_mod(3) == 2 {
+  if place.floor_mod(phases) == phases - 1 {
     prove price.top.floor_div(price.bottom) == tick
       and price.top.floor_mod(price.bottom) == share.top
   } else {
@@ -155,12 +160,14 @@ pub spec fn may_add_up_to(bids: [Bid], price: Ratio, total: Ratio) -> Bool {
   if price.bottom <= 0 { return false }
 
   (tick, past) = (price.top.floor_div(price.bottom), price.top.floor_mod(price.bottom))
-  least = excess_at(bids, 3 * tick + 2)
+  least = excess_at(bids, place_of(tick, :selling))
   if past == 0 {
-    return least * total.bottom <= total.top <= excess_at(bids, 3 * tick) * total.bottom
+    return least * total.bottom
+      <= total.top
+      <= excess_at(bids, place_of(tick, :buying)) * total.bottom
   }
 
-  between = least * (price.bottom - past) + excess_at(bids, 3 * tick + 3) * past
+  between = least * (price.bottom - past) + excess_at(bids, place_of(tick + 1, :buying)) * past
   total.top * price.bottom == between * total.bottom
 }
 
@@ -173,9 +180,9 @@ proof fn accepted_quantities_add_up(bids: [Bid], price: Ratio, quantities: [Int]
     accepted_quantities_add_up(bids[..bids.size - 1], price, quantities[..bids.size - 1], scale)
     (points, tick) = (last.curve(), price.top.floor_div(price.bottom))
     prove accepts(points, price, Ratio { top: quantities[bids.size - 1], bottom: scale })
-    prove wanted(points, 3 * tick) == most_at(points, tick)
-    prove wanted(points, 3 * tick + 2) == least_at(points, tick)
-    prove wanted(points, 3 * tick + 3) == most_at(points, tick + 1)
+    prove wanted(points, place_of(tick, :buying)) == most_at(points, tick)
+    prove wanted(points, place_of(tick, :selling)) == least_at(points, tick)
+    prove wanted(points, place_of(tick + 1, :buying)) == most_at(points, tick + 1)
   }
 }
 

@@ -87,9 +87,8 @@ internal inline fn Piece.line_from(self, place: Place) -> Line {
 
   price = place.price()
   phase = place.phase()
-  if @corner.price == price {
-    if phase is :buying { return Line.step(@corner.most, @corner.at_full_volume()) }
-    if phase is :both { return Line.step(@corner.at_full_volume(), @corner.least) }
+  if @corner.price == price and phase is not :selling {
+    return Line.step(@corner.lots_in(phase), @corner.lots_in(Phase.all[Int(phase) + 1]))
   }
 
   if @end_lots == @corner.least { return Line.level(@end_lots) }
@@ -102,7 +101,14 @@ internal inline fn Piece.line_from(self, place: Place) -> Line {
   }
 }
 
-// Returns the quantity when both the step's buying part and its selling part are filled.
-fn Corner.at_full_volume(self) -> i32 {
-  if @least >= 0 { @most } else if @most <= 0 { @least } else { @most + @least }
+fn Corner.lots_in(self, phase: Phase) -> i32 {
+  is_two_way = @least < 0 < @most
+  match phase {
+    :buying => @most
+    :selling => @least
+    _ if not is_two_way => if @most > 0 { @most } else { @least }
+    :two_way_buying => @most
+    :ordinary => 0
+    :two_way_selling => @least
+  }
 }
