@@ -5,7 +5,7 @@ import ./curve { excess_at, has_a_buyer, has_a_seller, is_last_with }
 import ./fraction { Fraction }
 import ./guess { Start }
 import ./pieces { Pieces }
-import ./place { Place, highest, lowest }
+import ./place { Place, highest, lowest, phases }
 import ./share { Share }
 import ./survey { Survey }
 
@@ -48,7 +48,7 @@ pub fn find_crossing(bids: [Bid]) -> Crossing fails ClearError {
   if survey.start_sign() > 0 { return Crossing { survey, first_balanced: none } }
 
   // No bid's quantity rises, so all of them are level across the range.
-  last_short = last_place_with(1, survey.place, edit pieces).place
+  last_short = last_place_with(1, Place(survey.place.price(), :buying), edit pieces).place
   Crossing { survey, first_balanced: Place { index: last_short.index + 1 } }
 }
 
@@ -60,7 +60,7 @@ pub fn Crossing.price(self, edit share: Share) -> Fraction {
 }
 
 // Surveys the last place where the sign of demand minus supply is at least `least_sign`. It tries
-// `guessed` first, then goes twice as far each time, and bisects once it has gone past.
+// `guessed` first, then goes a tick and twice as far each time, and bisects once it has gone past.
 fn last_place_with(least_sign: Int, guessed: Place, edit pieces: Pieces) -> Survey {
   spec bids = old pieces.bids
   proved require 0 <= least_sign <= 1,
@@ -69,7 +69,7 @@ fn last_place_with(least_sign: Int, guessed: Place, edit pieces: Pieces) -> Surv
   claim pieces.bids == bids and result.is_of(bids)
   claim is_last_with(least_sign, bids, result.place.index)
 
-  var low = lowest, high = highest, index = guessed.index, reach = 1
+  var low = lowest, high = highest, index = guessed.index, reach = phases
   loop {
     invariant pieces.bids == bids and excess_at(bids, low) >= least_sign > excess_at(bids, high)
     invariant lowest <= low <= index <= high <= highest and reach >= 1
