@@ -9,6 +9,7 @@ import ./engine/curve {
   most_at, offer_for,
 }
 import ./engine/grains { Ratio, sign_of }
+import ./engine/place { place_of }
 
 // At the price that `clear` gives, every bid accepts its exact quantity, and those add up to zero.
 pub proof fn the_price_balances_the_bids(bids: [Bid]) {
@@ -50,14 +51,15 @@ pub proof fn no_trade_is_missed(bids: [Bid], buyer: Bid, seller: Bid, price: i32
 
   claim unbought(bids, buyer, price) <= 0 or unsold(bids, seller, price) <= 0
 
-  auction.a_quantity_is_on_the_crossings_side(bids, buyer, 3 * price + 1)
-  auction.a_quantity_is_on_the_crossings_side(bids, seller, 3 * price + 1)
+  both_filled =
+    place_of(price, if is_two_way(buyer, price) { :two_way_buying } else { :two_way_selling })
+  auction.a_quantity_is_on_the_crossings_side(bids, buyer, both_filled)
+  auction.a_quantity_is_on_the_crossings_side(bids, seller, both_filled)
 }
 
-// Two steps on one side at the price are filled in the same proportion.
+// Two ordinary steps on one side at the price are filled in the same proportion.
 pub proof fn steps_are_cut_pro_rata(bids: [Bid], one: Bid, other: Bid, price: i32) {
-  require has_a_buyer(bids), has_a_seller(bids), bids.has(one), bids.has(other)
-  require exact_price(bids).is_same_as(Ratio { top: price, bottom: 1 })
+  require clears_at(bids, price), bids.has(one), bids.has(other)
   require least_at(one.curve(), price) >= 0 and least_at(other.curve(), price) >= 0
     or most_at(one.curve(), price) <= 0 and most_at(other.curve(), price) <= 0
 
@@ -78,6 +80,9 @@ pub proof fn two_way_bids_share_one_side(bids: [Bid], one: Bid, other: Bid, pric
   claim sign_of(exact_quantity(bids, one)) == -sign_of(gap)
   claim exact_quantity(bids, one) * offer_for(gap, other, price)
     == exact_quantity(bids, other) * offer_for(gap, one, price)
+
+  auction.a_two_way_bid_trades_its_part(bids, one, price)
+  auction.a_two_way_bid_trades_its_part(bids, other, price)
 }
 
 // Together they trade just the gap, or all that they offer if that's less.
@@ -87,6 +92,9 @@ pub proof fn two_way_bids_only_fill_the_gap(bids: [Bid], price: i32) {
   gap = gap_at(bids, price)
   claim traded_two_way(bids, price)
     == min(gap.abs(), all_offers_for(gap, bids, price)) * crossing_share(bids).bottom
+
+  auction.some_two_way_trades_add_up(bids, bids, price)
+  auction.the_parts_add_up_to_the_gap(bids, price)
 }
 
 // If they can cover the gap, an ordinary bid buys or sells all that it would.
@@ -97,6 +105,13 @@ pub proof fn a_covered_gap_fills_every_ordinary_step(bids: [Bid], bid: Bid, pric
 
   claim if least_at(bid.curve(), price) >= 0 { unbought(bids, bid, price) == 0 }
   claim if most_at(bid.curve(), price) <= 0 { unsold(bids, bid, price) == 0 }
+
+  auction.the_middle_phases_differ_by_the_offers(bids, price, gap)
+  auction.the_gap_places_the_crossing(bids, price)
+  auction.a_quantity_is_within_its_step(bids, bid, price)
+  auction.a_quantity_is_on_the_crossings_side(bids, bid, place_of(price, :two_way_buying))
+  auction.a_quantity_is_on_the_crossings_side(bids, bid, place_of(price, :two_way_selling))
+  auction.a_balanced_place_has_the_quantity(bids, bid, place_of(price, :two_way_selling))
 }
 
 pub proof fn the_order_changes_neither_price_nor_volume(bids: [Bid], shuffled: [Bid]) {

@@ -2,14 +2,14 @@
 //
 // proved.stet shows that this price and these quantities are what the bids asked for.
 
-part proofs/auction
+part proofs/auction, proofs/two_way
 
 import ./bid { Bid }
 import ./curve {
-  accepts, excess_at, has_a_buyer, has_a_seller, is_last_with, is_two_way, least_at, most_at,
-  wanted,
+  accepts, all_offers_for, excess_at, gap_at, has_a_buyer, has_a_seller, is_last_with, is_two_way,
+  least_at, most_at, offer_for, wanted,
 }
-import ./grains { Ratio, is_nearest, lot, lot_at }
+import ./grains { Ratio, is_nearest, lot, lot_at, sign_of }
 import ./mover { Mover }
 import ./place { highest, lowest, phases, place_of }
 import ./awards {

@@ -271,6 +271,16 @@ pub proof fn a_quantity_is_on_the_crossings_side(bids: [Bid], bid: Bid, other: I
   }
 }
 
+pub proof fn a_quantity_is_within_its_step(bids: [Bid], bid: Bid, price: i32) {
+  require clears_at(bids, price), bids.has(bid)
+
+  claim unbought(bids, bid, price) >= 0 and unsold(bids, bid, price) >= 0
+
+  a_bid_accepts_its_quantity(bids, bid)
+  Ratio { top, bottom } = exact_price(bids)
+  prove top.floor_div(bottom) == price and top.floor_mod(bottom) == 0
+}
+
 // Whether the bid's step, which runs from the place `from` to the next, is divided at the crossing.
 spec fn is_cut_from(from: Int, bids: [Bid], bid: Bid, price: Int) -> Bool {
   (place, share) = (crossing_place(bids), crossing_share(bids))
@@ -281,8 +291,7 @@ spec fn is_cut_from(from: Int, bids: [Bid], bid: Bid, price: Int) -> Bool {
 }
 
 pub proof fn a_step_is_cut_by_the_share(bids: [Bid], bid: Bid, price: i32) {
-  require has_a_buyer(bids), has_a_seller(bids), bids.has(bid)
-  require exact_price(bids).is_same_as(Ratio { top: price, bottom: 1 })
+  require clears_at(bids, price), bids.has(bid)
 
   claim if most_at(bid.curve(), price) <= 0 {
     is_cut_from(place_of(price, :buying), bids, bid, price)
@@ -292,10 +301,7 @@ pub proof fn a_step_is_cut_by_the_share(bids: [Bid], bid: Bid, price: i32) {
     is_cut_from(place_of(price, :two_way_selling), bids, bid, price)
   }
 
-  a_bid_accepts_its_quantity(bids, bid)
-  Ratio { top, bottom } = exact_price(bids)
-  prove top.floor_div(bottom) == price and top.floor_mod(bottom) == 0
-  prove unbought(bids, bid, price) >= 0 and unsold(bids, bid, price) >= 0
+  a_quantity_is_within_its_step(bids, bid, price)
   a_quantity_is_on_the_crossings_side(bids, bid, place_of(price, :buying))
   a_quantity_is_on_the_crossings_side(bids, bid, place_of(price, :two_way_selling))
   a_quantity_is_on_the_crossings_side(bids, bid, place_of(price, :selling))
