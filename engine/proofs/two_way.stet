@@ -43,6 +43,8 @@ pub proof fn the_gap_places_the_crossing(bids: [Bid], price: i32) {
 
   there_is_a_crossing(bids)
   the_middle_phases_differ_by_the_offers(bids, price, gap)
+
+  // The sign of the excess in each of those phases says which side of it the crossing is on.
   the_excess_changes_sign_once(bids, middle - 1)
   the_excess_changes_sign_once(bids, middle)
   the_excess_changes_sign_once(bids, middle + 1)
