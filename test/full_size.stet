@@ -50,7 +50,7 @@ fn check_slopes(shape: Shape, book: Book, outcome: Outcome) {
   if level.mul(bottom) != slope.mul(top) { fail Wrong { shape, what: "the price doesn't balance" } }
 }
 
-// Buyers of 97 lots share what as many sellers of 70 offer.
+// Steps of 97 lots share what as many steps of 70 offer on the other side.
 fn check_steps(shape: Shape, outcome: Outcome) {
   if outcome.price != Fraction.of(5_000) or outcome.awards.any(lots => lots.abs() != 70) {
     fail Wrong { shape, what: "the steps aren't shared equally" }
@@ -63,7 +63,7 @@ fn main() {
     book = books.draw(shape, size)
     var bids = book.map(points => Bid(points))
     outcome = crossing.clear(bids)
-    if shape is :equal_steps {
+    if shape is :equal_steps | :two_way_steps {
       check_steps(shape, outcome)
     } else {
       check_slopes(shape, book, outcome)

@@ -44,3 +44,11 @@ test "two-way bids don't trade with each other" {
 test "a slope through zero, or a step through it at another price, is ordinary" {
   expect_trades([[(40, 10), (60, -10)], [(30, 4), (30, -2)], [(70, 7)]], 7, [-5, -2, 7], price: 55)
 }
+
+test "the largest two-way steps fit, at the lowest and highest prices" {
+  (low, high) = (i32.min_value(), i32.max_value())
+  price = each(low, high)
+  battery: Curve = [(price, high), (price, low)]
+  expect_trades([battery, [(price, high)]], high, [-high, high], price)
+  expect_trades([battery, [(price, low)]], high, [high, -high], price)
+}
