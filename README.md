@@ -39,9 +39,17 @@ A `Bid` can be reused, so a replay need only rebuild the bids that it changes.
 | `volume` | The lots bought, and so also sold. It's the exact volume rounded to the nearest lot, and a half goes up. |
 | `awards` | Each bid's signed lots, in the order of the bids. |
 
-Awards come from the exact price, and not the rounded one. Of the steps at the price, one side's are
-filled, and the other side's are cut pro rata. A step from buying to selling counts on both sides
-and is awarded its net, so it may trade with itself while another bid goes short.
+Awards come from the exact price, and not the rounded one. A bid is *two-way* if it steps from buying
+to selling at just that price. Every other bid is *ordinary*, even one that slopes through zero.
+Ordinary bids go first. The *gap* is the difference between the most that they'd buy at the price
+and the most that they'd sell.
+
+- Two-way bids only fill the gap, so they all sell, all buy or all get nothing. **They never trade
+  with themselves or with each other, even where that would add volume.**
+- If they can cover the gap, every ordinary step is filled. They share the gap in proportion to what
+  each offers on the side that's needed.
+- If they can't, or there are none, they trade all that they offer on that side. The ordinary steps
+  on the side with too many lots are cut pro rata, and the other side's are filled.
 
 On each side, the largest remainders are rounded away from zero until the volume is reached, and in
 a tie the earlier bid trades more. Those ties are all that the bids' order decides.
@@ -66,6 +74,7 @@ changed. That takes **0.32 s**, in a process of 1.9 MB. An auction of two bids t
 | One long slope a bid, all across the crossing | 1.1 ms | 35 ms |
 | The same, with the largest prices and lots | 6 ms | 1.5 s |
 | Equal steps, so every remainder ties | 0.2 ms | 9 ms |
+| Buyers, and two-way steps that sell to them | 0.2 ms | 10 ms |
 
 In the third row the price's denominator has 100,000 and 1,600,000 bits. Putting it in lowest terms
 takes time that grows with the square of its length. So does rounding, if most quantities are within
@@ -85,8 +94,11 @@ refusal names the first point that's out of line.
 - The price is exact. Every bid accepts its exact quantity there, and those quantities add up to
   zero. If other prices balance too, it's their middle. The rounded price is the nearest tick, with
   a half going away from zero.
-- Before rounding, no buyer is left wanting more while a seller has more to sell, and two steps on
-  one side are filled in the same proportion. Neither is claimed of a step from buying to selling.
+- Before rounding, no buyer is left wanting more while a seller has more to sell, unless both are
+  two-way. Two ordinary steps on one side are filled in the same proportion.
+- Before rounding, every two-way bid is on the side that fills the gap, and trades the same
+  proportion of what it offers there. Together they trade just the gap, or all that they offer if
+  that's less. If they can cover the gap, every ordinary step is filled.
 - Every bid has an award, and lots bought equal lots sold. `volume` is those lots, and is the exact
   volume rounded to the nearest lot, with a half going up.
 - Each award is less than one lot from its exact quantity. On each side, it's the largest remainders
@@ -114,7 +126,6 @@ Overflow and indexes are checked in the same way, wherever they aren't proved sa
 - `clear` doesn't panic, which includes that none of those checks fails.
 - The price is in lowest terms, which `==` on fractions relies on. No claim says that the gcd is the
   greatest divisor.
-- A step from buying to selling gets the net of its two sides' shares.
 - The bounds are tight enough to round an ordinary market without long integers.
 - Printing a fraction or an error, and `to_float`.
 
