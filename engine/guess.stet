@@ -19,7 +19,7 @@ const row = 8
 pub data Start { price: i32, stride: Int }
 
 pub fn Start.new(bids: [Bid]) -> Start {
-  require bids.size > 0
+  if bids.is_empty() { return Start { price: 0, stride: 1 } }
 
   count = min(bids.size, most_samples)
   prices = List.filled_by(count, at => bids[at * bids.size / count].middle_price()).sorted()
@@ -32,14 +32,14 @@ pub fn Start.new(bids: [Bid]) -> Start {
 // Demand minus supply just above a price, and how much it falls in a tick along the slopes there.
 type Estimate { price: Int, excess: F64, fall: F64 }
 
-// Returns what's probably the last place where demand is at least supply.
-pub fn last_covered_place(edit pieces: Pieces, first_stride: Int) -> Place {
+// Returns what's probably the last place where demand and the `fixed` lots are at least supply.
+pub fn last_covered_place(edit pieces: Pieces, first_stride: Int, fixed: Int = 0) -> Place {
   claim pieces.bids == old pieces.bids
 
   // The crossing is above `low`, and not above `high`. An end that hasn't been tried is infinite.
   var low = Estimate { price: Int(i32.min_value()) - 1, excess: F64.infinity(), fall: 0.0 }
   var high = Estimate { price: Int(i32.max_value()) + 1, excess: -F64.infinity(), fall: 0.0 }
-  var here = estimate(pieces), stride = first_stride, probes = 0
+  var here = estimate(pieces, fixed), stride = first_stride, probes = 0
   loop {
     invariant low.price < here.price < high.price
     decreases high.price - low.price
@@ -81,7 +81,7 @@ fn Estimate.reach(self) -> Int {
   if @fall > 0.0 { (@excess.abs() / @fall).to_int_clamped(1, 1 << 33) } else { 1 << 33 }
 }
 
-simd fn estimate(pieces: Pieces) -> Estimate {
+simd fn estimate(pieces: Pieces, fixed: Int) -> Estimate {
   var excess = [F32(0); row], fall = [F32(0); row]
   price = pieces.price
   for block in pieces.blocks {
@@ -97,7 +97,11 @@ simd fn estimate(pieces: Pieces) -> Estimate {
     }
   }
 
-  Estimate { price, excess: excess.sum(sum => F64(sum)), fall: fall.sum(sum => F64(sum)) }
+  Estimate {
+    price,
+    excess: excess.sum(sum => F64(sum)) + F64(fixed),
+    fall: fall.sum(sum => F64(sum)),
+  }
 }
 
 // The difference may not fit in an i32, but wraps to the right u32.

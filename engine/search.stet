@@ -3,6 +3,7 @@
 import ./bid { Bid }
 import ./curve { excess_at, has_a_buyer, has_a_seller, is_last_with }
 import ./fraction { Fraction }
+import ./grains { lot }
 import ./guess { Start }
 import ./pieces { Pieces }
 import ./place { Place, highest, lowest, phases }
@@ -22,33 +23,76 @@ pub ClearError is Shown {
 }
 
 // The survey of the last place where demand is at least supply. If they're equal there, a range of
-// places may balance, and `first_balanced` is where that begins.
+// places may balance, and `first_balanced` is where that begins. Only with fixed lots can the range
+// reach the lowest or the highest place.
 pub data Crossing { survey: Survey, first_balanced: Place? }
 
-pub spec fn Crossing.is_of(self, bids: [Bid]) -> Bool {
-  @survey.is_of(bids) and is_last_with(0, bids, @survey.place.index) and match @first_balanced {
-    some(first) => @survey.exact_excess() == 0 and is_last_with(1, bids, first.index - 1)
-    none => @survey.exact_excess() > 0
-  }
+pub spec fn Crossing.is_of(self, bids: [Bid], fixed: Int) -> Bool {
+  (last, supplied) = (@survey.place.index, -fixed * lot())
+  @survey.is_of(bids, fixed)
+    and (is_last_with(supplied, bids, last) or last == highest and @survey.exact_excess() == 0)
+    and match @first_balanced {
+      some(first) => @survey.exact_excess() == 0
+        and (is_last_with(supplied + 1, bids, first.index - 1)
+          or first.index == lowest and excess_at(bids, lowest) == supplied)
+      none => @survey.exact_excess() > 0
+    }
 }
 
 pub fn find_crossing(bids: [Bid]) -> Crossing fails ClearError {
   claim (fails :no_buyers) == not has_a_buyer(bids)
   claim succeeds == (has_a_buyer(bids) and has_a_seller(bids))
-  claim if succeeds { result.is_of(bids) }
+  claim if succeeds {
+    result.is_of(bids, 0) and is_last_with(0, bids, result.survey.place.index)
+  }
+
+  claim if succeeds and result.first_balanced is some(first) {
+    is_last_with(1, bids, first.index - 1)
+  }
 
   if not bids.any(bid => bid.ever_buys()) { fail :no_buyers }
   if not bids.any(bid => bid.ever_sells()) { fail :no_sellers }
 
   proof curve.the_ends_bracket_the_crossing(bids)
+  cross(bids, 0, starts_level: false, ends_level: false)
+}
+
+// Finds where the bids sell `fixed` lots more than they buy. Those lots are never cut, so the bids
+// have to be able to meet them. There may be no bids, or only one side.
+pub fn find_crossing_with(fixed: Int, bids: [Bid]) -> Crossing {
+  claim result.is_of(bids, fixed)
+
+  most = fixed + bids.sum(bid => Int(bid.most_lots()))
+  least = fixed + bids.sum(bid => Int(bid.least_lots()))
+  if most < 0 or least > 0 { panic("the bids can meet the fixed lots") }
+
+  cross(bids, fixed, starts_level: most == 0, ends_level: least == 0)
+}
+
+// `starts_level` and `ends_level` say whether the lowest place balances, and the highest.
+inline fn cross(bids: [Bid], fixed: Int, starts_level: Bool, ends_level: Bool) -> Crossing {
+  spec most = excess_at(bids, lowest) + fixed * lot()
+  spec least = excess_at(bids, highest) + fixed * lot()
+  proved require least <= 0 <= most, starts_level == (most == 0), ends_level == (least == 0)
+
+  claim result.is_of(bids, fixed)
+
   start = Start(bids)
   var pieces = Pieces(bids, start.price)
-  guessed = guess.last_covered_place(edit pieces, start.stride)
-  survey = last_place_with(0, guessed, edit pieces)
+  survey = if ends_level {
+    Survey(edit pieces, Place { index: highest }, fixed)
+  } else {
+    guessed = guess.last_covered_place(edit pieces, start.stride, fixed)
+    last_place_with(0, guessed, edit pieces, fixed)
+  }
+
   if survey.start_sign() > 0 { return Crossing { survey, first_balanced: none } }
+  if starts_level {
+    return Crossing { survey, first_balanced: Place { index: lowest } }
+  }
 
   // No bid's quantity rises, so all of them are level across the range.
-  last_short = last_place_with(1, Place(survey.place.price(), :buying), edit pieces).place
+  last_short = last_place_with(1, Place(survey.place.price(), :buying), edit pieces, fixed).place
   Crossing { survey, first_balanced: Place { index: last_short.index + 1 } }
 }
 
@@ -61,23 +105,23 @@ pub fn Crossing.price(self, edit share: Share) -> Fraction {
 
 // Surveys the last place where the sign of demand minus supply is at least `least_sign`. It tries
 // `guessed` first, then goes a tick and twice as far each time, and bisects once it has gone past.
-fn last_place_with(least_sign: Int, guessed: Place, edit pieces: Pieces) -> Survey {
+fn last_place_with(least_sign: Int, guessed: Place, edit pieces: Pieces, fixed: Int = 0) -> Survey {
   spec bids = old pieces.bids
-  proved require 0 <= least_sign <= 1,
-    excess_at(bids, lowest) >= least_sign > excess_at(bids, highest)
+  spec least = least_sign - fixed * lot()
+  proved require 0 <= least_sign <= 1, excess_at(bids, lowest) >= least > excess_at(bids, highest)
 
-  claim pieces.bids == bids and result.is_of(bids)
-  claim is_last_with(least_sign, bids, result.place.index)
+  claim pieces.bids == bids and result.is_of(bids, fixed)
+  claim is_last_with(least, bids, result.place.index)
 
   var low = lowest, high = highest, index = guessed.index, reach = phases
   loop {
-    invariant pieces.bids == bids and excess_at(bids, low) >= least_sign > excess_at(bids, high)
+    invariant pieces.bids == bids and excess_at(bids, low) >= least > excess_at(bids, high)
     invariant lowest <= low <= index <= high <= highest and reach >= 1
 
     // Only the guess can be at `high` itself.
     decreases high - low + Int(index == high)
 
-    survey = Survey(edit pieces, Place { index })
+    survey = Survey(edit pieces, Place { index }, fixed)
     if survey.start_sign() < least_sign {
       high = index
     } else if survey.end_sign() >= least_sign {

@@ -38,3 +38,42 @@ test "the guess finds which of the steps at the price are cut" {
   expect guess.last_covered_place(edit pieces, 1) == Place(50, phase)
   expect find_crossing(bids).survey.place == Place(50, phase)
 }
+
+// Returns the first and last whole prices of the range that balances.
+fn range_with(fixed: Int, book: [List<(i32, i32)>]) -> (i32, i32) {
+  bids = book.map(curve => Bid(curve.map(((price, lots)) => Point { price, lots })))
+  Crossing { survey, first_balanced } = find_crossing_with(fixed, bids)
+  ((first_balanced else survey.place).price(), survey.place.price())
+}
+
+test "fixed lots move the crossing" {
+  expect range_with(300, [[(0, 0), (100, -1000)]]) == (30, 30)
+  expect range_with(-5, [[(10, -5)], [(90, 5)], [(4, 3)]]) == (4, 10)
+}
+
+test "with fixed lots, the range may run to either end of the prices" {
+  (low, high) = (i32.min_value(), i32.max_value())
+  expect range_with(5, [[(10, -5)], [(7, 2)]]) == (10, high)
+  expect range_with(-5, [[(90, 5)]]) == (low, 90)
+  expect range_with(0, []) == (low, high)
+}
+
+test "fixed lots aren't cut beside a bid at the highest price" {
+  high = i32.max_value()
+  bids = [Bid([Point { price: high, lots: 10 }]), Bid([Point { price: 0, lots: -10 }])]
+  survey = find_crossing_with(6, bids).survey
+  expect survey.place == Place(high, :two_way_selling)
+
+  // The buyer gives up 6 of its 10 lots.
+  var share = Share(survey)
+  expect share.plus(0) == Fraction.of(6, 10)
+}
+
+test "the guess allows for fixed lots" {
+  var rng = random.new(1)
+  bids = List.filled_by(1_000, _ => Bid(market.draw_bid(edit rng)))
+  (start, fixed) = (Start(bids), each(-50_000, 50_000))
+  var pieces = Pieces(bids, start.price)
+  expect guess.last_covered_place(edit pieces, start.stride, fixed)
+    == find_crossing_with(fixed, bids).survey.place
+}

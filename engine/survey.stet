@@ -17,7 +17,7 @@ pub type Survey {
   pub readonly place: Place,
   // The lots of each bid that's level, and 0 for each mover.
   pub levels: List<Int>,
-  // The sum of all the levels, and of those that buy.
+  // The sum of all the levels and any fixed lots, and the sum of the levels that buy.
   pub readonly level_excess: Int,
   pub readonly level_bought: Int,
   pub readonly movers: List<Mover>,
@@ -37,12 +37,12 @@ pub spec fn Survey.share(self) -> Ratio {
 }
 
 // Whether it has every bid's quantity, and the right sums of them.
-pub spec fn Survey.is_of(self, bids: [Bid]) -> Bool {
+pub spec fn Survey.is_of(self, bids: [Bid], fixed: Int) -> Bool {
   has_each_bid(bids, @place.index, @levels, @movers)
-    and @level_excess == @levels.sum()
+    and @level_excess == @levels.sum() + fixed
     and @level_bought == @levels.sum(lots => max(lots, 0))
-    and @exact_excess() == excess_at(bids, @place.index)
-    and @exact_excess() - exact_fall(@movers) == excess_at(bids, @place.index + 1)
+    and @exact_excess() == excess_at(bids, @place.index) + fixed * lot()
+    and @exact_excess() - exact_fall(@movers) == excess_at(bids, @place.index + 1) + fixed * lot()
 }
 
 // Whether each bid either has one mover with its line, or is level at its lots.
@@ -67,8 +67,11 @@ pub spec fn is_level(bid: Bid, place: Int, lots: Int) -> Bool {
   wanted(bid.curve(), place) == lots * lot() and wanted(bid.curve(), place + 1) == lots * lot()
 }
 
-pub simd fn Survey.new(edit pieces: Pieces, place: Place) -> Survey {
-  claim pieces.bids == old pieces.bids and result.place == place and result.is_of(pieces.bids)
+// The `fixed` lots are bought at every place, or sold if they're negative.
+pub simd fn Survey.new(edit pieces: Pieces, place: Place, fixed: Int = 0) -> Survey {
+  claim pieces.bids == old pieces.bids
+    and result.place == place
+    and result.is_of(pieces.bids, fixed)
 
   pieces.move_to(place.price())
 
@@ -93,7 +96,7 @@ pub simd fn Survey.new(edit pieces: Pieces, place: Place) -> Survey {
     levels_and_movers_add_up(pieces.bids, place.index, levels, movers)
   }
 
-  Survey.add_up(place, levels, level_bought, movers)
+  Survey.add_up(place, levels, level_bought, movers, fixed)
 }
 
 pub inline fn Survey.add_up(
@@ -101,11 +104,12 @@ pub inline fn Survey.add_up(
   take levels: List<Int>,
   level_bought: Int,
   take movers: List<Mover>,
+  fixed: Int = 0,
 ) -> Survey {
   claim result.place == place and result.levels == levels and result.movers == movers
-  claim result.level_excess == levels.sum() and result.level_bought == level_bought
+  claim result.level_excess == levels.sum() + fixed and result.level_bought == level_bought
 
-  level_excess = levels.sum()
+  level_excess = levels.sum() + fixed
   var excess = i128(level_excess) * one, fall = i128(0)
   for mover in movers {
     excess += mover.start

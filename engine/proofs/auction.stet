@@ -15,7 +15,7 @@ pub proof fn there_is_one_last_place(least: Int, bids: [Bid], place: Int, from: 
 }
 
 spec fn is_at_the_crossing(survey: Survey, bids: [Bid]) -> Bool {
-  survey.is_of(bids) and is_last_with(0, bids, survey.place.index)
+  survey.is_of(bids, 0) and is_last_with(0, bids, survey.place.index)
 }
 
 proof fn a_survey_has_the_exact_quantities(survey: Survey, bids: [Bid]) {
