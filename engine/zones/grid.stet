@@ -1,0 +1,122 @@
+// The lines between zones, and which of them can be cleared.
+
+import graph { UnionFind }
+
+import ../bid { Bid }
+
+// A line between two zones, which count from 0. It carries at most `forward` lots from `first` to
+// `second`, and at most `backward` lots the other way. Zero closes that direction.
+pub data Line { first: Int, second: Int, forward: i32, backward: i32 }
+
+// Why zones can't be cleared. The number is the index of the first line, or else the first zone,
+// that's at fault.
+pub type CouplingError =
+  | no_zones
+  | unknown_zone(Int)
+  | negative_limit(Int)
+  | closes_loop(Int)
+  | no_buyers(Int)
+  | no_sellers(Int)
+
+pub CouplingError is Shown {
+  fn text(self) -> Text {
+    match self {
+      :no_zones => "there are no zones"
+      :unknown_zone(line) => "line {line} names an unknown zone"
+      :negative_limit(line) => "line {line} has a negative limit"
+      :closes_loop(line) => "line {line} closes a loop"
+      :no_buyers(zone) => "zone {zone} can reach no bid that buys"
+      :no_sellers(zone) => "no bid that sells can reach zone {zone}"
+    }
+  }
+}
+
+// A line, as seen from one of its ends. Lots that go this way, times `sign`, are the line's flow.
+pub data Way { line: Size, sign: Int, from: Size, to: Size, limit: i32, back_limit: i32 }
+
+fn Way.reversed(self) -> Way {
+  Way { line: @line, sign: -@sign, from: @to, to: @from, limit: @back_limit, back_limit: @limit }
+}
+
+// Zones that are joined, as a tree. Branch `k` leads out to zone `k + 1` from an earlier one, whose
+// position is `parent`. The branches from one zone are in the order of their lines.
+pub data Area { zones: List<Size>, branches: List<Branch> } where zones.size == branches.size + 1
+pub data Branch { parent: Size, way: Way }
+
+pub fn Area.new(zone: Size) -> Area { Area { zones: [zone], branches: [] } }
+
+pub fn Area.grow(edit self, branch: Branch) {
+  @zones.push(branch.way.to)
+  @branches.push(branch)
+}
+
+// Returns the groups of zones that the lines join. Each starts at its lowest zone.
+pub fn join(zones: [List<Bid>], lines: [Line]) -> List<Area> fails CouplingError {
+  if zones.is_empty() { fail :no_zones }
+  check_lines(zones.size, lines)
+
+  groups = walk(zones.size, lines)
+  check_reach(zones, tour(groups))
+  groups
+}
+
+fn check_lines(zone_count: Size, lines: [Line]) fails CouplingError {
+  var joined = UnionFind()
+  for at, Line { first, second, forward, backward } in lines {
+    if min(first, second) < 0 or max(first, second) >= zone_count { fail :unknown_zone(at) }
+    if forward < 0 or backward < 0 { fail :negative_limit(at) }
+    if not joined.union(first, second) { fail :closes_loop(at) }
+  }
+}
+
+fn walk(zone_count: Size, lines: [Line]) -> List<Area> {
+  var ways_from = List.filled(zone_count, List<Way>())
+  for line, Line { first, second, forward, backward } in lines {
+    way = Way { line, sign: 1, from: first, to: second, limit: forward, back_limit: backward }
+    ways_from[first].push(way)
+    ways_from[second].push(way.reversed())
+  }
+
+  var groups = List<Area>(), is_seen = List.filled(zone_count, false)
+  for start in 0..zone_count {
+    if is_seen[start] { continue }
+
+    var group = Area(start), parent = 0
+    while group.zones.get(parent) is some(zone) {
+      is_seen[zone] = true
+      for way in ways_from[zone] {
+        if not is_seen[way.to] { group.grow(Branch { parent, way }) }
+      }
+
+      parent += 1
+    }
+
+    groups.push(group)
+  }
+
+  groups
+}
+
+// Returns both ways along every line: all those that lead in, and then all that lead out. The steps
+// of any path come in its own order, so one pass can carry a fact from every zone to every other.
+pub fn tour(groups: [Area]) -> List<Way> {
+  outward = groups.flat_map(group => group.branches.map(branch => branch.way))
+  outward.reversed().map(way => way.reversed()) + outward
+}
+
+fn check_reach(zones: [List<Bid>], ways: [Way]) fails CouplingError {
+  var reaches_buyer = zones.map(bids => bids.any(bid => bid.ever_buys()))
+  for way in reverse ways {
+    if way.limit > 0 and reaches_buyer[way.to] { reaches_buyer[way.from] = true }
+  }
+
+  var is_supplied = zones.map(bids => bids.any(bid => bid.ever_sells()))
+  for way in ways {
+    if way.limit > 0 and is_supplied[way.from] { is_supplied[way.to] = true }
+  }
+
+  for zone in 0..zones.size {
+    if not reaches_buyer[zone] { fail :no_buyers(zone) }
+    if not is_supplied[zone] { fail :no_sellers(zone) }
+  }
+}
