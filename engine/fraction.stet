@@ -62,7 +62,7 @@ internal fn Fraction.plus(self, whole: Int) -> Fraction {
 }
 
 // The gcd isn't proved. But the remainder comes free, and with it a wrong gcd can't change a value.
-fn divide_out(number: Integer, factor: Integer) -> Integer {
+internal fn divide_out(number: Integer, factor: Integer) -> Integer {
   claim result.value() * factor.value() == number.value()
 
   division = number.div_rem_truncated(factor) else panic("the gcd isn't zero")

@@ -96,6 +96,11 @@ inline fn cross(bids: [Bid], fixed: Int, starts_level: Bool, ends_level: Bool) -
   Crossing { survey, first_balanced: Place { index: last_short.index + 1 } }
 }
 
+// Returns how far the crossing is on the way from its place to the next.
+pub fn Crossing.share(self) -> Share {
+  if @first_balanced is none { Share(@survey) } else { Share.zero() }
+}
+
 // Only a crossing on a slope needs the exact share. One at a step has a whole price.
 pub fn Crossing.price(self, edit share: Share) -> Fraction {
   place = @survey.place

@@ -11,6 +11,7 @@ import ./grains { Ratio, is_nearest, lot, lot_at, lot_over, sign_of }
 import ./line { Line }
 import ./long_line { LongLine }
 import ./mover { Mover, exact_fall, exact_start, the_total_is_on_a_line, total_at }
+import ./place { Place }
 import ./survey { Survey }
 
 // How far along their lines the bids balance, which is at least 0 and less than 1. Its first 64
@@ -76,6 +77,17 @@ pub fn Share.new(survey: read Survey) -> Share {
   }
 
   Share { survey, low, high, slack: slack + rounding_slack }
+}
+
+// A book of one step, which balances just where the step begins.
+const lone_step = Survey.add_up(Place(0, :buying), [0], 0, [Mover(0, Line.step(0, -1))])
+
+// Returns the share that stays at a place. It serves where no quantity falls on the way to the
+// next.
+pub fn Share.zero() -> Share {
+  claim result.value().top == 0
+
+  Share(lone_step)
 }
 
 // Returns the first 64 binary digits of `part / whole`, or all ones if that's 1 or more.

@@ -99,6 +99,14 @@ pub simd fn Survey.new(edit pieces: Pieces, place: Place, fixed: Int = 0) -> Sur
   Survey.add_up(place, levels, level_bought, movers, fixed)
 }
 
+// Surveys one place, with no search.
+pub fn Survey.of(bids: [Bid], place: Place, fixed: Int = 0) -> Survey {
+  claim result.place == place and result.is_of(bids, fixed)
+
+  var pieces = Pieces(bids, place.price())
+  Survey(edit pieces, place, fixed)
+}
+
 pub inline fn Survey.add_up(
   place: Place,
   take levels: List<Int>,

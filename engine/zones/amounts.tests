@@ -1,0 +1,14 @@
+fn line(start: Int, drop: Int, width: Int) -> LongLine {
+  LongLine {
+    start: Integer.from_int(start),
+    drop: Integer.from_int(drop),
+    width: Integer.from_int(width),
+  }
+}
+
+test "quantities are put over the least common width" {
+  amounts =
+    Amounts([line(1, 0, 4), line(1, 5, 6), line(-2, 0, 1), line(0, 1, 4)], Fraction.of(2, 5))
+  expect amounts.per_lot.to_int() == 60
+  expect amounts.values == [15, -10, -120, -6].map(value => Integer.from_int(value))
+}
