@@ -112,6 +112,20 @@ pub fn award(survey: Survey, edit share: Share, edit awards: [Int]) -> Int {
   survey.level_bought + remainders.lots_bought + more_bought
 }
 
+// Takes awards that are rounded down, and raises each side's largest remainders until these lots
+// are bought and sold. It's for a zone, whose two sides needn't be equal.
+pub fn raise_to(bought: Int, sold: Int, movers: [Mover], edit share: Share, edit awards: [Int]) {
+  all = List.filled_by(movers.size, at => Doubt {
+    mover: at,
+    side: side_of(awards[movers[at].bid]),
+  })
+
+  more_bought = bought - awards.sum(lots => max(lots, 0))
+  less_sold = bought - sold - awards.sum() - more_bought
+  raise_largest(all, buyers, more_bought, movers, edit share, edit awards)
+  raise_largest(all, sellers, less_sold, movers, edit share, edit awards)
+}
+
 simd fn round_down(movers: [Mover], edit share: Share, edit awards: [Int]) -> Remainders {
   spec exact = (old share).value()
   proved require movers == share.survey.movers, is_ready(movers, awards)
