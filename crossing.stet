@@ -13,12 +13,18 @@ import ./engine/grains { is_nearest }
 import ./engine/place { highest }
 import ./engine/search
 import ./engine/share { Share }
+import ./engine/zones/coupling
+import ./engine/zones/grid
 
 pub type Point = bid.Point
 pub type Bid = bid.Bid
 pub type BidError = bid.BidError
 pub type ClearError = search.ClearError
 pub type Fraction = fraction.Fraction
+pub type Line = grid.Line
+pub type CouplingError = grid.CouplingError
+pub type CoupledOutcome = coupling.CoupledOutcome
+pub type ZoneOutcome = coupling.ZoneOutcome
 
 // What `Fraction.value` gives. Only claims can use it.
 pub type Ratio = grains.Ratio
@@ -76,6 +82,11 @@ pub fn clear(bids: [Bid]) -> Outcome fails ClearError {
   }
 
   price = found.price(edit share)
-  nearest = price.round(:half_up).to_int() else panic("the price is among the bids' prices")
-  Outcome { price, rounded_price: i32(nearest), volume, awards }
+  Outcome { price, rounded_price: search.nearest_tick(price), volume, awards }
+}
+
+// Runs one auction across zones, each with its own bids, that trade over lines with limits. The
+// lines may form no loop, and needn't join all the zones.
+pub fn clear_zones(zones: [List<Bid>], lines: [Line]) -> CoupledOutcome fails CouplingError {
+  coupling.couple(zones, lines)
 }

@@ -61,6 +61,17 @@ internal fn Fraction.plus(self, whole: Int) -> Fraction {
   Fraction { numerator: @numerator.add(@denominator.mul_int(whole)), denominator: @denominator }
 }
 
+internal fn Fraction.is_below(self, other: Fraction) -> Bool {
+  @numerator.mul(other.denominator).compare(other.numerator.mul(@denominator)) < 0
+}
+
+internal fn Fraction.halfway_to(self, other: Fraction) -> Fraction {
+  if self == other { return self }
+
+  sum = @numerator.mul(other.denominator).add(other.numerator.mul(@denominator))
+  Fraction(sum, @denominator.mul(other.denominator).mul_int(2))
+}
+
 // The gcd isn't proved. But the remainder comes free, and with it a wrong gcd can't change a value.
 internal fn divide_out(number: Integer, factor: Integer) -> Integer {
   claim result.value() * factor.value() == number.value()

@@ -108,6 +108,23 @@ pub fn Crossing.price(self, edit share: Share) -> Fraction {
   if place.phase() is :selling { share.plus(place.price()) } else { Fraction.of(place.price()) }
 }
 
+// The prices at which every bid accepts its quantity at a crossing.
+pub data Range { lowest: Fraction, highest: Fraction }
+
+pub fn Crossing.range(self, edit share: Share) -> Range {
+  if @first_balanced is some(first) {
+    return Range { lowest: Fraction.of(first.price()), highest: Fraction.of(@survey.place.price()) }
+  }
+
+  price = @price(edit share)
+  Range { lowest: price, highest: price }
+}
+
+// Rounds a price, with a half going away from zero.
+pub fn nearest_tick(price: Fraction) -> i32 {
+  i32(price.round(:half_up).to_int() else panic("the price is among the bids' prices"))
+}
+
 // Surveys the last place where the sign of demand minus supply is at least `least_sign`. It tries
 // `guessed` first, then goes a tick and twice as far each time, and bisects once it has gone past.
 fn last_place_with(least_sign: Int, guessed: Place, edit pieces: Pieces, fixed: Int = 0) -> Survey {

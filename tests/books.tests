@@ -1,12 +1,18 @@
 // Helpers for writing a book of bids as lists of (price, lots), and for drawing one at random.
 
 import random { Rng }
-import ../crossing { Bid, Outcome, Point }
+import ../crossing { Bid, CoupledOutcome, Line, Outcome, Point }
 
 pub type Curve = List<(i32, i32)>
 
-pub fn clear(book: [Curve]) -> Outcome {
-  crossing.clear(book.map(curve => Bid(curve.map(((price, lots)) => Point { price, lots }))))
+fn bids(book: [Curve]) -> List<Bid> {
+  book.map(curve => Bid(curve.map(((price, lots)) => Point { price, lots })))
+}
+
+pub fn clear(book: [Curve]) -> Outcome { crossing.clear(bids(book)) }
+
+pub fn clear_zones(zones: [List<Curve>], lines: [Line]) -> CoupledOutcome {
+  crossing.clear_zones(zones.map(book => bids(book)), lines)
 }
 
 // Tiny numbers make ties, steps and shared corners common. Huge ones make the bounds too coarse.
