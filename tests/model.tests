@@ -4,7 +4,7 @@ import ./books { Curve }
 import ./ratio { Ratio, total, whole }
 
 // Returns the least and the most lots that the bid accepts at this price.
-fn accepted(curve: Curve, price: Ratio) -> (Ratio, Ratio) {
+pub fn accepted(curve: Curve, price: Ratio) -> (Ratio, Ratio) {
   (first_price, first_lots) = curve[0]
   (last_price, last_lots) = curve[curve.size - 1]
   before_start = whole(max(first_lots, 0))
@@ -30,30 +30,37 @@ pub fn price(book: [Curve]) -> Ratio? {
   points = book.flat_map(curve => curve)
   if points.all(point => point.1 <= 0) or points.all(point => point.1 >= 0) { return none }
 
-  var named = points.map(point => Int(point.0)).sorted()
+  balancing = balancing_prices(book, 0)
+  balancing[0].plus(balancing[balancing.size - 1]).over(whole(2))
+}
+
+// Returns the prices that a bid names and that balance, or else the one between them that does.
+// `exports` is a fixed quantity that's bought beside the bids.
+pub fn balancing_prices(book: [Curve], exports: Int) -> List<Ratio> {
+  var named = book.flat_map(curve => curve).map(point => Int(point.0)).sorted()
   named.dedup()
 
   var balancing = List<Ratio>()
   for at, here in named {
-    least = total(book.map(curve => accepted(curve, whole(here)).0))
-    most = total(book.map(curve => accepted(curve, whole(here)).1))
+    least = total(book.map(curve => accepted(curve, whole(here)).0)).plus(whole(exports))
+    most = total(book.map(curve => accepted(curve, whole(here)).1)).plus(whole(exports))
     if least.sign() <= 0 <= most.sign() { balancing.push(whole(here)) }
 
     next = named.get(at + 1) else break
-    next_most = total(book.map(curve => accepted(curve, whole(next)).1))
+    next_most = total(book.map(curve => accepted(curve, whole(next)).1)).plus(whole(exports))
     if least.sign() > 0 > next_most.sign() {
       balancing.push(whole(here).plus(whole(next - here).times(least.over(least.minus(next_most)))))
     }
   }
 
-  balancing[0].plus(balancing[balancing.size - 1]).over(whole(2))
+  balancing
 }
 
-fn bought(lots: Ratio) -> Ratio {
+pub fn bought(lots: Ratio) -> Ratio {
   if lots.sign() > 0 { lots } else { whole(0) }
 }
 
-fn sold(lots: Ratio) -> Ratio { bought(whole(0).minus(lots)) }
+pub fn sold(lots: Ratio) -> Ratio { bought(whole(0).minus(lots)) }
 
 // Gives each bid its least, and shares what's left of the volume in proportion to the steps.
 fn fill(least: [Ratio], most: [Ratio], volume: Ratio) -> List<Ratio> {
@@ -69,13 +76,13 @@ fn smaller(a: Ratio, b: Ratio) -> Ratio {
 fn is_two_way(range: (Ratio, Ratio)) -> Bool { range.0.sign() < 0 < range.1.sign() }
 
 // Returns each bid's exact quantity at the clearing price. Ordinary bids go first, and two-way bids
-// fill what they can of the gap.
-pub fn quantities(book: [Curve], price: Ratio) -> List<Ratio> {
+// fill what they can of the gap. The exports count in the gap, and are never cut.
+pub fn quantities(book: [Curve], price: Ratio, exports: Int = 0) -> List<Ratio> {
   ranges = book.map(curve => accepted(curve, price))
   ordinary = ranges.map(range => if is_two_way(range) { (whole(0), whole(0)) } else { range })
   most_bought = ordinary.map(range => bought(range.1))
   most_sold = ordinary.map(range => sold(range.0))
-  gap = total(most_bought).minus(total(most_sold))
+  gap = total(most_bought).plus(whole(exports)).minus(total(most_sold))
 
   offers = ranges.map(range => {
     if not is_two_way(range) { whole(0) } else if gap.sign() > 0 { sold(range.0) } else { range.1 }
@@ -84,11 +91,14 @@ pub fn quantities(book: [Curve], price: Ratio) -> List<Ratio> {
   covered = smaller(gap.abs(), total(offers))
   covers = fill(List.filled(book.size, whole(0)), offers, covered)
 
-  // The side with too many lots trades with all of the other side, and then with the two-way bids.
-  volume = smaller(total(most_bought), total(most_sold)).plus(covered)
-  buys =
-    fill(ordinary.map(range => bought(range.0)), most_bought, smaller(total(most_bought), volume))
-  sales = fill(ordinary.map(range => sold(range.1)), most_sold, smaller(total(most_sold), volume))
+  // The side with too many lots gives up what the two-way bids leave of the gap.
+  left = gap.minus(covered.times(whole(gap.sign())))
+  buys = fill(
+    ordinary.map(range => bought(range.0)),
+    most_bought,
+    total(most_bought).minus(bought(left)),
+  )
+  sales = fill(ordinary.map(range => sold(range.1)), most_sold, total(most_sold).minus(sold(left)))
   List.filled_by(
     book.size,
     at => buys[at].minus(sales[at]).minus(covers[at].times(whole(gap.sign()))),
@@ -96,18 +106,22 @@ pub fn quantities(book: [Curve], price: Ratio) -> List<Ratio> {
 }
 
 // Rounds one side's sizes by the largest remainder. The sort is stable, so earlier bids win ties.
-fn apportion(sizes: [Ratio]) -> List<Int> {
+fn apportion(sizes: [Ratio], volume: Int) -> List<Int> {
   var lots = sizes.map(size => size.round(:floor))
   remainders = List.filled_by(sizes.size, at => sizes[at].minus(whole(lots[at])))
   var order = List.filled_by(sizes.size, at => at)
   order.sort_with((a, b) => remainders[b].is_below(remainders[a]))
-  spare = total(sizes).round(:half_up) - lots.sum()
-  for at in order[..spare] { lots[at] += 1 }
+  for at in order[..volume - lots.sum()] { lots[at] += 1 }
   lots
 }
 
 pub fn awards(exact: [Ratio]) -> List<Int> {
-  buys = apportion(exact.map(bought))
-  sales = apportion(exact.map(sold))
+  volume = total(exact.map(bought)).round(:half_up)
+  awards_for(exact, volume, volume)
+}
+
+pub fn awards_for(exact: [Ratio], lots_bought: Int, lots_sold: Int) -> List<Int> {
+  buys = apportion(exact.map(bought), lots_bought)
+  sales = apportion(exact.map(sold), lots_sold)
   List.filled_by(exact.size, at => buys[at] - sales[at])
 }
