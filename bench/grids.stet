@@ -1,0 +1,39 @@
+// Large grids of zones, for timing and for test/many_zones.stet.
+
+import random
+import ../crossing { Bid, Line, Point }
+
+import ./market
+
+pub data Grid { zones: List<List<Bid>>, lines: List<Line> }
+
+// Deals a book out to zones, two bids at a time, and joins each zone to a random earlier one.
+pub fn deal(book: [List<Point>], count: Size, limit: i32) -> Grid {
+  var rng = random.new(count), zones = List.filled(count, List<Bid>())
+  for at, points in book { zones[at / 2 % count].push(Bid(points)) }
+  lines = List.filled_by(count - 1, at => {
+    Line { first: rng.below(at + 1), second: at + 1, forward: limit, backward: limit }
+  })
+
+  Grid { zones, lines }
+}
+
+// The bids that bench/replay.stet clears.
+pub fn mixed_book(size: Size) -> List<List<Point>> {
+  var rng = random.new(size)
+  List.filled_by(size, _ => market.draw_bid(edit rng))
+}
+
+// A chain in which each zone is dearer than the last, and could supply all the others. Clearing it
+// as one book only shows that the first line is held.
+pub fn staircase(count: Size) -> Grid {
+  zones = List<List<Bid>>.filled_by(count, zone => {
+    seller = Bid([Point { price: i32(zone), lots: i32.min_value() }])
+    buyer = Bid([Point { price: i32.max_value(), lots: 2 }])
+    [seller, buyer]
+  })
+
+  lines =
+    List.filled_by(count - 1, at => Line { first: at, second: at + 1, forward: 1, backward: 1 })
+  Grid { zones, lines }
+}

@@ -1,0 +1,78 @@
+// Clears thousands of bids across zones, and checks each answer against the rules for lines and
+// against a single book.
+
+import ../crossing { CoupledOutcome, Fraction }
+
+import /bench/books { Shape }
+import /bench/grids { Grid }
+
+const size = 5_000
+
+data Wrong { grid: Text, what: Text }
+
+// Returns the sign of `a - b`.
+fn compare(a: Fraction, b: Fraction) -> Int {
+  if a == b {
+    0
+  } else {
+    a.numerator.mul(b.denominator).compare(b.numerator.mul(a.denominator))
+  }
+}
+
+fn check_lines(name: Str, grid: Grid, outcome: CoupledOutcome) {
+  var surplus = outcome.zones.map(zone => -zone.awards.sum())
+  for at, line in grid.lines {
+    flow = outcome.flows[at]
+    surplus[line.first] -= flow
+    surplus[line.second] += flow
+    rise = compare(outcome.zones[line.second].price, outcome.zones[line.first].price)
+    (least, most) = (-line.backward, line.forward)
+    if flow < least or flow > most or rise > 0 and flow != most or rise < 0 and flow != least {
+      fail Wrong { grid: name, what: "line {at} has the wrong flow" }
+    }
+  }
+
+  if surplus.any(lots => lots != 0) { fail Wrong { grid: name, what: "a zone doesn't balance" } }
+}
+
+// Where no line is full, the zones have the pooled book's price, and round the same quantities.
+fn check_pooled(name: Str, grid: Grid, outcome: CoupledOutcome) {
+  pooled = crossing.clear(grid.zones.flat_map(bids => bids))
+  if outcome.zones.any(zone => zone.price != pooled.price) {
+    fail Wrong { grid: name, what: "the price isn't the pooled book's" }
+  }
+
+  for at, lots in outcome.zones.flat_map(zone => zone.awards) {
+    if (lots - pooled.awards[at]).abs() > 1 {
+      fail Wrong { grid: name, what: "award {at} is far from the pooled book's" }
+    }
+  }
+}
+
+fn check_deals(title: Str, book: books.Book, count: Size) {
+  for limit in [0, 100, 20_000, i32.max_value()] {
+    (name, grid) =
+      ("{title}, in {count} zones with limits of {limit}", grids.deal(book, count, limit))
+    outcome = crossing.clear_zones(grid.zones, grid.lines)
+    check_lines(name, grid, outcome)
+    if outcome.flows.all(flow => flow.abs() < limit) { check_pooled(name, grid, outcome) }
+  }
+}
+
+fn main() {
+  check_deals("the replay's bids", grids.mixed_book(size), 8)
+  for shape in Shape.all {
+    book = books.draw(shape, size)
+    for count in [8, 200] { check_deals(shape.name, book, count) }
+  }
+
+  // Each zone buys a lot from the one before it, at its own seller's price.
+  chain = grids.staircase(2_000)
+  outcome = crossing.clear_zones(chain.zones, chain.lines)
+  check_lines("the chain", chain, outcome)
+  for at, zone in outcome.zones {
+    if zone.price != Fraction.of(at) {
+      fail Wrong { grid: "the chain", what: "price {at} is wrong" }
+    }
+  }
+}
