@@ -67,7 +67,7 @@ fn main() {
   }
 
   // Each zone buys a lot from the one before it, at its own seller's price.
-  chain = grids.staircase(2_000)
+  chain = grids.staircase(50_000)
   outcome = crossing.clear_zones(chain.zones, chain.lines)
   check_lines("the chain", chain, outcome)
   for at, zone in outcome.zones {

@@ -134,6 +134,17 @@ test "six zones of limit orders clear as the model says" (seed: Int) {
   expect_agreement(deal(edit rng, book, 6), draw_lines(edit rng, 6, :tiny))
 }
 
+// A part is only split at the middle of its range if it has four zones of five, or more.
+test "six zones that split off one at a time clear as the model says" (seed: Int, prices: Scale) {
+  var rng = random.new(seed)
+  var zones = deal(edit rng, draw_book(edit rng, 3, prices, :tiny), 6)
+  for at, order in draw_book(edit rng, 6, prices, :tiny) {
+    zones[at].append([[(order[0].0, -30)], [(i32.max_value(), 2)]])
+  }
+
+  expect_agreement(zones, draw_lines(edit rng, 6, :tiny))
+}
+
 test "zones of the shallowest slopes clear as the model says" (seed: Int) {
   var rng = random.new(seed)
   book = draw_shallow_book(edit rng, 5)

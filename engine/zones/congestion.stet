@@ -6,7 +6,7 @@
 
 import ../bid { Bid }
 import ../fraction { Fraction }
-import ../place { Place }
+import ../place { Place, highest, lowest }
 import ../search { Crossing }
 import ../survey { Survey }
 import ./amounts { Amounts }
@@ -32,40 +32,87 @@ fn Held.add(edit self, way: Way, lots: Int) {
 //
 // A line that's just full is held too, though the rules would leave it in its area. That changes no
 // quantity, and its two ends may have different prices.
-pub fn find_areas(zones: [List<Bid>], take groups: List<Area>, lines: Size) -> (List<Area>, Held) {
+pub fn find_areas(zones: [List<Bid>], groups: [Area], lines: Size) -> (List<Area>, Held) {
   var held = Held { flows: List.filled(lines, 0), exports: List.filled(zones.size, 0) }
-  var waiting = groups, areas = List<Area>()
-  while waiting.pop() is some(area) {
-    if area.branches.is_empty() {
-      areas.push(area)
+  var waiting = groups.map(area => Part { area, low: lowest, high: highest }), areas = List<Area>()
+  while waiting.pop() is some(whole) {
+    if whole.area.branches.is_empty() {
+      areas.push(whole.area)
       continue
     }
 
-    found = held.cross(area, zones)
+    found = held.cross(whole.area, zones)
     var share = found.share()
-    excess = excess_by_zone(area, zones, held, found.survey.place, share.plus(0))
-    parts = split(area, find_sides(area, excess), edit held)
-    if parts.size == 1 { areas.append(parts) } else { waiting.append(parts) }
+    parts = whole.split_at(found.survey.place, share.plus(0), zones, edit held)
+    if parts.size == 1 {
+      areas.push(whole.area)
+      continue
+    }
+
+    // A crossing may split off just one zone, round after round. Any place will do for a split, so
+    // a part that kept most of the zones has its range halved as well.
+    for part in take parts {
+      if 4 * part.area.zones.size > 3 * whole.area.zones.size {
+        middle = Place { index: (part.low + part.high) / 2 }
+        waiting.append(part.split_at(middle, Fraction.of(0), zones, edit held))
+      } else {
+        waiting.push(part)
+      }
+    }
   }
 
   (areas, held)
 }
 
-// Returns what each zone would need from the rest of its area, a share of the way from a place.
-fn excess_by_zone(
-  area: Area,
-  zones: [List<Bid>],
-  held: Held,
+// Zones that may yet be split, and that clear from about the place `low` to the place `high`. No
+// answer depends on that range.
+type Part { area: Area, low: Int, high: Int }
+
+// Holds each line between the zones that clear on different sides of a point, which is a share of
+// the way from a place to the next. Returns the parts that are left.
+fn Part.split_at(
+  self,
   place: Place,
   share: Fraction,
-) -> Amounts {
-  Amounts(area.zones.map(zone => Survey.of(zones[zone], place, held.exports[zone]).exact()), share)
+  zones: [List<Bid>],
+  edit held: Held,
+) -> List<Part> {
+  excess = @area.zones.map(zone => Survey.of(zones[zone], place, held.exports[zone]).exact())
+  sides = find_sides(@area, Amounts(excess, share))
+  var parts: List<Part> = [@narrowed(@area.zones[0], sides[0], place)]
+
+  // Each zone's part, and its position there.
+  var homes: List<(Size, Size)> = [(0, 0)]
+  for at, Branch { parent, way } in @area.branches {
+    side = sides[at + 1]
+    if side == sides[parent] {
+      (part, position) = homes[parent]
+      homes.push((part, parts[part].area.zones.size))
+      parts[part].area.grow(Branch { parent: position, way })
+    } else {
+      held.add(way, if side is :above { way.limit } else { -way.back_limit })
+      homes.push((parts.size, 0))
+      parts.push(@narrowed(way.to, side, place))
+    }
+  }
+
+  parts
 }
 
-// Where a zone clears, beside the place at which its excess was taken. Above and below both include
-// that place.
+// Starts a part with one zone, on its side of a place.
+fn Part.narrowed(self, zone: Size, side: Side, place: Place) -> Part {
+  Part {
+    area: Area(zone),
+    low: if side is :below { @low } else { place.index },
+    high: if side is :above { @high } else { place.index },
+  }
+}
+
+// Where a zone clears, beside the point at which its excess was taken. Above and below both include
+// that point.
 type Side = below | level | above
 
+// `excess` has what each zone would need from the rest of its area at that point.
 fn find_sides(area: Area, take excess: Amounts) -> List<Side> {
   Amounts { values, per_lot } = take excess
   var needs = values, pushed = List<Side?>.filled(area.zones.size, none)
@@ -86,25 +133,4 @@ fn find_sides(area: Area, take excess: Amounts) -> List<Side> {
   var sides: List<Side> = [Side.all[needs[0].sign() + 1]]
   for at, branch in area.branches { sides.push(pushed[at + 1] else sides[branch.parent]) }
   sides
-}
-
-// Holds each line between two sides, full toward the higher, and returns the parts that are left.
-fn split(area: Area, sides: [Side], edit held: Held) -> List<Area> {
-  var parts: List<Area> = [Area(area.zones[0])]
-
-  // Each zone's part, and its position there.
-  var homes: List<(Size, Size)> = [(0, 0)]
-  for at, Branch { parent, way } in area.branches {
-    if sides[at + 1] == sides[parent] {
-      (part, position) = homes[parent]
-      homes.push((part, parts[part].zones.size))
-      parts[part].grow(Branch { parent: position, way })
-    } else {
-      held.add(way, if sides[at + 1] is :above { way.limit } else { -way.back_limit })
-      homes.push((parts.size, 0))
-      parts.push(Area(way.to))
-    }
-  }
-
-  parts
 }
