@@ -3,12 +3,12 @@
 // Sellers' lots are negative, so rounding up means that they sell less. Counting the remainders in
 // bins shows roughly where each side's cutoff is, and only those near it have to be put in order.
 
-part proofs/awards, proofs/cutoff
+part proofs/awards, proofs/cutoff, proofs/raise_to
 
 import sorted
 
 import ./bounds { Bounds, fraction_bits, one }
-import ./grains { Ratio, is_nearest, lot_at }
+import ./grains { Ratio, is_near, is_nearest, lot_at }
 import ./mover { Mover, the_total_is_on_a_line, total_at }
 import ./share { Quantity, Share, rounding_slack }
 import ./survey { Survey, movers_for, movers_make_the_difference }
@@ -114,16 +114,40 @@ pub fn award(survey: Survey, edit share: Share, edit awards: [Int]) -> Int {
 
 // Takes awards that are rounded down, and raises each side's largest remainders until these lots
 // are bought and sold. It's for a zone, whose two sides needn't be equal.
-pub fn raise_to(bought: Int, sold: Int, movers: [Mover], edit share: Share, edit awards: [Int]) {
+pub fn raise_to(
+  lots_bought: Int,
+  lots_sold: Int,
+  survey: Survey,
+  edit share: Share,
+  edit awards: [Int],
+) {
+  spec exact = (old share).value()
+  proved require are_floors(survey, exact, awards)
+  proved require is_near(lots_bought, bought_at(survey, exact), exact)
+  proved require is_near(lots_sold, sold_at(survey, exact), exact)
+
+  claim share.is_like(old share) and are_rounded_at(survey, exact, awards)
+  claim bought(awards) == lots_bought and awards.sum() == lots_bought - lots_sold
+
+  spec floors = awards
+  movers = survey.movers
   all = List.filled_by(movers.size, at => Doubt {
     mover: at,
     side: side_of(awards[movers[at].bid]),
   })
 
-  more_bought = bought - awards.sum(lots => max(lots, 0))
-  less_sold = bought - sold - awards.sum() - more_bought
+  prove every at, mover in movers {
+    is_listed(all, at, buyers) == is_on(buyers, mover, exact)
+      and is_listed(all, at, sellers) == is_on(sellers, mover, exact)
+  } by {
+    prove all[at].mover == at
+  }
+
+  more_bought = lots_bought - awards.sum(lots => max(lots, 0))
+  less_sold = lots_bought - lots_sold - awards.sum() - more_bought
   raise_largest(all, buyers, more_bought, movers, edit share, edit awards)
   raise_largest(all, sellers, less_sold, movers, edit share, edit awards)
+  proof near_totals_raise_no_whole_quantity(survey, exact, awards, lots_bought, lots_sold)
 }
 
 simd fn round_down(movers: [Mover], edit share: Share, edit awards: [Int]) -> Remainders {

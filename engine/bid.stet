@@ -159,10 +159,18 @@ internal fn Bid.ever_sells(self) -> Bool {
 }
 
 // Returns the bid's signed lots at the lowest place, where it sells nothing.
-internal fn Bid.most_lots(self) -> i32 { max(@all_points()[0].lots, 0) }
+internal fn Bid.most_lots(self) -> i32 {
+  claim result == max(@curve()[0].lots, 0)
+
+  max(@all_points()[0].lots, 0)
+}
 
 // Returns its signed lots at the highest place, where it buys nothing.
-internal fn Bid.least_lots(self) -> i32 { min(@all_points()[@all_points().size - 1].lots, 0) }
+internal fn Bid.least_lots(self) -> i32 {
+  claim result == min(@curve()[@curve().size - 1].lots, 0)
+
+  min(@all_points()[@all_points().size - 1].lots, 0)
+}
 
 // A straight part of a bid. It covers the prices from `from`, after any step there, up to `to`,
 // which it leaves out. Level pieces run from the bid's ends to the lowest and highest prices.

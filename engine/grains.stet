@@ -57,6 +57,11 @@ pub spec fn is_nearest(whole: Int, top: Int, bottom: Int) -> Bool {
   -bottom < 2 * (whole * bottom - top) <= bottom
 }
 
+// Whether `lots` is less than a lot from a quantity at a share of the way.
+pub spec fn is_near(lots: Int, quantity: Int, share: Ratio) -> Bool {
+  -lot_at(share) < lots * lot_at(share) - quantity < lot_at(share)
+}
+
 pub spec fn sign_of(number: Int) -> Int { Int(number > 0) - Int(number < 0) }
 
 // The product of the numbers from 1 to `last`, other than `left_out`.

@@ -10,7 +10,7 @@ import big { Integer, Nat, limbs_value, place_value }
 import u128
 
 import ./bounds { fraction_bits }
-import ./grains { lot, lot_over }
+import ./grains { Ratio, lot, lot_over }
 import ./mover { Mover, exact_fall, exact_start }
 import ./packer { Packer, Term, Word, total_fall, total_start }
 import ./partial_fractions { Bins, most_terms }
@@ -23,6 +23,15 @@ pub data LongLine { start: Integer, drop: Integer, width: Integer }
 pub spec fn LongLine.is_exactly(self, start: Int, fall: Int) -> Bool {
   width = @width.value()
   width > 0 and @start.value() * lot() == start * width and @drop.value() * lot() == fall * width
+}
+
+// Whether the line has this quantity after a share of the way, in the units of `lot_at`.
+pub spec fn LongLine.is_at(self, share: Ratio, quantity: Int) -> Bool {
+  opaque
+
+  @width.value() > 0
+    and (@start.value() * share.bottom - @drop.value() * share.top) * lot()
+      == quantity * @width.value()
 }
 
 // Setting up bins takes longer than they save on fewer lines than this.

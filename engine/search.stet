@@ -1,10 +1,13 @@
 // Finds where demand meets supply.
 
+part proofs/search
+
 import ./bid { Bid }
 import ./curve { excess_at, has_a_buyer, has_a_seller, is_last_with }
 import ./fraction { Fraction }
 import ./grains { lot }
 import ./guess { Start }
+import ./mover { exact_fall }
 import ./pieces { Pieces }
 import ./place { Place, highest, lowest, phases }
 import ./share { Share }
@@ -66,6 +69,7 @@ pub fn find_crossing_with(fixed: Int, bids: [Bid]) -> Crossing {
   least = fixed + bids.sum(bid => Int(bid.least_lots()))
   if most < 0 or least > 0 { panic("the bids can meet the fixed lots") }
 
+  proof the_ends_are_the_bids_ends(bids)
   cross(bids, fixed, starts_level: most == 0, ends_level: least == 0)
 }
 
@@ -98,6 +102,11 @@ inline fn cross(bids: [Bid], fixed: Int, starts_level: Bool, ends_level: Bool) -
 
 // Returns how far the crossing is on the way from its place to the next.
 pub fn Crossing.share(self) -> Share {
+  proved require @first_balanced is not none
+    or 0 < @survey.exact_excess() < exact_fall(@survey.movers)
+
+  claim if @first_balanced is none { result.survey == @survey } else { result.value().top == 0 }
+
   if @first_balanced is none { Share(@survey) } else { Share.zero() }
 }
 

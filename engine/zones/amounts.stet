@@ -4,19 +4,40 @@ import big { Integer }
 
 import ../fraction { Fraction, divide_out }
 import ../gcd { gcd }
+import ../grains { Ratio, is_near, lot, lot_at }
 import ../long_line { LongLine }
 
 // Each quantity is its value over `per_lot`, in lots.
 pub data Amounts { values: List<Integer>, per_lot: Integer }
 
+pub spec fn is_value_of(line: LongLine, share: Ratio, value: Int, per_lot: Int) -> Bool {
+  opaque
+
+  value * line.width.value() * share.bottom
+    == (line.start.value() * share.bottom - line.drop.value() * share.top) * per_lot
+}
+
 // Returns each line's quantity after this share of the way.
 pub fn Amounts.new(lines: [LongLine], share: Fraction) -> Amounts {
+  claim result.values.size == lines.size
+  claim every at, line in lines {
+    is_value_of(line, share.value(), result.values[at].value(), result.per_lot.value())
+  }
+
   width = common_width(lines)
   per_lot = width.mul(share.denominator)
   passed = width.mul(share.numerator)
-  values = lines.map(line => {
-    divide_out(line.start.mul(per_lot).sub(line.drop.mul(passed)), line.width)
-  })
+  var values = List<Integer>()
+  for at, line in lines {
+    invariant values.size == at
+    invariant every k in 0..at {
+      is_value_of(lines[k], share.value(), values[k].value(), per_lot.value())
+    }
+
+    value = divide_out(line.start.mul(per_lot).sub(line.drop.mul(passed)), line.width)
+    prove is_value_of(line, share.value(), value.value(), per_lot.value())
+    values.push(value)
+  }
 
   Amounts { values, per_lot }
 }
@@ -31,4 +52,32 @@ fn common_width(lines: [LongLine]) -> Integer {
   }
 
   common
+}
+
+// Whole lots that are near a line's value are near its quantity.
+pub proof fn a_value_rounds_like_its_quantity(
+  line: LongLine,
+  share: Ratio,
+  reduced: Ratio,
+  quantity: Int,
+  value: Int,
+  per_lot: Int,
+  lots: Int,
+) {
+  require line.is_at(share, quantity),
+    reduced.is_same_as(share),
+    is_value_of(line, reduced, value, per_lot)
+  require -per_lot < lots * per_lot - value < per_lot
+
+  claim is_near(lots, quantity, share)
+
+  (start, drop, width) = (line.start.value(), line.drop.value(), line.width.value())
+  prove (start * reduced.bottom - drop * reduced.top) * share.bottom
+    == (start * share.bottom - drop * share.top) * reduced.bottom
+  prove value * width * share.bottom * reduced.bottom
+    == (start * share.bottom - drop * share.top) * per_lot * reduced.bottom
+  prove value * width * share.bottom == (start * share.bottom - drop * share.top) * per_lot
+  prove value * lot_at(share) * width == quantity * per_lot * width
+  prove value * lot_at(share) == quantity * per_lot
+  prove (lots * lot_at(share) - quantity) * per_lot == (lots * per_lot - value) * lot_at(share)
 }

@@ -7,13 +7,19 @@
 import big { Integer }
 
 import ../bid { Bid }
+import ../long_line { LongLine }
 import ../place { Place }
 import ../share { Share }
 import ./amounts { Amounts }
 import ./grid { Area, Branch }
+import ./spot { Spot }
 import ./trades { Trades }
 
 pub data Rounded { bought: Int, sold: Int, awards: List<Int> }
+
+pub spec fn Rounded.is_of(self, bids: [Bid], spot: Spot) -> Bool {
+  spot.rounds_to(bids, @bought, @sold, @awards)
+}
 
 // Returns the lots of each of the area's zones, and fills in the flows on its lines.
 pub fn round_area(
@@ -24,8 +30,28 @@ pub fn round_area(
   edit share: Share,
   edit flows: [Int],
 ) -> List<Rounded> {
-  trades = area.zones.map(zone => Trades(zones[zone], place, edit share))
-  totals = Amounts(trades.flat_map(zone => [zone.buying(), zone.selling()]), share.plus(0))
+  spec here = Spot { place: place.index, share: (old share).value() }
+  claim result.size == area.zones.size
+  claim every at, zone in area.zones { zone < zones.size and result[at].is_of(zones[zone], here) }
+
+  var trades = List<Trades>(), sums = List<LongLine>()
+  for at, zone in area.zones {
+    invariant share.is_like(old share) and trades.size == at and sums.size == 2 * at
+    invariant every k in 0..at {
+      area.zones[k] < zones.size
+        and trades[k].is_of(zones[area.zones[k]], here)
+        and sums[2 * k] == trades[k].buying
+        and sums[2 * k + 1] == trades[k].selling
+    }
+
+    next = Trades(zones[zone], place, edit share)
+    sums.push(next.buying)
+    sums.push(next.selling)
+    trades.push(next)
+  }
+
+  reduced = share.plus(0)
+  totals = Amounts(sums, reduced)
   exact = exact_inflows(area, totals, exports)
 
   var onward = List.filled(area.zones.size, List<Size>())
@@ -33,12 +59,38 @@ pub fn round_area(
 
   var rounded = List<Rounded>(), inflows = List.filled(area.zones.size, 0)
   for at, zone in area.zones {
+    invariant share.is_like(old share) and rounded.size == at
+    invariant every k in 0..at { rounded[k].is_of(zones[area.zones[k]], here) }
+
     parts = totals.values[2 * at..2 * at + 2] + onward[at].map(next => exact[next])
     lots = apportion(inflows[at] - exports[zone], parts, totals.per_lot)
     for k, next in onward[at] { inflows[next] = lots[2 + k] }
 
     (bought, sold) = (lots[0], -lots[1])
-    rounded.push(Rounded { bought, sold, awards: trades[at].awards(bought, sold, edit share) })
+    proof {
+      per_lot = totals.per_lot.value()
+      amounts.a_value_rounds_like_its_quantity(
+        sums[2 * at],
+        here.share,
+        reduced.value(),
+        here.bought(zones[zone]),
+        parts[0].value(),
+        per_lot,
+        bought,
+      )
+      amounts.a_value_rounds_like_its_quantity(
+        sums[2 * at + 1],
+        here.share,
+        reduced.value(),
+        -here.sold(zones[zone]),
+        parts[1].value(),
+        per_lot,
+        -sold,
+      )
+    }
+
+    awards = trades[at].awards(bought, sold, edit share, proof_only(zones[zone]), proof_only(here))
+    rounded.push(Rounded { bought, sold, awards })
   }
 
   for at, Branch { way, .. } in area.branches { flows[way.line] = inflows[at + 1] * way.sign }
@@ -67,10 +119,28 @@ fn exact_inflows(area: Area, totals: Amounts, exports: [Int]) -> List<Integer> {
 // Rounds signed parts down, and then raises those with the largest remainders until they add up to
 // `total`. In a tie, the earlier part is raised.
 fn apportion(total: Int, parts: [Integer], per_lot: Integer) -> List<Int> {
+  require per_lot.sign() > 0
+
+  claim result.size == parts.size
+  claim every at, part in parts {
+    -per_lot.value() < result[at] * per_lot.value() - part.value() < per_lot.value()
+  }
+
   divided = parts.map(part => part.div_rem_floor(per_lot) else panic("a lot isn't zero"))
-  var lots = divided.map(part => part.quotient.to_int() else panic("a sum of lots fits an Int"))
+  floors = divided.map(part => part.quotient.to_int() else panic("a sum of lots fits an Int"))
   var order = List.filled_by(parts.size, at => at)
   order.sort_with((a, b) => divided[a].remainder.compare(divided[b].remainder) > 0)
-  for at in order[..total - lots.sum()] { lots[at] += 1 }
+
+  var lots = floors
+  for at in order[..total - floors.sum()] {
+    invariant lots.size == parts.size
+    invariant every k, floor in floors {
+      lots[k] == floor or lots[k] == floor + 1 and divided[k].remainder.value() > 0
+    }
+
+    if divided[at].remainder.is_zero() { panic("the total is less than a lot from the parts' sum") }
+    lots[at] = floors[at] + 1
+  }
+
   lots
 }

@@ -1,36 +1,97 @@
 // One zone's bids at their area's crossing, and their awards.
 
-import ../awards { raise_to }
+part proofs/trades
+
+import ../awards { are_floors, bought_at, extra, floor_of, keeps_levels, raise_to, sold_at }
 import ../bid { Bid }
+import ../grains { Ratio, is_near, lot, lot_at }
 import ../long_line { LongLine }
+import ../mover { Mover, exact_fall, exact_start, total_at }
 import ../place { Place }
 import ../share { Share }
 import ../survey { Survey }
+import ./spot { Spot }
 
-// `floors` has each bid's signed lots, rounded down.
-pub type Trades { survey: Survey, floors: List<Int> }
+// `floors` has each bid's signed lots, rounded down. `buying` is the exact sum of the bids that
+// buy, and `selling`, which is negative, of those that sell.
+pub type Trades {
+  survey: Survey,
+  floors: List<Int>,
+  pub readonly buying: LongLine,
+  pub readonly selling: LongLine,
+}
+
+pub spec fn Trades.is_of(self, bids: [Bid], spot: Spot) -> Bool {
+  opaque
+
+  claim if result {
+    @buying.is_at(spot.share, spot.bought(bids)) and @selling.is_at(spot.share, -spot.sold(bids))
+  }
+
+  spot.is_at(@survey, bids)
+    and are_floors(@survey, spot.share, @floors)
+    and @buying.is_at(spot.share, spot.bought(bids))
+    and @selling.is_at(spot.share, -spot.sold(bids))
+}
 
 pub fn Trades.new(bids: [Bid], place: Place, edit share: Share) -> Trades {
+  spec here = Spot { place: place.index, share: (old share).value() }
+  claim share.is_like(old share) and result.is_of(bids, here)
+
   survey = Survey.of(bids, place)
+  proof awards.no_bid_has_two_movers(survey.movers, bids.size)
+  floors = round_down(survey, edit share)
+  buyers = survey.movers.filter(mover => floors[mover.bid] >= 0)
+  sellers = survey.movers.filter(mover => floors[mover.bid] < 0)
+  buying = LongLine.sum(buyers, survey.level_bought)
+  selling = LongLine.sum(sellers, survey.level_excess - survey.level_bought)
+  proof {
+    spot.a_survey_has_the_totals(here, survey, bids)
+    the_floors_tell_the_sides(survey.movers, here.share, floors)
+    a_sum_is_at_its_total(buying, buyers, survey.level_bought, here.share)
+    a_sum_is_at_its_total(selling, sellers, survey.level_excess - survey.level_bought, here.share)
+  }
+
+  Trades { survey, floors, buying, selling }
+}
+
+fn round_down(survey: Survey, edit share: Share) -> List<Int> {
+  spec exact = (old share).value()
+  proved require awards.is_ready(survey.movers, survey.levels)
+
+  claim share.is_like(old share) and are_floors(survey, exact, result)
+
   var floors = copy survey.levels
-  for mover in survey.movers { floors[mover.bid] = share.floor(mover) }
-  Trades { survey, floors }
+  for at, mover in survey.movers {
+    invariant share.is_like(old share) and keeps_levels(survey.movers, survey.levels, floors)
+    invariant every k, each in survey.movers {
+      k >= at or floors[each.bid] == floor_of(each, exact)
+    }
+
+    floors[mover.bid] = share.floor(mover)
+  }
+
+  floors
 }
 
-// Returns the exact sum of the bids that buy.
-pub fn Trades.buying(self) -> LongLine {
-  LongLine.sum(@survey.movers.filter(mover => @floors[mover.bid] >= 0), @survey.level_bought)
-}
+// Returns awards with these totals.
+pub fn Trades.awards(
+  self,
+  bought: Int,
+  sold: Int,
+  edit share: Share,
+  bids: ProofOnly<List<Bid>>,
+  here: ProofOnly<Spot>,
+) -> List<Int> {
+  proved require @is_of(bids, here), here.share == share.value()
+  proved require is_near(bought, here.bought(bids), here.share),
+    is_near(sold, here.sold(bids), here.share)
 
-// Returns the exact sum of those that sell, which is negative.
-pub fn Trades.selling(self) -> LongLine {
-  level = @survey.level_excess - @survey.level_bought
-  LongLine.sum(@survey.movers.filter(mover => @floors[mover.bid] < 0), level)
-}
+  claim share.is_like(old share) and here.rounds_to(bids, bought, sold, result)
 
-// Returns awards with these totals, each of which has to be less than a lot from the exact one.
-pub fn Trades.awards(self, bought: Int, sold: Int, edit share: Share) -> List<Int> {
-  var awards = copy @floors
-  raise_to(bought, sold, @survey.movers, edit share, edit awards)
-  awards
+  var lots = copy @floors
+  proof spot.a_survey_has_the_totals(here, @survey, bids)
+  raise_to(bought, sold, @survey, edit share, edit lots)
+  proof spot.rounding_the_movers_rounds_the_zone(here, @survey, bids, bought, sold, lots)
+  lots
 }
