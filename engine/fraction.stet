@@ -62,7 +62,9 @@ internal fn Fraction.plus(self, whole: Int) -> Fraction {
 }
 
 internal fn Fraction.is_below(self, other: Fraction) -> Bool {
-  @numerator.mul(other.denominator).compare(other.numerator.mul(@denominator)) < 0
+  claim result == not other.value().is_at_most(@value())
+
+  self != other and @numerator.mul(other.denominator).compare(other.numerator.mul(@denominator)) < 0
 }
 
 internal fn Fraction.halfway_to(self, other: Fraction) -> Fraction {

@@ -43,6 +43,10 @@ pub spec fn Ratio.is_between(self, low: Int, high: Int) -> Bool {
   @bottom > 0 and low * @bottom <= @top <= high * @bottom
 }
 
+pub spec fn Ratio.is_at_most(self, other: Ratio) -> Bool {
+  @bottom > 0 and other.bottom > 0 and @top * other.bottom <= other.top * @bottom
+}
+
 // A quantity at a share of the way is counted in finer grains, of which a lot has this many.
 pub spec fn lot_at(share: Ratio) -> Int {
   opaque
@@ -109,4 +113,10 @@ pub proof fn two_ratios_equal_a_third(a: Ratio, b: Ratio, third: Ratio) {
   require a.is_same_as(third), b.is_same_as(third)
 
   claim a.is_same_as(b)
+}
+
+pub proof fn order_is_transitive(a: Ratio, b: Ratio, c: Ratio) {
+  require a.is_at_most(b), b.is_at_most(c)
+
+  claim a.is_at_most(c)
 }

@@ -3,9 +3,9 @@
 part proofs/search
 
 import ./bid { Bid }
-import ./curve { excess_at, has_a_buyer, has_a_seller, is_last_with }
+import ./curve { excess_at, has_a_buyer, has_a_seller, is_last_with, wanted }
 import ./fraction { Fraction }
-import ./grains { lot }
+import ./grains { Ratio, lot }
 import ./guess { Start }
 import ./mover { exact_fall }
 import ./pieces { Pieces }
@@ -42,6 +42,24 @@ pub spec fn Crossing.is_of(self, bids: [Bid], fixed: Int) -> Bool {
     }
 }
 
+// Whether it's a range of places, or else strictly between one place and the next.
+pub spec fn Crossing.is_proper(self) -> Bool {
+  match @first_balanced {
+    some(first) => first.index <= @survey.place.index
+    none =>
+      @survey.place.index < highest and 0 < @survey.exact_excess() < exact_fall(@survey.movers)
+  }
+}
+
+// Whether the bid has one quantity across any range that balances.
+pub spec fn Crossing.is_level_for(self, bid: Bid) -> Bool {
+  if @first_balanced is some(first) {
+    wanted(bid.curve(), first.index) == wanted(bid.curve(), @survey.place.index)
+  } else {
+    true
+  }
+}
+
 pub fn find_crossing(bids: [Bid]) -> Crossing fails ClearError {
   claim (fails :no_buyers) == not has_a_buyer(bids)
   claim succeeds == (has_a_buyer(bids) and has_a_seller(bids))
@@ -63,14 +81,17 @@ pub fn find_crossing(bids: [Bid]) -> Crossing fails ClearError {
 // Finds where the bids sell `fixed` lots more than they buy. Those lots are never cut, so the bids
 // have to be able to meet them. There may be no bids, or only one side.
 pub fn find_crossing_with(fixed: Int, bids: [Bid]) -> Crossing {
-  claim result.is_of(bids, fixed)
+  claim result.is_proper() and result.is_of(bids, fixed)
+  claim every bid in bids { result.is_level_for(bid) }
 
   most = fixed + bids.sum(bid => Int(bid.most_lots()))
   least = fixed + bids.sum(bid => Int(bid.least_lots()))
   if most < 0 or least > 0 { panic("the bids can meet the fixed lots") }
 
   proof the_ends_are_the_bids_ends(bids)
-  cross(bids, fixed, starts_level: most == 0, ends_level: least == 0)
+  found = cross(bids, fixed, starts_level: most == 0, ends_level: least == 0)
+  proof every_bid_is_level_in_the_range(found, bids, fixed)
+  found
 }
 
 // `starts_level` and `ends_level` say whether the lowest place balances, and the highest.
@@ -100,12 +121,15 @@ inline fn cross(bids: [Bid], fixed: Int, starts_level: Bool, ends_level: Bool) -
   Crossing { survey, first_balanced: Place { index: last_short.index + 1 } }
 }
 
+pub spec fn Crossing.has_share(self, share: Ratio) -> Bool {
+  share.bottom > 0
+    and if @first_balanced is none { share == @survey.share() } else { share.top == 0 }
+}
+
 // Returns how far the crossing is on the way from its place to the next.
 pub fn Crossing.share(self) -> Share {
-  proved require @first_balanced is not none
-    or 0 < @survey.exact_excess() < exact_fall(@survey.movers)
-
-  claim if @first_balanced is none { result.survey == @survey } else { result.value().top == 0 }
+  proved require @is_proper()
+  claim @has_share(result.value())
 
   if @first_balanced is none { Share(@survey) } else { Share.zero() }
 }
@@ -120,7 +144,26 @@ pub fn Crossing.price(self, edit share: Share) -> Fraction {
 // The prices at which every bid accepts its quantity at a crossing.
 pub data Range { lowest: Fraction, highest: Fraction }
 
+pub spec fn Range.holds(self, price: Ratio) -> Bool {
+  @lowest.value().is_at_most(price) and price.is_at_most(@highest.value())
+}
+
+// Whether the range is from the crossing's first price to its last.
+pub spec fn Crossing.has_range(self, range: Range, share: Ratio) -> Bool {
+  tick = @survey.place.price()
+  whole = Ratio { top: tick, bottom: 1 }
+  (low, high) = match @first_balanced {
+    some(first) => (Ratio { top: first.price(), bottom: 1 }, whole)
+    none if @survey.place.phase() is :selling => (share.plus(tick), share.plus(tick))
+    none => (whole, whole)
+  }
+
+  range.lowest.value().is_same_as(low) and range.highest.value().is_same_as(high)
+}
+
 pub fn Crossing.range(self, edit share: Share) -> Range {
+  claim share.is_like(old share) and @has_range(result, share.value())
+
   if @first_balanced is some(first) {
     return Range { lowest: Fraction.of(first.price()), highest: Fraction.of(@survey.place.price()) }
   }

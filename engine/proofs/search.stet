@@ -1,4 +1,4 @@
-// Why a crossing with fixed lots exists, and which prices its bids accept.
+// Why a crossing with fixed lots exists, and no bid moves across its range.
 
 part of search
 
@@ -10,7 +10,18 @@ proof fn the_ends_are_the_bids_ends(bids: [Bid]) {
     the_ends_are_the_bids_ends(bids[..bids.size - 1])
     points = last.curve()
     curve.all_pairs_are_in_line(points)
-    prove curve.wanted(points, lowest) == max(points[0].lots, 0) * lot()
-    prove curve.wanted(points, highest) == min(points[points.size - 1].lots, 0) * lot()
+    prove wanted(points, lowest) == max(points[0].lots, 0) * lot()
+    prove wanted(points, highest) == min(points[points.size - 1].lots, 0) * lot()
+  }
+}
+
+proof fn every_bid_is_level_in_the_range(found: Crossing, bids: [Bid], fixed: Int) {
+  require found.is_of(bids, fixed)
+
+  claim found.is_proper() and every bid in bids { found.is_level_for(bid) }
+
+  if found.first_balanced is some(first) {
+    curve.the_excess_never_rises(bids, found.survey.place.index, max(first.index - 1, lowest))
+    curve.the_excess_never_rises(bids, first.index, found.survey.place.index)
   }
 }

@@ -18,6 +18,11 @@ pub data Held { flows: List<Int>, exports: List<Int> }
 
 // Clears the area's bids as one book, beside the flows that are held at its edge.
 pub fn Held.cross(self, area: Area, zones: [List<Bid>]) -> Crossing {
+  claim result.is_proper()
+  claim every zone in area.zones {
+    zone < zones.size and every bid in zones[zone] { result.is_level_for(bid) }
+  }
+
   pooled = area.zones.flat_map(zone => zones[zone])
   search.find_crossing_with(area.zones.sum(zone => @exports[zone]), pooled)
 }

@@ -1,12 +1,15 @@
 // Clears zones that are joined by lines: first the areas, then their lots, and last their prices.
 
+import big
+
 import ../bid { Bid }
 import ../fraction { Fraction }
 import ../search { Range }
-import ./congestion { find_areas }
-import ./grid { CouplingError, Line }
+import ./congestion { Held, find_areas }
+import ./grid { Area, CouplingError, Line }
 import ./prices { middle_prices }
 import ./rounding { Rounded, round_area }
+import ./spot { Spot }
 
 pub data ZoneOutcome {
   // The exact price in ticks. If several are allowed, it's the middle of the lowest and the
@@ -29,27 +32,101 @@ pub data CoupledOutcome {
   flows: List<Int>,
 }
 
-pub fn couple(zones: [List<Bid>], lines: [Line]) -> CoupledOutcome fails CouplingError {
-  groups = grid.join(zones, lines)
-  (areas, held) = find_areas(zones, groups, lines.size)
+// A zone whose area has been cleared.
+type Settled { area: Size, lots: Rounded, spot: ProofOnly<Spot> }
 
-  var flows = copy held.flows, ranges = List<Range>()
-  var area_of = List<Size>.filled(zones.size, 0)
-  var rounded = List.filled(zones.size, Rounded { bought: 0, sold: 0, awards: [] })
-  for number, area in areas {
-    found = held.cross(area, zones)
-    var share = found.share()
-    ranges.push(found.range(edit share))
-    lots = round_area(area, zones, held.exports, found.survey.place, edit share, edit flows)
-    for at, zone in area.zones { (area_of[zone], rounded[zone]) = (number, lots[at]) }
+spec fn Settled.is_of(self, bids: [Bid], ranges: [Range]) -> Bool {
+  @lots.is_of(bids, @spot) and @area < ranges.size and @spot.suits_all_of(ranges[@area], bids)
+}
+
+pub spec fn is_at(zone: ZoneOutcome, spot: Spot, bids: [Bid]) -> Bool {
+  price = zone.price.value()
+  (every bid in bids { spot.suits(bid, price) })
+    and big.is_rounded_quotient(zone.rounded_price, price.top, price.bottom, :half_up)
+    and spot.rounds_to(bids, zone.bought, zone.sold, zone.awards)
+}
+
+pub fn couple(zones: [List<Bid>], lines: [Line]) -> CoupledOutcome fails CouplingError {
+  claim if succeeds {
+    result.zones.size == zones.size and every at, zone in result.zones {
+      any spot: Spot { is_at(zone, spot, zones[at]) }
+    }
   }
 
-  prices = middle_prices(ranges, area_of, grid.tour(groups), flows)
-  outcomes = List.filled_by(zones.size, zone => {
-    price = prices[area_of[zone]]
-    Rounded { bought, sold, awards } = rounded[zone]
-    ZoneOutcome { price, rounded_price: search.nearest_tick(price), bought, sold, awards }
-  })
-
+  groups = grid.join(zones, lines)
+  (areas, held) = find_areas(zones, groups, lines.size)
+  var flows = copy held.flows
+  (settled, ranges) = settle(areas, zones, held, edit flows)
+  prices = middle_prices(ranges, settled.map(zone => zone.area), grid.tour(groups), flows)
+  outcomes = price_zones(settled, ranges, prices, proof_only(zones))
+  prove every at, zone in outcomes { is_at(zone, settled[at].spot, zones[at]) }
   CoupledOutcome { zones: outcomes, flows }
+}
+
+// Clears and rounds every area. Returns each zone's lots, and each area's own range of prices.
+fn settle(
+  areas: [Area],
+  zones: [List<Bid>],
+  held: Held,
+  edit flows: [Int],
+) -> (List<Settled>, List<Range>) {
+  claim result.0.size == zones.size
+  claim every at, zone in result.0 { zone.is_of(zones[at], result.1) }
+
+  var settled = List<Settled?>.filled(zones.size, none), ranges = List<Range>()
+  for area in areas {
+    invariant are_settled(settled, zones, ranges)
+
+    found = held.cross(area, zones)
+    var share = found.share()
+    spec here = Spot { place: found.survey.place.index, share: share.value() }
+    ranges.push(found.range(edit share))
+    lots = round_area(area, zones, held.exports, found.survey.place, edit share, edit flows)
+    for at, zone in area.zones {
+      invariant are_settled(settled, zones, ranges)
+
+      proof spot.a_spot_suits_its_range(here, found, ranges[ranges.size - 1], zones[zone])
+      settled[zone] = Settled { area: ranges.size - 1, lots: lots[at], spot: proof_only(here) }
+    }
+  }
+
+  (settled.map(zone => zone else panic("every zone is in an area")), ranges)
+}
+
+spec fn are_settled(settled: [Settled?], zones: [List<Bid>], ranges: [Range]) -> Bool {
+  settled.size == zones.size and every at, entry in settled {
+    if entry is some(zone) { zone.is_of(zones[at], ranges) }
+  }
+}
+
+fn price_zones(
+  settled: [Settled],
+  ranges: [Range],
+  prices: [Fraction],
+  zones: ProofOnly<List<List<Bid>>>,
+) -> List<ZoneOutcome> {
+  proved require settled.size == zones.size,
+    every at, zone in settled { zone.is_of(zones[at], ranges) }
+  proved require prices.size == ranges.size,
+    every at, range in ranges { range.holds(prices[at].value()) }
+
+  claim result.size == zones.size
+  claim every at, zone in result { is_at(zone, settled[at].spot, zones[at]) }
+
+  var outcomes = List<ZoneOutcome>()
+  for at, Settled { area, lots, .. } in settled {
+    invariant outcomes.size == at
+      and every k, zone in outcomes { is_at(zone, settled[k].spot, zones[k]) }
+
+    (price, Rounded { bought, sold, awards }) = (prices[area], lots)
+    outcomes.push(ZoneOutcome {
+      price,
+      rounded_price: search.nearest_tick(price),
+      bought,
+      sold,
+      awards,
+    })
+  }
+
+  outcomes
 }

@@ -10,17 +10,19 @@ import ./grid { Way }
 // A range that's open at one end runs to the lowest or highest i32. The zone reaches a buyer and a
 // seller, so the lines always bring a real bound to that end.
 pub fn middle_prices(
-  take ranges: List<Range>,
+  ranges: [Range],
   area_of: [Size],
   ways: [Way],
   flows: [Int],
 ) -> List<Fraction> {
+  claim result.size == ranges.size and every at, range in ranges { range.holds(result[at].value()) }
+
   // Where there's room for more flow, the second area is no dearer than the first.
   open = ways
     .filter(way => area_of[way.from] != area_of[way.to] and flows[way.line] * way.sign < way.limit)
     .map(way => (area_of[way.from], area_of[way.to]))
 
-  var allowed = ranges
+  var allowed = copy ranges
   for (from, to) in open {
     if allowed[from].highest.is_below(allowed[to].highest) {
       allowed[to].highest = allowed[from].highest
@@ -33,5 +35,12 @@ pub fn middle_prices(
     }
   }
 
-  allowed.map(range => range.lowest.halfway_to(range.highest))
+  prices = allowed.map(range => range.lowest.halfway_to(range.highest))
+  for at, range in ranges {
+    if prices[at].is_below(range.lowest) or range.highest.is_below(prices[at]) {
+      panic("the lines leave each area a price that its bids accept")
+    }
+  }
+
+  prices
 }

@@ -1,6 +1,6 @@
 // What a right answer for zones is, in the words that `clear_zones` claims. None of this is built.
 
-part proofs/spot
+part proofs/spot, proofs/range
 
 import ../awards {
   are_rounded_at, bought_at, exactly_bought, extra, floor_of, is_fair_to, rest_of, sold_at,
@@ -9,6 +9,8 @@ import ../bid { Bid }
 import ../curve { accepts, wanted }
 import ../grains { Ratio, is_near, lot_at }
 import ../mover { Mover, total_at }
+import ../place { phases }
+import ../search { Crossing, Range }
 import ../survey { Survey, movers_for, movers_make_the_difference }
 
 // A share of the way from a place to the next. All of a zone's bids trade at one spot.
