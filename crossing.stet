@@ -15,6 +15,7 @@ import ./engine/search
 import ./engine/share { Share }
 import ./engine/zones/coupling
 import ./engine/zones/grid
+import ./engine/zones/outcome { Exact, is_balanced, respects_lines }
 
 pub type Point = bid.Point
 pub type Bid = bid.Bid
@@ -23,8 +24,8 @@ pub type ClearError = search.ClearError
 pub type Fraction = fraction.Fraction
 pub type Line = grid.Line
 pub type CouplingError = grid.CouplingError
-pub type CoupledOutcome = coupling.CoupledOutcome
-pub type ZoneOutcome = coupling.ZoneOutcome
+pub type CoupledOutcome = outcome.CoupledOutcome
+pub type ZoneOutcome = outcome.ZoneOutcome
 
 // What `Fraction.value` gives. Only claims can use it.
 pub type Ratio = grains.Ratio
@@ -88,5 +89,18 @@ pub fn clear(bids: [Bid]) -> Outcome fails ClearError {
 // Runs one auction across zones, each with its own bids, that trade over lines with limits. The
 // lines may form no loop, and needn't join all the zones.
 pub fn clear_zones(zones: [List<Bid>], lines: [Line]) -> CoupledOutcome fails CouplingError {
+  // In every zone, lots bought plus exports equal lots sold plus imports.
+  claim if succeeds { is_balanced(result, lines) }
+
+  // No flow passes its limit, and prices differ only across a line that's full toward the dearer
+  // zone.
+  claim if succeeds { respects_lines(result, zones, lines) }
+
+  // The same is true of some exact quantities and flows, which every bid accepts at its zone's
+  // price. The whole lots are those, each rounded by less than a lot.
+  claim if succeeds {
+    any exact: Exact { exact.explains(result, zones, lines) }
+  }
+
   coupling.couple(zones, lines)
 }

@@ -7,6 +7,21 @@ import ../gcd { gcd }
 import ../grains { Ratio, is_near, lot, lot_at }
 import ../long_line { LongLine }
 
+// A quantity of `value / per_lot` lots, which needn't be in lowest terms.
+pub data Amount { value: Integer, per_lot: Integer }
+
+pub spec fn Amount.ratio(self) -> Ratio { Ratio { top: @value.value(), bottom: @per_lot.value() } }
+
+// Returns -1, 0 or 1, as it's less than, equal to or more than these lots.
+pub fn Amount.compare(self, lots: Int) -> Int { @value.compare(@per_lot.mul_int(lots)) }
+
+// A line's flow, after rounding and before.
+pub data Flow { lots: Int, exact: Amount }
+
+pub fn Flow.whole(lots: Int) -> Flow {
+  Flow { lots, exact: Amount { value: Integer.from_int(lots), per_lot: Integer.from_int(1) } }
+}
+
 // Each quantity is its value over `per_lot`, in lots.
 pub data Amounts { values: List<Integer>, per_lot: Integer }
 
@@ -54,7 +69,7 @@ fn common_width(lines: [LongLine]) -> Integer {
   common
 }
 
-// Whole lots that are near a line's value are near its quantity.
+// A line's value is its quantity, so whole lots that are near one are near the other.
 pub proof fn a_value_rounds_like_its_quantity(
   line: LongLine,
   share: Ratio,
@@ -69,7 +84,7 @@ pub proof fn a_value_rounds_like_its_quantity(
     is_value_of(line, reduced, value, per_lot)
   require -per_lot < lots * per_lot - value < per_lot
 
-  claim is_near(lots, quantity, share)
+  claim value * lot_at(share) == quantity * per_lot and is_near(lots, quantity, share)
 
   (start, drop, width) = (line.start.value(), line.drop.value(), line.width.value())
   prove (start * reduced.bottom - drop * reduced.top) * share.bottom

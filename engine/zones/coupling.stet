@@ -1,35 +1,51 @@
 // Clears zones that are joined by lines: first the areas, then their lots, and last their prices.
 
-import big
-
 import ../bid { Bid }
 import ../fraction { Fraction }
 import ../search { Range }
+import ./amounts { Flow }
 import ./congestion { Held, find_areas }
 import ./grid { Area, CouplingError, Line }
+import ./outcome { CoupledOutcome, Exact, ZoneOutcome, is_at, is_balanced, respects_lines }
 import ./prices { middle_prices }
 import ./rounding { Rounded, round_area }
 import ./spot { Spot }
+import ./audit
 
-pub data ZoneOutcome {
-  // The exact price in ticks. If several are allowed, it's the middle of the lowest and the
-  // highest.
-  price: Fraction,
-  // The nearest tick, with a half going away from zero.
-  rounded_price: i32,
-  // The lots that the zone's own bids buy and sell. Neither is negative.
-  bought: Int,
-  sold: Int,
-  // Each bid's lots, in the order of the zone's bids: positive if it buys, and negative if it
-  // sells.
-  awards: List<Int>,
-}
+pub fn couple(zones: [List<Bid>], lines: [Line]) -> CoupledOutcome fails CouplingError {
+  claim if succeeds {
+    is_balanced(result, lines) and respects_lines(result, zones, lines)
+  }
 
-pub data CoupledOutcome {
-  // In the order of the zones.
-  zones: List<ZoneOutcome>,
-  // Each line's lots, in the order of the lines: positive from its first zone to its second.
-  flows: List<Int>,
+  claim if succeeds {
+    any exact: Exact { exact.explains(result, zones, lines) }
+  }
+
+  groups = grid.join(zones, lines)
+  (areas, held) = find_areas(zones, groups, lines.size)
+  var flows = held.flows.map(lots => Flow.whole(lots))
+  (settled, ranges) = settle(areas, zones, held, edit flows)
+  prices = middle_prices(ranges, settled.map(zone => zone.area), grid.tour(groups), held.flows)
+  answer = CoupledOutcome {
+    zones: price_zones(settled, ranges, prices, proof_only(zones)),
+    flows: flows.map(flow => flow.lots),
+  }
+
+  audit.check_balance(lines, answer.flows, answer.zones.map(zone => zone.sold - zone.bought))
+  audit.check_exact_balance(lines, flows, settled.map(zone => zone.lots.surplus))
+  for at, line in lines {
+    (first, second) = (answer.zones[line.first], answer.zones[line.second])
+    audit.check_line(line, flows[at], first.price, second.price)
+  }
+
+  spec exact = Exact {
+    spots: settled.map(zone => zone.spot),
+    surpluses: settled.map(zone => zone.lots.surplus.ratio()),
+    flows: flows.map(flow => flow.exact.ratio()),
+  }
+
+  prove exact.explains(answer, zones, lines)
+  answer
 }
 
 // A zone whose area has been cleared.
@@ -39,36 +55,12 @@ spec fn Settled.is_of(self, bids: [Bid], ranges: [Range]) -> Bool {
   @lots.is_of(bids, @spot) and @area < ranges.size and @spot.suits_all_of(ranges[@area], bids)
 }
 
-pub spec fn is_at(zone: ZoneOutcome, spot: Spot, bids: [Bid]) -> Bool {
-  price = zone.price.value()
-  (every bid in bids { spot.suits(bid, price) })
-    and big.is_rounded_quotient(zone.rounded_price, price.top, price.bottom, :half_up)
-    and spot.rounds_to(bids, zone.bought, zone.sold, zone.awards)
-}
-
-pub fn couple(zones: [List<Bid>], lines: [Line]) -> CoupledOutcome fails CouplingError {
-  claim if succeeds {
-    result.zones.size == zones.size and every at, zone in result.zones {
-      any spot: Spot { is_at(zone, spot, zones[at]) }
-    }
-  }
-
-  groups = grid.join(zones, lines)
-  (areas, held) = find_areas(zones, groups, lines.size)
-  var flows = copy held.flows
-  (settled, ranges) = settle(areas, zones, held, edit flows)
-  prices = middle_prices(ranges, settled.map(zone => zone.area), grid.tour(groups), flows)
-  outcomes = price_zones(settled, ranges, prices, proof_only(zones))
-  prove every at, zone in outcomes { is_at(zone, settled[at].spot, zones[at]) }
-  CoupledOutcome { zones: outcomes, flows }
-}
-
 // Clears and rounds every area. Returns each zone's lots, and each area's own range of prices.
 fn settle(
   areas: [Area],
   zones: [List<Bid>],
   held: Held,
-  edit flows: [Int],
+  edit flows: [Flow],
 ) -> (List<Settled>, List<Range>) {
   claim result.0.size == zones.size
   claim every at, zone in result.0 { zone.is_of(zones[at], result.1) }
@@ -118,7 +110,7 @@ fn price_zones(
     invariant outcomes.size == at
       and every k, zone in outcomes { is_at(zone, settled[k].spot, zones[k]) }
 
-    (price, Rounded { bought, sold, awards }) = (prices[area], lots)
+    (price, Rounded { bought, sold, awards, .. }) = (prices[area], lots)
     outcomes.push(ZoneOutcome {
       price,
       rounded_price: search.nearest_tick(price),

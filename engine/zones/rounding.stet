@@ -10,15 +10,16 @@ import ../bid { Bid }
 import ../long_line { LongLine }
 import ../place { Place }
 import ../share { Share }
-import ./amounts { Amounts }
+import ./amounts { Amount, Amounts, Flow }
 import ./grid { Area, Branch }
 import ./spot { Spot }
 import ./trades { Trades }
 
-pub data Rounded { bought: Int, sold: Int, awards: List<Int> }
+// A zone's whole lots. `surplus` is what it sells less what it buys, before rounding.
+pub data Rounded { bought: Int, sold: Int, awards: List<Int>, surplus: Amount }
 
 pub spec fn Rounded.is_of(self, bids: [Bid], spot: Spot) -> Bool {
-  spot.rounds_to(bids, @bought, @sold, @awards)
+  spot.rounds_to(bids, @bought, @sold, @awards) and spot.has_surplus(bids, @surplus.ratio())
 }
 
 // Returns the lots of each of the area's zones, and fills in the flows on its lines.
@@ -28,7 +29,7 @@ pub fn round_area(
   exports: [Int],
   place: Place,
   edit share: Share,
-  edit flows: [Int],
+  edit flows: [Flow],
 ) -> List<Rounded> {
   spec here = Spot { place: place.index, share: (old share).value() }
   claim result.size == area.zones.size
@@ -90,10 +91,15 @@ pub fn round_area(
     }
 
     awards = trades[at].awards(bought, sold, edit share, proof_only(zones[zone]), proof_only(here))
-    rounded.push(Rounded { bought, sold, awards })
+    surplus = Amount { value: parts[0].add(parts[1]).neg(), per_lot: totals.per_lot }
+    rounded.push(Rounded { bought, sold, awards, surplus })
   }
 
-  for at, Branch { way, .. } in area.branches { flows[way.line] = inflows[at + 1] * way.sign }
+  for at, Branch { way, .. } in area.branches {
+    flow = Amount { value: exact[at + 1].mul_int(way.sign), per_lot: totals.per_lot }
+    flows[way.line] = Flow { lots: inflows[at + 1] * way.sign, exact: flow }
+  }
+
   rounded
 }
 
@@ -105,14 +111,10 @@ fn exact_inflows(area: Area, totals: Amounts, exports: [Int]) -> List<Integer> {
     values[2 * at].add(values[2 * at + 1]).add(per_lot.mul_int(exports[area.zones[at]]))
   })
 
-  for at, Branch { parent, way } in reverse area.branches {
-    has_room = inflows[at + 1].compare(per_lot.mul_int(way.limit)) < 0
-      and inflows[at + 1].compare(per_lot.mul_int(-Int(way.back_limit))) > 0
-    if not has_room { panic("a line within an area has room both ways") }
+  for at, Branch { parent, .. } in reverse area.branches {
     inflows[parent] = inflows[parent].add(inflows[at + 1])
   }
 
-  if not inflows[0].is_zero() { panic("an area balances") }
   inflows
 }
 

@@ -22,9 +22,9 @@ fn round_all(books: [List<List<(i32, i32)>>], ends: [(Int, Int)]) -> (List<List<
   lines = ends.map(((first, second)) => Line { first, second, forward: 99, backward: 99 })
   (areas, held) = congestion.find_areas(zones, grid.join(zones, lines), lines.size)
   found = held.cross(areas[0], zones)
-  var share = found.share(), flows = copy held.flows
+  var share = found.share(), flows = held.flows.map(lots => Flow.whole(lots))
   rounded = round_area(areas[0], zones, held.exports, found.survey.place, edit share, edit flows)
-  (rounded.map(zone => zone.awards), flows)
+  (rounded.map(zone => zone.awards), flows.map(flow => flow.lots))
 }
 
 test "flows that would all round the same way are rounded to balance" {

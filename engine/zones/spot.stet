@@ -1,4 +1,4 @@
-// What a right answer for zones is, in the words that `clear_zones` claims. None of this is built.
+// A zone's exact quantities, and what it means to round them. None of this is built.
 
 part proofs/spot, proofs/range
 
@@ -26,6 +26,11 @@ pub spec fn Spot.quantity(self, bid: Bid) -> Int {
 
 pub spec fn Spot.bought(self, bids: [Bid]) -> Int { bids.sum(bid => max(@quantity(bid), 0)) }
 pub spec fn Spot.sold(self, bids: [Bid]) -> Int { bids.sum(bid => max(-@quantity(bid), 0)) }
+
+// Whether the bids sell this many lots more than they buy.
+pub spec fn Spot.has_surplus(self, bids: [Bid], surplus: Ratio) -> Bool {
+  surplus.is_same_as(Ratio { top: @sold(bids) - @bought(bids), bottom: lot_at(@share) })
+}
 
 // Whether the bid accepts its quantity at this price.
 pub spec fn Spot.suits(self, bid: Bid, price: Ratio) -> Bool {
