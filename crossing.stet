@@ -14,7 +14,7 @@ import ./engine/place { highest }
 import ./engine/search
 import ./engine/share { Share }
 import ./engine/zones/coupling
-import ./engine/zones/grid
+import ./engine/zones/grid { are_sound, names_its_fault }
 import ./engine/zones/outcome { Exact, is_balanced, respects_lines }
 
 pub type Point = bid.Point
@@ -89,6 +89,11 @@ pub fn clear(bids: [Bid]) -> Outcome fails ClearError {
 // Runs one auction across zones, each with its own bids, that trade over lines with limits. The
 // lines may form no loop, and needn't join all the zones.
 pub fn clear_zones(zones: [List<Bid>], lines: [Line]) -> CoupledOutcome fails CouplingError {
+  // It refuses no zones, an unknown zone and a negative limit, and names the first such line.
+  claim (fails :no_zones) == (zones.size == 0)
+  claim if succeeds { are_sound(lines, zones.size) }
+  claim if fails CouplingError(error) { names_its_fault(error, lines, zones.size) }
+
   // In every zone, lots bought plus exports equal lots sold plus imports.
   claim if succeeds { is_balanced(result, lines) }
 

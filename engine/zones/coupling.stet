@@ -5,7 +5,7 @@ import ../fraction { Fraction }
 import ../search { Range }
 import ./amounts { Flow }
 import ./congestion { Held, find_areas }
-import ./grid { Area, CouplingError, Line }
+import ./grid { Area, CouplingError, Line, are_sound, names_its_fault }
 import ./outcome { CoupledOutcome, Exact, ZoneOutcome, is_at, is_balanced, respects_lines }
 import ./prices { middle_prices }
 import ./rounding { Rounded, round_area }
@@ -13,6 +13,9 @@ import ./spot { Spot }
 import ./audit
 
 pub fn couple(zones: [List<Bid>], lines: [Line]) -> CoupledOutcome fails CouplingError {
+  claim (fails :no_zones) == (zones.size == 0)
+  claim if succeeds { are_sound(lines, zones.size) }
+  claim if fails CouplingError(error) { names_its_fault(error, lines, zones.size) }
   claim if succeeds {
     is_balanced(result, lines) and respects_lines(result, zones, lines)
   }

@@ -31,6 +31,34 @@ pub CouplingError is Shown {
   }
 }
 
+spec fn has_known_zones(line: Line, zones: Int) -> Bool {
+  0 <= line.first < zones and 0 <= line.second < zones
+}
+
+// Whether no line names an unknown zone or has a negative limit.
+pub spec fn are_sound(lines: [Line], zones: Int) -> Bool {
+  every line in lines {
+    has_known_zones(line, zones) and line.forward >= 0 and line.backward >= 0
+  }
+}
+
+// Whether those two faults are named at the first line that has one, and before any other fault of
+// that line or of a zone.
+pub spec fn names_its_fault(error: CouplingError, lines: [Line], zones: Int) -> Bool {
+  match error {
+    :no_zones => true
+    :unknown_zone(at) => 0 <= at < lines.size
+      and are_sound(lines[..at], zones)
+      and not has_known_zones(lines[at], zones)
+    :negative_limit(at) => 0 <= at < lines.size
+      and are_sound(lines[..at], zones)
+      and has_known_zones(lines[at], zones)
+      and min(lines[at].forward, lines[at].backward) < 0
+    :closes_loop(at) => 0 <= at < lines.size and are_sound(lines[..at + 1], zones)
+    :no_buyers(zone) | :no_sellers(zone) => 0 <= zone < zones and are_sound(lines, zones)
+  }
+}
+
 // A line, as seen from one of its ends. Lots that go this way, times `sign`, are the line's flow.
 pub data Way { line: Size, sign: Int, from: Size, to: Size, limit: i32, back_limit: i32 }
 
@@ -52,6 +80,10 @@ pub fn Area.grow(edit self, branch: Branch) {
 
 // Returns the groups of zones that the lines join. Each starts at its lowest zone.
 pub fn join(zones: [List<Bid>], lines: [Line]) -> List<Area> fails CouplingError {
+  claim (fails :no_zones) == (zones.size == 0)
+  claim if succeeds { are_sound(lines, zones.size) }
+  claim if fails CouplingError(error) { names_its_fault(error, lines, zones.size) }
+
   if zones.is_empty() { fail :no_zones }
   check_lines(zones.size, lines)
 
