@@ -14,9 +14,6 @@ fn main() {
   line = Line { first: 0, second: 1, forward: 100, backward: 1000 }
 
   outcome = crossing.clear_zones([north, south], [line])
-  for zone in outcome.zones {
-    Console.print("{zone.price}, or about {zone.rounded_price}: {zone.awards}")
-  }
-
-  Console.print("{outcome.flows}")
+  Console.print("{outcome.zones[0].price} and {outcome.flows}")  // 100/3 and [100]
+  Console.print("{outcome}")
 }

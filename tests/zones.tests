@@ -137,7 +137,9 @@ test "a held flow isn't cut, even beside bids at the highest or lowest price" {
 
 test "a caller can print the whole outcome" {
   outcome = clear_zones(cheap_and_dear, [line(0, 1, 100, 1000)])
-  expect "{outcome.zones[0]}"
-    == "ZoneOutcome \{ price: 30, rounded_price: 30, bought: 200, sold: 300, awards: [-300, 200] }"
-  expect "{outcome}".ends_with("flows: [100] }")
+  expect "{outcome}".lines() == [
+    "zone 0: price 30 (about 30), bought 200, sold 300, awards [-300, 200]",
+    "zone 1: price 60 (about 60), bought 400, sold 300, awards [-300, 400]",
+    "line 0: flow 100",
+  ]
 }

@@ -30,6 +30,22 @@ pub data CoupledOutcome {
   flows: List<Int>,
 }
 
+// A project that imports the package can't print a record that holds a list, unless it's Shown.
+pub ZoneOutcome is Shown {
+  fn text(self) -> Text {
+    "price {@price} (about {@rounded_price}), bought {@bought}, sold {@sold}, awards {@awards}"
+  }
+}
+
+pub CoupledOutcome is Shown {
+  fn text(self) -> Text {
+    var rows = List<Text>()
+    for at, zone in @zones { rows.push("zone {at}: {zone}") }
+    for at, flow in @flows { rows.push("line {at}: flow {flow}") }
+    rows.join("\n")
+  }
+}
+
 // Whether the zone's price and lots are right for its bids' quantities at this spot.
 pub spec fn is_at(zone: ZoneOutcome, spot: Spot, bids: [Bid]) -> Bool {
   price = zone.price.value()
