@@ -1,5 +1,7 @@
 // Exact quantities over one denominator, so that adding and comparing them takes no gcd.
 
+part proofs/amounts
+
 import big { Integer }
 
 import ../fraction { Fraction, divide_out }
@@ -67,32 +69,4 @@ fn common_width(lines: [LongLine]) -> Integer {
   }
 
   common
-}
-
-// A line's value is its quantity, so whole lots that are near one are near the other.
-pub proof fn a_value_rounds_like_its_quantity(
-  line: LongLine,
-  share: Ratio,
-  reduced: Ratio,
-  quantity: Int,
-  value: Int,
-  per_lot: Int,
-  lots: Int,
-) {
-  require line.is_at(share, quantity),
-    reduced.is_same_as(share),
-    is_value_of(line, reduced, value, per_lot)
-  require -per_lot < lots * per_lot - value < per_lot
-
-  claim value * lot_at(share) == quantity * per_lot and is_near(lots, quantity, share)
-
-  (start, drop, width) = (line.start.value(), line.drop.value(), line.width.value())
-  prove (start * reduced.bottom - drop * reduced.top) * share.bottom
-    == (start * share.bottom - drop * share.top) * reduced.bottom
-  prove value * width * share.bottom * reduced.bottom
-    == (start * share.bottom - drop * share.top) * per_lot * reduced.bottom
-  prove value * width * share.bottom == (start * share.bottom - drop * share.top) * per_lot
-  prove value * lot_at(share) * width == quantity * per_lot * width
-  prove value * lot_at(share) == quantity * per_lot
-  prove (lots * lot_at(share) - quantity) * per_lot == (lots * per_lot - value) * lot_at(share)
 }

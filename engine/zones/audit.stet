@@ -45,6 +45,8 @@ spec fn top_over(bottom: Int, flow: Ratio) -> Int {
 // Whether the exact flow is within the line's limits and less than a lot from `lots`, and where it
 // leaves room from one end to the other, that other is no dearer.
 pub spec fn suits_line(line: Line, exact: Ratio, lots: Int, first: Ratio, second: Ratio) -> Bool {
+  opaque
+
   exact.is_between(-line.backward, line.forward)
     and -exact.bottom < lots * exact.bottom - exact.top < exact.bottom
     and (exact.top == line.forward * exact.bottom or second.is_at_most(first))

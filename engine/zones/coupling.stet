@@ -34,6 +34,30 @@ pub fn couple(zones: [List<Bid>], lines: [Line]) -> CoupledOutcome fails Couplin
     flows: flows.map(flow => flow.lots),
   }
 
+  check(answer, settled, flows, lines, proof_only(zones))
+  answer
+}
+
+// Panics unless the answer keeps the rules for lines, both before and after rounding.
+fn check(
+  answer: CoupledOutcome,
+  settled: [Settled],
+  flows: [Flow],
+  lines: [Line],
+  zones: ProofOnly<List<List<Bid>>>,
+) {
+  proved require answer.zones.size == zones.size,
+    settled.size == zones.size,
+    are_sound(lines, zones.size)
+  proved require answer.flows == flows.map(flow => flow.lots)
+  proved require every at, zone in settled {
+    is_at(answer.zones[at], zone.spot, zones[at])
+      and zone.spot.has_surplus(zones[at], zone.lots.surplus.ratio())
+  }
+
+  claim is_balanced(answer, lines) and respects_lines(answer, zones, lines)
+  claim any exact: Exact { exact.explains(answer, zones, lines) }
+
   audit.check_balance(lines, answer.flows, answer.zones.map(zone => zone.sold - zone.bought))
   audit.check_exact_balance(lines, flows, settled.map(zone => zone.lots.surplus))
   for at, line in lines {
@@ -48,7 +72,6 @@ pub fn couple(zones: [List<Bid>], lines: [Line]) -> CoupledOutcome fails Couplin
   }
 
   prove exact.explains(answer, zones, lines)
-  answer
 }
 
 // A zone whose area has been cleared.

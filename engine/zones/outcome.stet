@@ -48,6 +48,8 @@ pub CoupledOutcome is Shown {
 
 // Whether the zone's price and lots are right for its bids' quantities at this spot.
 pub spec fn is_at(zone: ZoneOutcome, spot: Spot, bids: [Bid]) -> Bool {
+  opaque
+
   price = zone.price.value()
   (every bid in bids { spot.suits(bid, price) })
     and big.is_rounded_quotient(zone.rounded_price, price.top, price.bottom, :half_up)

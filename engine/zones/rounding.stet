@@ -7,10 +7,10 @@
 import big { Integer }
 
 import ../bid { Bid }
-import ../long_line { LongLine }
+import ../grains { Ratio }
 import ../place { Place }
 import ../share { Share }
-import ./amounts { Amount, Amounts, Flow }
+import ./amounts { Amount, Amounts, Flow, a_value_rounds_like_its_quantity, is_value_of }
 import ./grid { Area, Branch }
 import ./spot { Spot }
 import ./trades { Trades }
@@ -35,24 +35,17 @@ pub fn round_area(
   claim result.size == area.zones.size
   claim every at, zone in area.zones { zone < zones.size and result[at].is_of(zones[zone], here) }
 
-  var trades = List<Trades>(), sums = List<LongLine>()
+  var trades = List<Trades>()
   for at, zone in area.zones {
-    invariant share.is_like(old share) and trades.size == at and sums.size == 2 * at
+    invariant share.is_like(old share) and trades.size == at
     invariant every k in 0..at {
-      area.zones[k] < zones.size
-        and trades[k].is_of(zones[area.zones[k]], here)
-        and sums[2 * k] == trades[k].buying
-        and sums[2 * k + 1] == trades[k].selling
+      area.zones[k] < zones.size and trades[k].is_of(zones[area.zones[k]], here)
     }
 
-    next = Trades(zones[zone], place, edit share)
-    sums.push(next.buying)
-    sums.push(next.selling)
-    trades.push(next)
+    trades.push(Trades(zones[zone], place, edit share))
   }
 
-  reduced = share.plus(0)
-  totals = Amounts(sums, reduced)
+  totals = exact_totals(trades, edit share)
   exact = exact_inflows(area, totals, exports)
 
   var onward = List.filled(area.zones.size, List<Size>())
@@ -67,32 +60,17 @@ pub fn round_area(
     lots = apportion(inflows[at] - exports[zone], parts, totals.per_lot)
     for k, next in onward[at] { inflows[next] = lots[2 + k] }
 
-    (bought, sold) = (lots[0], -lots[1])
-    proof {
-      per_lot = totals.per_lot.value()
-      amounts.a_value_rounds_like_its_quantity(
-        sums[2 * at],
-        here.share,
-        reduced.value(),
-        here.bought(zones[zone]),
-        parts[0].value(),
-        per_lot,
-        bought,
+    rounded.push(
+      round_zone(
+        trades[at],
+        parts,
+        totals.per_lot,
+        lots,
+        edit share,
+        proof_only(zones[zone]),
+        proof_only(here),
       )
-      amounts.a_value_rounds_like_its_quantity(
-        sums[2 * at + 1],
-        here.share,
-        reduced.value(),
-        -here.sold(zones[zone]),
-        parts[1].value(),
-        per_lot,
-        -sold,
-      )
-    }
-
-    awards = trades[at].awards(bought, sold, edit share, proof_only(zones[zone]), proof_only(here))
-    surplus = Amount { value: parts[0].add(parts[1]).neg(), per_lot: totals.per_lot }
-    rounded.push(Rounded { bought, sold, awards, surplus })
+    )
   }
 
   for at, Branch { way, .. } in area.branches {
@@ -103,8 +81,85 @@ pub fn round_area(
   rounded
 }
 
-// Returns the exact flow into each zone along its branch. `totals` has each zone's lots bought, and
-// then its signed lots sold.
+// Returns two amounts for each zone: its lots bought, and then its signed lots sold.
+fn exact_totals(trades: [Trades], edit share: Share) -> Amounts {
+  claim share.is_like(old share) and result.values.size == 2 * trades.size
+  claim every at, zone in trades {
+    has_totals(
+      zone,
+      share.value(),
+      result.values[2 * at],
+      result.values[2 * at + 1],
+      result.per_lot,
+    )
+  }
+
+  sums = List.filled_by(2 * trades.size, at => if at % 2 == 0 {
+    trades[at / 2].buying
+  } else {
+    trades[at / 2].selling
+  })
+
+  reduced = share.plus(0)
+  totals = Amounts(sums, reduced)
+  prove every at, sum in sums {
+    is_value_of(sum, share.value(), totals.values[at].value(), totals.per_lot.value())
+  } by {
+    amounts.the_same_share_gives_the_same_value(
+      sum,
+      reduced.value(),
+      share.value(),
+      totals.values[at].value(),
+      totals.per_lot.value(),
+    )
+  }
+
+  prove every at, zone in trades {
+    sums[2 * at] == zone.buying and sums[2 * at + 1] == zone.selling
+  }
+
+  totals
+}
+
+spec fn has_totals(
+  zone: Trades,
+  share: Ratio,
+  buying: Integer,
+  selling: Integer,
+  per_lot: Integer,
+) -> Bool {
+  is_value_of(zone.buying, share, buying.value(), per_lot.value())
+    and is_value_of(zone.selling, share, selling.value(), per_lot.value())
+}
+
+// The first two `parts` are the zone's exact totals, and `lots` has the parts rounded.
+fn round_zone(
+  zone: Trades,
+  parts: [Integer],
+  per_lot: Integer,
+  lots: [Int],
+  edit share: Share,
+  bids: ProofOnly<List<Bid>>,
+  here: ProofOnly<Spot>,
+) -> Rounded {
+  proved require zone.is_of(bids, here), here.share == share.value(), are_near(lots, parts, per_lot)
+  proved require parts.size >= 2, has_totals(zone, here.share, parts[0], parts[1], per_lot)
+
+  claim share.is_like(old share) and result.is_of(bids, here)
+
+  proof {
+    buying = Ratio { top: parts[0].value(), bottom: per_lot.value() }
+    selling = Ratio { ..buying, top: parts[1].value() }
+    a_value_rounds_like_its_quantity(zone.buying, here.share, here.bought(bids), buying, lots[0])
+    a_value_rounds_like_its_quantity(zone.selling, here.share, -here.sold(bids), selling, lots[1])
+  }
+
+  (bought, sold) = (lots[0], -lots[1])
+  surplus = Amount { value: parts[0].add(parts[1]).neg(), per_lot }
+  Rounded { bought, sold, awards: zone.awards(bought, sold, edit share, bids, here), surplus }
+}
+
+// Returns the exact flow into each zone along its branch.
 fn exact_inflows(area: Area, totals: Amounts, exports: [Int]) -> List<Integer> {
   Amounts { values, per_lot } = totals
   var inflows = List.filled_by(area.zones.size, at => {
@@ -123,10 +178,7 @@ fn exact_inflows(area: Area, totals: Amounts, exports: [Int]) -> List<Integer> {
 fn apportion(total: Int, parts: [Integer], per_lot: Integer) -> List<Int> {
   require per_lot.sign() > 0
 
-  claim result.size == parts.size
-  claim every at, part in parts {
-    -per_lot.value() < result[at] * per_lot.value() - part.value() < per_lot.value()
-  }
+  claim are_near(result, parts, per_lot)
 
   divided = parts.map(part => part.div_rem_floor(per_lot) else panic("a lot isn't zero"))
   floors = divided.map(part => part.quotient.to_int() else panic("a sum of lots fits an Int"))
@@ -145,4 +197,10 @@ fn apportion(total: Int, parts: [Integer], per_lot: Integer) -> List<Int> {
   }
 
   lots
+}
+
+spec fn are_near(lots: [Int], parts: [Integer], per_lot: Integer) -> Bool {
+  lots.size == parts.size and every at, part in parts {
+    -per_lot.value() < lots[at] * per_lot.value() - part.value() < per_lot.value()
+  }
 }

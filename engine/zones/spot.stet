@@ -29,6 +29,8 @@ pub spec fn Spot.sold(self, bids: [Bid]) -> Int { bids.sum(bid => max(-@quantity
 
 // Whether the bids sell this many lots more than they buy.
 pub spec fn Spot.has_surplus(self, bids: [Bid], surplus: Ratio) -> Bool {
+  opaque
+
   surplus.is_same_as(Ratio { top: @sold(bids) - @bought(bids), bottom: lot_at(@share) })
 }
 

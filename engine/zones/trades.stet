@@ -4,9 +4,9 @@ part proofs/trades
 
 import ../awards { are_floors, bought_at, extra, floor_of, keeps_levels, raise_to, sold_at }
 import ../bid { Bid }
-import ../grains { Ratio, is_near, lot, lot_at }
+import ../grains { Ratio, is_near, lot_at }
 import ../long_line { LongLine }
-import ../mover { Mover, exact_fall, exact_start, total_at }
+import ../mover { Mover, total_at }
 import ../place { Place }
 import ../share { Share }
 import ../survey { Survey }
@@ -41,18 +41,32 @@ pub fn Trades.new(bids: [Bid], place: Place, edit share: Share) -> Trades {
   survey = Survey.of(bids, place)
   proof awards.no_bid_has_two_movers(survey.movers, bids.size)
   floors = round_down(survey, edit share)
+  (buying, selling) = add_up_sides(survey, floors, proof_only(here.share))
+  proof spot.a_survey_has_the_totals(here, survey, bids)
+  Trades { survey, floors, buying, selling }
+}
+
+// A bid buys if its lots, rounded down, aren't negative.
+fn add_up_sides(survey: Survey, floors: [Int], share: ProofOnly<Ratio>) -> (LongLine, LongLine) {
+  proved require share.bottom > 0, are_floors(survey, share, floors)
+  proved require survey.level_excess == survey.levels.sum()
+  proved require survey.level_bought == awards.bought(survey.levels)
+
+  claim result.0.is_at(share, bought_at(survey, share))
+  claim result.1.is_at(share, -sold_at(survey, share))
+
   buyers = survey.movers.filter(mover => floors[mover.bid] >= 0)
   sellers = survey.movers.filter(mover => floors[mover.bid] < 0)
-  buying = LongLine.sum(buyers, survey.level_bought)
-  selling = LongLine.sum(sellers, survey.level_excess - survey.level_bought)
-  proof {
-    spot.a_survey_has_the_totals(here, survey, bids)
-    the_floors_tell_the_sides(survey.movers, here.share, floors)
-    a_sum_is_at_its_total(buying, buyers, survey.level_bought, here.share)
-    a_sum_is_at_its_total(selling, sellers, survey.level_excess - survey.level_bought, here.share)
-  }
+  proof the_floors_tell_the_sides(survey.movers, share, floors, buyers, sellers)
+  level_selling = survey.level_excess - survey.level_bought
+  (add_up(buyers, survey.level_bought, share), add_up(sellers, level_selling, share))
+}
 
-  Trades { survey, floors, buying, selling }
+fn add_up(movers: [Mover], lots: Int, share: ProofOnly<Ratio>) -> LongLine {
+  claim result.is_at(share, lots * lot_at(share) + total_at(movers, share))
+
+  proof mover.the_total_is_on_a_line(movers, share)
+  LongLine.sum(movers, lots)
 }
 
 fn round_down(survey: Survey, edit share: Share) -> List<Int> {

@@ -1,0 +1,58 @@
+// Why an amount is the quantity of the line that it came from.
+
+part of amounts
+
+pub proof fn the_same_share_gives_the_same_value(
+  line: LongLine,
+  a: Ratio,
+  b: Ratio,
+  value: Int,
+  per_lot: Int,
+) {
+  require a.is_same_as(b), is_value_of(line, a, value, per_lot)
+
+  claim is_value_of(line, b, value, per_lot)
+
+  (start, drop, width) = (line.start.value(), line.drop.value(), line.width.value())
+  (at_a, at_b) = (start * a.bottom - drop * a.top, start * b.bottom - drop * b.top)
+  prove at_a * b.bottom == at_b * a.bottom
+  proportions_chain(value * width, per_lot, at_a, a.bottom, at_b, b.bottom)
+}
+
+// A line's value is its quantity, so whole lots that are near one are near the other.
+pub proof fn a_value_rounds_like_its_quantity(
+  line: LongLine,
+  share: Ratio,
+  quantity: Int,
+  amount: Ratio,
+  lots: Int,
+) {
+  require share.bottom > 0,
+    line.is_at(share, quantity),
+    is_value_of(line, share, amount.top, amount.bottom)
+  require -amount.bottom < lots * amount.bottom - amount.top < amount.bottom
+
+  claim amount.top * lot_at(share) == quantity * amount.bottom and is_near(lots, quantity, share)
+
+  along = line.start.value() * share.bottom - line.drop.value() * share.top
+  bottom = line.width.value() * share.bottom
+  prove along * lot_at(share) == quantity * bottom
+  proportions_chain(amount.top, amount.bottom, along, bottom, quantity, lot_at(share))
+  the_same_ratio_is_as_near(amount, Ratio { top: quantity, bottom: lot_at(share) }, lots)
+}
+
+// If a / b is c / d, and that's e / f, then a / b is e / f.
+proof fn proportions_chain(a: Int, b: Int, c: Int, d: Int, e: Int, f: Int) {
+  require d > 0, a * d == c * b, c * f == e * d
+
+  claim a * f == e * b
+}
+
+proof fn the_same_ratio_is_as_near(a: Ratio, b: Ratio, lots: Int) {
+  require a.is_same_as(b), -a.bottom < lots * a.bottom - a.top < a.bottom
+
+  claim -b.bottom < lots * b.bottom - b.top < b.bottom
+
+  grains.the_same_ratio_compares_alike(a, b, lots - 1)
+  grains.the_same_ratio_compares_alike(a, b, lots + 1)
+}
