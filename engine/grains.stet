@@ -114,9 +114,3 @@ pub proof fn two_ratios_equal_a_third(a: Ratio, b: Ratio, third: Ratio) {
 
   claim a.is_same_as(b)
 }
-
-pub proof fn order_is_transitive(a: Ratio, b: Ratio, c: Ratio) {
-  require a.is_at_most(b), b.is_at_most(c)
-
-  claim a.is_at_most(c)
-}

@@ -166,14 +166,6 @@ pub proof fn it_accepts_the_same_price(points: [Point], a: Ratio, b: Ratio, quan
   prove b.top.floor_div(b.bottom) == tick
   (past, other_past) = (a.top.floor_mod(a.bottom), b.top.floor_mod(b.bottom))
   prove past * b.bottom == other_past * a.bottom and (past == 0) == (other_past == 0)
-  if past > 0 {
-    (least, most) = (least_at(points, tick), most_at(points, tick + 1))
-    grains.two_ratios_equal_a_third(
-      quantity,
-      Ratio { top: least * (b.bottom - other_past) + most * other_past, bottom: b.bottom },
-      Ratio { top: least * (a.bottom - past) + most * past, bottom: a.bottom },
-    )
-  }
 }
 
 // Whether demand minus supply can be `total` grains at a price, going by the places around it.

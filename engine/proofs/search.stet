@@ -9,7 +9,6 @@ proof fn the_ends_are_the_bids_ends(bids: [Bid]) {
   if bids.last() is some(last) {
     the_ends_are_the_bids_ends(bids[..bids.size - 1])
     points = last.curve()
-    curve.all_pairs_are_in_line(points)
     prove wanted(points, lowest) == max(points[0].lots, 0) * lot()
     prove wanted(points, highest) == min(points[points.size - 1].lots, 0) * lot()
   }

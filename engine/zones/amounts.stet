@@ -52,7 +52,6 @@ pub fn Amounts.new(lines: [LongLine], share: Fraction) -> Amounts {
     }
 
     value = divide_out(line.start.mul(per_lot).sub(line.drop.mul(passed)), line.width)
-    prove is_value_of(line, share.value(), value.value(), per_lot.value())
     values.push(value)
   }
 

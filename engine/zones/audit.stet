@@ -69,11 +69,6 @@ pub fn check_line(line: Line, flow: Flow, first: Fraction, second: Fraction) {
   if to_most < 0 and first.is_below(second) or to_least > 0 and second.is_below(first) {
     panic("prices differ only across a line that's full toward the dearer zone")
   }
-
-  proof {
-    scaling_keeps_order(flow.lots - 1, line.forward, flow.exact.ratio().bottom)
-    scaling_keeps_order(flow.lots + 1, -line.backward, flow.exact.ratio().bottom)
-  }
 }
 
 // `surpluses` has each zone's lots sold less its lots bought.

@@ -101,8 +101,6 @@ fn settle(
     ranges.push(found.range(edit share))
     lots = round_area(area, zones, held.exports, found.survey.place, edit share, edit flows)
     for at, zone in area.zones {
-      invariant are_settled(settled, zones, ranges)
-
       proof spot.a_spot_suits_its_range(here, found, ranges[ranges.size - 1], zones[zone])
       settled[zone] = Settled { area: ranges.size - 1, lots: lots[at], spot: proof_only(here) }
     }

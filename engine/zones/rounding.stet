@@ -102,6 +102,8 @@ fn exact_totals(trades: [Trades], edit share: Share) -> Amounts {
 
   reduced = share.plus(0)
   totals = Amounts(sums, reduced)
+
+  // The share in lowest terms is the same share.
   prove every at, sum in sums {
     is_value_of(sum, share.value(), totals.values[at].value(), totals.per_lot.value())
   } by {
@@ -112,10 +114,6 @@ fn exact_totals(trades: [Trades], edit share: Share) -> Amounts {
       totals.values[at].value(),
       totals.per_lot.value(),
     )
-  }
-
-  prove every at, zone in trades {
-    sums[2 * at] == zone.buying and sums[2 * at + 1] == zone.selling
   }
 
   totals
@@ -187,11 +185,6 @@ fn apportion(total: Int, parts: [Integer], per_lot: Integer) -> List<Int> {
 
   var lots = floors
   for at in order[..total - floors.sum()] {
-    invariant lots.size == parts.size
-    invariant every k, floor in floors {
-      lots[k] == floor or lots[k] == floor + 1 and divided[k].remainder.value() > 0
-    }
-
     if divided[at].remainder.is_zero() { panic("the total is less than a lot from the parts' sum") }
     lots[at] = floors[at] + 1
   }

@@ -77,7 +77,6 @@ fn round_down(survey: Survey, edit share: Share) -> List<Int> {
 
   var floors = copy survey.levels
   for at, mover in survey.movers {
-    invariant share.is_like(old share) and keeps_levels(survey.movers, survey.levels, floors)
     invariant every k, each in survey.movers {
       k >= at or floors[each.bid] == floor_of(each, exact)
     }

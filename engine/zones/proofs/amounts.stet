@@ -15,6 +15,8 @@ pub proof fn the_same_share_gives_the_same_value(
 
   (start, drop, width) = (line.start.value(), line.drop.value(), line.width.value())
   (at_a, at_b) = (start * a.bottom - drop * a.top, start * b.bottom - drop * b.top)
+
+  // The line is at the same height either way, and the value is in proportion to that height.
   prove at_a * b.bottom == at_b * a.bottom
   proportions_chain(value * width, per_lot, at_a, a.bottom, at_b, b.bottom)
 }
@@ -36,6 +38,8 @@ pub proof fn a_value_rounds_like_its_quantity(
 
   along = line.start.value() * share.bottom - line.drop.value() * share.top
   bottom = line.width.value() * share.bottom
+
+  // The amount and the quantity are both `along / bottom` lots.
   prove along * lot_at(share) == quantity * bottom
   proportions_chain(amount.top, amount.bottom, along, bottom, quantity, lot_at(share))
   the_same_ratio_is_as_near(amount, Ratio { top: quantity, bottom: lot_at(share) }, lots)
@@ -52,7 +56,4 @@ proof fn the_same_ratio_is_as_near(a: Ratio, b: Ratio, lots: Int) {
   require a.is_same_as(b), -a.bottom < lots * a.bottom - a.top < a.bottom
 
   claim -b.bottom < lots * b.bottom - b.top < b.bottom
-
-  grains.the_same_ratio_compares_alike(a, b, lots - 1)
-  grains.the_same_ratio_compares_alike(a, b, lots + 1)
 }

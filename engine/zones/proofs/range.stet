@@ -59,7 +59,6 @@ proof fn a_bid_suits_a_price_in_range(
       Ratio { top: tick, bottom: 1 }
     }
 
-    the_ends_may_be_rewritten(range, only, only, price)
     curve.it_accepts_the_way_to_the_next_place(bid.curve(), spot.place, spot.share)
     curve.it_accepts_the_same_price(bid.curve(), only, price, Ratio {
       top: spot.quantity(bid),
@@ -74,7 +73,4 @@ proof fn the_ends_may_be_rewritten(range: Range, low: Ratio, high: Ratio, price:
     range.holds(price)
 
   claim low.is_at_most(price) and price.is_at_most(high)
-
-  grains.order_is_transitive(low, range.lowest.value(), price)
-  grains.order_is_transitive(price, range.highest.value(), high)
 }

@@ -40,7 +40,6 @@ pub proof fn a_survey_has_the_totals(spot: Spot, survey: Survey, bids: [Bid]) {
   )
 
   level = survey.levels.map(lots => lots * lot_at(share))
-  prove level.sum() == survey.levels.sum() * lot_at(share)
   movers_make_the_difference(
     movers,
     level,
@@ -70,11 +69,6 @@ pub proof fn rounding_the_movers_rounds_the_zone(
     awards[at] * lot_at(share) == spot.quantity(bids[at]) or any mover in movers { mover.bid == at }
   }
 
-  prove every mover in movers {
-    awards[mover.bid] * lot_at(share) - spot.quantity(bids[mover.bid])
-      == extra(mover, share, awards) * lot_at(share) - rest_of(mover, share)
-  }
-
   prove every a in movers {
     every b in movers { spot.is_in_turn(bids, awards, a.bid, b.bid) }
   } by {
@@ -93,7 +87,4 @@ proof fn a_fair_pair_is_in_turn(spot: Spot, bids: [Bid], awards: [Int], a: Mover
   require if side == Int(floor_of(b, share) < 0) { is_fair_to(side, a, b, share, awards) }
 
   claim spot.is_in_turn(bids, awards, a.bid, b.bid)
-
-  prove awards[a.bid] * lot_at(share) - spot.quantity(bids[a.bid])
-    == extra(a, share, awards) * lot_at(share) - rest_of(a, share)
 }
