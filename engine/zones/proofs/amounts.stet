@@ -56,4 +56,9 @@ proof fn the_same_ratio_is_as_near(a: Ratio, b: Ratio, lots: Int) {
   require a.is_same_as(b), -a.bottom < lots * a.bottom - a.top < a.bottom
 
   claim -b.bottom < lots * b.bottom - b.top < b.bottom
+
+  // Both are between the same two whole numbers. A project that imports the package needs these
+  // steps, though this one doesn't.
+  grains.the_same_ratio_compares_alike(a, b, lots - 1)
+  grains.the_same_ratio_compares_alike(a, b, lots + 1)
 }
