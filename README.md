@@ -1,6 +1,7 @@
 # crossing
 A Stet package that clears an auction of sloped bids, as in a day-ahead power market. It returns
-the exact price as a fraction, the rounded price, and each bid's award in whole lots.
+the exact price as a fraction, the rounded price, and each bid's award in whole lots. It also
+clears [zones](#zones) that trade over lines with limits.
 
 Add it to your project with `stet add PATH/TO/THIS/FOLDER power/crossing`.
 
@@ -54,6 +55,81 @@ and the most that they'd sell.
 On each side, the largest remainders are rounded away from zero until the volume is reached, and in
 a tie the earlier bid trades more. Those ties are all that the bids' order decides.
 
+## Zones
+`clear_zones(zones, lines)` clears any number of zones together. Each zone is a list of bids, which
+may be empty. This example is demo/zones.stet:
+
+```stet
+import power/crossing { Bid, Line, Point }
+
+fn main() {
+  north: List<Bid> = [
+    Bid([Point { price: 0, lots: 0 }, Point { price: 100, lots: -900 }]),
+    Bid([Point { price: 200, lots: 200 }]),
+  ]
+  south: List<Bid> = [
+    Bid([Point { price: 0, lots: 0 }, Point { price: 100, lots: -500 }]),
+    Bid([Point { price: 200, lots: 400 }]),
+  ]
+  line = Line { first: 0, second: 1, forward: 100, backward: 1000 }
+
+  outcome = crossing.clear_zones([north, south], [line])
+  Console.print("{outcome.zones[0].price} and {outcome.flows}")  // 100/3 and [100]
+  Console.print("{outcome}")
+}
+```
+
+Its last line prints:
+
+```
+zone 0: price 100/3 (about 33), bought 200, sold 300, awards [-300, 200]
+zone 1: price 60 (about 60), bought 400, sold 300, awards [-300, 400]
+line 0: flow 100
+```
+
+Zones and lines count from 0. A `Line` carries at most `forward` lots from its `first` zone to its
+`second`, and at most `backward` the other way. The limits are `i32`s, and zero closes a direction.
+Lines lose nothing and may form no loop, and they needn't join all the zones.
+
+The outcome's `zones` each have a `price`, a `rounded_price` and `awards`, as above, and their lots
+`bought` and `sold`. Its `flows` have each line's lots, positive from its first zone to its second.
+A zone with no lines gets the same answer as from `clear`.
+
+**Exact quantities.** Some lines are held at a limit, and the others join the zones into *areas*.
+Each area clears as one book, so pro rata steps and two-way bids share across all of it. Held flows
+count in the gap, and are never cut. Every other line's flow is within its limits. A line is held
+only if clearing its two areas as one would overload it, which can happen with one price at both
+ends.
+
+**Prices.** Every bid accepts its exact quantity at its zone's price. If a line has room for more
+exact flow from one zone to another, the second is no dearer. Where that allows a zone several
+prices, it gets the middle of its lowest and its highest, with the other zones' prices free to move.
+
+**Whole lots.** Each flow, award and total is less than one lot from its exact value, and every zone
+still balances. Rounding starts at the lowest-numbered zone of each joined group, and works outward:
+
+1. A zone keeps the flow on the line by which it was reached.
+2. It counts its lots bought and its other exports as positive, and its lots sold and its other
+   imports as negative. Those are rounded down, and then the ones with the largest remainders go up
+   a lot until the zone balances. In a tie, lots bought go up first, then lots sold, and then the
+   lines in order.
+3. On each side, its bids' largest remainders are rounded away from zero until that total is
+   reached. In a tie, the earlier bid trades more.
+
+So awards may differ from the pooled book's, and renumbering zones or lines may move a lot.
+
+**Refusals** are a `CouplingError`, which prints as a sentence. It names the first line at fault, or
+else the first zone, with its first fault in this order:
+
+| Case | Why |
+|-|-|
+| `no_zones` | There are no zones. |
+| `unknown_zone(line)` | The line names a zone that isn't there. |
+| `negative_limit(line)` | One of its limits is negative. |
+| `closes_loop(line)` | It closes a loop with earlier lines. A line from a zone to itself is one, and so is a second line between two zones. |
+| `no_buyers(zone)` | The zone can reach no bid that ever buys, either its own or along open directions. |
+| `no_sellers(zone)` | No bid that ever sells can reach it. |
+
 ## How it works, and how fast
 Floats guess where the bids cross, and decide nothing. Lower and upper bounds on demand minus
 supply, in 128-bit fixed point, then bracket the crossing, and the search moves on if the guess was
@@ -82,9 +158,18 @@ a billionth of a lot of a tie or of a whole number, since each then needs the lo
 book, of two-lot slopes that are billions of ticks wide, takes 80 ms for 5,000 bids and 22 s for
 100,000.
 
+`clear_zones` clears each joined group as one book. If that fills any lines, it holds those that have
+to be full in the final answer too, and clears each part again. Flows are always worked out in long
+integers. **Eight zones with 5,000 day-ahead bids among them take 1.5 to 2.5 ms,** however many
+lines are full, and with 100,000 bids under 0.1 s (bench/zones.stet). With the third row's bids,
+those times are about 30 ms and 2.4 s. Each zone keeps several numbers as long as its price, so
+1,000 zones with 5,000 day-ahead bids take about 20 ms, and 50,000 zones with 100,000 take up to 4 s
+and 3.4 GB.
+
 ## What's proved
-The claims are on `clear`, on `Bid.new` and in proved.stet. engine/curve.stet says what a bid's
-points mean, and engine/auction.stet what the exact price and quantities are.
+The claims are on `clear`, `clear_zones` and `Bid.new`, and in proved.stet. engine/curve.stet says
+what a bid's points mean, engine/auction.stet what the exact price and quantities are, and
+engine/zones/outcome.stet what a right answer for zones is.
 
 `Bid(points)` never panics, accepts just the points that are in line, and keeps their curve. A
 refusal names the first point that's out of line.
@@ -106,6 +191,17 @@ refusal names the first point that's out of line.
 - The order of the bids changes neither the price's value nor the volume.
 - Nobody buys above their last price or sells below their first.
 
+Whenever `clear_zones` returns or refuses:
+- It refuses no zones, an unknown zone and a negative limit. If it names one of those two faults,
+  it's the first. Finding loops and zones that lack a side is only tested.
+- Every bid accepts its exact quantity at its zone's price, and the rounded price is the nearest
+  tick.
+- A zone's lots bought and sold are the sums of its awards. Each of those totals, and each award, is
+  less than one lot from its exact value. On each side, it's the largest remainders that are rounded
+  away from zero, and in a tie the earlier bid trades more.
+- Those same quantities and prices keep the rules for lines, but only because those are checked on
+  every call, as the next section says.
+
 Those proofs go through the tuned code, including the partial fractions. They show that the 128-bit
 bounds hold the exact sums and quantities, that the rounding's allowance for error is enough, and
 that a quick comparison is trusted only when its bounds exclude a tie. Comparing demand with supply
@@ -114,11 +210,19 @@ long integers. A project that imports the package repeats part of them in its ow
 `stet prove`, which takes about a minute.
 
 ## What's checked at run time
-Three steps aren't proved, so their answers are checked on every call that takes them, and the
+Three steps of `clear` aren't proved, so their answers are checked on every call that takes them, and the
 proofs go on from the checks. A slip there would panic, and not give a wrong price or award.
 - The gcd divides both parts of the price.
 - The two parts that a wide slope's width is split into multiply to it, and have no common factor.
 - The library's selection picks the remainder of the right rank.
+
+`clear_zones` takes those steps too. Its search for the lines to hold isn't proved, nor how it adds
+up and rounds flows or narrows prices. So every call checks these, and it's proved that no answer is
+returned unless they hold:
+- In every zone, lots bought plus exports equal lots sold plus imports, and no flow passes its limit,
+  both before and after rounding. Each flow is less than one lot from its exact value.
+- Prices differ across a line only when it's full toward the dearer zone.
+- Each price is in the range that its area's bids accept, and no whole total is rounded.
 
 Overflow and indexes are checked in the same way, wherever they aren't proved safe.
 
@@ -127,9 +231,18 @@ Overflow and indexes are checked in the same way, wherever they aren't proved sa
 - The price is in lowest terms, which `==` on fractions relies on. No claim says that the gcd is the
   greatest divisor.
 - The bounds are tight enough to round an ordinary market without long integers.
-- Printing a fraction or an error, and `to_float`.
+- Printing a fraction, an error or an outcome, and `to_float`.
+- `clear_zones` ends, doesn't panic, and refuses just the loops and zones that it should.
+- Steps and two-way bids share across a whole area, and a line is held only where it has to be.
+- A zone with several prices gets their middle, and a zone with no lines gets `clear`'s answer.
+- Which flows and totals are rounded up.
+- The order of the bids changes no price, flow or zone's total, and the order of the zones and lines
+  changes no price.
 
 The tests compare random books with a plain model in exact fractions, try crossings a hair from a
 corner and the shallowest slopes, and check books of 5,000 bids in long integers. They also compare
 every answer and refusal with those of the plain engine in tests/plain, on day-ahead books and odd
 ones.
+
+Up to six random zones are compared with a model that tries every way of holding their lines.
+test/many_zones.stet checks 5,000 bids in 8 and 200 zones, and a chain of 50,000 zones.
