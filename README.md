@@ -192,8 +192,8 @@ refusal names the first point that's out of line.
 - Nobody buys above their last price or sells below their first.
 
 Whenever `clear_zones` returns or refuses:
-- It refuses no zones, an unknown zone and a negative limit. If it names one of those two faults,
-  it's the first. Finding loops and zones that lack a side is only tested.
+- It refuses no zones, an unknown zone and a negative limit. If it names a line for one of those
+  two faults, no earlier line has either. Finding loops, and zones that lack a side, is only tested.
 - Every bid accepts its exact quantity at its zone's price, and the rounded price is the nearest
   tick.
 - A zone's lots bought and sold are the sums of its awards. Each of those totals, and each award, is
