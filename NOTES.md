@@ -1,9 +1,13 @@
 # Notes
 
 ## Open questions
-- The ticket on zones refuses a zone that can reach no buyer "or else" that no seller can reach, and
-  says to name the first such zone. If zone 0 lacks only a seller and zone 1 lacks a buyer, which is
-  named? Today it's zone 0: the first zone with either fault.
+- The ticket on references doesn't say who gives way when zones can't all have theirs. In its case 6,
+  references 70 and 20 would make the exporter the dearer zone, against rule 10. Today rule 10 holds,
+  and the prices are as near to the references as they can be in total, with every zone counting
+  alike. A tie is split in the middle, so both prices are 45. Should some zones count for more?
+- Does a zone with no reference keep its middle when a neighbor has one? Today it does, and moves only
+  as far as rule 10 makes it. In case 6, a reference of 20 for zone 0 alone gives 20 and 50, and one of
+  70 gives 70 and 70. The middle of what's left would give zone 1 a price of 55, and of 80.
 
 ## Rules that must always hold
 1. The price is exactly where supply meets demand, however near a corner that is.
@@ -27,11 +31,19 @@ the gap and are never cut. In place of rule 2:
 11. Each flow, and each zone's lots bought and lots sold, is less than one lot from its exact value.
 12. The order of the bids changes no price, flow or zone's total. The order of the zones and lines
     changes no price.
-13. A zone with no lines gets the answer that its bids would get as a single book.
+13. A zone with no lines gets the answer that its bids would get as a single book, with the same
+    reference if it has one.
+
+Reference prices keep all of those rules, and these:
+
+14. A reference changes no award, flow or total.
+15. Where only one price would do, a reference changes nothing.
+16. With no references, a range is settled by its middle, and callers need handle no new refusal.
+17. No book or zone could be nearer to its reference, unless another zone went farther from its own.
 
 ## Other rules
 README.md has the rules for two-way bids, a bid's ends, the middle of a range, pro rata steps,
-32-bit numbers and zones. Besides those:
+32-bit numbers, zones and reference prices. Besides those:
 
 - A buyer's quantity stays level below its first price, and a seller's above its last.
 - There are no separate price caps. Bids that end at a market's cap are cut there pro rata.
