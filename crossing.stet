@@ -31,7 +31,8 @@ pub type ZoneOutcome = outcome.ZoneOutcome
 pub type Ratio = grains.Ratio
 
 pub data Outcome {
-  // Where demand equals supply, in ticks. If a range of prices balances, this is its middle.
+  // Where demand equals supply, in ticks. If a range of prices balances, this is its middle, or the
+  // nearest of them to a reference.
   price: Fraction,
   // The nearest tick, with a half going away from zero. For another rule, use `price.round`.
   rounded_price: i32,
@@ -70,6 +71,19 @@ pub fn clear(bids: [Bid]) -> Outcome fails ClearError {
   claim if succeeds { auction.are_within_a_lot(bids, result.awards) }
   claim if succeeds { auction.favor_large_remainders(bids, result.awards) }
 
+  run(bids).0
+}
+
+// Runs the auction, and settles a range of prices by the one that's nearest to `reference`.
+pub fn clear_near(bids: [Bid], reference: i32) -> Outcome fails ClearError {
+  (outcome, range) = run(bids)
+  (low, high) = range else return outcome
+  tick = reference.clamp(low, high)
+  Outcome { ..outcome, price: Fraction.of(tick), rounded_price: tick }
+}
+
+// Returns the outcome with no reference, and the first and last ticks of any range that balances.
+inline fn run(bids: [Bid]) -> (Outcome, (i32, i32)?) fails ClearError {
   var found = search.find_crossing(bids)
   spec survey = found.survey
   proof no_bid_has_two_movers(survey.movers, bids.size)
@@ -83,7 +97,8 @@ pub fn clear(bids: [Bid]) -> Outcome fails ClearError {
   }
 
   price = found.price(edit share)
-  Outcome { price, rounded_price: search.nearest_tick(price), volume, awards }
+  range = found.first_balanced.map(first => (first.price(), found.survey.place.price()))
+  (Outcome { price, rounded_price: search.nearest_tick(price), volume, awards }, range)
 }
 
 // Runs one auction across zones, each with its own bids, that trade over lines with limits. The

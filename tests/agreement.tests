@@ -3,7 +3,9 @@
 import random
 import ../crossing
 
-import ./books { Curve, Scale, clear, draw_book, draw_shallow_book, draw_stepped_book }
+import ./books {
+  Curve, Scale, clear, clear_near, draw, draw_book, draw_shallow_book, draw_stepped_book,
+}
 import ./model
 import ./ratio { Ratio, whole }
 
@@ -68,4 +70,32 @@ test "the order of the bids never changes the price or the volume" (
   rng.shuffle(edit book)
   after = clear(book)
   expect after.price == before.price and after.volume == before.volume
+}
+
+fn expect_nearest(book: [Curve], reference: i32) {
+  plain = clear(book) catch crossing.ClearError(error) {
+    expect clear_near(book, reference) fails crossing.ClearError(same) and same == error
+    return
+  }
+
+  balancing = model.balancing_prices(book, 0)
+  price = model.nearest(whole(reference), balancing[0], balancing[balancing.size - 1])
+  outcome = clear_near(book, reference)
+  expect Ratio { top: outcome.price.numerator, bottom: outcome.price.denominator } == price
+  expect outcome.rounded_price == price.round(:half_up)
+  expect (outcome.volume, outcome.awards) == (plain.volume, plain.awards)
+
+  // The rules for steps and two-way bids give the same awards at the new price, even at an end.
+  expect outcome.awards == model.awards(model.quantities(book, price))
+}
+
+test "a book with a reference clears as the model says" (seed: Int, prices: Scale, lots: Scale) {
+  var rng = random.new(seed)
+  for size in [1, 2, 3, 5] {
+    book = draw_stepped_book(edit rng, size, prices, lots)
+    expect_nearest(book, draw(edit rng, prices))
+
+    // Limit orders often leave a range.
+    expect_nearest(book.map(curve => copy curve[..1]), draw(edit rng, prices))
+  }
 }

@@ -11,6 +11,10 @@ fn bids(book: [Curve]) -> List<Bid> {
 
 pub fn clear(book: [Curve]) -> Outcome { crossing.clear(bids(book)) }
 
+pub fn clear_near(book: [Curve], reference: i32) -> Outcome {
+  crossing.clear_near(bids(book), reference)
+}
+
 pub fn clear_zones(zones: [List<Curve>], lines: [Line]) -> CoupledOutcome {
   crossing.clear_zones(zones.map(book => bids(book)), lines)
 }
@@ -18,7 +22,7 @@ pub fn clear_zones(zones: [List<Curve>], lines: [Line]) -> CoupledOutcome {
 // Tiny numbers make ties, steps and shared corners common. Huge ones make the bounds too coarse.
 pub type Scale = tiny | modest | any_size | extreme
 
-fn draw(edit rng: Rng, scale: Scale) -> i32 {
+pub fn draw(edit rng: Rng, scale: Scale) -> i32 {
   low = Int(i32.min_value())
   high = Int(i32.max_value())
   i32(match scale {

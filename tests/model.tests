@@ -34,6 +34,11 @@ pub fn price(book: [Curve]) -> Ratio? {
   balancing[0].plus(balancing[balancing.size - 1]).over(whole(2))
 }
 
+// Returns the price from `lowest` to `highest` that's nearest to `wanted`.
+pub fn nearest(wanted: Ratio, lowest: Ratio, highest: Ratio) -> Ratio {
+  if wanted.is_below(lowest) { lowest } else { smaller(wanted, highest) }
+}
+
 // Returns the prices that a bid names and that balance, or else the one between them that does.
 // `exports` is a fixed quantity that's bought beside the bids.
 pub fn balancing_prices(book: [Curve], exports: Int) -> List<Ratio> {
