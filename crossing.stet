@@ -24,6 +24,7 @@ pub type ClearError = search.ClearError
 pub type Fraction = fraction.Fraction
 pub type Line = grid.Line
 pub type CouplingError = grid.CouplingError
+pub type ReferenceError = grid.ReferenceError
 pub type CoupledOutcome = outcome.CoupledOutcome
 pub type ZoneOutcome = outcome.ZoneOutcome
 
@@ -122,5 +123,14 @@ pub fn clear_zones(zones: [List<Bid>], lines: [Line]) -> CoupledOutcome fails Co
     any exact: Exact { exact.explains(result, zones, lines) }
   }
 
-  coupling.couple(zones, lines)
+  coupling.couple(zones, lines, grid.join(zones, lines), [])
+}
+
+// Runs one auction across zones, and brings their prices as near to their references as the bids
+// and lines allow. `references` is in the order of the zones, and zones past its end have none.
+pub fn clear_zones_near(zones: [List<Bid>], lines: [Line], references: [i32?]) -> CoupledOutcome
+    fails CouplingError | ReferenceError {
+  groups = grid.join(zones, lines)
+  grid.check_references(zones.size, references)
+  coupling.couple(zones, lines, groups, references)
 }

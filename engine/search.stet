@@ -148,6 +148,16 @@ pub spec fn Range.holds(self, price: Ratio) -> Bool {
   @lowest.value().is_at_most(price) and price.is_at_most(@highest.value())
 }
 
+pub fn Range.nearest_to(self, price: Fraction) -> Fraction {
+  if price.is_below(@lowest) {
+    @lowest
+  } else if @highest.is_below(price) {
+    @highest
+  } else {
+    price
+  }
+}
+
 // Whether the range is from the crossing's first price to its last.
 pub spec fn Crossing.has_range(self, range: Range, share: Ratio) -> Bool {
   tick = @survey.place.price()

@@ -19,6 +19,10 @@ pub fn clear_zones(zones: [List<Curve>], lines: [Line]) -> CoupledOutcome {
   crossing.clear_zones(zones.map(book => bids(book)), lines)
 }
 
+pub fn clear_zones_near(zones: [List<Curve>], lines: [Line], references: [i32?]) -> CoupledOutcome {
+  crossing.clear_zones_near(zones.map(book => bids(book)), lines, references)
+}
+
 // Tiny numbers make ties, steps and shared corners common. Huge ones make the bounds too coarse.
 pub type Scale = tiny | modest | any_size | extreme
 

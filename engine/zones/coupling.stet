@@ -5,30 +5,29 @@ import ../fraction { Fraction }
 import ../search { Range }
 import ./amounts { Flow }
 import ./congestion { Held, find_areas }
-import ./grid { Area, CouplingError, Line, are_sound, names_its_fault }
+import ./grid { Area, Line, are_sound }
 import ./outcome { CoupledOutcome, Exact, ZoneOutcome, is_at, is_balanced, respects_lines }
-import ./prices { middle_prices }
+import ./prices { choose_prices }
 import ./rounding { Rounded, round_area }
 import ./spot { Spot }
 import ./audit
 
-pub fn couple(zones: [List<Bid>], lines: [Line]) -> CoupledOutcome fails CouplingError {
-  claim (fails :no_zones) == (zones.size == 0)
-  claim if succeeds { are_sound(lines, zones.size) }
-  claim if fails CouplingError(error) { names_its_fault(error, lines, zones.size) }
-  claim if succeeds {
-    is_balanced(result, lines) and respects_lines(result, zones, lines)
-  }
+// `groups` has the zones that the lines join.
+pub fn couple(
+  zones: [List<Bid>],
+  lines: [Line],
+  groups: [Area],
+  references: [i32?],
+) -> CoupledOutcome {
+  proved require are_sound(lines, zones.size)
 
-  claim if succeeds {
-    any exact: Exact { exact.explains(result, zones, lines) }
-  }
+  claim is_balanced(result, lines) and respects_lines(result, zones, lines)
+  claim any exact: Exact { exact.explains(result, zones, lines) }
 
-  groups = grid.join(zones, lines)
   (areas, held) = find_areas(zones, groups, lines.size)
   var flows = held.flows.map(lots => Flow.whole(lots))
   (settled, ranges) = settle(areas, zones, held, edit flows)
-  prices = middle_prices(ranges, settled.map(zone => zone.area), grid.tour(groups), held.flows)
+  prices = choose_prices(ranges, settled.map(zone => zone.area), groups, held.flows, references)
   answer = CoupledOutcome {
     zones: price_zones(settled, ranges, prices, proof_only(zones)),
     flows: flows.map(flow => flow.lots),

@@ -31,6 +31,20 @@ pub CouplingError is Shown {
   }
 }
 
+// A reference was given for a zone that isn't there, and this is the first such zone. It isn't a
+// case of CouplingError, so that callers who give no reference needn't handle it.
+pub data ReferenceError { zone: Int }
+
+pub ReferenceError is Shown {
+  fn text(self) -> Text { "there's a reference for zone {@zone}, but no such zone" }
+}
+
+pub fn check_references(zone_count: Size, references: [i32?]) fails ReferenceError {
+  for zone in zone_count..references.size {
+    if references[zone] is not none { fail ReferenceError { zone } }
+  }
+}
+
 spec fn has_known_zones(line: Line, zones: Int) -> Bool {
   0 <= line.first < zones and 0 <= line.second < zones
 }
@@ -129,11 +143,16 @@ fn walk(zone_count: Size, lines: [Line]) -> List<Area> {
   groups
 }
 
+// Returns the way along every line that leads away from its group's first zone, nearest first.
+pub fn outward(groups: [Area]) -> List<Way> {
+  groups.flat_map(group => group.branches.map(branch => branch.way))
+}
+
 // Returns both ways along every line: all those that lead in, and then all that lead out. The steps
 // of any path come in its own order, so one pass can carry a fact from every zone to every other.
 pub fn tour(groups: [Area]) -> List<Way> {
-  outward = groups.flat_map(group => group.branches.map(branch => branch.way))
-  outward.reversed().map(way => way.reversed()) + outward
+  ways = outward(groups)
+  ways.reversed().map(way => way.reversed()) + ways
 }
 
 fn check_reach(zones: [List<Bid>], ways: [Way]) fails CouplingError {

@@ -11,7 +11,7 @@ import ./spot { Spot }
 
 pub data ZoneOutcome {
   // The exact price in ticks. If several are allowed, it's the middle of the lowest and the
-  // highest.
+  // highest, unless a reference moves it.
   price: Fraction,
   // The nearest tick, with a half going away from zero.
   rounded_price: i32,

@@ -1,28 +1,58 @@
-// Gives each area the middle of the prices that its bids and its lines allow.
+// Chooses each area's price, among those that its bids and its lines allow.
 
 import ../fraction { Fraction }
 import ../search { Range }
-import ./grid { Way }
+import ./compromise { Border, Wish, compromise }
+import ./grid { Area, Way }
 
-// `ranges` has the prices at which each area's own bids accept their quantities, `area_of` has each
-// zone's area, and `ways` is a tour of the lines. Flows between areas are exact.
+// `ranges` has the prices at which each area's own bids accept their quantities, and `area_of` has
+// each zone's area. Flows between areas are exact. An area gets the middle of what's allowed,
+// unless the zones' references move it.
 //
 // A range that's open at one end runs to the lowest or highest i32. The zone reaches a buyer and a
 // seller, so the lines always bring a real bound to that end.
-pub fn middle_prices(
+pub fn choose_prices(
   ranges: [Range],
   area_of: [Size],
-  ways: [Way],
+  groups: [Area],
   flows: [Int],
+  references: [i32?],
 ) -> List<Fraction> {
   claim result.size == ranges.size and every at, range in ranges { range.holds(result[at].value()) }
 
   // Where there's room for more flow, the second area is no dearer than the first.
-  open = ways
-    .filter(way => area_of[way.from] != area_of[way.to] and flows[way.line] * way.sign < way.limit)
+  open = grid.tour(groups)
+    .filter(way => area_of[way.from] != area_of[way.to] and has_room(way, flows))
     .map(way => (area_of[way.from], area_of[way.to]))
 
   var allowed = copy ranges
+  narrow(edit allowed, open)
+  var prices = allowed.map(range => range.lowest.halfway_to(range.highest))
+
+  wishes = find_wishes(references, area_of, allowed)
+  if not wishes.is_empty() {
+    for area, agreed in compromise(ranges.size, wishes, find_borders(groups, area_of, flows)) {
+      if agreed is some(price) { allowed[area] = Range { lowest: price, highest: price } }
+    }
+
+    // An area with no wish leaves its middle only as far as its lines make it.
+    narrow(edit allowed, open)
+    for area, range in allowed { prices[area] = range.nearest_to(prices[area]) }
+  }
+
+  for at, range in ranges {
+    if prices[at].is_below(range.lowest) or range.highest.is_below(prices[at]) {
+      panic("the lines leave each area a price that its bids accept")
+    }
+  }
+
+  prices
+}
+
+fn has_room(way: Way, flows: [Int]) -> Bool { flows[way.line] * way.sign < way.limit }
+
+// Leaves each area just the prices that the others can suit. `open` is in the order of a tour.
+fn narrow(edit allowed: [Range], open: [(Size, Size)]) {
   for (from, to) in open {
     if allowed[from].highest.is_below(allowed[to].highest) {
       allowed[to].highest = allowed[from].highest
@@ -34,13 +64,28 @@ pub fn middle_prices(
       allowed[from].lowest = allowed[to].lowest
     }
   }
+}
 
-  prices = allowed.map(range => range.lowest.halfway_to(range.highest))
-  for at, range in ranges {
-    if prices[at].is_below(range.lowest) or range.highest.is_below(prices[at]) {
-      panic("the lines leave each area a price that its bids accept")
+// A zone with a reference and a choice of prices wishes for the nearest that it's allowed. A
+// compromise between such wishes is allowed too.
+fn find_wishes(references: [i32?], area_of: [Size], allowed: [Range]) -> List<Wish> {
+  var wishes = List<Wish>()
+  for zone, reference in references {
+    tick = reference else continue
+    area = area_of[zone]
+    if allowed[area].lowest != allowed[area].highest {
+      wishes.push(Wish { area, price: allowed[area].nearest_to(Fraction.of(tick)) })
     }
   }
 
-  prices
+  wishes
+}
+
+// A line between areas is full at least one way. One that's closed both ways ties no prices.
+fn find_borders(groups: [Area], area_of: [Size], flows: [Int]) -> List<Border> {
+  grid.outward(groups).filter_map(way => {
+    (inner, outer) = (area_of[way.from], area_of[way.to])
+    if inner == outer or way.limit == 0 and way.back_limit == 0 { return none }
+    Border { inner, outer, outer_is_dearer: not has_room(way, flows) }
+  })
 }
