@@ -3,7 +3,10 @@
 import random { Rng }
 import ../crossing { CoupledOutcome, CouplingError, Line }
 
-import ./books { Curve, Scale, clear, clear_zones, draw_book, draw_shallow_book, draw_stepped_book }
+import ./books {
+  Curve, Scale, clear, clear_near, clear_zones, clear_zones_near, draw, draw_book,
+  draw_shallow_book, draw_stepped_book,
+}
 import ./model
 import ./ratio { Ratio, total, whole }
 import ./zone_model { Exact }
@@ -201,12 +204,13 @@ test "the order of the bids changes no price, flow or total" (
     == before.zones.map(zone => (zone.price, zone.bought, zone.sold))
 }
 
-test "the order of the zones and lines changes no price" (seed: Int, prices: Scale, lots: Scale) {
-  var rng = random.new(seed)
-  zones = draw_zones(edit rng, prices, lots)
-  lines = draw_lines(edit rng, zones.size, lots)
-
-  var moved_to = List.filled_by(zones.size, zone => zone), moved = copy zones
+// Returns each zone's new number, the zones in their new order, and the lines, turned and shuffled.
+fn renumber(
+  edit rng: Rng,
+  zones: [List<Curve>],
+  lines: [Line],
+) -> (List<Int>, List<List<Curve>>, List<Line>) {
+  var moved_to = List<Int>.filled_by(zones.size, zone => zone), moved = copy zones
   rng.shuffle(edit moved_to)
   for at, book in zones { moved[moved_to[at]] = book }
   var turned = lines.map(line => Line {
@@ -217,8 +221,115 @@ test "the order of the zones and lines changes no price" (seed: Int, prices: Sca
   })
 
   rng.shuffle(edit turned)
+  (moved_to, moved, turned)
+}
+
+test "the order of the zones and lines changes no price" (seed: Int, prices: Scale, lots: Scale) {
+  var rng = random.new(seed)
+  zones = draw_zones(edit rng, prices, lots)
+  lines = draw_lines(edit rng, zones.size, lots)
+
+  (moved_to, moved, turned) = renumber(edit rng, zones, lines)
   after = clear_zones(moved, turned)
   for at, zone in clear_zones(zones, lines).zones {
+    expect after.zones[moved_to[at]].price == zone.price
+  }
+}
+
+fn draw_references(edit rng: Rng, count: Size, prices: Scale) -> List<i32?> {
+  List<i32?>.filled_by(count, _ => if rng.below(4) == 0 { none } else { draw(edit rng, prices) })
+}
+
+// Draws zones whose orders just fill most of the lines, so that they have ranges of prices and
+// their references often clash. A few have a slope, which sets a price between ticks.
+fn draw_thin_zones(edit rng: Rng, count: Size) -> (List<List<Curve>>, List<Line>) {
+  var lines = draw_lines(edit rng, count, :tiny), exports = List.filled(count, 0)
+  for edit line in lines {
+    flow = if rng.below(2) == 0 { line.forward } else { -line.backward }
+    exports[line.first] += flow
+    exports[line.second] -= flow
+    if rng.below(5) == 0 {
+      (line.forward, line.backward) = (line.forward + 1, line.backward + 1)
+    }
+  }
+
+  zones = List<List<Curve>>.filled_by(count, zone => {
+    (bought, sold) = (i32(1 + max(-exports[zone], 0)), i32(1 + max(exports[zone], 0)))
+    (low, high) = (i32(-30 - rng.below(60)), i32(30 + rng.below(60)))
+    seller: Curve = if rng.below(8) == 0 { [(low, 0), (high, -sold - 2)] } else { [(low, -sold)] }
+    [seller, [(high, bought)]]
+  })
+
+  (zones, lines)
+}
+
+fn expect_nearest(zones: [List<Curve>], lines: [Line], references: [i32?]) {
+  plain = clear_zones(zones, lines) catch CouplingError(error) {
+    expect clear_zones_near(zones, lines, references) fails CouplingError(same) and same == error
+    return
+  }
+
+  expect clear_zones_near(zones, lines, references.map(_ => none)) == plain
+  outcome = clear_zones_near(zones, lines, references)
+  expect outcome.flows == plain.flows
+  expect outcome.zones.map(zone => (zone.bought, zone.sold, zone.awards))
+    == plain.zones.map(zone => (zone.bought, zone.sold, zone.awards))
+
+  exact = zone_model.solutions(zones, lines)[0]
+  for at, price in zone_model.prices_near(zones, lines, exact, references) {
+    zone = outcome.zones[at]
+    expect Ratio { top: zone.price.numerator, bottom: zone.price.denominator } == price
+    expect zone.rounded_price == price.round(:half_up)
+  }
+}
+
+test "random zones with references clear as the model says" (
+  seed: Int,
+  prices: Scale,
+  lots: Scale,
+) {
+  var rng = random.new(seed)
+  for count in [2, 3, 4] {
+    book = draw_book(edit rng, 2 + rng.below(2 * count), prices, lots)
+    (zones, lines) = (deal(edit rng, book, count), draw_lines(edit rng, count, lots))
+    expect_nearest(zones, lines, draw_references(edit rng, count, prices))
+  }
+}
+
+test "thin zones whose references clash clear as the model says" (seed: Int) {
+  var rng = random.new(seed)
+  for count in [2, 3, 5] {
+    (zones, lines) = draw_thin_zones(edit rng, count)
+    prices: Scale = if rng.below(3) == 0 { :tiny } else { :modest }
+    expect_nearest(zones, lines, draw_references(edit rng, count, prices))
+  }
+}
+
+test "a zone with no lines gets a single book's answer for its reference" (seed: Int) {
+  var rng = random.new(seed)
+  zones = List.filled_by(12, _ => draw_thin_zones(edit rng, 1).0[0])
+  references = draw_references(edit rng, zones.size, :modest)
+  for at, zone in clear_zones_near(zones, [], references).zones {
+    alone = if references[at] is some(tick) {
+      clear_near(zones[at], tick)
+    } else {
+      clear(zones[at])
+    }
+
+    expect (zone.price, zone.rounded_price) == (alone.price, alone.rounded_price)
+  }
+}
+
+test "with references too, the order of the zones and lines changes no price" (seed: Int) {
+  var rng = random.new(seed)
+  (zones, lines) = draw_thin_zones(edit rng, 40)
+  references = draw_references(edit rng, zones.size, :modest)
+
+  (moved_to, moved, turned) = renumber(edit rng, zones, lines)
+  var moved_references = copy references
+  for at, reference in references { moved_references[moved_to[at]] = reference }
+  after = clear_zones_near(moved, turned, moved_references)
+  for at, zone in clear_zones_near(zones, lines, references).zones {
     expect after.zones[moved_to[at]].price == zone.price
   }
 }

@@ -196,7 +196,8 @@ fn own_range(book: [Curve], quantities: [Ratio]) -> (Ratio, Ratio) {
   (tried[0], tried[tried.size - 1])
 }
 
-pub fn prices(zones: [List<Curve>], lines: [Line], exact: Exact) -> List<Ratio> {
+// Returns each zone's lowest and highest price, with the others' free to move.
+fn allowed_ranges(zones: [List<Curve>], lines: [Line], exact: Exact) -> List<(Ratio, Ratio)> {
   var ranges = List.filled_by(zones.size, zone => own_range(zones[zone], exact.quantities[zone]))
   for _ in zones {
     for (from, to) in with_room(lines, exact.flows) {
@@ -205,5 +206,76 @@ pub fn prices(zones: [List<Curve>], lines: [Line], exact: Exact) -> List<Ratio> 
     }
   }
 
-  ranges.map(((lowest, highest)) => lowest.plus(highest).over(whole(2)))
+  ranges
+}
+
+fn middle(range: (Ratio, Ratio)) -> Ratio { range.0.plus(range.1).over(whole(2)) }
+
+pub fn prices(zones: [List<Curve>], lines: [Line], exact: Exact) -> List<Ratio> {
+  allowed_ranges(zones, lines, exact).map(middle)
+}
+
+// Returns every way to price the `chosen` zones from among `candidates`. `no_dearer` lists, for
+// each zone, those that it has room to send to.
+fn pricings(
+  chosen: [Int],
+  candidates: [Ratio],
+  ranges: [(Ratio, Ratio)],
+  no_dearer: [List<Int>],
+) -> List<List<Ratio>> {
+  var found: List<List<Ratio>> = [[]]
+  for zone in chosen {
+    own = candidates.filter(price => model.nearest(price, ranges[zone].0, ranges[zone].1) == price)
+    found = found.flat_map(earlier => {
+      own
+        .filter(price => every at in 0..earlier.size {
+          not (no_dearer[zone].has(chosen[at]) and price.is_below(earlier[at]))
+            and not (no_dearer[chosen[at]].has(zone) and earlier[at].is_below(price))
+        })
+        .map(price => earlier + [price])
+    })
+  }
+
+  found
+}
+
+// Tries every way of putting the zones that have references at a reference or at the end of a
+// range, since the total distance is straight between those.
+pub fn prices_near(
+  zones: [List<Curve>],
+  lines: [Line],
+  exact: Exact,
+  references: [i32?],
+) -> List<Ratio> {
+  ranges = allowed_ranges(zones, lines, exact)
+  no_dearer = List.filled_by(zones.size, zone => reached(zone, with_room(lines, exact.flows)))
+  chosen =
+    List.filled_by(references.size, zone => zone).filter(zone => references[zone] is not none)
+  wanted = references.filter_map(reference => reference).map(tick => whole(tick))
+
+  var candidates = List<Ratio>()
+  for price in wanted + ranges.flat_map(range => [range.0, range.1]) {
+    candidates.push_unique(price)
+  }
+
+  var scored = pricings(chosen, candidates, ranges, no_dearer).map(pricing => {
+    (total(List.filled_by(chosen.size, at => pricing[at].minus(wanted[at]).abs())), pricing)
+  })
+
+  scored.sort_with((a, b) => a.0.is_below(b.0))
+  best = scored.filter(each => each.0 == scored[0].0).map(each => each.1)
+
+  var settled = ranges.map(middle)
+  for at, zone in chosen {
+    var own = best.map(pricing => pricing[at])
+    own.sort_with((a, b) => a.is_below(b))
+    price = middle((own[0], own[own.size - 1]))
+    for other in 0..zones.size {
+      is_too_dear = no_dearer[zone].has(other) and price.is_below(settled[other])
+      is_too_cheap = no_dearer[other].has(zone) and settled[other].is_below(price)
+      if is_too_dear or is_too_cheap { settled[other] = price }
+    }
+  }
+
+  settled
 }
