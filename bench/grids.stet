@@ -33,7 +33,26 @@ pub fn staircase(count: Size) -> Grid {
     [seller, buyer]
   })
 
+  Grid { zones, lines: chain(count) }
+}
+
+// A chain that just carries one lot from its first zone to its last, so any rising prices would do.
+pub fn corridor(count: Size) -> Grid {
+  var zones = List.filled(count, List<Bid>())
+  zones[0].push(Bid([Point { price: i32.min_value(), lots: -1 }]))
+  zones[count - 1].push(Bid([Point { price: i32.max_value(), lots: 1 }]))
+  Grid { zones, lines: chain(count) }
+}
+
+// One zone that just fills a line to each of the others, which may have any price from its own up.
+pub fn star(count: Size) -> Grid {
+  var zones = List<List<Bid>>.filled(count, [Bid([Point { price: i32.max_value(), lots: 1 }])])
+  zones[0] = [Bid([Point { price: i32.min_value(), lots: i32(1 - count) }])]
   lines =
-    List.filled_by(count - 1, at => Line { first: at, second: at + 1, forward: 1, backward: 1 })
+    List.filled_by(count - 1, at => Line { first: 0, second: at + 1, forward: 1, backward: 1 })
   Grid { zones, lines }
+}
+
+fn chain(count: Size) -> List<Line> {
+  List.filled_by(count - 1, at => Line { first: at, second: at + 1, forward: 1, backward: 1 })
 }

@@ -59,7 +59,32 @@ fn check_deals(title: Str, book: books.Book, count: Size) {
   }
 }
 
+fn check_near(name: Str, grid: Grid, reference: fn(Int) -> Int, price: fn(Int) -> Fraction) {
+  references = List<i32?>.filled_by(grid.zones.size, zone => i32(reference(zone)))
+  outcome = crossing.clear_zones_near(grid.zones, grid.lines, references)
+  check_lines(name, grid, outcome)
+  for at, zone in outcome.zones {
+    if zone.price != price(at) { fail Wrong { grid: name, what: "price {at} is wrong" } }
+  }
+}
+
+fn check_references() {
+  // Rising references can all be met. Falling ones all clash, and meet at their median.
+  corridor = grids.corridor(1_000)
+  check_near("rising references", corridor, zone => zone, zone => Fraction.of(zone))
+  check_near("falling references", corridor, zone => -zone, _ => Fraction.of(-999, 2))
+
+  // The hub would be dearest of all. It can outweigh one of the others, but not two.
+  check_near(
+    "the star",
+    grids.star(50_000),
+    zone => if zone == 0 { 50_000 } else { zone },
+    zone => if zone <= 1 { Fraction.of(3, 2) } else { Fraction.of(zone) },
+  )
+}
+
 fn main() {
+  check_references()
   check_deals("the replay's bids", grids.mixed_book(size), 8)
   for shape in Shape.all {
     book = books.draw(shape, size)
