@@ -4,7 +4,7 @@ pub module
 
 import big
 
-import ./engine/auction { exact_lot, exact_price, exact_volume }
+import ./engine/auction { exact_lot, exact_price, exact_volume, price_near }
 import ./engine/awards { award, no_bid_has_two_movers }
 import ./engine/bid
 import ./engine/curve { has_a_buyer, has_a_seller }
@@ -14,7 +14,7 @@ import ./engine/place { highest }
 import ./engine/search
 import ./engine/share { Share }
 import ./engine/zones/coupling
-import ./engine/zones/grid { are_sound, names_its_fault }
+import ./engine/zones/grid { are_known, are_sound, is_first_unknown, names_its_fault }
 import ./engine/zones/outcome { Exact, is_balanced, respects_lines }
 
 pub type Point = bid.Point
@@ -77,6 +77,19 @@ pub fn clear(bids: [Bid]) -> Outcome fails ClearError {
 
 // Runs the auction, and settles a range of prices by the one that's nearest to `reference`.
 pub fn clear_near(bids: [Bid], reference: i32) -> Outcome fails ClearError {
+  claim terminates
+
+  // A book is refused just as it is by `clear`. proved.stet shows that its lots are the same too.
+  claim succeeds == (has_a_buyer(bids) and has_a_seller(bids))
+  claim (fails :no_buyers) == not has_a_buyer(bids)
+
+  // The price is exact, and the rounded price is the nearest tick to it.
+  claim if succeeds { result.price.value().is_same_as(price_near(bids, reference)) }
+  claim if succeeds {
+    price = result.price.value()
+    big.is_rounded_quotient(result.rounded_price, price.top, price.bottom, :half_up)
+  }
+
   (outcome, range) = run(bids)
   (low, high) = range else return outcome
   tick = reference.clamp(low, high)
@@ -84,7 +97,25 @@ pub fn clear_near(bids: [Bid], reference: i32) -> Outcome fails ClearError {
 }
 
 // Returns the outcome with no reference, and the first and last ticks of any range that balances.
-inline fn run(bids: [Bid]) -> (Outcome, (i32, i32)?) fails ClearError {
+fn run(bids: [Bid]) -> (Outcome, (i32, i32)?) fails ClearError {
+  claim succeeds == (has_a_buyer(bids) and has_a_seller(bids))
+  claim (fails :no_buyers) == not has_a_buyer(bids)
+  claim if succeeds { auction.is_the_range(result.1, bids) }
+  claim if succeeds {
+    price = result.0.price.value()
+    price.is_same_as(exact_price(bids))
+      and big.is_rounded_quotient(result.0.rounded_price, price.top, price.bottom, :half_up)
+  }
+
+  claim if succeeds {
+    Outcome { volume, awards, .. } = result.0
+    awards.sum() == 0
+      and volume == awards.sum(lots => max(lots, 0))
+      and is_nearest(volume, exact_volume(bids), exact_lot(bids))
+      and auction.are_within_a_lot(bids, awards)
+      and auction.favor_large_remainders(bids, awards)
+  }
+
   var found = search.find_crossing(bids)
   spec survey = found.survey
   proof no_bid_has_two_movers(survey.movers, bids.size)
@@ -95,6 +126,9 @@ inline fn run(bids: [Bid]) -> (Outcome, (i32, i32)?) fails ClearError {
     auction.a_survey_has_the_exact_volume(survey, bids)
     auction.rounding_the_movers_rounds_the_bids(survey, bids, awards)
     auction.there_is_one_last_place(0, bids, survey.place.index, highest)
+    if found.first_balanced is some(first) {
+      auction.there_is_one_last_place(1, bids, first.index - 1, highest)
+    }
   }
 
   price = found.price(edit share)
@@ -130,6 +164,26 @@ pub fn clear_zones(zones: [List<Bid>], lines: [Line]) -> CoupledOutcome fails Co
 // and lines allow. `references` is in the order of the zones, and zones past its end have none.
 pub fn clear_zones_near(zones: [List<Bid>], lines: [Line], references: [i32?]) -> CoupledOutcome
     fails CouplingError | ReferenceError {
+  // It refuses what `clear_zones` does, and only then the first reference for a missing zone.
+  claim (fails CouplingError.no_zones) == (zones.size == 0)
+  claim if succeeds {
+    are_sound(lines, zones.size) and are_known(references, zones.size)
+  }
+
+  claim if fails CouplingError(error) { names_its_fault(error, lines, zones.size) }
+  claim if fails ReferenceError { zone } {
+    are_sound(lines, zones.size) and is_first_unknown(zone, references, zones.size)
+  }
+
+  // Whatever the references, the answer keeps every rule that `clear_zones` claims.
+  claim if succeeds {
+    is_balanced(result, lines) and respects_lines(result, zones, lines)
+  }
+
+  claim if succeeds {
+    any exact: Exact { exact.explains(result, zones, lines) }
+  }
+
   groups = grid.join(zones, lines)
   grid.check_references(zones.size, references)
   coupling.couple(zones, lines, groups, references)

@@ -1,8 +1,9 @@
 // The rules that take more than one call of `clear`, or that judge its answer by the bids alone.
 
-import ./crossing { Bid, clear }
+import ./crossing { Bid, Line, clear, clear_near, clear_zones, clear_zones_near }
 import ./engine/auction {
-  clears_at, crossing_share, exact_price, exact_quantity, traded_two_way, unbought, unsold,
+  clears_at, crossing_share, exact_price, exact_quantity, price_near, traded_two_way, unbought,
+  unsold,
 }
 import ./engine/curve {
   accepts, all_accept, all_offers_for, gap_at, has_a_buyer, has_a_seller, is_two_way, least_at,
@@ -153,5 +154,52 @@ pub proof fn nobody_trades_beyond_their_prices(bids: [Bid], at: Size) {
       exact_price(bids),
       points[points.size - 1].price,
     )
+  }
+}
+
+pub proof fn a_reference_changes_no_lots(bids: [Bid], reference: i32) {
+  claim if clear(bids) returns plain and clear_near(bids, reference) returns near {
+    near.awards == plain.awards and near.volume == plain.volume
+  }
+}
+
+// Every bid accepts the same exact quantity at the price that `clear_near` gives. So if only one
+// price balances, it's that one.
+pub proof fn a_reference_keeps_the_balance(bids: [Bid], reference: i32) {
+  require has_a_buyer(bids), has_a_seller(bids)
+
+  claim every bid in bids {
+    accepts(bid.curve(), price_near(bids, reference), auction.exact_grains(bids, bid))
+  } by {
+    auction.a_bid_accepts_the_near_price(bids, bid, reference)
+  }
+}
+
+pub proof fn no_balance_is_nearer_the_reference(
+  bids: [Bid],
+  reference: i32,
+  other: Ratio,
+  quantities: [Int],
+  scale: Int,
+) {
+  require has_a_buyer(bids), has_a_seller(bids)
+  require all_accept(bids, other, quantities, scale), quantities.sum() == 0
+
+  claim price_near(bids, reference).distance_to(reference).is_at_most(other.distance_to(reference))
+
+  curve.a_balance_shows_in_the_excess(bids, other, quantities, scale)
+  auction.no_other_price_is_nearer(bids, reference, other)
+}
+
+pub proof fn references_change_no_lots(zones: [List<Bid>], lines: [Line], references: [i32?]) {
+  claim if clear_zones(zones, lines) returns plain
+      and clear_zones_near(zones, lines, references) returns near {
+    near.flows == plain.flows
+      and near.zones.size == plain.zones.size
+      and every at, zone in near.zones {
+        zone.awards == plain.zones[at].awards
+          and zone.bought == plain.zones[at].bought
+          and zone.sold == plain.zones[at].sold
+      }
   }
 }

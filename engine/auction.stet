@@ -2,7 +2,7 @@
 //
 // proved.stet shows that this price and these quantities are what the bids asked for.
 
-part proofs/auction, proofs/two_way
+part proofs/auction, proofs/reference, proofs/two_way
 
 import ./bid { Bid }
 import ./curve {
@@ -51,6 +51,22 @@ pub spec fn exact_price(bids: [Bid]) -> Ratio {
   } else {
     Ratio { top: place.floor_div(phases), bottom: 1 }
   }
+}
+
+// The price that balances and is nearest to a reference.
+pub spec fn price_near(bids: [Bid], reference: Int) -> Ratio {
+  if crossing_share(bids).top != 0 { return exact_price(bids) }
+
+  (first, last) = (last_with(1, bids, highest) + 1, crossing_place(bids))
+  Ratio { top: min(max(reference, first.floor_div(phases)), last.floor_div(phases)), bottom: 1 }
+}
+
+// Whether these are the first and last ticks that balance, or none if the price is the only one.
+pub spec fn is_the_range(range: (i32, i32)?, bids: [Bid]) -> Bool {
+  (low, high) = range else return crossing_share(bids).top != 0
+  crossing_share(bids).top == 0
+    and low == (last_with(1, bids, highest) + 1).floor_div(phases)
+    and high == crossing_place(bids).floor_div(phases)
 }
 
 // A bid's signed quantity at the crossing. A lot is `exact_lot` of these units.

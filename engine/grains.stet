@@ -39,6 +39,10 @@ pub spec fn Ratio.mirrored_in(self, middle: Ratio) -> Ratio {
   Ratio { top: 2 * middle.top * @bottom - @top * middle.bottom, bottom: @bottom * middle.bottom }
 }
 
+pub spec fn Ratio.distance_to(self, whole: Int) -> Ratio {
+  Ratio { ..self, top: (@top - whole * @bottom).abs() }
+}
+
 pub spec fn Ratio.is_between(self, low: Int, high: Int) -> Bool {
   @bottom > 0 and low * @bottom <= @top <= high * @bottom
 }

@@ -127,11 +127,13 @@ fn price_zones(
 
   claim result.size == zones.size
   claim every at, zone in result { is_at(zone, settled[at].spot, zones[at]) }
+  claim every at, zone in result { zone.awards == settled[at].lots.awards }
 
   var outcomes = List<ZoneOutcome>()
   for at, Settled { area, lots, .. } in settled {
     invariant outcomes.size == at
       and every k, zone in outcomes { is_at(zone, settled[k].spot, zones[k]) }
+    invariant every k, zone in outcomes { zone.awards == settled[k].lots.awards }
 
     (price, Rounded { bought, sold, awards, .. }) = (prices[area], lots)
     outcomes.push(ZoneOutcome {

@@ -39,6 +39,17 @@ pub ReferenceError is Shown {
   fn text(self) -> Text { "there's a reference for zone {@zone}, but no such zone" }
 }
 
+// Whether every reference is for a zone that's there.
+pub spec fn are_known(references: [i32?], zones: Int) -> Bool {
+  every zone, reference in references { zone < zones or reference is none }
+}
+
+pub spec fn is_first_unknown(zone: Int, references: [i32?], zones: Size) -> Bool {
+  zones <= zone < references.size
+    and references[zone] is not none
+    and are_known(references[..zone], zones)
+}
+
 pub fn check_references(zone_count: Size, references: [i32?]) fails ReferenceError {
   for zone in zone_count..references.size {
     if references[zone] is not none { fail ReferenceError { zone } }
