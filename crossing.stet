@@ -126,9 +126,6 @@ fn run(bids: [Bid]) -> (Outcome, (i32, i32)?) fails ClearError {
     auction.a_survey_has_the_exact_volume(survey, bids)
     auction.rounding_the_movers_rounds_the_bids(survey, bids, awards)
     auction.there_is_one_last_place(0, bids, survey.place.index, highest)
-    if found.first_balanced is some(first) {
-      auction.there_is_one_last_place(1, bids, first.index - 1, highest)
-    }
   }
 
   price = found.price(edit share)

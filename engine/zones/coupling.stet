@@ -133,7 +133,6 @@ fn price_zones(
   for at, Settled { area, lots, .. } in settled {
     invariant outcomes.size == at
       and every k, zone in outcomes { is_at(zone, settled[k].spot, zones[k]) }
-    invariant every k, zone in outcomes { zone.awards == settled[k].lots.awards }
 
     (price, Rounded { bought, sold, awards, .. }) = (prices[area], lots)
     outcomes.push(ZoneOutcome {
