@@ -1,7 +1,8 @@
 # crossing
 A Stet package that clears an auction of sloped bids, as in a day-ahead power market. It returns
 the exact price as a fraction, the rounded price, and each bid's award in whole lots. It also
-clears [zones](#zones) that trade over lines with limits.
+clears [zones](#zones) that trade over lines with limits, and can settle a range of prices by a
+[reference price](#reference-prices).
 
 Add it to your project with `stet add PATH/TO/THIS/FOLDER power/crossing`.
 
@@ -130,6 +131,47 @@ else the first zone, with its first fault in this order:
 | `no_buyers(zone)` | The zone can reach no bid that ever buys, either its own or along open directions. |
 | `no_sellers(zone)` | No bid that ever sells can reach it. |
 
+## Reference prices
+Where several prices would do, `clear` and `clear_zones` take the middle, which in a thin book can be
+absurd. `clear_near` and `clear_zones_near` get as near as they can to a reference instead, such as
+the last price traded. It's an `i32`, in whole ticks. This example is demo/references.stet:
+
+```stet
+import power/crossing { Bid, Line, Point }
+
+fn main() {
+  seller = Bid([Point { price: -50_000, lots: -10 }])
+  buyer = Bid([Point { price: 400_000, lots: 10 }])
+  Console.print("{crossing.clear([seller, buyer]).price}")  // 175000
+  Console.print("{crossing.clear_near([seller, buyer], 8_000).price}")  // 8000
+
+  line = Line { first: 0, second: 1, forward: 10, backward: 10 }
+  outcome = crossing.clear_zones_near([[seller], [buyer]], [line], [8_000, none])
+  Console.print("{outcome.zones[0].price} and {outcome.zones[1].price}")  // 8000 and 175000
+}
+```
+
+**A reference changes no award, flow or total,** and where only one price would do, it changes
+nothing. Prices are still exact and in lowest terms, and are rounded in the same way.
+
+`clear_near(bids, reference)` clears at the reference if that's inside the book's range, and
+otherwise at the nearer end.
+
+`clear_zones_near(zones, lines, references)` takes a reference or `none` for each zone, in order.
+Zones past the end of that list have none. Prices still differ across a line only when it's full
+toward the dearer zone, so:
+
+1. A zone with a reference gets the nearest price to it that the bids and lines allow.
+2. If those prices clash, the zones get the ones whose distances from their references add up to the
+   least. Where several would, each gets the middle of its lowest and its highest. So zones that
+   must share a price get the median of their references, and two that clash meet halfway between
+   the prices that step 1 gave them.
+3. A zone with no reference keeps its price from `clear_zones`, unless the prices above rule that
+   out. Then it gets the nearest that they allow.
+
+It refuses all that `clear_zones` does. After that, a reference for a zone that isn't there fails
+with a `ReferenceError`, which has the first such `zone` and prints as a sentence.
+
 ## How it works, and how fast
 Floats guess where the bids cross, and decide nothing. Lower and upper bounds on demand minus
 supply, in 128-bit fixed point, then bracket the crossing, and the search moves on if the guess was
@@ -164,12 +206,16 @@ integers. **Eight zones with 5,000 day-ahead bids among them take 1.5 to 2.5 ms,
 lines are full, and with 100,000 bids under 0.1 s (bench/zones.stet). With the third row's bids,
 those times are about 30 ms and 2.4 s. Each zone keeps several numbers as long as its price, so
 1,000 zones with 5,000 day-ahead bids take about 20 ms, and 50,000 zones with 100,000 take up to 4 s
-and 3.4 GB.
+and 3.4 GB. One shape is much slower: a chain of lines that are all just full, across one range of
+prices, takes time that grows with the square of its length. That's 0.1 s for 1,000 zones, and over
+five minutes for 50,000.
+
+References add little: about 30 ms if 50,000 zones each have one, and a range to settle.
 
 ## What's proved
-The claims are on `clear`, `clear_zones` and `Bid.new`, and in proved.stet. engine/curve.stet says
-what a bid's points mean, engine/auction.stet what the exact price and quantities are, and
-engine/zones/outcome.stet what a right answer for zones is.
+The claims are on `clear`, `clear_zones`, their `_near` forms and `Bid.new`, and in proved.stet.
+engine/curve.stet says what a bid's points mean, engine/auction.stet what the exact price and
+quantities are, and engine/zones/outcome.stet what a right answer for zones is.
 
 `Bid(points)` never panics, accepts just the points that are in line, and keeps their curve. A
 refusal names the first point that's out of line.
@@ -202,6 +248,14 @@ Whenever `clear_zones` returns or refuses:
 - Those same quantities and prices keep the rules for lines, but only because those are checked on
   every call, as the next section says.
 
+With references, for calls that don't panic:
+- `clear_near` never loops forever, refuses the same books as `clear`, and gives the same awards and
+  volume. Every bid accepts its exact quantity at the price, and no price that balances is nearer to
+  the reference. The rounded price is the nearest tick.
+- `clear_zones_near` keeps all that's listed for `clear_zones`, and gives the same awards, flows and
+  totals. It returns no answer if a reference is for a zone that isn't there, and a `ReferenceError`
+  names the first such zone. Which of the allowed prices it picks is only tested.
+
 Those proofs go through the tuned code, including the partial fractions. They show that the 128-bit
 bounds hold the exact sums and quantities, that the rounding's allowance for error is enough, and
 that a quick comparison is trusted only when its bounds exclude a tie. Comparing demand with supply
@@ -217,8 +271,8 @@ proofs go on from the checks. A slip there would panic, and not give a wrong pri
 - The library's selection picks the remainder of the right rank.
 
 `clear_zones` takes those steps too. Its search for the lines to hold isn't proved, nor how it adds
-up and rounds flows or narrows prices. So every call checks these, and it's proved that no answer is
-returned unless they hold:
+up and rounds flows or chooses prices. So every call checks these, with or without references, and
+it's proved that no answer is returned unless they hold:
 - In every zone, lots bought plus exports equal lots sold plus imports, and no flow passes its limit,
   both before and after rounding. Each flow is less than one lot from its exact value.
 - Prices differ across a line only when it's full toward the dearer zone.
@@ -238,11 +292,14 @@ Overflow and indexes are checked in the same way, wherever they aren't proved sa
 - Which flows and totals are rounded up.
 - The order of the bids changes no price, flow or zone's total, and the order of the zones and lines
   changes no price.
+- With references, neither call panics, and `clear_zones_near` ends, picks its prices by the three
+  steps above in any order of the zones and lines, and puts every other refusal first.
 
 The tests compare random books with a plain model in exact fractions, try crossings a hair from a
 corner and the shallowest slopes, and check books of 5,000 bids in long integers. They also compare
 every answer and refusal with those of the plain engine in tests/plain, on day-ahead books and odd
 ones.
 
-Up to six random zones are compared with a model that tries every way of holding their lines.
-test/many_zones.stet checks 5,000 bids in 8 and 200 zones, and a chain of 50,000 zones.
+Up to six random zones are compared with a model that tries every way of holding their lines, and
+up to five with references with one that tries every pricing. test/many_zones.stet checks 5,000 bids
+in 8 and 200 zones, a chain of 50,000 zones, and a star of 50,000 with references.
