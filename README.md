@@ -238,8 +238,9 @@ refusal names the first point that's out of line.
 - Nobody buys above their last price or sells below their first.
 
 Whenever `clear_zones` returns or refuses:
-- It refuses no zones, an unknown zone and a negative limit. If it names a line for one of those
-  two faults, no earlier line has either. Finding loops, and zones that lack a side, is only tested.
+- It refuses an empty list of zones, and a line with an unknown zone or a negative limit. If it
+  names a line, no earlier one has either fault. That it finds loops and zones that lack a side, and
+  refuses nothing else, is only tested.
 - Every bid accepts its exact quantity at its zone's price, and the rounded price is the nearest
   tick.
 - A zone's lots bought and sold are the sums of its awards. Each of those totals, and each award, is
@@ -248,20 +249,25 @@ Whenever `clear_zones` returns or refuses:
 - Those same quantities and prices keep the rules for lines, but only because those are checked on
   every call, as the next section says.
 
+Where steps in different zones are at one price, several sets of exact quantities may keep those
+rules, and the proofs allow any of them. So it's only tested that no trade between those steps is
+missed, and that they're shared as [Zones](#zones) says.
+
 With references, for calls that don't panic:
 - `clear_near` never loops forever, refuses the same books as `clear`, and gives the same awards and
   volume. Every bid accepts its exact quantity at the price, and no price that balances is nearer to
   the reference. The rounded price is the nearest tick.
-- `clear_zones_near` keeps all that's listed for `clear_zones`, and gives the same awards, flows and
-  totals. It returns no answer if a reference is for a zone that isn't there, and a `ReferenceError`
-  names the first such zone. Which of the allowed prices it picks is only tested.
+- `clear_zones_near` keeps all that's listed for `clear_zones`. Where both give an answer, they have
+  the same awards, flows and totals. It gives no answer if a reference is for a zone that isn't
+  there, and a `ReferenceError` names the first such zone. That zones get as near to their
+  references as they can is only tested.
 
 Those proofs go through the tuned code, including the partial fractions. They show that the 128-bit
 bounds hold the exact sums and quantities, that the rounding's allowance for error is enough, and
-that a quick comparison is trusted only when its bounds exclude a tie. Comparing demand with supply
-takes long integers only if the bounds allow one. The proofs rely on the claims of Stet's library of
-long integers. A project that imports the package repeats part of them in its own first
-`stet prove`, which takes about a minute.
+that a quick comparison is trusted only when its bounds exclude a tie. The search for a price
+compares demand with supply in long integers only if the bounds allow a tie. The proofs rely on the
+claims of Stet's library of long integers. A project that imports the package repeats some of the
+proofs in its own first `stet prove`, which takes about a minute.
 
 ## What's checked at run time
 Three steps of `clear` aren't proved, so their answers are checked on every call that takes them, and the
@@ -285,9 +291,10 @@ Overflow and indexes are checked in the same way, wherever they aren't proved sa
 - The price is in lowest terms, which `==` on fractions relies on. No claim says that the gcd is the
   greatest divisor.
 - The bounds are tight enough to round an ordinary market without long integers.
-- Printing a fraction, an error or an outcome, and `to_float`.
+- Printing a fraction, an error or an outcome of zones, and `to_float`.
 - `clear_zones` ends, doesn't panic, and refuses just the loops and zones that it should.
-- Steps and two-way bids share across a whole area, and a line is held only where it has to be.
+- No trade is missed between zones at one price, steps and two-way bids share across a whole area,
+  and a line is held only where it has to be.
 - A zone with several prices gets their middle, and a zone with no lines gets `clear`'s answer.
 - Which flows and totals are rounded up.
 - The order of the bids changes no price, flow or zone's total, and the order of the zones and lines
