@@ -45,3 +45,38 @@ The claims for zones hold of *some* exact quantities, and not just those that RE
 With [(10, -5)] in zone 0, [(10, 5)] in zone 1 and line 0-1 (9, 9), they'd allow trading nothing.
 They'd also allow refusing every sound grid for lack of buyers. The program does neither, and trades
 5 lots there.
+
+## 2027-01-08, at 76363cc (a second look)
+**No bug found:** no wrong answer and no panic. I looked where the review above didn't. Its four
+points for the owner still stand, since no code has changed.
+
+### What I tried
+- **Awkward widths.** 9,600 books and grids of up to about 400 bids, whose slopes' widths were prime
+  powers, products of two large primes, or near 2^15, 2^16 and 2^32. Many balanced at a tick or a hair
+  from one. The 5,800 books matched a new model in Python's exact fractions, as did four with prices
+  of 60,000 bits. For the grids, I checked that each zone balanced and that its bids and lines
+  allowed its price, awards and flows. I also ran the unproved split of a width on every 32-bit width.
+- **Other builds.** 6,100 of those inputs gave the same answers in a release, `--dev`, `--min` and
+  `--no-avx512`, and the other 3,500 in JavaScript and Wasm. An arm64 build compiled, but wasn't run.
+- **Larger grids.** 17,000 grids of 40 to 300 zones, full of ties and references, passed that check
+  too. Their prices changed just as they should when the grid was renumbered, mirrored or shifted to
+  an end of the 32-bit range, and when its lines and bids were reversed.
+- **Importing projects.** README.md's three examples each released and printed what it says.
+  `stet prove --thorough --fresh`, `stet prove deps` and a caller's own claim about `clear` passed.
+  So did `==` on outcomes, all seven ways of rounding a price, faults deep in long bids, 64 tasks at
+  once, and eight Python threads with small stacks.
+- **Times.** Without references, the benchmarks are as fast as before the ticket, and the replay's
+  checksum is the same. 100,000 bids in 60 or 1,000 zones, as a chain, star, tree or comb with open,
+  one-way or closed lines, took under 3 s. With the largest prices and lots, a crossing a hair above
+  a tick took 2.3 s, and up to 40 zones took at most 5.3 s.
+
+### For the owner to decide
+README.md gives both of these rules, but they could cost a user.
+
+1. **One zone that's cut off stops the whole auction.** Zone 0 has [(10, -5)] and [(20, 5)], and zone
+   1 has no bids. With line 0-1 (9, 9), 5 lots trade at 15. If an outage makes that line (9, 0) or
+   (0, 0), the call fails with "zone 1 can reach no bid that buys", and zone 0 gets no answer. Giving
+   zone 1 a reference doesn't help, though that could now be its price.
+2. **An offer of one lot on the other side can cancel a large trade.** [(10, 500)] and [(10, -500)]
+   trade 500 lots at 10. [(10, 500), (10, -1)] and [(10, 1), (10, -500)] accept that same trade, but
+   are both two-way, so the volume is 0.
