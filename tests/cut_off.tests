@@ -1,0 +1,65 @@
+// Zones that are cut off from all buyers or all sellers, in cases that were worked out by hand.
+
+import ../crossing { ClearError, CouplingError, Line, ReferenceError }
+
+import ./books { Curve, clear_near, clear_zones, clear_zones_near }
+
+// Zone 0 trades five lots by itself, at any price from 10 to 20.
+const market: List<Curve> = [[(10, -5)], [(20, 5)]]
+const seller: List<Curve> = [[(0, -3)]]
+const buyer: List<Curve> = [[(90, 3)]]
+
+fn line(forward: i32, backward: i32) -> Line { Line { first: 0, second: 1, forward, backward } }
+
+// Returns both prices, where zone 1 has this book and the only reference. It has to trade nothing.
+fn prices(book: List<Curve>, lines: [Line], reference: i32) -> Text {
+  outcome = clear_zones_near([market, book], lines, [none, reference])
+  expect outcome.zones.map(zone => zone.awards) == [[-5, 5], List.filled(book.size, 0)]
+  expect outcome.flows == List.filled(lines.size, 0)
+  outcome.zones.map(zone => "{zone.price}").join(" ")
+}
+
+test "an empty zone that's cut off gets its reference" {
+  expect prices([], [line(0, 0)], 30) == "15 30"
+  expect prices([], [line(0, 9)], 30) == "15 30"
+  expect prices([], [line(9, 0)], 12) == "15 12"
+  expect prices([], [line(9, 0)], i32.min_value()) == "15 -2147483648"
+  expect prices([], [line(0, 9)], i32.max_value()) == "15 2147483647"
+}
+
+test "an open direction still ties a cut-off zone's price to its neighbor's" {
+  expect prices([], [line(9, 0)], 30) == "20 20"
+  expect prices([], [line(0, 9)], 3) == "10 10"
+}
+
+test "a cut-off zone's own bid bounds its price on one side" {
+  lines = List.filled(each(0, 1), line(0, 0))
+  expect prices(seller, lines, 12) == "15 0"
+  expect prices(seller, lines, -7) == "15 -7"
+  expect prices(buyer, lines, 12) == "15 90"
+  expect prices(buyer, lines, 100) == "15 100"
+}
+
+test "that bid may be at the lowest or the highest price" {
+  expect prices([[(i32.min_value(), -3)]], [line(9, 0)], 12) == "15 -2147483648"
+  expect prices([[(i32.max_value(), 3)]], [line(0, 9)], 12) == "15 2147483647"
+}
+
+test "a single book that lacks a side is refused, even with a reference" {
+  expect clear_near(seller, 12) fails ClearError.no_buyers
+  expect clear_near(buyer, 12) fails ClearError.no_sellers
+}
+
+test "a cut-off zone needs a reference of its own" {
+  zones: List<List<Curve>> = [market, []]
+  lines = [line(0, 0)]
+  expect clear_zones(zones, lines) fails CouplingError.no_buyers(1)
+  expect clear_zones_near(zones, lines, []) fails CouplingError.no_buyers(1)
+  expect clear_zones_near(zones, lines, [12]) fails CouplingError.no_buyers(1)
+  expect clear_zones_near(zones, lines, [none, none, 12]) fails CouplingError.no_buyers(1)
+  expect clear_zones_near(zones, lines, [none, 12, 12]) fails ReferenceError { zone: 2 }
+}
+
+test "the first cut-off zone that has no reference is named" {
+  expect clear_zones_near([market, [], buyer], [], [none, 12]) fails CouplingError.no_sellers(2)
+}
