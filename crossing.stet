@@ -14,7 +14,9 @@ import ./engine/place { highest }
 import ./engine/search
 import ./engine/share { Share }
 import ./engine/zones/coupling
-import ./engine/zones/grid { are_known, are_sound, is_first_unknown, names_its_fault }
+import ./engine/zones/grid {
+  are_known, are_sound, is_fair_to_its_zone, is_first_unknown, names_its_fault,
+}
 import ./engine/zones/outcome { Exact, is_balanced, respects_lines }
 
 pub type Point = bid.Point
@@ -141,6 +143,9 @@ pub fn clear_zones(zones: [List<Bid>], lines: [Line]) -> CoupledOutcome fails Co
   claim if succeeds { are_sound(lines, zones.size) }
   claim if fails CouplingError(error) { names_its_fault(error, lines, zones.size) }
 
+  // No zone is refused for lack of a side that its own bids have.
+  claim if fails CouplingError(error) { is_fair_to_its_zone(error, zones, []) }
+
   // In every zone, lots bought plus exports equal lots sold plus imports.
   claim if succeeds { is_balanced(result, lines) }
 
@@ -171,6 +176,9 @@ pub fn clear_zones_near(zones: [List<Bid>], lines: [Line], references: [i32?]) -
   claim if fails ReferenceError { zone } {
     are_sound(lines, zones.size) and is_first_unknown(zone, references, zones.size)
   }
+
+  // A zone with a reference never stops the auction.
+  claim if fails CouplingError(error) { is_fair_to_its_zone(error, zones, references) }
 
   // Whatever the references, the answer keeps every rule that `clear_zones` claims.
   claim if succeeds {

@@ -90,7 +90,7 @@ fn expect_largest_raised(zone: Int, outcome: CoupledOutcome, lines: [Line], exac
 }
 
 fn expect_agreement(zones: [List<Curve>], lines: [Line]) {
-  refusal = zone_model.refusal(zones, lines)
+  refusal = zone_model.refusal(zones, lines, [])
   outcome = clear_zones(zones, lines) catch CouplingError(error) {
     expect refusal == error
     return
@@ -263,23 +263,47 @@ fn draw_thin_zones(edit rng: Rng, count: Size) -> (List<List<Curve>>, List<Line>
   (zones, lines)
 }
 
-fn expect_nearest(zones: [List<Curve>], lines: [Line], references: [i32?]) {
+fn expect_same_lots(zones: [List<Curve>], lines: [Line], references: [i32?]) {
+  blank = List<i32?>.filled(references.size, none)
   plain = clear_zones(zones, lines) catch CouplingError(error) {
-    expect clear_zones_near(zones, lines, references) fails CouplingError(same) and same == error
+    expect clear_zones_near(zones, lines, blank) fails CouplingError(same) and same == error
     return
   }
 
-  expect clear_zones_near(zones, lines, references.map(_ => none)) == plain
+  expect clear_zones_near(zones, lines, blank) == plain
   outcome = clear_zones_near(zones, lines, references)
   expect outcome.flows == plain.flows
   expect outcome.zones.map(zone => (zone.bought, zone.sold, zone.awards))
     == plain.zones.map(zone => (zone.bought, zone.sold, zone.awards))
+}
 
-  exact = zone_model.solutions(zones, lines)[0]
+fn expect_idle(zone: Int, outcome: CoupledOutcome, lines: [Line]) {
+  expect outcome.zones[zone].awards.all(lots => lots == 0)
+  for at, line in lines {
+    if line.first == zone or line.second == zone { expect outcome.flows[at] == 0 }
+  }
+}
+
+fn expect_nearest(zones: [List<Curve>], lines: [Line], references: [i32?]) {
+  expect_same_lots(zones, lines, references)
+  refusal = zone_model.refusal(zones, lines, references)
+  outcome = clear_zones_near(zones, lines, references) catch CouplingError(error) {
+    expect refusal == error
+    return
+  }
+
+  expect refusal is none
+
+  solutions = zone_model.solutions(zones, lines)
+  exact = solutions[0]
+  expect solutions.all(other => other == exact)
+
+  expect_lots(outcome, lines, exact)
   for at, price in zone_model.prices_near(zones, lines, exact, references) {
     zone = outcome.zones[at]
     expect Ratio { top: zone.price.numerator, bottom: zone.price.denominator } == price
     expect zone.rounded_price == price.round(:half_up)
+    if zone_model.missing_side(at, zones, lines) is not none { expect_idle(at, outcome, lines) }
   }
 }
 
@@ -301,6 +325,34 @@ test "thin zones whose references clash clear as the model says" (seed: Int) {
   for count in [2, 3, 5] {
     (zones, lines) = draw_thin_zones(edit rng, count)
     prices: Scale = if rng.below(3) == 0 { :tiny } else { :modest }
+    expect_nearest(zones, lines, draw_references(edit rng, count, prices))
+  }
+}
+
+// Closes some directions of the lines, and takes some bids away.
+fn cause_outages(edit rng: Rng, edit zones: [List<Curve>], edit lines: [Line]) {
+  for edit book in zones { book.retain(_ => rng.below(4) > 0) }
+  for edit line in lines {
+    if rng.below(3) == 0 { line.forward = 0 }
+    if rng.below(3) == 0 { line.backward = 0 }
+  }
+}
+
+test "random zones after outages clear as the model says" (seed: Int, prices: Scale, lots: Scale) {
+  var rng = random.new(seed)
+  for count in [1, 2, 3, 4] {
+    book = draw_book(edit rng, 2 + rng.below(2 * count), prices, lots)
+    var zones = deal(edit rng, book, count), lines = draw_lines(edit rng, count, lots)
+    cause_outages(edit rng, edit zones, edit lines)
+    expect_nearest(zones, lines, draw_references(edit rng, count, prices))
+  }
+}
+
+test "thin zones after outages clear as the model says" (seed: Int, prices: Scale) {
+  var rng = random.new(seed)
+  for count in [2, 3, 5] {
+    var (zones, lines) = draw_thin_zones(edit rng, count)
+    cause_outages(edit rng, edit zones, edit lines)
     expect_nearest(zones, lines, draw_references(edit rng, count, prices))
   }
 }

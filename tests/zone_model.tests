@@ -46,7 +46,7 @@ fn with_room(lines: [Line], flows: [Ratio]) -> List<(Int, Int)> {
   steps
 }
 
-pub fn refusal(zones: [List<Curve>], lines: [Line]) -> CouplingError? {
+pub fn refusal(zones: [List<Curve>], lines: [Line], references: [i32?]) -> CouplingError? {
   if zones.is_empty() { return :no_zones }
 
   for at, line in lines {
@@ -57,14 +57,20 @@ pub fn refusal(zones: [List<Curve>], lines: [Line]) -> CouplingError? {
     }
   }
 
-  open = with_room(lines, lines.map(_ => whole(0)))
-  lots = zones.map(book => book.flat_map(curve => curve).map(point => point.1))
   for zone in 0..zones.size {
-    if not reached(zone, open).any(to => lots[to].any(n => n > 0)) { return :no_buyers(zone) }
-    suppliers = reached(zone, open.map(((from, to)) => (to, from)))
-    if not suppliers.any(from => lots[from].any(n => n < 0)) { return :no_sellers(zone) }
+    if zone < references.size and references[zone] is not none { continue }
+    if missing_side(zone, zones, lines) is some(error) { return error }
   }
 
+  none
+}
+
+pub fn missing_side(zone: Int, zones: [List<Curve>], lines: [Line]) -> CouplingError? {
+  open = with_room(lines, lines.map(_ => whole(0)))
+  lots = zones.map(book => book.flat_map(curve => curve).map(point => point.1))
+  if not reached(zone, open).any(to => lots[to].any(n => n > 0)) { return :no_buyers(zone) }
+  suppliers = reached(zone, open.map(((from, to)) => (to, from)))
+  if not suppliers.any(from => lots[from].any(n => n < 0)) { return :no_sellers(zone) }
   none
 }
 

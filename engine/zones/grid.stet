@@ -3,6 +3,7 @@
 import graph { UnionFind }
 
 import ../bid { Bid }
+import ../curve { has_a_buyer, has_a_seller }
 
 // A line between two zones, which count from 0. It carries at most `forward` lots from `first` to
 // `second`, and at most `backward` lots the other way. Zero closes that direction.
@@ -81,6 +82,20 @@ pub spec fn names_its_fault(error: CouplingError, lines: [Line], zones: Int) -> 
       and min(lines[at].forward, lines[at].backward) < 0
     :closes_loop(at) => 0 <= at < lines.size and are_sound(lines[..at + 1], zones)
     :no_buyers(zone) | :no_sellers(zone) => 0 <= zone < zones and are_sound(lines, zones)
+  }
+}
+
+// Whether a zone that's refused for lack of a side has no reference, and no bid of its own on that
+// side.
+pub spec fn is_fair_to_its_zone(
+  error: CouplingError,
+  zones: [List<Bid>],
+  references: [i32?],
+) -> Bool {
+  every zone, bids in zones {
+    has_reference = zone < references.size and references[zone] is not none
+    (if has_reference or has_a_buyer(bids) { error != :no_buyers(zone) })
+      and if has_reference or has_a_seller(bids) { error != :no_sellers(zone) }
   }
 }
 
