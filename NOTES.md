@@ -32,7 +32,7 @@ the gap and are never cut. In place of rule 2:
 12. The order of the bids changes no price, flow or zone's total. The order of the zones and lines
     changes no price.
 13. A zone with no lines gets the answer that its bids would get as a single book, with the same
-    reference if it has one.
+    reference if it has one. The one exception is a zone with a reference that lacks a side.
 
 Reference prices keep all of those rules, and these:
 
@@ -40,6 +40,8 @@ Reference prices keep all of those rules, and these:
 15. Where only one price would do, a reference changes nothing.
 16. With no references, a range is settled by its middle, and callers need handle no new refusal.
 17. No book or zone could be nearer to its reference, unless another zone went farther from its own.
+18. A zone is refused for lack of buyers or sellers only if it really lacks them and has no reference.
+19. A zone that lacks either trades nothing, and its lines carry nothing.
 
 ## Other rules
 README.md has the rules for two-way bids, a bid's ends, the middle of a range, pro rata steps,

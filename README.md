@@ -131,6 +131,8 @@ else the first zone, with its first fault in this order:
 | `no_buyers(zone)` | The zone can reach no bid that ever buys, either its own or along open directions. |
 | `no_sellers(zone)` | No bid that ever sells can reach it. |
 
+Those last two never name a zone that has a [reference price](#reference-prices).
+
 ## Reference prices
 Where several prices would do, `clear` and `clear_zones` take the middle, which in a thin book can be
 absurd. `clear_near` and `clear_zones_near` get as near as they can to a reference instead, such as
@@ -166,11 +168,19 @@ toward the dearer zone, so:
    least. Where several would, each gets the middle of its lowest and its highest. So zones that
    must share a price get the median of their references, and two that clash meet halfway between
    the prices that step 1 gave them.
-3. A zone with no reference keeps its price from `clear_zones`, unless the prices above rule that
+3. A zone with no reference keeps its middle, as in `clear_zones`, unless the prices above rule that
    out. Then it gets the nearest that they allow.
 
-It refuses all that `clear_zones` does. After that, a reference for a zone that isn't there fails
-with a `ReferenceError`, which has the first such `zone` and prints as a sentence.
+**A zone with a reference is never refused for lack of buyers or sellers,** as when an outage cuts
+it off. If it lacks either, it trades nothing and its lines carry nothing. Its range then has no
+lowest price, no highest, or neither, but its own bids and any open direction of its lines still
+bound it, and the steps above settle it. So over an open direction, its reference can move a
+neighbor's price. A single book that lacks a side is refused even with a reference, which is the one
+case where a zone with no lines differs from it.
+
+Otherwise `clear_zones_near` refuses all that `clear_zones` does, and names the first zone that lacks
+both a side and a reference. After that, a reference for a zone that isn't there fails with a
+`ReferenceError`, which has the first such `zone` and prints as a sentence.
 
 ## How it works, and how fast
 Floats guess where the bids cross, and decide nothing. Lower and upper bounds on demand minus

@@ -164,9 +164,10 @@ pub fn clear_zones(zones: [List<Bid>], lines: [Line]) -> CoupledOutcome fails Co
 
 // Runs one auction across zones, and brings their prices as near to their references as the bids
 // and lines allow. `references` is in the order of the zones, and zones past its end have none.
+// A zone that has one needs no buyer or seller. If it lacks either, it trades nothing.
 pub fn clear_zones_near(zones: [List<Bid>], lines: [Line], references: [i32?]) -> CoupledOutcome
     fails CouplingError | ReferenceError {
-  // It refuses what `clear_zones` does, and only then the first reference for a missing zone.
+  // It refuses the lines that `clear_zones` does, and only then a reference for a missing zone.
   claim (fails CouplingError.no_zones) == (zones.size == 0)
   claim if succeeds {
     are_sound(lines, zones.size) and are_known(references, zones.size)
@@ -189,7 +190,7 @@ pub fn clear_zones_near(zones: [List<Bid>], lines: [Line], references: [i32?]) -
     any exact: Exact { exact.explains(result, zones, lines) }
   }
 
-  groups = grid.join(zones, lines)
+  groups = grid.join(zones, lines, references)
   grid.check_references(zones.size, references)
   coupling.couple(zones, lines, groups, references)
 }

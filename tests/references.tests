@@ -77,7 +77,7 @@ test "every other refusal comes first" {
   expect clear_zones_near(apart, [line(0, 2, 5)], references) fails CouplingError.unknown_zone(0)
   expect clear_zones_near(apart, [line(0, 1, -1)], references) fails CouplingError.negative_limit(0)
   expect clear_zones_near(apart, [line(1, 1, 5)], references) fails CouplingError.closes_loop(0)
-  expect clear_zones_near([[[(10, 5)]], []], [], references) fails CouplingError.no_sellers(0)
+  expect clear_zones_near([[[(10, 5)]], []], [], [none, 2, 3, 4]) fails CouplingError.no_sellers(0)
 }
 
 const seller_and_buyer: List<List<Curve>> = [[[(10, -5)]], [[(90, 5)]]]

@@ -119,16 +119,18 @@ pub fn Area.grow(edit self, branch: Branch) {
 }
 
 // Returns the groups of zones that the lines join. Each starts at its lowest zone.
-pub fn join(zones: [List<Bid>], lines: [Line]) -> List<Area> fails CouplingError {
+pub fn join(zones: [List<Bid>], lines: [Line], references: [i32?] = []) -> List<Area>
+    fails CouplingError {
   claim (fails :no_zones) == (zones.size == 0)
   claim if succeeds { are_sound(lines, zones.size) }
   claim if fails CouplingError(error) { names_its_fault(error, lines, zones.size) }
+  claim if fails CouplingError(error) { is_fair_to_its_zone(error, zones, references) }
 
   if zones.is_empty() { fail :no_zones }
   check_lines(zones.size, lines)
 
   groups = walk(zones.size, lines)
-  check_reach(zones, tour(groups))
+  check_reach(zones, tour(groups), references)
   groups
 }
 
@@ -181,18 +183,26 @@ pub fn tour(groups: [Area]) -> List<Way> {
   ways.reversed().map(way => way.reversed()) + ways
 }
 
-fn check_reach(zones: [List<Bid>], ways: [Way]) fails CouplingError {
+// A zone that lacks a side has a range of prices with no middle, so it needs a reference.
+fn check_reach(zones: [List<Bid>], ways: [Way], references: [i32?]) fails CouplingError {
+  claim if fails CouplingError(error) { is_fair_to_its_zone(error, zones, references) }
+
   var reaches_buyer = zones.map(bids => bids.any(bid => bid.ever_buys()))
   for way in reverse ways {
+    invariant every zone, bids in zones { reaches_buyer[zone] or not has_a_buyer(bids) }
+
     if way.limit > 0 and reaches_buyer[way.to] { reaches_buyer[way.from] = true }
   }
 
   var is_supplied = zones.map(bids => bids.any(bid => bid.ever_sells()))
   for way in ways {
+    invariant every zone, bids in zones { is_supplied[zone] or not has_a_seller(bids) }
+
     if way.limit > 0 and is_supplied[way.from] { is_supplied[way.to] = true }
   }
 
   for zone in 0..zones.size {
+    if zone < references.size and references[zone] is not none { continue }
     if not reaches_buyer[zone] { fail :no_buyers(zone) }
     if not is_supplied[zone] { fail :no_sellers(zone) }
   }

@@ -9,8 +9,9 @@ import ./grid { Area, Way }
 // each zone's area. Flows between areas are exact. An area gets the middle of what's allowed,
 // unless the zones' references move it.
 //
-// A range that's open at one end runs to the lowest or highest i32. The zone reaches a buyer and a
-// seller, so the lines always bring a real bound to that end.
+// A range that's open at one end runs to the lowest or highest i32. If the zone reaches a buyer and
+// a seller, the lines bring a real bound to that end. Otherwise it has a reference, and since no
+// reference is beyond that end, the end never moves its price.
 pub fn choose_prices(
   ranges: [Range],
   area_of: [Size],
