@@ -23,6 +23,14 @@ fn main() {
 }
 END
 
+# Every public type has to print, including any that's added later. The exceptions are Bid, which no
+# auction returns and whose points are private, and Ratio, which only claims can use.
+for type in $(sed -nE 's/^pub (type|data) ([A-Za-z]+).*/\2/p' "$package/crossing.stet"); do
+  case $type in Bid | Ratio) continue ;; esac
+  name=$(echo "$type" | tr A-Z a-z)
+  echo "pub fn show_$name(value: crossing.$type) -> Text { \"{value}\" }" >> src/main.stet
+done
+
 stet run > printed
 diff - printed <<'END'
 price 10/3 (about 3), volume 667, awards [667, -667]
