@@ -16,6 +16,7 @@ fn main() {
   outcome = crossing.clear([buyer, seller])
   Console.print("{outcome.price}, or about {outcome.rounded_price}")  // 10/3, or about 3
   Console.print("{outcome.awards}")  // [667, -667]
+  Console.print("{outcome}")  // price 10/3 (about 3), volume 667, awards [667, -667]
 }
 ```
 
@@ -301,7 +302,8 @@ Overflow and indexes are checked in the same way, wherever they aren't proved sa
 - The price is in lowest terms, which `==` on fractions relies on. No claim says that the gcd is the
   greatest divisor.
 - The bounds are tight enough to round an ordinary market without long integers.
-- Printing a fraction, an error or an outcome of zones, and `to_float`.
+- Printing a fraction, an error or an outcome, and `to_float`. test/importing.sh checks that a project
+  which imports the package can print them too.
 - `clear_zones` ends, doesn't panic, and refuses just the loops and zones that it should.
 - No trade is missed between zones at one price, steps and two-way bids share across a whole area,
   and a line is held only where it has to be.

@@ -46,6 +46,12 @@ pub data Outcome {
   awards: List<Int>,
 }
 
+pub Outcome is Shown {
+  fn text(self) -> Text {
+    "price {@price} (about {@rounded_price}), volume {@volume}, awards {@awards}"
+  }
+}
+
 // Runs the auction.
 pub fn clear(bids: [Bid]) -> Outcome fails ClearError {
   claim terminates
