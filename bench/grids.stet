@@ -38,10 +38,7 @@ pub fn staircase(count: Size) -> Grid {
 
 // A chain that just carries one lot from its first zone to its last, so any rising prices would do.
 pub fn corridor(count: Size) -> Grid {
-  var zones = List.filled(count, List<Bid>())
-  zones[0].push(Bid([Point { price: i32.min_value(), lots: -1 }]))
-  zones[count - 1].push(Bid([Point { price: i32.max_value(), lots: 1 }]))
-  Grid { zones, lines: chain(count) }
+  between([bid([(i32.min_value(), -1)])], [bid([(i32.max_value(), 1)])], count, 1)
 }
 
 // One zone that just fills a line to each of the others, which may have any price from its own up.
@@ -53,6 +50,28 @@ pub fn star(count: Size) -> Grid {
   Grid { zones, lines }
 }
 
-fn chain(count: Size) -> List<Line> {
-  List.filled_by(count - 1, at => Line { first: at, second: at + 1, forward: 1, backward: 1 })
+// A chain of equal zones that each supply themselves, so that no line carries anything.
+pub fn idle_chain(count: Size, forward: i32, backward: i32) -> Grid {
+  zones = List<List<Bid>>.filled(count, [bid([(5, -7)]), bid([(900, 5)])])
+  Grid { zones, lines: chain(count, forward, backward) }
+}
+
+// A chain whose lines are all just full, from a seller at 10 to a buyer at 90.
+pub fn full_chain(count: Size) -> Grid { between([bid([(10, -5)])], [bid([(90, 5)])], count, 5) }
+
+// A chain with bids in just its first and last zones.
+fn between(first: [Bid], last: [Bid], count: Size, limit: i32) -> Grid {
+  var zones = List.filled(count, List<Bid>())
+  zones[0].extend(first)
+  zones[count - 1].extend(last)
+  Grid { zones, lines: chain(count, limit, limit) }
+}
+
+fn chain(count: Size, forward: i32 = 1, backward: i32 = 1) -> List<Line> {
+  List.filled_by(count - 1, at => Line { first: at, second: at + 1, forward, backward })
+}
+
+// Takes (price, lots) pairs.
+pub fn bid(points: [(Int, Int)]) -> Bid {
+  Bid(points.map(((price, lots)) => Point { price: i32(price), lots: i32(lots) }))
 }

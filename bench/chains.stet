@@ -1,0 +1,49 @@
+// Times long chains of zones, and fails if one is wrong or too slow. The limits are on processor
+// time, so waiting on a busy machine doesn't count against them.
+
+import tasks
+import ../crossing { CoupledOutcome, Fraction }
+
+import ./grids { Grid }
+
+data Wrong { grid: Text, what: Text }
+
+fn clear_within(limit: Duration, name: Str, grid: Grid, references: [i32?] = []) -> CoupledOutcome {
+  start = Clock.monotonic()
+  outcome = tasks.isolated(limits: tasks.Limits { cpu: :total(limit) }, () => {
+    crossing.clear_zones_near(grid.zones, grid.lines, references)
+  }) catch tasks.StopReport(report) {
+    fail Wrong { grid: name, what: "{report}" }
+  }
+
+  Console.print("{name}: {Clock.monotonic() - start}")
+  outcome
+}
+
+fn check(holds: Bool, name: Str, what: Str) {
+  if not holds { fail Wrong { grid: name, what: "{what} are wrong" } }
+}
+
+fn check_idle_chains(count: Size, limit: Duration) {
+  for (forward, backward) in [(3, 0), (0, 3), (0, 0)] {
+    name = "{count} zones with idle lines ({forward}, {backward})"
+    outcome = clear_within(limit, name, grids.idle_chain(count, i32(forward), i32(backward)))
+    check(outcome.zones.all(zone => zone.price == Fraction.of(5)), name, "the prices")
+    check(outcome.zones.all(zone => zone.awards == [-5, 5]), name, "the awards")
+    check(outcome.flows.all(flow => flow == 0), name, "the flows")
+  }
+}
+
+fn check_full_chain(count: Size, limit: Duration) {
+  name = "{count} zones with lines that are just full"
+  outcome = clear_within(limit, name, grids.full_chain(count))
+  check(outcome.zones.all(zone => zone.price == Fraction.of(50)), name, "the prices")
+  check(outcome.flows.all(flow => flow == 5), name, "the flows")
+}
+
+fn main() {
+  for (count, limit) in [(10_000, 1s), (50_000, 5s)] {
+    check_idle_chains(count, limit)
+    check_full_chain(count, limit)
+  }
+}
