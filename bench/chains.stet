@@ -1,6 +1,7 @@
 // Times long chains of zones, and fails if one is wrong or too slow. The limits are on processor
 // time, so waiting on a busy machine doesn't count against them.
 
+import random
 import tasks
 import ../crossing { CoupledOutcome, Fraction }
 
@@ -41,7 +42,19 @@ fn check_full_chain(count: Size, limit: Duration) {
   check(outcome.flows.all(flow => flow == 5), name, "the flows")
 }
 
+// Every zone has a reference, so that no pattern is refused. Time that grew with the square of the
+// length would be several times the limit.
+fn check_patterns(count: Size) {
+  for seed in 0..60 {
+    var rng = random.new(seed)
+    grid = grids.draw_pattern(edit rng, count)
+    references = List<i32?>.filled_by(count, _ => i32(rng.below(6)))
+    _ = clear_within(5s, "{count} zones in pattern {seed}", grid, references)
+  }
+}
+
 fn main() {
+  check_patterns(10_000)
   for (count, limit) in [(10_000, 1s), (50_000, 5s)] {
     check_idle_chains(count, limit)
     check_full_chain(count, limit)

@@ -1,6 +1,6 @@
 // Large grids of zones, for timing and for test/many_zones.stet.
 
-import random
+import random { Rng }
 import ../crossing { Bid, Line, Point }
 
 import ./market
@@ -58,6 +58,33 @@ pub fn idle_chain(count: Size, forward: i32, backward: i32) -> Grid {
 
 // A chain whose lines are all just full, from a seller at 10 to a buyer at 90.
 pub fn full_chain(count: Size) -> Grid { between([bid([(10, -5)])], [bid([(90, 5)])], count, 5) }
+
+// Draws a chain, a comb or two arms, in which a few zones and lines repeat between two other zones.
+// The numbers are so small that many lines are closed, idle or just full.
+pub fn draw_pattern(edit rng: Rng, count: Size) -> Grid {
+  period = 1 + rng.below(3)
+  books = List.filled_by(period + 2, _ => List.filled_by(rng.below(3), _ => draw_curve(edit rng)))
+  limits = List.filled_by(period, _ => (i32(rng.below(3)), i32(rng.below(3))))
+  (rise, shape) = ([0, 0, 1, -1][rng.below(4)], rng.below(3))
+
+  zones = List<List<Bid>>.filled_by(count, zone => {
+    book =
+      books[if zone == 0 { period } else if zone == count - 1 { period + 1 } else { zone % period }]
+    book.map(curve => bid(curve.map(((price, lots)) => (price + rise * zone, lots))))
+  })
+
+  lines = List.filled_by(count - 1, at => {
+    (forward, backward) = limits[at % period]
+    Line { first: [at, at - at % 2, max(at - 1, 0)][shape], second: at + 1, forward, backward }
+  })
+
+  Grid { zones, lines }
+}
+
+fn draw_curve(edit rng: Rng) -> List<(Int, Int)> {
+  (price, lots) = (rng.below(4), rng.below(5) - 1)
+  [(price, lots), (price + rng.below(3), lots - rng.below(5))]
+}
 
 // A chain with bids in just its first and last zones.
 fn between(first: [Bid], last: [Bid], count: Size, limit: i32) -> Grid {
