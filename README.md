@@ -217,9 +217,7 @@ integers. **Eight zones with 5,000 day-ahead bids among them take 1.5 to 2.5 ms,
 lines are full, and with 100,000 bids under 0.1 s (bench/zones.stet). With the third row's bids,
 those times are about 30 ms and 2.4 s. Each zone keeps several numbers as long as its price, so
 1,000 zones with 5,000 day-ahead bids take about 20 ms, and 50,000 zones with 100,000 take up to 4 s
-and 3.4 GB. One shape is much slower: a chain of lines that are all just full, across one range of
-prices, takes time that grows with the square of its length. That's 0.1 s for 1,000 zones, and over
-five minutes for 50,000.
+and 3.4 GB.
 
 References add little: about 30 ms if 50,000 zones each have one, and a range to settle.
 

@@ -73,8 +73,9 @@ pub fn find_areas(zones: [List<Bid>], groups: [Area], lines: Size) -> (List<Area
 // answer depends on that range.
 type Part { area: Area, low: Int, high: Int }
 
-// Holds each line between the zones that clear on different sides of a point, which is a share of
-// the way from a place to the next. Returns the parts that are left.
+// Holds each line that's full at a point, which is a share of the way from a place to the next,
+// unless the part before it clears on the side that could relieve it. Returns the parts that are
+// left.
 fn Part.split_at(
   self,
   place: Place,
@@ -83,21 +84,23 @@ fn Part.split_at(
   edit held: Held,
 ) -> List<Part> {
   excess = @area.zones.map(zone => Survey.of(zones[zone], place, held.exports[zone]).exact())
-  sides = find_sides(@area, Amounts(excess, share))
-  var parts: List<Part> = [@narrowed(@area.zones[0], sides[0], place)]
+  pushes = find_pushes(@area, Amounts(excess, share))
+  var parts: List<Part> = [@narrowed(@area.zones[0], pushes[0].side, place)]
+  var part_sides: List<Side> = [pushes[0].side]
 
   // Each zone's part, and its position there.
   var homes: List<(Size, Size)> = [(0, 0)]
   for at, Branch { parent, way } in @area.branches {
-    side = sides[at + 1]
-    if side == sides[parent] {
-      (part, position) = homes[parent]
+    (part, position) = homes[parent]
+    Push { toward, side } = pushes[at + 1]
+    if toward is :level or toward == part_sides[part] {
       homes.push((part, parts[part].area.zones.size))
       parts[part].area.grow(Branch { parent: position, way })
     } else {
-      held.add(way, if side is :above { way.limit } else { -way.back_limit })
+      held.add(way, if toward is :above { way.limit } else { -way.back_limit })
       homes.push((parts.size, 0))
       parts.push(@narrowed(way.to, side, place))
+      part_sides.push(side)
     }
   }
 
@@ -117,25 +120,33 @@ fn Part.narrowed(self, zone: Size, side: Side, place: Place) -> Part {
 // that point.
 type Side = below | level | above
 
+fn side_of(sign: Int) -> Side { Side.all[sign + 1] }
+
+// A zone and those beyond it push toward `above` if they fill the line that leads to them with
+// imports, toward `below` if with exports, and are otherwise `level`. `side` is where the zone
+// clears once that line is held. If it's only just full, that's level, so the zone's own full lines
+// are held in the same split, and don't each wait for another.
+type Push { toward: Side, side: Side }
+
 // `excess` has what each zone would need from the rest of its area at that point.
-fn find_sides(area: Area, take excess: Amounts) -> List<Side> {
+fn find_pushes(area: Area, take excess: Amounts) -> List<Push> {
   Amounts { values, per_lot } = take excess
-  var needs = values, pushed = List<Side?>.filled(area.zones.size, none)
+  var needs = values, pushes = List.filled(area.zones.size, Push { toward: :level, side: :level })
 
   // A zone passes on what it needs, along with those beyond it, but only as much as its line takes.
   // That's why a line that the pooled book would overload may yet have room.
   for at, Branch { parent, way } in reverse area.branches {
     (most, least) = (per_lot.mul_int(way.limit), per_lot.mul_int(-Int(way.back_limit)))
-    if needs[at + 1].compare(most) >= 0 {
-      (pushed[at + 1], needs[at + 1]) = (:above, most)
-    } else if needs[at + 1].compare(least) <= 0 {
-      (pushed[at + 1], needs[at + 1]) = (:below, least)
+    (to_most, to_least) = (needs[at + 1].compare(most), needs[at + 1].compare(least))
+    if to_most >= 0 {
+      (pushes[at + 1], needs[at + 1]) = (Push { toward: :above, side: side_of(to_most) }, most)
+    } else if to_least <= 0 {
+      (pushes[at + 1], needs[at + 1]) = (Push { toward: :below, side: side_of(to_least) }, least)
     }
 
     needs[parent] = needs[parent].add(needs[at + 1])
   }
 
-  var sides: List<Side> = [Side.all[needs[0].sign() + 1]]
-  for at, branch in area.branches { sides.push(pushed[at + 1] else sides[branch.parent]) }
-  sides
+  pushes[0].side = side_of(needs[0].sign())
+  pushes
 }
