@@ -53,7 +53,22 @@ fn check_patterns(count: Size) {
   }
 }
 
+fn check_long_prices() {
+  name = "1000 zones between long prices"
+  outcome = clear_within(1s, name, grids.between_long_prices(1_000))
+  (first, inner, last) = (outcome.zones[0], outcome.zones[1..999], outcome.zones[999])
+  check(first.rounded_price == 400_001 and last.rounded_price == 999_603_749, name, "the ends")
+  check(outcome.flows.all(flow => flow == 1_000), name, "the flows")
+
+  (low, high) = (first.price, last.price)
+  sum = low.numerator.mul(high.denominator).add(high.numerator.mul(low.denominator))
+  middle = Fraction(sum, low.denominator.mul(high.denominator).mul_int(2))
+  check(inner.all(zone => zone.price == middle), name, "the prices")
+  check(inner.all(zone => zone.rounded_price == 500_001_875), name, "the rounded prices")
+}
+
 fn main() {
+  check_long_prices()
   check_patterns(10_000)
   for (count, limit) in [(10_000, 1s), (50_000, 5s)] {
     check_idle_chains(count, limit)

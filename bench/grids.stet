@@ -59,6 +59,14 @@ pub fn idle_chain(count: Size, forward: i32, backward: i32) -> Grid {
 // A chain whose lines are all just full, from a seller at 10 to a buyer at 90.
 pub fn full_chain(count: Size) -> Grid { between([bid([(10, -5)])], [bid([(90, 5)])], count, 5) }
 
+// A full chain from 2,500 sellers to 2,500 buyers. Their slopes all have different widths, so the
+// prices at its ends are long fractions, of about 400,001 and 999,603,749.
+pub fn between_long_prices(count: Size) -> Grid {
+  sellers = List.filled_by(2_500, at => bid([(0, 0), (1_000_000_001 + at, -1_000)]))
+  buyers = List.filled_by(2_500, at => bid([(0, 1_000), (1_000_002_501 + at, 0)]))
+  between(sellers, buyers, count, 1_000)
+}
+
 // Draws a chain, a comb or two arms, in which a few zones and lines repeat between two other zones.
 // The numbers are so small that many lines are closed, idle or just full.
 pub fn draw_pattern(edit rng: Rng, count: Size) -> Grid {
