@@ -67,7 +67,38 @@ fn check_long_prices() {
   check(inner.all(zone => zone.rounded_price == 500_001_875), name, "the rounded prices")
 }
 
+// What the zones between the long prices bid. None of it trades, but it narrows their ranges, so
+// that each has a different one.
+type Inner = nothing | idle_sellers | idle_buyers
+
+// Which zones have references, and whether they're beyond the long prices or between them.
+type Wishes = nobody | one | all_beyond | some_anywhere
+
+fn check_long_ranges(count: Size, inner: Inner, wishes: Wishes) {
+  var grid = grids.between_long_prices(count), rng = random.new(count)
+  for zone in 1..count - 1 {
+    match inner {
+      :nothing => {}
+      :idle_sellers => grid.zones[zone].push(grids.bid([(900_000_000 + zone, -1)]))
+      :idle_buyers => grid.zones[zone].push(grids.bid([(1_000_000 + zone, 1)]))
+    }
+  }
+
+  references = List<i32?>.filled_by(count, zone => match wishes {
+    :one if zone == count / 2 => 700_000_000
+    :all_beyond => if zone % 2 == 0 { i32.min_value() } else { i32.max_value() }
+    :some_anywhere if rng.below(2) == 0 => i32(rng.below(3_000_000_000) - 1_000_000_000)
+    else => none
+  })
+
+  _ = clear_within(2s, "{count} zones between long prices, {inner}, {wishes}", grid, references)
+}
+
 fn main() {
+  for inner in Inner.all {
+    for wishes in Wishes.all { check_long_ranges(1_000, inner, wishes) }
+  }
+
   check_long_prices()
   check_patterns(10_000)
   for (count, limit) in [(10_000, 1s), (50_000, 5s)] {
