@@ -61,6 +61,9 @@ internal fn Fraction.plus(self, whole: Int) -> Fraction {
   Fraction { numerator: @numerator.add(@denominator.mul_int(whole)), denominator: @denominator }
 }
 
+// With shorter denominators, plain arithmetic is about as quick as any way around it.
+internal fn Fraction.is_long(self) -> Bool { @denominator.magnitude.bit_length() > 1_000 }
+
 internal fn Fraction.is_below(self, other: Fraction) -> Bool {
   claim result == not other.value().is_at_most(@value())
 

@@ -2,6 +2,7 @@
 // together.
 
 import ../fraction { Fraction }
+import ./middles { Middles }
 
 // A price that one of an area's zones would like.
 pub data Wish { area: Size, price: Fraction }
@@ -20,10 +21,10 @@ pub fn compromise(areas: Size, take wishes: List<Wish>, borders: [Border]) -> Li
   lowest = best_ranks(areas, wishes, borders, ties_rise: false)
   highest = best_ranks(areas, wishes, borders, ties_rise: true)
 
-  var prices = List<Fraction?>.filled(areas, none)
+  var prices = List<Fraction?>.filled(areas, none), middles = Middles()
   for Wish { area, .. } in wishes {
     if prices[area] is none {
-      prices[area] = wishes[lowest[area]].price.halfway_to(wishes[highest[area]].price)
+      prices[area] = middles.between(wishes[lowest[area]].price, wishes[highest[area]].price)
     }
   }
 

@@ -4,6 +4,7 @@ import ../fraction { Fraction }
 import ../search { Range }
 import ./compromise { Border, Wish, compromise }
 import ./grid { Area, Way }
+import ./middles { Middles }
 
 // `ranges` has the prices at which each area's own bids accept their quantities, and `area_of` has
 // each zone's area. Flows between areas are exact. An area gets the middle of what's allowed,
@@ -28,7 +29,8 @@ pub fn choose_prices(
 
   var allowed = copy ranges
   narrow(edit allowed, open)
-  var prices = allowed.map(range => range.lowest.halfway_to(range.highest))
+  var middles = Middles()
+  var prices = allowed.map(range => middles.between(range.lowest, range.highest))
 
   wishes = find_wishes(references, area_of, allowed)
   if not wishes.is_empty() {
