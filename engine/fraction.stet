@@ -74,7 +74,14 @@ internal fn Fraction.halfway_to(self, other: Fraction) -> Fraction {
   if self == other { return self }
 
   sum = @numerator.mul(other.denominator).add(other.numerator.mul(@denominator))
-  Fraction(sum, @denominator.mul(other.denominator).mul_int(2))
+  denominator = @denominator.mul(other.denominator).mul_int(2)
+  if not @is_long() and not other.is_long() { return Fraction(sum, denominator) }
+
+  // Both are in lowest terms, so all that can cancel is a 2, and what the denominators share, once
+  // from each. That's short if either of them is, which makes the gcd quick.
+  shared = gcd(@denominator.magnitude, other.denominator.magnitude).to_integer()
+  common = gcd(sum.magnitude, shared.mul(shared).mul_int(2).magnitude).to_integer()
+  Fraction { numerator: divide_out(sum, common), denominator: divide_out(denominator, common) }
 }
 
 // The gcd isn't proved. But the remainder comes free, and with it a wrong gcd can't change a value.

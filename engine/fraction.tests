@@ -33,3 +33,23 @@ test "only a fraction that's itself too large has no float" {
   expect Fraction(large, Integer.from_int(3)).to_float() is none
   expect Fraction(Integer.from_int(3), large).to_float() == 0.0
 }
+
+// Its denominator may be short or long, and often shares factors with another's.
+fn with_powers(top: i8, powers: [u8; 3]) -> Fraction {
+  var bottom = Integer.from_int(1)
+  for at, prime in [2, 3, 5] {
+    bottom = bottom.mul(Integer.from_int(prime).pow([0, 1, 2, 1_001][powers[at] % 4]))
+  }
+
+  Fraction(Integer.from_int(top), bottom)
+}
+
+test "a middle is in lowest terms, however much cancels" (tops: [i8; 2], powers: [[u8; 3]; 2]) {
+  (low, middle) = (with_powers(tops[0], powers[0]), with_powers(tops[1], powers[1]))
+  high = Fraction(
+    middle.numerator.mul(low.denominator).mul_int(2).sub(low.numerator.mul(middle.denominator)),
+    middle.denominator.mul(low.denominator),
+  )
+
+  expect low.halfway_to(high) == middle and high.halfway_to(low) == middle
+}
