@@ -67,7 +67,43 @@ internal fn Fraction.is_long(self) -> Bool { @denominator.magnitude.bit_length()
 internal fn Fraction.is_below(self, other: Fraction) -> Bool {
   claim result == not other.value().is_at_most(@value())
 
-  self != other and @numerator.mul(other.denominator).compare(other.numerator.mul(@denominator)) < 0
+  if self == other { return false }
+
+  // Unless their leading digits tie, long fractions needn't be multiplied.
+  if @is_long() and other.is_long() {
+    (ours, theirs) = (@leading_digits(), other.leading_digits())
+    proof {
+      digits_keep_order(@value(), other.value(), theirs.value())
+      digits_keep_order(other.value(), @value(), ours.value())
+    }
+
+    order = ours.compare(theirs)
+    if order != 0 { return order < 0 }
+  }
+
+  @numerator.mul(other.denominator).compare(other.numerator.mul(@denominator)) < 0
+}
+
+const scale = 1 << 62
+
+// Returns the fraction times `scale`, rounded down.
+fn Fraction.leading_digits(self) -> Integer {
+  claim 0 <= @value().top * scale - result.value() * @value().bottom < @value().bottom
+
+  @numerator.mul_int(scale).div_rem_floor(@denominator)?.quotient
+    else panic("the denominator is positive")
+}
+
+// If one number is short of some digits and another reaches them, the first is the smaller.
+proof fn digits_keep_order(low: Ratio, high: Ratio, digits: Int) {
+  require low.bottom > 0, high.bottom > 0
+
+  claim if low.top * scale < digits * low.bottom and digits * high.bottom <= high.top * scale {
+    low.top * high.bottom < high.top * low.bottom
+  }
+
+  scaling_keeps_order(low.top * scale, digits * low.bottom, high.bottom)
+  scaling_keeps_order(digits * high.bottom, high.top * scale, low.bottom)
 }
 
 internal fn Fraction.halfway_to(self, other: Fraction) -> Fraction {

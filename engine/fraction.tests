@@ -53,3 +53,13 @@ test "a middle is in lowest terms, however much cancels" (tops: [i8; 2], powers:
 
   expect low.halfway_to(high) == middle and high.halfway_to(low) == middle
 }
+
+test "long fractions are put in order, however near they are" {
+  long = Integer.from_int(3).pow(2_000)
+  (top, gap) = (
+    long.mul_int(each(-2, 0, 5)).add_int(-1),
+    Integer.from_int(3).pow(each(1, 1_960, 1_962, 1_999)),
+  )
+  (low, high) = (Fraction(top, long), Fraction(top.add(gap), long))
+  expect low.is_below(high) and not high.is_below(low) and not low.is_below(low)
+}
