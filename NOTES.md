@@ -1,13 +1,7 @@
 # Notes
 
 ## Open questions
-- The ticket on references doesn't say who gives way when zones can't all have theirs. In its case 6,
-  references 70 and 20 would make the exporter the dearer zone, against rule 10. Today rule 10 holds,
-  and the prices are as near to the references as they can be in total, with every zone counting
-  alike. A tie is split in the middle, so both prices are 45. Should some zones count for more?
-- Does a zone with no reference keep its middle when a neighbor has one? Today it does, and moves only
-  as far as rule 10 makes it. In case 6, a reference of 20 for zone 0 alone gives 20 and 50, and one of
-  70 gives 70 and 70. The middle of what's left would give zone 1 a price of 55, and of 80.
+None.
 
 ## Rules that must always hold
 1. The price is exactly where supply meets demand, however near a corner that is.

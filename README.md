@@ -166,11 +166,12 @@ toward the dearer zone, so:
 
 1. A zone with a reference gets the nearest price to it that the bids and lines allow.
 2. If those prices clash, the zones get the ones whose distances from their references add up to the
-   least. Where several would, each gets the middle of its lowest and its highest. So zones that
-   must share a price get the median of their references, and two that clash meet halfway between
-   the prices that step 1 gave them.
+   least. Every zone counts alike, even one with no bids. Where several would do, each gets the
+   middle of its lowest and its highest. So zones that must share a price get the median of their
+   references, and two that clash meet halfway between the prices that step 1 gave them.
 3. A zone with no reference keeps its middle, as in `clear_zones`, unless the prices above rule that
-   out. Then it gets the nearest that they allow.
+   out. Then it gets the nearest that they allow. **If you want no middles, give every zone a
+   reference.**
 
 **A zone with a reference is never refused for lack of buyers or sellers,** as when an outage cuts
 it off. If it lacks either, it trades nothing and its lines carry nothing. Its range then has no
@@ -221,6 +222,26 @@ and 3.4 GB.
 
 References add little: about 30 ms if 50,000 zones each have one, and a range to settle.
 
+These are times for long chains of zones (bench/chains.stet has the first three shapes, and
+bench/zones.stet the last):
+
+| Chain | 1,000 zones | 10,000 zones | 50,000 zones |
+|-|-:|-:|-:|
+| Idle lines that are one-way or closed | | 0.07 s | 0.4 s |
+| Empty zones, and lines that are all just full | | 0.05 s | 0.3 s |
+| Empty zones between two long prices, each set by 2,500 wide slopes | 0.13 s | 0.8 s | 4 s |
+| Each zone dearer than the last | 0.06 s | | 3 s |
+
+Three shapes are still slow:
+- **Many zones with long prices.** Time and memory grow with the number of zones times the length of
+  their prices, so the third chain takes 2.6 GB with 50,000 zones. If every zone of an area has
+  slopes of new widths, that's the square of the number of zones: 10,000 zones with 20,000 slopes of
+  the largest prices and lots take 3 s.
+- **A chain with a different price in every zone,** as in the last row. It's split many times over,
+  though its time grows only a little faster than its length.
+- **Zones between two long prices that are within 2^-62 of a tick of each other.** Comparing those
+  takes long multiplications, which with references can add half a millisecond a zone.
+
 ## What's proved
 The claims are on `clear`, `clear_zones`, their `_near` forms and `Bid.new`, and in proved.stet.
 engine/curve.stet says what a bid's points mean, engine/auction.stet what the exact price and
@@ -248,8 +269,9 @@ refusal names the first point that's out of line.
 
 Whenever `clear_zones` returns or refuses:
 - It refuses an empty list of zones, and a line with an unknown zone or a negative limit. If it
-  names a line, no earlier one has either fault. That it finds loops and zones that lack a side, and
-  refuses nothing else, is only tested.
+  names a line, no earlier one has either fault. It refuses no zone for lack of a side that the
+  zone's own bids have. That it finds loops and the bids that a zone can reach over lines, refuses
+  the zones that lack a side, and refuses nothing else, is only tested.
 - Every bid accepts its exact quantity at its zone's price, and the rounded price is the nearest
   tick.
 - A zone's lots bought and sold are the sums of its awards. Each of those totals, and each award, is
@@ -266,10 +288,11 @@ With references, for calls that don't panic:
 - `clear_near` never loops forever, refuses the same books as `clear`, and gives the same awards and
   volume. Every bid accepts its exact quantity at the price, and no price that balances is nearer to
   the reference. The rounded price is the nearest tick.
-- `clear_zones_near` keeps all that's listed for `clear_zones`. Where both give an answer, they have
-  the same awards, flows and totals. It gives no answer if a reference is for a zone that isn't
-  there, and a `ReferenceError` names the first such zone. That zones get as near to their
-  references as they can is only tested.
+- `clear_zones_near` keeps all that's listed for `clear_zones`, even with zones cut off, and never
+  refuses a zone that has a reference for lack of a side. Where both give an answer, they have the
+  same awards, flows and totals. It gives no answer if a reference is for a zone that isn't there,
+  and a `ReferenceError` names the first such zone. That zones get as near to their references as
+  they can is only tested.
 
 Those proofs go through the tuned code, including the partial fractions. They show that the 128-bit
 bounds hold the exact sums and quantities, that the rounding's allowance for error is enough, and
@@ -311,6 +334,7 @@ Overflow and indexes are checked in the same way, wherever they aren't proved sa
   changes no price.
 - With references, neither call panics, and `clear_zones_near` ends, picks its prices by the three
   steps above in any order of the zones and lines, and puts every other refusal first.
+- A zone that lacks a side trades nothing, and its lines carry nothing.
 
 The tests compare random books with a plain model in exact fractions, try crossings a hair from a
 corner and the shallowest slopes, and check books of 5,000 bids in long integers. They also compare
@@ -318,5 +342,6 @@ every answer and refusal with those of the plain engine in tests/plain, on day-a
 ones.
 
 Up to six random zones are compared with a model that tries every way of holding their lines, and
-up to five with references with one that tries every pricing. test/many_zones.stet checks 5,000 bids
-in 8 and 200 zones, a chain of 50,000 zones, and a star of 50,000 with references.
+up to five with references and outages with one that tries every pricing. test/many_zones.stet checks
+5,000 bids in 8 and 200 zones, a chain of 50,000 zones, and a star of 50,000 with references.
+test/long_chains.sh limits the time of long chains, including sixty drawn patterns.
