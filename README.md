@@ -239,8 +239,8 @@ Three shapes are still slow:
   the largest prices and lots take 3 s.
 - **A chain with a different price in every zone,** as in the last row. It's split many times over,
   though its time grows only a little faster than its length.
-- **Zones between two long prices that are within 2^-62 of a tick of each other.** Comparing those
-  takes long multiplications, which with references can add half a millisecond a zone.
+- **Zones between two long prices that are less than 2^-62 ticks apart.** Comparing those takes long
+  multiplications, which with references can add up to about half a millisecond a zone.
 
 ## What's proved
 The claims are on `clear`, `clear_zones`, their `_near` forms and `Bid.new`, and in proved.stet.

@@ -102,6 +102,7 @@ proof fn digits_keep_order(low: Ratio, high: Ratio, digits: Int) {
     low.top * high.bottom < high.top * low.bottom
   }
 
+  // Over one denominator, the digits are between the two numbers.
   scaling_keeps_order(low.top * scale, digits * low.bottom, high.bottom)
   scaling_keeps_order(digits * high.bottom, high.top * scale, low.bottom)
 }
