@@ -5,6 +5,7 @@ import random
 import tasks
 import ../crossing { CoupledOutcome, Fraction }
 
+import /tests/shorthand { bid }
 import ./grids { Grid }
 
 data Wrong { grid: Text, what: Text }
@@ -79,8 +80,8 @@ fn check_long_ranges(count: Size, inner: Inner, wishes: Wishes) {
   for zone in 1..count - 1 {
     match inner {
       :nothing => {}
-      :idle_sellers => grid.zones[zone].push(grids.bid([(900_000_000 + zone, -1)]))
-      :idle_buyers => grid.zones[zone].push(grids.bid([(1_000_000 + zone, 1)]))
+      :idle_sellers => grid.zones[zone].push(bid([(i32(900_000_000 + zone), -1)]))
+      :idle_buyers => grid.zones[zone].push(bid([(i32(1_000_000 + zone), 1)]))
     }
   }
 

@@ -3,6 +3,7 @@
 import random { Rng }
 import ../crossing { Bid, Line, Point }
 
+import /tests/shorthand { bid }
 import ./market
 
 pub data Grid { zones: List<List<Bid>>, lines: List<Line> }
@@ -62,8 +63,8 @@ pub fn full_chain(count: Size) -> Grid { between([bid([(10, -5)])], [bid([(90, 5
 // A full chain from 2,500 sellers to 2,500 buyers. Their slopes all have different widths, so the
 // prices at its ends are long fractions, of about 400,001 and 999,603,749.
 pub fn between_long_prices(count: Size) -> Grid {
-  sellers = List.filled_by(2_500, at => bid([(0, 0), (1_000_000_001 + at, -1_000)]))
-  buyers = List.filled_by(2_500, at => bid([(0, 1_000), (1_000_002_501 + at, 0)]))
+  sellers = List.filled_by(2_500, at => bid([(0, 0), (i32(1_000_000_001 + at), -1_000)]))
+  buyers = List.filled_by(2_500, at => bid([(0, 1_000), (i32(1_000_002_501 + at), 0)]))
   between(sellers, buyers, count, 1_000)
 }
 
@@ -78,7 +79,7 @@ pub fn draw_pattern(edit rng: Rng, count: Size) -> Grid {
   zones = List<List<Bid>>.filled_by(count, zone => {
     book =
       books[if zone == 0 { period } else if zone == count - 1 { period + 1 } else { zone % period }]
-    book.map(curve => bid(curve.map(((price, lots)) => (price + rise * zone, lots))))
+    book.map(curve => bid(curve.map(((price, lots)) => (i32(price + rise * zone), i32(lots)))))
   })
 
   lines = List.filled_by(count - 1, at => {
@@ -104,9 +105,4 @@ fn between(first: [Bid], last: [Bid], count: Size, limit: i32) -> Grid {
 
 fn chain(count: Size, forward: i32 = 1, backward: i32 = 1) -> List<Line> {
   List.filled_by(count - 1, at => Line { first: at, second: at + 1, forward, backward })
-}
-
-// Takes (price, lots) pairs.
-pub fn bid(points: [(Int, Int)]) -> Bid {
-  Bid(points.map(((price, lots)) => Point { price: i32(price), lots: i32(lots) }))
 }

@@ -1,8 +1,7 @@
+import /tests/shorthand { bid }
 import ./pieces { Pieces }
 import ./place { Place }
 import ./survey { Survey }
-
-fn bid(points: [(i32, i32)]) -> Bid { Bid(points.map(((price, lots)) => Point { price, lots })) }
 
 // Returns the bid's quantity on the way from `place` to the next one, as a survey finds it.
 fn Bid.line_at(self, place: Place) -> Line {

@@ -2,6 +2,7 @@ import random
 
 import /bench/market
 import /tests/plain/odd_books
+import /tests/shorthand { Curve }
 import ./bid { Point }
 
 fn has_both_sides(bids: [Bid]) -> Bool {
@@ -40,9 +41,8 @@ test "the guess finds which of the steps at the price are cut" {
 }
 
 // Returns the first and last whole prices of the range that balances.
-fn range_with(fixed: Int, book: [List<(i32, i32)>]) -> (i32, i32) {
-  bids = book.map(curve => Bid(curve.map(((price, lots)) => Point { price, lots })))
-  Crossing { survey, first_balanced } = find_crossing_with(fixed, bids)
+fn range_with(fixed: Int, book: [Curve]) -> (i32, i32) {
+  Crossing { survey, first_balanced } = find_crossing_with(fixed, shorthand.bids(book))
   ((first_balanced else survey.place).price(), survey.place.price())
 }
 

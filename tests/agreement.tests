@@ -3,11 +3,10 @@
 import random
 import ../crossing
 
-import ./books {
-  Curve, Scale, clear, clear_near, draw, draw_book, draw_shallow_book, draw_stepped_book,
-}
+import ./books { Scale, clear, clear_near, draw, draw_book, draw_shallow_book, draw_stepped_book }
 import ./model
 import ./ratio { Ratio, whole }
+import ./shorthand { Curve }
 
 fn expect_agreement(book: [Curve]) {
   price = model.price(book) else {

@@ -1,4 +1,5 @@
-import ./books { Curve, clear }
+import ./books { clear }
+import ./shorthand { Curve }
 
 test "awards come from the exact price, and not the rounded one" {
   // These cross at 10/3, where 666.67 lots trade. At 3 the buyer would want 700.

@@ -1,13 +1,10 @@
-// Helpers for writing a book of bids as lists of (price, lots), and for drawing one at random.
+// Helpers for clearing a book that's written as lists of (price, lots), and for drawing one at
+// random.
 
 import random { Rng }
-import ../crossing { Bid, CoupledOutcome, Line, Outcome, Point }
+import ../crossing { CoupledOutcome, Line, Outcome }
 
-pub type Curve = List<(i32, i32)>
-
-fn bids(book: [Curve]) -> List<Bid> {
-  book.map(curve => Bid(curve.map(((price, lots)) => Point { price, lots })))
-}
+import ./shorthand { Curve, bids }
 
 pub fn clear(book: [Curve]) -> Outcome { crossing.clear(bids(book)) }
 

@@ -2,14 +2,13 @@
 
 import ../crossing { ClearError, CouplingError, Line, ReferenceError }
 
-import ./books { Curve, clear_near, clear_zones, clear_zones_near }
+import ./books { clear_near, clear_zones, clear_zones_near }
+import ./shorthand { Curve, line }
 
 // Zone 0 trades five lots by itself, at any price from 10 to 20.
 const market: List<Curve> = [[(10, -5)], [(20, 5)]]
 const seller: List<Curve> = [[(0, -3)]]
 const buyer: List<Curve> = [[(90, 3)]]
-
-fn line(forward: i32, backward: i32) -> Line { Line { first: 0, second: 1, forward, backward } }
 
 // Returns both prices, where zone 1 has this book and the only reference. It has to trade nothing.
 fn prices(book: List<Curve>, lines: [Line], reference: i32) -> Text {
@@ -20,20 +19,20 @@ fn prices(book: List<Curve>, lines: [Line], reference: i32) -> Text {
 }
 
 test "an empty zone that's cut off gets its reference" {
-  expect prices([], [line(0, 0)], 30) == "15 30"
-  expect prices([], [line(0, 9)], 30) == "15 30"
-  expect prices([], [line(9, 0)], 12) == "15 12"
-  expect prices([], [line(9, 0)], i32.min_value()) == "15 -2147483648"
-  expect prices([], [line(0, 9)], i32.max_value()) == "15 2147483647"
+  expect prices([], [line(0, 1, 0, 0)], 30) == "15 30"
+  expect prices([], [line(0, 1, 0, 9)], 30) == "15 30"
+  expect prices([], [line(0, 1, 9, 0)], 12) == "15 12"
+  expect prices([], [line(0, 1, 9, 0)], i32.min_value()) == "15 -2147483648"
+  expect prices([], [line(0, 1, 0, 9)], i32.max_value()) == "15 2147483647"
 }
 
 test "an open direction still ties a cut-off zone's price to its neighbor's" {
-  expect prices([], [line(9, 0)], 30) == "20 20"
-  expect prices([], [line(0, 9)], 3) == "10 10"
+  expect prices([], [line(0, 1, 9, 0)], 30) == "20 20"
+  expect prices([], [line(0, 1, 0, 9)], 3) == "10 10"
 }
 
 test "a cut-off zone's own bid bounds its price on one side" {
-  lines = List.filled(each(0, 1), line(0, 0))
+  lines = List.filled(each(0, 1), line(0, 1, 0, 0))
   expect prices(seller, lines, 12) == "15 0"
   expect prices(seller, lines, -7) == "15 -7"
   expect prices(buyer, lines, 12) == "15 90"
@@ -41,8 +40,8 @@ test "a cut-off zone's own bid bounds its price on one side" {
 }
 
 test "that bid may be at the lowest or the highest price" {
-  expect prices([[(i32.min_value(), -3)]], [line(9, 0)], 12) == "15 -2147483648"
-  expect prices([[(i32.max_value(), 3)]], [line(0, 9)], 12) == "15 2147483647"
+  expect prices([[(i32.min_value(), -3)]], [line(0, 1, 9, 0)], 12) == "15 -2147483648"
+  expect prices([[(i32.max_value(), 3)]], [line(0, 1, 0, 9)], 12) == "15 2147483647"
 }
 
 test "a single book that lacks a side is refused, even with a reference" {
@@ -52,7 +51,7 @@ test "a single book that lacks a side is refused, even with a reference" {
 
 test "a cut-off zone needs a reference of its own" {
   zones: List<List<Curve>> = [market, []]
-  lines = [line(0, 0)]
+  lines = [line(0, 1, 0, 0)]
   expect clear_zones(zones, lines) fails CouplingError.no_buyers(1)
   expect clear_zones_near(zones, lines, []) fails CouplingError.no_buyers(1)
   expect clear_zones_near(zones, lines, [12]) fails CouplingError.no_buyers(1)

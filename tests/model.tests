@@ -1,7 +1,7 @@
 // A slow, plain auction. It looks at every price that a bid names, and uses only exact fractions.
 
-import ./books { Curve }
 import ./ratio { Ratio, total, whole }
+import ./shorthand { Curve }
 
 // Returns the least and the most lots that the bid accepts at this price.
 pub fn accepted(curve: Curve, price: Ratio) -> (Ratio, Ratio) {

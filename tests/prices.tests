@@ -1,6 +1,7 @@
 import ../crossing { Fraction }
 
-import ./books { Curve, clear }
+import ./books { clear }
+import ./shorthand { Curve }
 
 fn price(book: [Curve]) -> Text { "{clear(book).price}" }
 

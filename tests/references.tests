@@ -2,7 +2,8 @@
 
 import ../crossing { CouplingError, Fraction, Line, ReferenceError }
 
-import ./books { Curve, clear, clear_near, clear_zones, clear_zones_near }
+import ./books { clear, clear_near, clear_zones, clear_zones_near }
+import ./shorthand { Curve, line }
 
 test "a thin book clears at its reference, or at the nearer end of its range" {
   book: List<Curve> = [[(-50_000, -10)], [(400_000, 10)]]
@@ -34,17 +35,13 @@ test "any reference is inside the widest range" {
   expect clear_near([[(low, -1)], [(high, 1)]], reference).price == Fraction.of(reference)
 }
 
-fn line(first: Int, second: Int, limit: i32) -> Line {
-  Line { first, second, forward: limit, backward: limit }
-}
-
 fn prices(zones: [List<Curve>], lines: [Line], references: [i32?]) -> Text {
   clear_zones_near(zones, lines, references).zones.map(zone => "{zone.price}").join(" ")
 }
 
 test "an empty zone between full lines gets its reference, up to its neighbors' prices" {
   zones: List<List<Curve>> = [[[(0, 0), (10, -30)]], [], [[(50, 100)]]]
-  lines = [line(0, 1, 10), line(1, 2, 10)]
+  lines = [line(0, 1, 10, 10), line(1, 2, 10, 10)]
   cases: List<(List<i32?>, Text, List<i32>)> = [
     ([none, 40, none], "10/3 40 50", [3, 40, 50]),
     ([none, 0, none], "10/3 10/3 50", [3, 3, 50]),
@@ -74,16 +71,20 @@ test "a reference for a zone that isn't there is refused" {
 test "every other refusal comes first" {
   references: List<i32?> = [1, 2, 3, 4]
   expect clear_zones_near([], [], references) fails CouplingError.no_zones
-  expect clear_zones_near(apart, [line(0, 2, 5)], references) fails CouplingError.unknown_zone(0)
-  expect clear_zones_near(apart, [line(0, 1, -1)], references) fails CouplingError.negative_limit(0)
-  expect clear_zones_near(apart, [line(1, 1, 5)], references) fails CouplingError.closes_loop(0)
+  expect clear_zones_near(apart, [line(0, 2, 5, 5)], references) fails CouplingError.unknown_zone(0)
+  expect clear_zones_near(
+    apart,
+    [line(0, 1, -1, -1)],
+    references,
+  ) fails CouplingError.negative_limit(0)
+  expect clear_zones_near(apart, [line(1, 1, 5, 5)], references) fails CouplingError.closes_loop(0)
   expect clear_zones_near([[[(10, 5)]], []], [], [none, 2, 3, 4]) fails CouplingError.no_sellers(0)
 }
 
 const seller_and_buyer: List<List<Curve>> = [[[(10, -5)]], [[(90, 5)]]]
 
 test "the ends of a line that's just full each get their own reference" {
-  lines = [line(0, 1, 5)]
+  lines = [line(0, 1, 5, 5)]
   plain = clear_zones(seller_and_buyer, lines)
   expect plain.zones.map(zone => "{zone.price}") == ["50", "50"] and plain.flows == [5]
   expect prices(seller_and_buyer, lines, [20, 70]) == "20 70"
@@ -91,13 +92,13 @@ test "the ends of a line that's just full each get their own reference" {
 }
 
 test "references never make lots flow toward a cheaper zone" {
-  full = each(line(0, 1, 5), line(1, 0, 5))
+  full = each(line(0, 1, 5, 5), line(1, 0, 5, 5))
   expect prices(seller_and_buyer, [full], [70, 20]) == "45 45"
   expect prices(seller_and_buyer, [full], [1_000, -1_000_000]) == "50 50"
 }
 
 test "a neighbor's reference moves a zone from its middle only as far as it must" {
-  lines = [line(0, 1, 5)]
+  lines = [line(0, 1, 5, 5)]
   expect prices(seller_and_buyer, lines, [20, none]) == "20 50"
   expect prices(seller_and_buyer, lines, [70, none]) == "70 70"
   expect prices(seller_and_buyer, lines, [none, 20]) == "20 20"
@@ -105,13 +106,13 @@ test "a neighbor's reference moves a zone from its middle only as far as it must
 
 test "zones with room between them share the median of their references" {
   zones = seller_and_buyer + [[]]
-  lines = [line(0, 1, 9), line(1, 2, 9)]
+  lines = [line(0, 1, 9, 9), line(1, 2, 9, 9)]
   expect prices(zones, lines, [none, none, 12]) == "12 12 12"
   expect prices(zones, lines, [20, 71]) == "91/2 91/2 91/2"
   expect prices(zones, lines, [20, 85, 30]) == "30 30 30"
 }
 
 test "a line that's closed both ways ties no prices" {
-  expect prices(apart, [line(0, 1, 0)], [12, 28]) == "12 28"
-  expect prices(apart, [line(0, 1, 0)], [28, 12]) == "28 12"
+  expect prices(apart, [line(0, 1, 0, 0)], [12, 28]) == "12 28"
+  expect prices(apart, [line(0, 1, 0, 0)], [28, 12]) == "28 12"
 }

@@ -2,7 +2,8 @@
 
 import ../crossing { Fraction }
 
-import ./books { Curve, clear }
+import ./books { clear }
+import ./shorthand { Curve }
 
 fn expect_trades(book: [Curve], volume: Int, awards: [Int], price: Int = 50) {
   outcome = clear(book)

@@ -4,11 +4,12 @@ import random { Rng }
 import ../crossing { CoupledOutcome, CouplingError, Line }
 
 import ./books {
-  Curve, Scale, clear, clear_near, clear_zones, clear_zones_near, draw, draw_book,
-  draw_shallow_book, draw_stepped_book,
+  Scale, clear, clear_near, clear_zones, clear_zones_near, draw, draw_book, draw_shallow_book,
+  draw_stepped_book,
 }
 import ./model
 import ./ratio { Ratio, total, whole }
+import ./shorthand { Curve }
 import ./zone_model { Exact }
 
 // Deals a book out to zones, some of which may get no bids.

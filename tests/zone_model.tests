@@ -3,9 +3,9 @@
 
 import ../crossing { CouplingError, Line }
 
-import ./books { Curve }
 import ./model { accepted }
 import ./ratio { Ratio, total, whole }
+import ./shorthand { Curve }
 
 // Each bid's exact quantity, by zone, and each line's exact flow.
 pub data Exact { quantities: List<List<Ratio>>, flows: List<Ratio> }

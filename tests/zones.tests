@@ -2,11 +2,8 @@
 
 import ../crossing { CouplingError, Line }
 
-import ./books { Curve, clear_zones }
-
-fn line(first: Int, second: Int, forward: i32, backward: i32) -> Line {
-  Line { first, second, forward, backward }
-}
+import ./books { clear_zones }
+import ./shorthand { Curve, line }
 
 fn expect_outcome(
   zones: [List<Curve>],

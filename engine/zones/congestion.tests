@@ -1,13 +1,9 @@
-import ../bid { Point }
-import ./grid { Line }
+import /tests/shorthand { bid, line }
 
 // Takes each zone's limit orders as (price, lots), and the limits of lines that make a chain.
 fn expect_areas(orders: [List<(i32, i32)>], limits: [i32], areas: [List<Size>], flows: [Int]) {
-  zones = orders.map(zone => zone.map(((price, lots)) => Bid([Point { price, lots }])))
-  lines = List.filled_by(limits.size, at => {
-    Line { first: at, second: at + 1, forward: limits[at], backward: limits[at] }
-  })
-
+  zones = orders.map(zone => zone.map(order => bid([order])))
+  lines = List.filled_by(limits.size, at => line(at, at + 1, limits[at], limits[at]))
   (found, held) = find_areas(zones, grid.join(zones, lines), lines.size)
   expect found.map(area => area.zones).sorted() == areas
   expect held.flows == flows

@@ -1,33 +1,38 @@
-import ../bid { Point }
-
-pub fn line(first: Int, second: Int, forward: i32 = 9, backward: i32 = 9) -> Line {
-  Line { first, second, forward, backward }
-}
+import /tests/shorthand { bid, line }
 
 // Gives each zone a limit order for each of its numbers of lots.
 fn orders(zones: [List<i32>]) -> List<List<Bid>> {
-  zones.map(sizes => sizes.map(lots => Bid([Point { price: 50, lots }])))
+  zones.map(sizes => sizes.map(lots => bid([(50, lots)])))
 }
 
 test "lines join the zones into trees, each from its lowest zone" {
-  groups = join(orders([[1], [1, -1], [], [-1], []]), [line(4, 3), line(3, 0, 1, 2), line(3, 2)])
+  groups = join(orders([[1], [1, -1], [], [-1], []]), [
+    line(4, 3, 9, 9),
+    line(3, 0, 1, 2),
+    line(3, 2, 9, 9),
+  ])
   expect groups.map(group => group.zones) == [[0, 3, 4, 2], [1]]
   expect groups[0].branches.map(branch => branch.parent) == [0, 1, 1]
   expect groups[0].branches[0].way
     == Way { line: 1, sign: -1, from: 0, to: 3, limit: 2, back_limit: 1 }
 }
 
-test "no zones are refused, before any line is" { expect join([], [line(0, 1)]) fails :no_zones }
+test "no zones are refused, before any line is" {
+  expect join([], [line(0, 1, 9, 9)]) fails :no_zones
+}
 
 test "the first line at fault is named, with its first fault, before any zone is" {
   zones = orders([[], [], []])
-  expect join(zones, [line(0, 1), line(0, each(3, -1, Int.max_value()), -1)]) fails :unknown_zone(1)
-  expect join(zones, [line(3, 3)]) fails :unknown_zone(0)
-  expect join(zones, [line(1, 1, -1, 9), line(0, 3)]) fails :negative_limit(0)
+  expect join(zones, [
+    line(0, 1, 9, 9),
+    line(0, each(3, -1, Int.max_value()), -1, 9),
+  ]) fails :unknown_zone(1)
+  expect join(zones, [line(3, 3, 9, 9)]) fails :unknown_zone(0)
+  expect join(zones, [line(1, 1, -1, 9), line(0, 3, 9, 9)]) fails :negative_limit(0)
   expect join(zones, [line(0, 1, 9, -1)]) fails :negative_limit(0)
-  expect join(zones, [line(1, 1), line(0, 3)]) fails :closes_loop(0)
+  expect join(zones, [line(1, 1, 9, 9), line(0, 3, 9, 9)]) fails :closes_loop(0)
   expect join(zones, [line(0, 1, 0, 0), line(1, 0, 0, 0)]) fails :closes_loop(1)
-  expect join(zones, [line(0, 1), line(2, 1), line(0, 2)]) fails :closes_loop(2)
+  expect join(zones, [line(0, 1, 9, 9), line(2, 1, 9, 9), line(0, 2, 9, 9)]) fails :closes_loop(2)
 }
 
 test "the first zone that lacks a side is named, and a buyer is missed before a seller" {

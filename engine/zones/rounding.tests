@@ -1,6 +1,5 @@
-import ../bid { Point }
+import /tests/shorthand { Curve, bids, line }
 import ./congestion
-import ./grid { Line }
 
 fn apportion_tenths(total: Int, tenths: [Int]) -> List<Int> {
   apportion(total, tenths.map(part => Integer.from_int(part)), Integer.from_int(10))
@@ -14,12 +13,9 @@ test "the largest remainders are raised, and the earlier wins a tie" {
 }
 
 // Rounds zones whose lines all have room, and returns their awards and the flows.
-fn round_all(books: [List<List<(i32, i32)>>], ends: [(Int, Int)]) -> (List<List<Int>>, List<Int>) {
-  zones = books.map(book => {
-    book.map(curve => Bid(curve.map(((price, lots)) => Point { price, lots })))
-  })
-
-  lines = ends.map(((first, second)) => Line { first, second, forward: 99, backward: 99 })
+fn round_all(books: [List<Curve>], ends: [(Int, Int)]) -> (List<List<Int>>, List<Int>) {
+  zones = books.map(book => bids(book))
+  lines = ends.map(((first, second)) => line(first, second, 99, 99))
   (areas, held) = congestion.find_areas(zones, grid.join(zones, lines), lines.size)
   found = held.cross(areas[0], zones)
   var share = found.share(), flows = held.flows.map(lots => Flow.whole(lots))
@@ -28,13 +24,13 @@ fn round_all(books: [List<List<(i32, i32)>>], ends: [(Int, Int)]) -> (List<List<
 }
 
 test "flows that would all round the same way are rounded to balance" {
-  seller: List<(i32, i32)> = [(0, 0), (10, -1)]
+  seller: Curve = [(0, 0), (10, -1)]
   expect round_all([[[(90, 2)]], [seller], [seller], [seller]], [(1, 0), (2, 0), (0, 3)])
     == ([[2], [0], [-1], [-1]], [0, 1, -1])
 }
 
 test "a zone keeps the flow that it's reached by, and its earlier bid wins a tie" {
-  seller: List<(i32, i32)> = [(50, -1)]
+  seller: Curve = [(50, -1)]
   expect round_all([[seller, [(90, 1)]], [], [seller, seller]], [(0, 1), (1, 2)])
     == ([[0, 1], [], [-1, 0]], [-1, -1])
 }
