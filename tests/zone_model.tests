@@ -217,10 +217,6 @@ fn allowed_ranges(zones: [List<Curve>], lines: [Line], exact: Exact) -> List<(Ra
 
 fn middle(range: (Ratio, Ratio)) -> Ratio { range.0.plus(range.1).over(whole(2)) }
 
-pub fn prices(zones: [List<Curve>], lines: [Line], exact: Exact) -> List<Ratio> {
-  allowed_ranges(zones, lines, exact).map(middle)
-}
-
 // Returns every way to price the `chosen` zones from among `candidates`. `no_dearer` lists, for
 // each zone, those that it has room to send to.
 fn pricings(
@@ -246,8 +242,9 @@ fn pricings(
 }
 
 // Tries every way of putting the zones that have references at a reference or at the end of a
-// range, since the total distance is straight between those.
-pub fn prices_near(
+// range, since the total distance is straight between those. With no references, each zone gets its
+// middle.
+pub fn prices(
   zones: [List<Curve>],
   lines: [Line],
   exact: Exact,
