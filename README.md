@@ -222,7 +222,7 @@ and 3.4 GB.
 
 References add little: about 30 ms if 50,000 zones each have one, and a range to settle.
 
-These are times for long chains of zones (bench/chains.stet has the first three shapes, and
+These are times for long chains of zones (test/long_chains.sh has the first three shapes, and
 bench/zones.stet the last):
 
 | Chain | 1,000 zones | 10,000 zones | 50,000 zones |

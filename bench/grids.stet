@@ -1,4 +1,4 @@
-// Large grids of zones, for timing and for test/many_zones.stet.
+// Large grids of zones, for timing and for the scripts in test/.
 
 import random { Rng }
 import ../crossing { Bid, Line, Point }

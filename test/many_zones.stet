@@ -5,10 +5,9 @@ import ../crossing { CoupledOutcome, Fraction }
 
 import /bench/books { Shape }
 import /bench/grids { Grid }
+import ./support/wrong { Wrong }
 
 const size = 5_000
-
-data Wrong { grid: Text, what: Text }
 
 // Returns the sign of `a - b`.
 fn compare(a: Fraction, b: Fraction) -> Int {

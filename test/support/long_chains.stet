@@ -3,12 +3,11 @@
 
 import random
 import tasks
-import ../crossing { CoupledOutcome, Fraction }
+import /crossing { CoupledOutcome, Fraction }
 
+import /bench/grids { Grid }
 import /tests/shorthand { bid }
-import ./grids { Grid }
-
-data Wrong { grid: Text, what: Text }
+import ./wrong { Wrong }
 
 fn clear_within(limit: Duration, name: Str, grid: Grid, references: [i32?] = []) -> CoupledOutcome {
   start = Clock.monotonic()
