@@ -62,3 +62,22 @@ test "a cut-off zone needs a reference of its own" {
 test "the first cut-off zone that has no reference is named" {
   expect clear_zones_near([market, [], buyer], [], [none, 12]) fails CouplingError.no_sellers(2)
 }
+
+test "a lone zone with no bids clears only with a reference" {
+  expect "{clear_zones_near([[]], [], [-7])}"
+    == "zone 0: price -7 (about -7), bought 0, sold 0, awards []"
+  expect clear_zones([[]], []) fails CouplingError(error)
+    and "{error}" == "zone 0 can reach no bid that buys"
+}
+
+test "where nobody buys, joined zones each need a reference, and meet between them" {
+  zones: List<List<Curve>> = [seller, []]
+  lines = [line(0, 1, 9, 9)]
+  expect "{clear_zones_near(zones, lines, [-7, 12])}".lines() == [
+    "zone 0: price -7/2 (about -4), bought 0, sold 0, awards [0]",
+    "zone 1: price -7/2 (about -4), bought 0, sold 0, awards []",
+    "line 0: flow 0",
+  ]
+  expect clear_zones_near(zones, lines, [-7]) fails CouplingError(error)
+    and "{error}" == "zone 1 can reach no bid that buys"
+}

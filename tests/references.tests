@@ -35,6 +35,23 @@ test "any reference is inside the widest range" {
   expect clear_near([[(low, -1)], [(high, 1)]], reference).price == Fraction.of(reference)
 }
 
+test "a book where nothing trades has a range too" {
+  book: List<Curve> = [[(-8, 5)], [(-3, -5)]]
+  expect "{clear(book)}" == "price -11/2 (about -6), volume 0, awards [0, 0]"
+  expect "{clear_near(book, -4)}" == "price -4 (about -4), volume 0, awards [0, 0]"
+  expect "{clear_near(book, 0)}" == "price -3 (about -3), volume 0, awards [0, 0]"
+}
+
+test "a bid of ten points has one price, with or without a reference" {
+  book: List<Curve> = [
+    [(0, 9), (10, 8), (20, 7), (30, 6), (40, 5), (50, 4), (60, 3), (70, 2), (80, 1), (90, 0)],
+    [(0, 0), (100, -25)],
+  ]
+  for outcome in [clear(book), clear_near(book, 90)] {
+    expect "{outcome}" == "price 180/7 (about 26), volume 6, awards [6, -6]"
+  }
+}
+
 fn prices(zones: [List<Curve>], lines: [Line], references: [i32?]) -> Text {
   clear_zones_near(zones, lines, references).zones.map(zone => "{zone.price}").join(" ")
 }

@@ -140,3 +140,32 @@ test "a caller can print the whole outcome" {
     "line 0: flow 100",
   ]
 }
+
+test "half a lot crosses as a whole one if the first zone buys it, and as none if it sells" {
+  buyer: List<Curve> = [[(0, 1), (2, 0)]]
+  seller: List<Curve> = [[(0, 0), (2, -1)]]
+  expect_outcome([buyer, seller], [line(0, 1, 9, 9)], ["1", "1"], [-1], [[1], [-1]])
+  expect_outcome([seller, buyer], [line(0, 1, 9, 9)], ["1", "1"], [0], [[0], [0]])
+}
+
+test "the largest line fills" {
+  seller: Curve = [(0, i32.min_value())]
+  buyer: Curve = [(1, i32.max_value())]
+  expect_outcome(
+    [[seller, seller], [buyer, buyer]],
+    [line(0, 1, i32.max_value(), 0)],
+    ["0", "1"],
+    [2_147_483_647],
+    [[-1_073_741_824, -1_073_741_823], [1_073_741_824, 1_073_741_823]],
+  )
+}
+
+test "separate groups may have alternate numbers" {
+  expect_outcome(
+    [[[(10, -5)]], [[(70, 4)]], [[(90, 3)]], [[(20, -6)]]],
+    [line(0, 2, 9, 9), line(1, 3, 9, 2)],
+    ["10", "70", "10", "20"],
+    [3, -2],
+    [[-3], [2], [3], [-2]],
+  )
+}
