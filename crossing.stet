@@ -5,14 +5,12 @@ pub module
 import big
 
 import ./engine/auction { exact_lot, exact_price, exact_volume, price_near }
-import ./engine/awards { award, no_bid_has_two_movers }
 import ./engine/bid
+import ./engine/book { Cleared }
 import ./engine/curve { has_a_buyer, has_a_seller }
 import ./engine/fraction
 import ./engine/grains { is_nearest }
-import ./engine/place { highest }
 import ./engine/search
-import ./engine/share { Share }
 import ./engine/zones/coupling
 import ./engine/zones/grid {
   are_known, are_sound, is_fair_to_its_zone, is_first_unknown, names_its_fault,
@@ -80,7 +78,8 @@ pub fn clear(bids: [Bid]) -> Outcome fails ClearError {
   claim if succeeds { auction.are_within_a_lot(bids, result.awards) }
   claim if succeeds { auction.favor_large_remainders(bids, result.awards) }
 
-  run(bids).0
+  Cleared { range, volume, awards } = book.clear(bids)
+  outcome_at(range.middle(), volume, awards)
 }
 
 // Runs the auction, and settles a range of prices by the one that's nearest to `reference`.
@@ -98,47 +97,13 @@ pub fn clear_near(bids: [Bid], reference: i32) -> Outcome fails ClearError {
     big.is_rounded_quotient(result.rounded_price, price.top, price.bottom, :half_up)
   }
 
-  (outcome, range) = run(bids)
-  (low, high) = range else return outcome
-  tick = reference.clamp(low, high)
-  Outcome { ..outcome, price: Fraction.of(tick), rounded_price: tick }
+  Cleared { range, volume, awards } = book.clear(bids)
+  outcome_at(range.price_for(reference), volume, awards)
 }
 
-// Returns the outcome with no reference, and the first and last ticks of any range that balances.
-fn run(bids: [Bid]) -> (Outcome, (i32, i32)?) fails ClearError {
-  claim succeeds == (has_a_buyer(bids) and has_a_seller(bids))
-  claim (fails :no_buyers) == not has_a_buyer(bids)
-  claim if succeeds { auction.is_the_range(result.1, bids) }
-  claim if succeeds {
-    price = result.0.price.value()
-    price.is_same_as(exact_price(bids))
-      and big.is_rounded_quotient(result.0.rounded_price, price.top, price.bottom, :half_up)
-  }
-
-  claim if succeeds {
-    Outcome { volume, awards, .. } = result.0
-    awards.sum() == 0
-      and volume == awards.sum(lots => max(lots, 0))
-      and is_nearest(volume, exact_volume(bids), exact_lot(bids))
-      and auction.are_within_a_lot(bids, awards)
-      and auction.favor_large_remainders(bids, awards)
-  }
-
-  var found = search.find_crossing(bids)
-  spec survey = found.survey
-  proof no_bid_has_two_movers(survey.movers, bids.size)
-  var awards = found.survey.levels.take()
-  var share = Share(found.survey)
-  volume = award(found.survey, edit share, edit awards)
-  proof {
-    auction.a_survey_has_the_exact_volume(survey, bids)
-    auction.rounding_the_movers_rounds_the_bids(survey, bids, awards)
-    auction.there_is_one_last_place(0, bids, survey.place.index, highest)
-  }
-
-  price = found.price(edit share)
-  range = found.first_balanced.map(first => (first.price(), found.survey.place.price()))
-  (Outcome { price, rounded_price: search.nearest_tick(price), volume, awards }, range)
+fn outcome_at(take price: Fraction, volume: Int, take awards: List<Int>) -> Outcome {
+  rounded_price = search.nearest_tick(price)
+  Outcome { price, rounded_price, volume, awards }
 }
 
 // Runs one auction across zones, each with its own bids, that trade over lines with limits. The

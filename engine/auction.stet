@@ -15,6 +15,7 @@ import ./place { highest, lowest, phases, place_of }
 import ./awards {
   bought, exactly_bought, extra, floor_of, is_fair, is_fair_to, keeps_levels, rest_of,
 }
+import ./range { Range }
 import ./survey { Survey, movers_for, movers_make_the_difference }
 
 // The last place up to `from` where demand exceeds supply by at least `least` grains.
@@ -61,12 +62,14 @@ pub spec fn price_near(bids: [Bid], reference: Int) -> Ratio {
   Ratio { top: min(max(reference, first.floor_div(phases)), last.floor_div(phases)), bottom: 1 }
 }
 
-// Whether these are the first and last ticks that balance, or none if the price is the only one.
-pub spec fn is_the_range(range: (i32, i32)?, bids: [Bid]) -> Bool {
-  (low, high) = range else return crossing_share(bids).top != 0
-  crossing_share(bids).top == 0
-    and low == (last_with(1, bids, highest) + 1).floor_div(phases)
-    and high == crossing_place(bids).floor_div(phases)
+// Whether the range has just the prices that balance.
+pub spec fn is_the_range(range: Range, bids: [Bid]) -> Bool {
+  (first, last) = (last_with(1, bids, highest) + 1, crossing_place(bids))
+  if crossing_share(bids).top == 0 {
+    range.spans(first.floor_div(phases), last.floor_div(phases))
+  } else {
+    range is :only(price) and price.value().is_same_as(exact_price(bids))
+  }
 }
 
 // A bid's signed quantity at the crossing. A lot is `exact_lot` of these units.

@@ -40,8 +40,15 @@ pub fn Fraction.of(numerator: Int, denominator: Int = 1) -> Fraction {
   require denominator > 0
 
   claim result.value().is_same_as(Ratio { top: numerator, bottom: denominator })
+  claim if denominator == 1 { result.value() == Ratio { top: numerator, bottom: 1 } }
 
-  Fraction(Integer.from_int(numerator), Integer.from_int(denominator))
+  // This is far quicker than `Fraction.new`. `gcd` gets the remainder, as it refuses the lowest
+  // Int.
+  common = if denominator == 1 { 1 } else { denominator.gcd(numerator % denominator) }
+  Fraction {
+    numerator: Integer.from_int(numerator / common),
+    denominator: Integer.from_int(denominator / common),
+  }
 }
 
 // Rounds to a whole number.
@@ -108,7 +115,12 @@ proof fn digits_keep_order(low: Ratio, high: Ratio, digits: Int) {
 }
 
 internal fn Fraction.halfway_to(self, other: Fraction) -> Fraction {
+  claim result.value().is_same_as(grains.middle_of(@value(), other.value()))
+
   if self == other { return self }
+  if @to_tick() is some(ours) and other.to_tick() is some(theirs) {
+    return Fraction.of(Int(ours) + theirs, 2)
+  }
 
   sum = @numerator.mul(other.denominator).add(other.numerator.mul(@denominator))
   denominator = @denominator.mul(other.denominator).mul_int(2)
@@ -119,6 +131,11 @@ internal fn Fraction.halfway_to(self, other: Fraction) -> Fraction {
   shared = gcd(@denominator.magnitude, other.denominator.magnitude).to_integer()
   common = gcd(sum.magnitude, shared.mul(shared).mul_int(2).magnitude).to_integer()
   Fraction { numerator: divide_out(sum, common), denominator: divide_out(denominator, common) }
+}
+
+// Returns the whole price that this is, if it's one.
+fn Fraction.to_tick(self) -> i32? {
+  if @denominator.to_int() == 1 { i32.of(try @numerator.to_int()) } else { none }
 }
 
 // The gcd isn't proved. But the remainder comes free, and with it a wrong gcd can't change a value.

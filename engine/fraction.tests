@@ -5,6 +5,12 @@ test "a fraction is kept in lowest terms" {
   expect Fraction.of(2, 6).plus(-2) == Fraction.of(-5, 3)
 }
 
+test "short parts make the same fraction as long ones" (drawn: Int, bottom: u32) {
+  top = each(drawn, Int.min_value(), Int.max_value())
+  under = each(1, Int(bottom) + 1, Int.max_value())
+  expect Fraction.of(top, under) == Fraction(Integer.from_int(top), Integer.from_int(under))
+}
+
 test "a fraction rounds as it's told to" {
   expect Fraction.of(-5, 2).round(:half_up).to_int() == -3
   expect Fraction.of(-5, 2).round(:half_even).to_int() == -2

@@ -51,6 +51,10 @@ pub spec fn Ratio.is_at_most(self, other: Ratio) -> Bool {
   @bottom > 0 and other.bottom > 0 and @top * other.bottom <= other.top * @bottom
 }
 
+pub spec fn middle_of(a: Ratio, b: Ratio) -> Ratio {
+  Ratio { top: a.top * b.bottom + b.top * a.bottom, bottom: 2 * a.bottom * b.bottom }
+}
+
 // A quantity at a share of the way is counted in finer grains, of which a lot has this many.
 pub spec fn lot_at(share: Ratio) -> Int {
   opaque

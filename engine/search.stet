@@ -10,6 +10,7 @@ import ./guess { Start }
 import ./mover { exact_fall }
 import ./pieces { Pieces }
 import ./place { Place, highest, lowest, phases }
+import ./range { Range }
 import ./share { Share }
 import ./survey { Survey }
 
@@ -134,52 +135,33 @@ pub fn Crossing.share(self) -> Share {
   if @first_balanced is none { Share(@survey) } else { Share.zero() }
 }
 
-// Only a crossing on a slope needs the exact share. One at a step has a whole price.
-pub fn Crossing.price(self, edit share: Share) -> Fraction {
-  place = @survey.place
-  if @first_balanced is some(first) { return Fraction.of(Int(first.price()) + place.price(), 2) }
-  if place.phase() is :selling { share.plus(place.price()) } else { Fraction.of(place.price()) }
-}
-
-// The prices at which every bid accepts its quantity at a crossing.
-pub data Range { lowest: Fraction, highest: Fraction }
-
-pub spec fn Range.holds(self, price: Ratio) -> Bool {
-  @lowest.value().is_at_most(price) and price.is_at_most(@highest.value())
-}
-
-pub fn Range.nearest_to(self, price: Fraction) -> Fraction {
-  if price.is_below(@lowest) {
-    @lowest
-  } else if @highest.is_below(price) {
-    @highest
-  } else {
-    price
-  }
-}
-
 // Whether the range is from the crossing's first price to its last.
 pub spec fn Crossing.has_range(self, range: Range, share: Ratio) -> Bool {
   tick = @survey.place.price()
-  whole = Ratio { top: tick, bottom: 1 }
-  (low, high) = match @first_balanced {
-    some(first) => (Ratio { top: first.price(), bottom: 1 }, whole)
-    none if @survey.place.phase() is :selling => (share.plus(tick), share.plus(tick))
-    none => (whole, whole)
+  if @first_balanced is some(first) { return range.spans(first.price(), tick) }
+
+  exact = if @survey.place.phase() is :selling {
+    share.plus(tick)
+  } else {
+    Ratio { top: tick, bottom: 1 }
   }
 
-  range.lowest.value().is_same_as(low) and range.highest.value().is_same_as(high)
+  range is :only(price) and price.value().is_same_as(exact)
 }
 
+// Returns the prices at which every bid accepts its quantity at the crossing.
 pub fn Crossing.range(self, edit share: Share) -> Range {
+  proved require @is_proper()
   claim share.is_like(old share) and @has_range(result, share.value())
 
-  if @first_balanced is some(first) {
-    return Range { lowest: Fraction.of(first.price()), highest: Fraction.of(@survey.place.price()) }
-  }
+  tick = @survey.place.price()
+  match @first_balanced {
+    some(first) => :between(Fraction.of(first.price()), Fraction.of(tick))
 
-  price = @price(edit share)
-  Range { lowest: price, highest: price }
+    // Only a crossing on a slope needs the exact share. One at a step has a whole price.
+    none if @survey.place.phase() is :selling => :only(share.plus(tick))
+    none => :only(Fraction.of(tick))
+  }
 }
 
 // Rounds a price, with a half going away from zero.

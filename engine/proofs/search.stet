@@ -14,7 +14,7 @@ proof fn the_ends_are_the_bids_ends(bids: [Bid]) {
   }
 }
 
-proof fn every_bid_is_level_in_the_range(found: Crossing, bids: [Bid], fixed: Int) {
+pub proof fn every_bid_is_level_in_the_range(found: Crossing, bids: [Bid], fixed: Int) {
   require found.is_of(bids, fixed)
 
   claim found.is_proper() and every bid in bids { found.is_level_for(bid) }

@@ -2,6 +2,7 @@
 // together.
 
 import ../fraction { Fraction }
+import ../range { Range }
 import ./middles { Middles }
 
 // A price that one of an area's zones would like.
@@ -24,7 +25,8 @@ pub fn compromise(areas: Size, take wishes: List<Wish>, borders: [Border]) -> Li
   var prices = List<Fraction?>.filled(areas, none), middles = Middles()
   for Wish { area, .. } in wishes {
     if prices[area] is none {
-      prices[area] = middles.between(wishes[lowest[area]].price, wishes[highest[area]].price)
+      best = Range.between(wishes[lowest[area]].price, wishes[highest[area]].price)
+      prices[area] = middles.of(best)
     }
   }
 

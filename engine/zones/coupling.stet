@@ -2,7 +2,8 @@
 
 import ../bid { Bid }
 import ../fraction { Fraction }
-import ../search { Range }
+import ../range { Range }
+import ../search
 import ./amounts { Flow }
 import ./congestion { Held, find_areas }
 import ./grid { Area, Line, are_sound }

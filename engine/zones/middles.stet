@@ -2,15 +2,19 @@
 // milliseconds, and every area between those prices has the same range.
 
 import ../fraction { Fraction }
+import ../range { Range }
 
-pub type Middles { known: Map<(Fraction, Fraction), Fraction> }
+pub type Middles { known: Map<Range, Fraction> }
 
 pub fn Middles.new() -> Middles { Middles { known: Map() } }
 
-pub fn Middles.between(edit self, lowest: Fraction, highest: Fraction) -> Fraction {
-  if lowest == highest or not (lowest.is_long() and highest.is_long()) {
-    return lowest.halfway_to(highest)
+pub fn Middles.of(edit self, range: Range) -> Fraction {
+  if range is :between(lowest, highest)
+      and lowest.is_long()
+      and highest.is_long()
+      and lowest != highest {
+    return @known.get_or_insert_by(range, () => (copy range).middle())
   }
 
-  @known.get_or_insert_by((lowest, highest), () => lowest.halfway_to(highest))
+  (copy range).middle()
 }

@@ -1,7 +1,7 @@
 // Chooses each area's price, among those that its bids and its lines allow.
 
 import ../fraction { Fraction }
-import ../search { Range }
+import ../range { Range }
 import ./compromise { Border, Wish, compromise }
 import ./grid { Area, Way }
 import ./middles { Middles }
@@ -30,21 +30,21 @@ pub fn choose_prices(
   var allowed = copy ranges
   narrow(edit allowed, open)
   var middles = Middles()
-  var prices = allowed.map(range => middles.between(range.lowest, range.highest))
+  var prices = allowed.map(range => middles.of(range))
 
   wishes = find_wishes(references, area_of, allowed)
   if not wishes.is_empty() {
     for area, agreed in compromise(ranges.size, wishes, find_borders(groups, area_of, flows)) {
-      if agreed is some(price) { allowed[area] = Range { lowest: price, highest: price } }
+      if agreed is some(price) { allowed[area] = :only(price) }
     }
 
     // An area with no wish leaves its middle only as far as its lines make it.
     narrow(edit allowed, open)
-    for area, range in allowed { prices[area] = range.nearest_to(prices[area]) }
+    for area, range in take allowed { prices[area] = range.nearest_to(copy prices[area]) }
   }
 
   for at, range in ranges {
-    if prices[at].is_below(range.lowest) or range.highest.is_below(prices[at]) {
+    if prices[at].is_below(range.lowest()) or range.highest().is_below(prices[at]) {
       panic("the lines leave each area a price that its bids accept")
     }
   }
@@ -57,15 +57,11 @@ fn has_room(way: Way, flows: [Int]) -> Bool { flows[way.line] * way.sign < way.l
 // Leaves each area just the prices that the others can suit. `open` is in the order of a tour.
 fn narrow(edit allowed: [Range], open: [(Size, Size)]) {
   for (from, to) in open {
-    if allowed[from].highest.is_below(allowed[to].highest) {
-      allowed[to].highest = allowed[from].highest
-    }
+    allowed.edit_two(from, to, (dear, cheap) => cheap.keep_at_most(dear.highest()))
   }
 
   for (from, to) in reverse open {
-    if allowed[from].lowest.is_below(allowed[to].lowest) {
-      allowed[from].lowest = allowed[to].lowest
-    }
+    allowed.edit_two(from, to, (dear, cheap) => dear.keep_at_least(cheap.lowest()))
   }
 }
 
@@ -76,8 +72,8 @@ fn find_wishes(references: [i32?], area_of: [Size], allowed: [Range]) -> List<Wi
   for zone, reference in references {
     tick = reference else continue
     area = area_of[zone]
-    if allowed[area].lowest != allowed[area].highest {
-      wishes.push(Wish { area, price: allowed[area].nearest_to(Fraction.of(tick)) })
+    if allowed[area].lowest() != allowed[area].highest() {
+      wishes.push(Wish { area, price: (copy allowed[area]).price_for(tick) })
     }
   }
 

@@ -10,7 +10,8 @@ import ../curve { accepts, wanted }
 import ../grains { Ratio, is_near, lot_at }
 import ../mover { Mover, total_at }
 import ../place { phases }
-import ../search { Crossing, Range }
+import ../range { Range }
+import ../search { Crossing }
 import ../survey { Survey, movers_for, movers_make_the_difference }
 
 // A share of the way from a place to the next. All of a zone's bids trade at one spot.

@@ -68,8 +68,8 @@ proof fn a_bid_suits_a_price_in_range(
 }
 
 proof fn the_ends_may_be_rewritten(range: Range, low: Ratio, high: Ratio, price: Ratio) {
-  require range.lowest.value().is_same_as(low),
-    range.highest.value().is_same_as(high),
+  require range.lowest().value().is_same_as(low),
+    range.highest().value().is_same_as(high),
     range.holds(price)
 
   claim low.is_at_most(price) and price.is_at_most(high)
