@@ -12,10 +12,13 @@ import ./engine/fraction
 import ./engine/grains { is_nearest }
 import ./engine/search
 import ./engine/zones/coupling
-import ./engine/zones/grid {
+import ./engine/zones/faults {
   are_known, are_sound, is_fair_to_its_zone, is_first_unknown, names_its_fault,
 }
+import ./engine/zones/grid
 import ./engine/zones/outcome { Exact, is_balanced, respects_lines }
+import ./engine/zones/refusals
+import ./engine/zones/tree
 
 pub type Point = bid.Point
 pub type Bid = bid.Bid
@@ -109,7 +112,8 @@ fn outcome_at(take price: Fraction, volume: Int, take awards: List<Int>) -> Outc
 // Runs one auction across zones, each with its own bids, that trade over lines with limits. The
 // lines may form no loop, and needn't join all the zones.
 pub fn clear_zones(zones: [List<Bid>], lines: [Line]) -> CoupledOutcome fails CouplingError {
-  // It refuses no zones, an unknown zone and a negative limit, and names the first such line.
+  // It refuses an empty list of zones. It also refuses a line with an unknown zone or a negative
+  // limit, and names the first such line.
   claim (fails :no_zones) == (zones.size == 0)
   claim if succeeds { are_sound(lines, zones.size) }
   claim if fails CouplingError(error) { names_its_fault(error, lines, zones.size) }
@@ -130,7 +134,7 @@ pub fn clear_zones(zones: [List<Bid>], lines: [Line]) -> CoupledOutcome fails Co
     any exact: Exact { exact.explains(result, zones, lines) }
   }
 
-  coupling.couple(zones, lines, grid.join(zones, lines), [])
+  clear_zones_near(zones, lines, []) catch ReferenceError(_) { panic("there are no references") }
 }
 
 // Runs one auction across zones, and brings their prices as near to their references as the bids
@@ -161,7 +165,8 @@ pub fn clear_zones_near(zones: [List<Bid>], lines: [Line], references: [i32?]) -
     any exact: Exact { exact.explains(result, zones, lines) }
   }
 
-  groups = grid.join(zones, lines, references)
-  grid.check_references(zones.size, references)
+  refusals.check_lines(zones.size, lines)
+  groups = tree.find_groups(zones.size, lines)
+  refusals.check_zones(zones, groups, references)
   coupling.couple(zones, lines, groups, references)
 }

@@ -10,14 +10,14 @@ import ../place { Place, highest, lowest }
 import ../search { Crossing }
 import ../survey { Survey }
 import ./amounts { Amounts }
-import ./grid { Area, Branch, Way }
+import ./tree { Branch, Tree, Way }
 
 // The flow on each line that's held, and 0 on the others. `exports` has each zone's net lots out
 // over those lines.
 pub data Held { flows: List<Int>, exports: List<Int> }
 
 // Clears the area's bids as one book, beside the flows that are held at its edge.
-pub fn Held.cross(self, area: Area, zones: [List<Bid>]) -> Crossing {
+pub fn Held.cross(self, area: Tree, zones: [List<Bid>]) -> Crossing {
   claim result.is_proper()
   claim every zone in area.zones {
     zone < zones.size and every bid in zones[zone] { result.is_level_for(bid) }
@@ -37,9 +37,9 @@ fn Held.add(edit self, way: Way, lots: Int) {
 //
 // A line that's just full is held too, though the rules would leave it in its area. That changes no
 // quantity, and its two ends may have different prices.
-pub fn find_areas(zones: [List<Bid>], groups: [Area], lines: Size) -> (List<Area>, Held) {
+pub fn find_areas(zones: [List<Bid>], groups: [Tree], lines: Size) -> (List<Tree>, Held) {
   var held = Held { flows: List.filled(lines, 0), exports: List.filled(zones.size, 0) }
-  var waiting = groups.map(area => Part { area, low: lowest, high: highest }), areas = List<Area>()
+  var waiting = groups.map(area => Part { area, low: lowest, high: highest }), areas = List<Tree>()
   while waiting.pop() is some(whole) {
     if whole.area.branches.is_empty() {
       areas.push(whole.area)
@@ -71,7 +71,7 @@ pub fn find_areas(zones: [List<Bid>], groups: [Area], lines: Size) -> (List<Area
 
 // Zones that may yet be split, and that clear from about the place `low` to the place `high`. No
 // answer depends on that range.
-type Part { area: Area, low: Int, high: Int }
+type Part { area: Tree, low: Int, high: Int }
 
 // Holds each line that's full at a point, which is a share of the way from a place to the next,
 // unless the part before it clears on the side that could relieve it. Returns the parts that are
@@ -90,12 +90,12 @@ fn Part.split_at(
 
   // Each zone's part, and its position there.
   var homes: List<(Size, Size)> = [(0, 0)]
-  for at, Branch { parent, way } in @area.branches {
+  for Branch { parent, child, way } in @area.branches {
     (part, position) = homes[parent]
-    Push { toward, side } = pushes[at + 1]
+    Push { toward, side } = pushes[child]
     if toward is :level or toward == part_sides[part] {
       homes.push((part, parts[part].area.zones.size))
-      parts[part].area.grow(Branch { parent: position, way })
+      parts[part].area.grow(position, way)
     } else {
       held.add(way, if toward is :above { way.limit } else { -way.back_limit })
       homes.push((parts.size, 0))
@@ -110,7 +110,7 @@ fn Part.split_at(
 // Starts a part with one zone, on its side of a place.
 fn Part.narrowed(self, zone: Size, side: Side, place: Place) -> Part {
   Part {
-    area: Area(zone),
+    area: Tree(zone),
     low: if side is :below { @low } else { place.index },
     high: if side is :above { @high } else { place.index },
   }
@@ -129,22 +129,22 @@ fn side_of(sign: Int) -> Side { Side.all[sign + 1] }
 type Push { toward: Side, side: Side }
 
 // `excess` has what each zone would need from the rest of its area at that point.
-fn find_pushes(area: Area, take excess: Amounts) -> List<Push> {
+fn find_pushes(area: Tree, take excess: Amounts) -> List<Push> {
   Amounts { values, per_lot } = take excess
   var needs = values, pushes = List.filled(area.zones.size, Push { toward: :level, side: :level })
 
   // A zone passes on what it needs, along with those beyond it, but only as much as its line takes.
   // That's why a line that the pooled book would overload may yet have room.
-  for at, Branch { parent, way } in reverse area.branches {
+  for Branch { parent, child, way } in reverse area.branches {
     (most, least) = (per_lot.mul_int(way.limit), per_lot.mul_int(-Int(way.back_limit)))
-    (to_most, to_least) = (needs[at + 1].compare(most), needs[at + 1].compare(least))
+    (to_most, to_least) = (needs[child].compare(most), needs[child].compare(least))
     if to_most >= 0 {
-      (pushes[at + 1], needs[at + 1]) = (Push { toward: :above, side: side_of(to_most) }, most)
+      (pushes[child], needs[child]) = (Push { toward: :above, side: side_of(to_most) }, most)
     } else if to_least <= 0 {
-      (pushes[at + 1], needs[at + 1]) = (Push { toward: :below, side: side_of(to_least) }, least)
+      (pushes[child], needs[child]) = (Push { toward: :below, side: side_of(to_least) }, least)
     }
 
-    needs[parent] = needs[parent].add(needs[at + 1])
+    needs[parent] = needs[parent].add(needs[child])
   }
 
   pushes[0].side = side_of(needs[0].sign())

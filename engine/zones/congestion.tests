@@ -4,7 +4,7 @@ import /tests/shorthand { bid, line }
 fn expect_areas(orders: [List<(i32, i32)>], limits: [i32], areas: [List<Size>], flows: [Int]) {
   zones = orders.map(zone => zone.map(order => bid([order])))
   lines = List.filled_by(limits.size, at => line(at, at + 1, limits[at], limits[at]))
-  (found, held) = find_areas(zones, grid.join(zones, lines), lines.size)
+  (found, held) = find_areas(zones, tree.find_groups(zones.size, lines), lines.size)
   expect found.map(area => area.zones).sorted() == areas
   expect held.flows == flows
 }

@@ -5,19 +5,21 @@ import ../fraction { Fraction }
 import ../range { Range }
 import ../search
 import ./amounts { Flow }
+import ./audit
 import ./congestion { Held, find_areas }
-import ./grid { Area, Line, are_sound }
+import ./faults { are_sound }
+import ./grid { Line }
 import ./outcome { CoupledOutcome, Exact, ZoneOutcome, is_at, is_balanced, respects_lines }
 import ./prices { choose_prices }
 import ./rounding { Rounded, round_area }
 import ./spot { Spot }
-import ./audit
+import ./tree { Tree }
 
 // `groups` has the zones that the lines join.
 pub fn couple(
   zones: [List<Bid>],
   lines: [Line],
-  groups: [Area],
+  groups: [Tree],
   references: [i32?],
 ) -> CoupledOutcome {
   proved require are_sound(lines, zones.size)
@@ -83,7 +85,7 @@ spec fn Settled.is_of(self, bids: [Bid], ranges: [Range]) -> Bool {
 
 // Clears and rounds every area. Returns each zone's lots, and each area's own range of prices.
 fn settle(
-  areas: [Area],
+  areas: [Tree],
   zones: [List<Bid>],
   held: Held,
   edit flows: [Flow],

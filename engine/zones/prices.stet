@@ -3,8 +3,8 @@
 import ../fraction { Fraction }
 import ../range { Range }
 import ./compromise { Border, Wish, compromise }
-import ./grid { Area, Way }
 import ./middles { Middles }
+import ./tree { Tree, Way }
 
 // `ranges` has the prices at which each area's own bids accept their quantities, and `area_of` has
 // each zone's area. Flows between areas are exact. An area gets the middle of what's allowed,
@@ -16,14 +16,14 @@ import ./middles { Middles }
 pub fn choose_prices(
   ranges: [Range],
   area_of: [Size],
-  groups: [Area],
+  groups: [Tree],
   flows: [Int],
   references: [i32?],
 ) -> List<Fraction> {
   claim result.size == ranges.size and every at, range in ranges { range.holds(result[at].value()) }
 
   // Where there's room for more flow, the second area is no dearer than the first.
-  open = grid.tour(groups)
+  open = tree.tour(groups)
     .filter(way => area_of[way.from] != area_of[way.to] and has_room(way, flows))
     .map(way => (area_of[way.from], area_of[way.to]))
 
@@ -81,8 +81,8 @@ fn find_wishes(references: [i32?], area_of: [Size], allowed: [Range]) -> List<Wi
 }
 
 // A line between areas is full at least one way. One that's closed both ways ties no prices.
-fn find_borders(groups: [Area], area_of: [Size], flows: [Int]) -> List<Border> {
-  grid.outward(groups).filter_map(way => {
+fn find_borders(groups: [Tree], area_of: [Size], flows: [Int]) -> List<Border> {
+  tree.outward(groups).filter_map(way => {
     (inner, outer) = (area_of[way.from], area_of[way.to])
     if inner == outer or way.limit == 0 and way.back_limit == 0 { return none }
     Border { inner, outer, outer_is_dearer: not has_room(way, flows) }

@@ -11,9 +11,9 @@ import ../grains { Ratio }
 import ../place { Place }
 import ../share { Share }
 import ./amounts { Amount, Amounts, Flow, a_value_rounds_like_its_quantity, is_value_of }
-import ./grid { Area, Branch }
 import ./spot { Spot }
 import ./trades { Trades }
+import ./tree { Branch, Tree }
 
 // A zone's whole lots. `surplus` is what it sells less what it buys, before rounding.
 pub data Rounded { bought: Int, sold: Int, awards: List<Int>, surplus: Amount }
@@ -24,7 +24,7 @@ pub spec fn Rounded.is_of(self, bids: [Bid], spot: Spot) -> Bool {
 
 // Returns the lots of each of the area's zones, and fills in the flows on its lines.
 pub fn round_area(
-  area: Area,
+  area: Tree,
   zones: [List<Bid>],
   exports: [Int],
   place: Place,
@@ -158,7 +158,7 @@ fn round_zone(
 }
 
 // Returns the exact flow into each zone along its branch.
-fn exact_inflows(area: Area, totals: Amounts, exports: [Int]) -> List<Integer> {
+fn exact_inflows(area: Tree, totals: Amounts, exports: [Int]) -> List<Integer> {
   Amounts { values, per_lot } = totals
   var inflows = List.filled_by(area.zones.size, at => {
     values[2 * at].add(values[2 * at + 1]).add(per_lot.mul_int(exports[area.zones[at]]))

@@ -16,7 +16,7 @@ test "the largest remainders are raised, and the earlier wins a tie" {
 fn round_all(books: [List<Curve>], ends: [(Int, Int)]) -> (List<List<Int>>, List<Int>) {
   zones = books.map(book => bids(book))
   lines = ends.map(((first, second)) => line(first, second, 99, 99))
-  (areas, held) = congestion.find_areas(zones, grid.join(zones, lines), lines.size)
+  (areas, held) = congestion.find_areas(zones, tree.find_groups(zones.size, lines), lines.size)
   found = held.cross(areas[0], zones)
   var share = found.share(), flows = held.flows.map(lots => Flow.whole(lots))
   rounded = round_area(areas[0], zones, held.exports, found.survey.place, edit share, edit flows)
