@@ -9,7 +9,7 @@ import sorted
 
 import ./bounds { Bounds, fraction_bits, one }
 import ./grains { Ratio, is_near, is_nearest, lot_at }
-import ./mover { Mover, the_total_is_on_a_line, total_at }
+import ./mover { Mover, the_total_is_on_a_segment, total_at }
 import ./share { Quantity, Share, rounding_slack }
 import ./survey { Survey, movers_for, movers_make_the_difference }
 
@@ -234,8 +234,8 @@ fn buyers_rests(movers: [Mover], awards: [Int], exact: ProofOnly<Ratio>) -> List
     lots = awards[mover.bid]
     if side_of(lots) == sellers { continue }
 
-    rest = mover.line.minus(lots)
-    proof mover.line.minus_takes_off_lots(lots, rest, exact)
+    rest = mover.segment.minus(lots)
+    proof mover.segment.minus_takes_off_lots(lots, rest, exact)
     rests.push(Mover(mover.bid, rest))
   }
 
@@ -373,7 +373,7 @@ inline fn remainders_in_doubt(
     mover = movers[doubt.mover]
     rest = share.quantity(mover).minus(awards[mover.bid])
     prove is_listed(in_doubt, doubt.mover, side)
-    proof mover.line.minus_takes_off_lots(awards[mover.bid], rest.line, share.value())
+    proof mover.segment.minus_takes_off_lots(awards[mover.bid], rest.segment, share.value())
     prove rest.is_held(share.value())
     remainders.push(Remainder { bid: mover.bid, rest, mover: proof_only(doubt.mover) })
   }
@@ -385,7 +385,7 @@ inline fn goes_first(a: Remainder, b: Remainder, side: Side, edit share: Share) 
   spec exact = (old share).value()
   claim share.is_like(old share)
   claim if a.rest.is_held(exact) and b.rest.is_held(exact) {
-    result == outranks(side, a.bid, a.rest.line.at(exact), b.bid, b.rest.line.at(exact))
+    result == outranks(side, a.bid, a.rest.segment.at(exact), b.bid, b.rest.segment.at(exact))
   }
 
   order = share.compare(a.rest, b.rest)

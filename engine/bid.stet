@@ -2,8 +2,8 @@
 
 import ./curve { along, is_in_line, least_at, most_at, piece_above }
 import ./grains { lot }
-import ./line { Line }
 import ./place { Phase, phases }
+import ./segment { Segment }
 
 // A price in ticks, and the lots that are wanted at it. Positive lots buy, and negative lots sell.
 pub data Point { price: i32, lots: i32 }
@@ -251,14 +251,14 @@ internal inline fn Piece.covering(self, price: i32) -> Piece {
 }
 
 // Returns the quantity on a sloping piece, as the price stays put or moves up one tick.
-internal inline fn Piece.slope_from(self, price: i32, is_moving: Bool) -> Line {
+internal inline fn Piece.slope_from(self, price: i32, is_moving: Bool) -> Segment {
   require @from.price <= price < @to.price
 
   claim result.exact_start() == along(self, price)
   claim result.exact_start() - result.exact_fall() == along(self, price + Int(is_moving))
 
   Piece { from, to } = self
-  Line {
+  Segment {
     start: Int(from.lots) * (Int(to.price) - price) + Int(to.lots) * (Int(price) - from.price),
     drop: if is_moving { u32(Int(from.lots) - to.lots) } else { 0 },
     width: u32(Int(to.price) - from.price),
@@ -293,9 +293,9 @@ internal inline fn Step.lots(self) -> [i32; phases] {
 }
 
 // Returns the part of the step that's between this phase and the next.
-internal inline fn Step.line_from(self, phase: Phase) -> Line {
+internal inline fn Step.segment_from(self, phase: Phase) -> Segment {
   require phase is not :selling
 
   lots = @lots()
-  Line.step(lots[Int(phase)], lots[Int(phase) + 1])
+  Segment.step(lots[Int(phase)], lots[Int(phase) + 1])
 }

@@ -3,12 +3,14 @@ import ./pieces { Pieces }
 import ./place { Place }
 import ./survey { Survey }
 
+fn Segment.level(lots: i32) -> Segment { Segment { start: lots, drop: 0, width: 1 } }
+
 // Returns the bid's quantity on the way from `place` to the next one, as a survey finds it.
-fn Bid.line_at(self, place: Place) -> Line {
+fn Bid.segment_at(self, place: Place) -> Segment {
   bids = [self]
   var pieces = Pieces(bids, 0)
   found = Survey(edit pieces, place)
-  found.movers.first()?.line else Line.level(i32(found.levels[0]))
+  found.movers.first()?.segment else Segment.level(i32(found.levels[0]))
 }
 
 test "points that are missing or out of line are refused" {
@@ -27,41 +29,41 @@ test "any points that are in line are accepted" (prices: List<i32>, lots: List<i
 
 test "a slope joins two points, and only moves between prices" {
   buyer = bid([(10, 9), (13, 2)])
-  expect buyer.line_at(Place(11, :buying)) == Line { start: 20, drop: 0, width: 3 }
-  expect buyer.line_at(Place(11, :selling)) == Line { start: 20, drop: 7, width: 3 }
+  expect buyer.segment_at(Place(11, :buying)) == Segment { start: 20, drop: 0, width: 3 }
+  expect buyer.segment_at(Place(11, :selling)) == Segment { start: 20, drop: 7, width: 3 }
 }
 
 test "a buyer stops at its last price" {
   buyer = bid([(10, 9)])
-  expect buyer.line_at(Place(-50, :selling)) == Line.level(9)
-  expect buyer.line_at(Place(10, each(:buying, :two_way_buying, :ordinary))) == Line.level(9)
-  expect buyer.line_at(Place(10, :two_way_selling)) == Line.step(9, 0)
-  expect buyer.line_at(Place(10, :selling)) == Line.level(0)
+  expect buyer.segment_at(Place(-50, :selling)) == Segment.level(9)
+  expect buyer.segment_at(Place(10, each(:buying, :two_way_buying, :ordinary))) == Segment.level(9)
+  expect buyer.segment_at(Place(10, :two_way_selling)) == Segment.step(9, 0)
+  expect buyer.segment_at(Place(10, :selling)) == Segment.level(0)
 }
 
 test "a seller starts at its first price" {
   seller = bid([(10, -9)])
-  expect seller.line_at(Place(9, :selling)) == Line.level(0)
-  expect seller.line_at(Place(10, :buying)) == Line.step(0, -9)
-  expect seller.line_at(Place(10, each(:two_way_buying, :ordinary, :two_way_selling)))
-    == Line.level(-9)
-  expect seller.line_at(Place(50, :buying)) == Line.level(-9)
+  expect seller.segment_at(Place(9, :selling)) == Segment.level(0)
+  expect seller.segment_at(Place(10, :buying)) == Segment.step(0, -9)
+  expect seller.segment_at(Place(10, each(:two_way_buying, :ordinary, :two_way_selling)))
+    == Segment.level(-9)
+  expect seller.segment_at(Place(50, :buying)) == Segment.level(-9)
 }
 
 test "a step through zero stops buying before it sells" {
   battery = bid([(10, 5), (10, 1), (10, -3)])
-  expect battery.line_at(Place(10, :buying)) == Line.level(5)
-  expect battery.line_at(Place(10, :two_way_buying)) == Line.step(5, 0)
-  expect battery.line_at(Place(10, :ordinary)) == Line.step(0, -3)
-  expect battery.line_at(Place(10, :two_way_selling)) == Line.level(-3)
+  expect battery.segment_at(Place(10, :buying)) == Segment.level(5)
+  expect battery.segment_at(Place(10, :two_way_buying)) == Segment.step(5, 0)
+  expect battery.segment_at(Place(10, :ordinary)) == Segment.step(0, -3)
+  expect battery.segment_at(Place(10, :two_way_selling)) == Segment.level(-3)
 }
 
 test "the widest and steepest slope fits" {
   low = i32.min_value()
   high = i32.max_value()
   span = u32.max_value()
-  expect bid([(low, high), (high, low)]).line_at(Place(low, :selling))
-    == Line { start: Int(high) * span, drop: span, width: span }
+  expect bid([(low, high), (high, low)]).segment_at(Place(low, :selling))
+    == Segment { start: Int(high) * span, drop: span, width: span }
 }
 
 test "a refusal names the point" {

@@ -1,7 +1,7 @@
 // Fixed-point lower and upper bounds, and the rule for when they may be trusted.
 
 import ./grains { is_nearest }
-import ./line { Width }
+import ./segment { Width }
 
 pub const fraction_bits = 32
 

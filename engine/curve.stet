@@ -4,8 +4,8 @@ part proofs/curve
 
 import ./bid { Bid, Piece, Point }
 import ./grains { Ratio, lot, lot_over }
-import ./line { Line }
 import ./place { Place, highest, lowest, phases, place_of }
+import ./segment { Segment }
 
 pub spec fn is_in_line(points: [Point]) -> Bool {
   every at in 1..points.size {
@@ -122,10 +122,10 @@ pub spec fn excess_at(bids: [Bid], place: Int) -> Int {
   bids.sum(bid => wanted(bid.curve(), place))
 }
 
-// Whether the line is the bid's quantity on the way from a place to the next.
-pub spec fn is_line_at(line: Line, points: [Point], place: Int) -> Bool {
-  line.exact_start() == wanted(points, place)
-    and line.exact_start() - line.exact_fall() == wanted(points, place + 1)
+// Whether the segment is the bid's quantity on the way from a place to the next.
+pub spec fn is_segment_at(segment: Segment, points: [Point], place: Int) -> Bool {
+  segment.exact_start() == wanted(points, place)
+    and segment.exact_start() - segment.exact_fall() == wanted(points, place + 1)
 }
 
 // Whether the bid has a point at the place's price, and the way to the next place is along steps.

@@ -2,7 +2,7 @@
 
 import masks { bitmask_x64 }
 
-import ./line { Width }
+import ./segment { Width }
 
 // `power * rest` is the width, and `inverse * rest` is 1 modulo `power`. `power` has the width's
 // largest prime factor, and any others that are too large to look for.

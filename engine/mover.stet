@@ -2,18 +2,18 @@
 
 import ./bounds { Bounds, fraction_bits, one }
 import ./grains { Ratio, lot, lot_over }
-import ./line { Line, Width }
+import ./segment { Segment, Width }
 
-// `start` is the line's first quantity and `fall` is how far it falls, both in the units of bounds
-// and rounded down.
+// `start` is the segment's first quantity and `fall` is how far it falls, both in the units of
+// bounds and rounded down.
 pub type Mover {
   pub readonly bid: Size,
-  pub readonly line: Line,
+  pub readonly segment: Segment,
   pub readonly start: Int,
   pub readonly fall: u64,
 }
-  claim is_rounded_down(@start, @line.start, @line.width)
-  claim is_rounded_down(@fall, @line.drop, @line.width)
+  claim is_rounded_down(@start, @segment.start, @segment.width)
+  claim is_rounded_down(@fall, @segment.drop, @segment.width)
 
 // Whether `numerator / denominator` lots, in the units of bounds, round down to `units`.
 pub spec fn is_rounded_down(units: Int, numerator: Int, denominator: Int) -> Bool {
@@ -23,29 +23,29 @@ pub spec fn is_rounded_down(units: Int, numerator: Int, denominator: Int) -> Boo
 }
 
 // The sums of the movers' first quantities and of their falls, in grains.
-pub spec fn exact_start(movers: [Mover]) -> Int { movers.sum(mover => mover.line.exact_start()) }
-pub spec fn exact_fall(movers: [Mover]) -> Int { movers.sum(mover => mover.line.exact_fall()) }
+pub spec fn exact_start(movers: [Mover]) -> Int { movers.sum(mover => mover.segment.exact_start()) }
+pub spec fn exact_fall(movers: [Mover]) -> Int { movers.sum(mover => mover.segment.exact_fall()) }
 
 pub spec fn total_at(movers: [Mover], share: Ratio) -> Int {
-  movers.sum(mover => mover.line.at(share))
+  movers.sum(mover => mover.segment.at(share))
 }
 
-// The line has to start at a quantity that fits an i32, as every bid's does.
-pub inline fn Mover.new(bid: Size, line: Line) -> Mover {
-  claim result.bid == bid and result.line == line
+// The segment has to start at a quantity that fits an i32, as every bid's does.
+pub inline fn Mover.new(bid: Size, segment: Segment) -> Mover {
+  claim result.bid == bid and result.segment == segment
 
-  fall = if line.drop == 0 { 0 } else { (u64(line.drop) << fraction_bits) / line.width }
-  Mover { bid, line, start: Int(Bounds.ratio(line.start, line.width).low), fall }
+  fall = if segment.drop == 0 { 0 } else { (u64(segment.drop) << fraction_bits) / segment.width }
+  Mover { bid, segment, start: Int(Bounds.ratio(segment.start, segment.width).low), fall }
 }
 
-pub proof fn Mover.is_near_its_line(self) {
-  claim is_rounded_down(@start, @line.exact_start(), lot())
-  claim is_rounded_down(@fall, @line.exact_fall(), lot())
+pub proof fn Mover.is_near_its_segment(self) {
+  claim is_rounded_down(@start, @segment.exact_start(), lot())
+  claim is_rounded_down(@fall, @segment.exact_fall(), lot())
 }
 
-pub proof fn the_total_is_on_a_line(movers: [Mover], share: Ratio) {
+pub proof fn the_total_is_on_a_segment(movers: [Mover], share: Ratio) {
   claim total_at(movers, share)
     == exact_start(movers) * share.bottom - exact_fall(movers) * share.top
 
-  if movers.size > 0 { the_total_is_on_a_line(movers[..movers.size - 1], share) }
+  if movers.size > 0 { the_total_is_on_a_segment(movers[..movers.size - 1], share) }
 }

@@ -1,7 +1,7 @@
 // Adds up terms in 64-bit words, as many to a word as their widths have room for.
 
 import ./grains { lot, lot_over }
-import ./line { Width }
+import ./segment { Width }
 
 // The quantity `(start - drop * t) / width`, where either number may be negative.
 pub data Term { start: Int, drop: Int, width: Width }

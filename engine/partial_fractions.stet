@@ -1,15 +1,15 @@
-// Rewrites a sum of lines as one whose widths share almost no factors, so that their product is
+// Rewrites a sum of segments as one whose widths share almost no factors, so that their product is
 // about as short as a common denominator can be. It needs no long integers.
 //
-// A fraction over 12 is one over 3 plus one over 4. So each line is split into a part over its
+// A fraction over 12 is one over 3 plus one over 4. So each segment is split into a part over its
 // width's largest prime and a part over the rest, and parts over the same prime are added up.
 
 part proofs/partial_fractions
 
 import ./factors { Split, primes_below }
 import ./grains { lot, lot_over }
-import ./line { Width }
 import ./packer { Packer, Term }
+import ./segment { Width }
 
 // Widths below this are split by a table. It's 256 KB, and covers slopes of 327 euros in cents.
 const table_size = 1 << 15

@@ -8,13 +8,13 @@ import big { Integer }
 import ./bounds { Bounds, fraction_bits, one }
 import ./fraction { Fraction }
 import ./grains { Ratio, is_nearest, lot, lot_at, lot_over, sign_of }
-import ./line { Line }
-import ./long_line { LongLine }
-import ./mover { Mover, exact_fall, exact_start, the_total_is_on_a_line, total_at }
+import ./long_segment { LongSegment }
+import ./mover { Mover, exact_fall, exact_start, the_total_is_on_a_segment, total_at }
 import ./place { Place }
+import ./segment { Segment }
 import ./survey { Survey }
 
-// How far along their lines the bids balance, which is at least 0 and less than 1. Its first 64
+// How far along their segments the bids balance, which is at least 0 and less than 1. Its first 64
 // binary digits are from `low` to `high`. The bounds on any mover's quantity are at most `slack`
 // apart, and those on a sum of n of them at most `slack + n * rounding_slack`.
 pub type Share {
@@ -51,11 +51,11 @@ spec fn gap_between(low: Int, high: Int, mover: Mover) -> Int {
 // The units that rounding may add to the gap between a quantity's bounds.
 pub const rounding_slack = 5
 
-// A line's value at a Share.
-pub data Quantity { line: Line, bounds: Bounds }
+// A segment's value at a Share.
+pub data Quantity { segment: Segment, bounds: Bounds }
 
 pub spec fn Quantity.is_held(self, share: Ratio) -> Bool {
-  @bounds.holds(@line.at(share), lot_at(share))
+  @bounds.holds(@segment.at(share), lot_at(share))
 }
 
 // Demand has to be at least supply at the survey's place, and below it at the next.
@@ -80,7 +80,7 @@ pub fn Share.new(survey: read Survey) -> Share {
 }
 
 // A book of one step, which balances just where the step begins.
-const lone_step = Survey.add_up(Place(0, :buying), [0], 0, [Mover(0, Line.step(0, -1))])
+const lone_step = Survey.add_up(Place(0, :buying), [0], 0, [Mover(0, Segment.step(0, -1))])
 
 // Returns the share that stays at a place. It serves where no quantity falls on the way to the
 // next.
@@ -112,12 +112,12 @@ fn Share.exact(edit self) -> edit Fraction {
 fn Share.work_out(edit self) {
   sum = @survey.exact()
   known = Fraction(sum.start, sum.drop)
-  proof a_line_reaches_zero_at_the_share(sum, known.value(), @value())
+  proof a_segment_reaches_zero_at_the_share(sum, known.value(), @value())
   @known = known
 }
 
 pub fn Share.quantity(self, mover: Mover) -> Quantity {
-  claim result.line == mover.line and result.is_held(@value())
+  claim result.segment == mover.segment and result.is_held(@value())
   claim result.bounds.high - result.bounds.low == @gap(mover)
 
   proof a_quantity_is_near_its_digits(mover, @value(), @low, @high)
@@ -125,14 +125,14 @@ pub fn Share.quantity(self, mover: Mover) -> Quantity {
   // The digits that are cut from the fall, the share and their product each cost at most one unit.
   low = i128(mover.start) - mover.fall.mul_high(@high) - 3
   high = i128(mover.start) - mover.fall.mul_high(@low) + 1
-  Quantity { line: mover.line, bounds: Bounds { low, high } }
+  Quantity { segment: mover.segment, bounds: Bounds { low, high } }
 }
 
 // Returns the upper bound alone, which for a bid's quantity fits an Int. What's dropped may not, so
 // it's taken off in halves. Narrowing an i128 would cost a branch on whether the bid buys.
 pub inline fn Share.most(self, mover: Mover) -> Int {
-  claim (result - @gap(mover)) * lot_at(@value()) <= mover.line.at(@value()) * one
-  claim mover.line.at(@value()) * one <= result * lot_at(@value())
+  claim (result - @gap(mover)) * lot_at(@value()) <= mover.segment.at(@value()) * one
+  claim mover.segment.at(@value()) * one <= result * lot_at(@value())
 
   proof a_quantity_is_near_its_digits(mover, @value(), @low, @high)
   dropped = mover.fall.mul_high(@low)
@@ -141,14 +141,14 @@ pub inline fn Share.most(self, mover: Mover) -> Int {
 
 // Returns the mover's whole lots, rounded down.
 pub fn Share.floor(edit self, mover: Mover) -> Int {
-  claim result * lot_at(@value()) <= mover.line.at(@value()) < (result + 1) * lot_at(@value())
+  claim result * lot_at(@value()) <= mover.segment.at(@value()) < (result + 1) * lot_at(@value())
 
-  Quantity { line, bounds } = @quantity(mover)
+  Quantity { segment, bounds } = @quantity(mover)
   var lots = Int(bounds.high >> fraction_bits)
   if bounds.minus(Bounds.whole(lots)).sign() == 1 { return lots }
 
-  while @is_below(line, lots) {
-    invariant @is_like(old self) and line.at(@value()) < (lots + 1) * lot_at(@value())
+  while @is_below(segment, lots) {
+    invariant @is_like(old self) and segment.at(@value()) < (lots + 1) * lot_at(@value())
     decreases lots - Int.min_value()
 
     lots -= 1
@@ -157,22 +157,22 @@ pub fn Share.floor(edit self, mover: Mover) -> Int {
   lots
 }
 
-fn Share.is_below(edit self, line: Line, lots: Int) -> Bool {
-  claim result == (line.at(@value()) < lots * lot_at(@value()))
+fn Share.is_below(edit self, segment: Segment, lots: Int) -> Bool {
+  claim result == (segment.at(@value()) < lots * lot_at(@value()))
 
-  @exact_sign(line.start - i128(lots) * line.width, line.drop) < 0
+  @exact_sign(segment.start - i128(lots) * segment.width, segment.drop) < 0
 }
 
 // Returns -1, 0 or 1, as `a` is less than, equal to or more than `b`.
 pub fn Share.compare(edit self, a: Quantity, b: Quantity) -> Int {
   claim if a.is_held(@value()) and b.is_held(@value()) {
-    result == sign_of(a.line.at(@value()) - b.line.at(@value()))
+    result == sign_of(a.segment.at(@value()) - b.segment.at(@value()))
   }
 
-  proof widths_are_crossed(a.line, b.line, @value())
+  proof widths_are_crossed(a.segment, b.segment, @value())
   a.bounds.minus(b.bounds).sign() else @exact_sign(
-    i128(a.line.start) * b.line.width - i128(b.line.start) * a.line.width,
-    i128(a.line.drop) * b.line.width - i128(b.line.drop) * a.line.width,
+    i128(a.segment.start) * b.segment.width - i128(b.segment.start) * a.segment.width,
+    i128(a.segment.drop) * b.segment.width - i128(b.segment.drop) * a.segment.width,
   )
 }
 
@@ -181,7 +181,7 @@ pub fn Share.rounded_sum(edit self, movers: [Mover]) -> Int {
   claim is_nearest(result, total_at(movers, @value()), lot_at(@value()))
 
   spec share = @value()
-  sum = LongLine.sum(movers)
+  sum = LongSegment.sum(movers)
   exact = @exact()
   numerator = sum.start.mul(exact.denominator).sub(sum.drop.mul(exact.numerator))
   denominator = sum.width.mul(exact.denominator)
@@ -223,5 +223,5 @@ fn Share.exact_sign(edit self, start: i128, drop: i128) -> Int {
 }
 
 pub fn Quantity.minus(self, lots: Int) -> Quantity {
-  Quantity { line: @line.minus(lots), bounds: @bounds.minus(Bounds.whole(lots)) }
+  Quantity { segment: @segment.minus(lots), bounds: @bounds.minus(Bounds.whole(lots)) }
 }

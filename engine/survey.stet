@@ -6,9 +6,9 @@ import masks { Lane64, bitmask_x64 }
 
 import ./bid { Bid }
 import ./bounds { Bounds, one }
-import ./curve { excess_at, is_line_at, slopes_at, steps_at, wanted }
+import ./curve { excess_at, is_segment_at, slopes_at, steps_at, wanted }
 import ./grains { Ratio, lot, sign_of }
-import ./long_line { LongLine }
+import ./long_segment { LongSegment }
 import ./mover { Mover, exact_fall, exact_start }
 import ./pieces { Block, Pieces, each_lane, lanes }
 import ./place { Place }
@@ -45,7 +45,7 @@ pub spec fn Survey.is_of(self, bids: [Bid], fixed: Int) -> Bool {
     and @exact_excess() - exact_fall(@movers) == excess_at(bids, @place.index + 1) + fixed * lot()
 }
 
-// Whether each bid either has one mover with its line, or is level at its lots.
+// Whether each bid either has one mover with its segment, or is level at its lots.
 pub spec fn has_each_bid(bids: [Bid], place: Int, levels: [Int], movers: [Mover]) -> Bool {
   opaque
 
@@ -53,7 +53,7 @@ pub spec fn has_each_bid(bids: [Bid], place: Int, levels: [Int], movers: [Mover]
     and (every mover in movers {
       mover.bid < bids.size
         and levels[mover.bid] == 0
-        and is_line_at(mover.line, bids[mover.bid].curve(), place)
+        and is_segment_at(mover.segment, bids[mover.bid].curve(), place)
     })
     and every at, bid in bids {
       movers_for(movers, at) == 1
@@ -158,7 +158,7 @@ inline fn level_in(block: Block, lane: Lane64, place: Place) -> i32 {
 simd fn find_movers(pieces: Pieces, place: Place, count: Size) -> List<Mover> {
   proved require pieces.price == place.price()
 
-  claim have_their_lines(result, pieces.bids, place)
+  claim have_their_segments(result, pieces.bids, place)
   claim every at, bid in pieces.bids { movers_for(result, at) == Int(moves(bid, place)) }
 
   var movers = List<Mover>()
@@ -181,9 +181,9 @@ inline fn add_movers(
   place: Place,
   edit movers: List<Mover>,
 ) {
-  proved require block.is_at(bids, first, place.price()), have_their_lines(movers, bids, place)
+  proved require block.is_at(bids, first, place.price()), have_their_segments(movers, bids, place)
 
-  claim have_their_lines(movers, bids, place)
+  claim have_their_segments(movers, bids, place)
   claim every at, bid in bids {
     movers_for(movers, at)
       == movers_for(old movers, at) + Int(first <= at < first + lanes and moves(bid, place))
@@ -202,7 +202,7 @@ inline fn add_movers(
   }
 
   each_lane(sloping, lane => {
-    invariant have_their_lines(movers, bids, place)
+    invariant have_their_segments(movers, bids, place)
     invariant every at in 0..bids.size {
       movers_for(movers, at)
         == movers_for(old movers, at) + Int(has_bit(sloping, at - first) and at - first < lane)
@@ -214,14 +214,14 @@ inline fn add_movers(
 
   spec sloped = movers
   each_lane(stepping, lane => {
-    invariant have_their_lines(movers, bids, place)
+    invariant have_their_segments(movers, bids, place)
     invariant every at in 0..bids.size {
       movers_for(movers, at)
         == movers_for(sloped, at) + Int(has_bit(stepping, at - first) and at - first < lane)
     }
 
     step = bids[first + lane].step(price, block.from_lots[lane])
-    movers.push(Mover(first + lane, step.line_from(place.phase())))
+    movers.push(Mover(first + lane, step.segment_from(place.phase())))
   })
 }
 
@@ -235,16 +235,16 @@ inline fn steps(block: Block, lane: Lane64, place: Place) -> Bool {
 }
 
 // Returns demand minus supply exactly.
-pub fn Survey.exact(self) -> LongLine {
+pub fn Survey.exact(self) -> LongSegment {
   claim result.is_exactly(@exact_excess(), exact_fall(@movers))
 
-  LongLine.sum(@movers, @level_excess)
+  LongSegment.sum(@movers, @level_excess)
 }
 
 // Returns the sign of demand minus supply at the place.
 pub fn Survey.start_sign(self) -> Int {
   claim result == sign_of(@exact_excess())
-  claim before LongLine.sum(_, _) { @excess.low <= 0 <= @excess.high }
+  claim before LongSegment.sum(_, _) { @excess.low <= 0 <= @excess.high }
 
   @excess.sign() else @exact().start.sign()
 }
@@ -252,7 +252,7 @@ pub fn Survey.start_sign(self) -> Int {
 // Returns the sign of demand minus supply at the next place.
 pub fn Survey.end_sign(self) -> Int {
   claim result == sign_of(@exact_excess() - exact_fall(@movers))
-  claim before LongLine.sum(_, _) { @excess.low <= @fall.high and @fall.low <= @excess.high }
+  claim before LongSegment.sum(_, _) { @excess.low <= @fall.high and @fall.low <= @excess.high }
 
   @excess.minus(@fall).sign() else {
     exact = @exact()

@@ -24,7 +24,7 @@ proof fn a_survey_has_the_exact_quantities(survey: Survey, bids: [Bid]) {
   (share, movers) = (survey.share(), survey.movers)
   claim crossing_share(bids) == share
   claim every mover in movers {
-    mover.bid < bids.size and mover.line.at(share) == exact_quantity(bids, bids[mover.bid])
+    mover.bid < bids.size and mover.segment.at(share) == exact_quantity(bids, bids[mover.bid])
   }
 
   claim survey.levels.size == bids.size and every at, bid in bids {
@@ -48,7 +48,7 @@ pub proof fn a_survey_has_the_exact_volume(survey: Survey, bids: [Bid]) {
   level = survey.levels.map(lots => max(lots, 0) * lot_at(share))
   exact = bids.map(bid => max(exact_quantity(bids, bid), 0))
   prove level.sum() == survey.level_bought * lot_at(share)
-  movers_make_the_difference(survey.movers, level, exact, mover => max(mover.line.at(share), 0))
+  movers_make_the_difference(survey.movers, level, exact, mover => max(mover.segment.at(share), 0))
 }
 
 spec fn are_rounded(survey: Survey, awards: [Int]) -> Bool {
@@ -88,8 +88,8 @@ proof fn a_fair_pair_is_in_turn(bids: [Bid], awards: [Int], share: Ratio, a: Mov
   side = Int(floor_of(a, share) < 0)
 
   require share == crossing_share(bids), share.bottom > 0, awards.size == bids.size
-  require a.bid < bids.size, a.line.at(share) == exact_quantity(bids, bids[a.bid])
-  require b.bid < bids.size, b.line.at(share) == exact_quantity(bids, bids[b.bid])
+  require a.bid < bids.size, a.segment.at(share) == exact_quantity(bids, bids[a.bid])
+  require b.bid < bids.size, b.segment.at(share) == exact_quantity(bids, bids[b.bid])
   require 0 <= extra(a, share, awards) <= min(1, rest_of(a, share))
   require 0 <= extra(b, share, awards) <= 1
   require if side == Int(floor_of(b, share) < 0) { is_fair_to(side, a, b, share, awards) }

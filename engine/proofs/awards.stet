@@ -5,7 +5,7 @@ part of awards
 pub spec fn bought(awards: [Int]) -> Int { awards.sum(lots => max(lots, 0)) }
 
 pub spec fn exactly_bought(movers: [Mover], share: Ratio) -> Int {
-  movers.sum(mover => max(mover.line.at(share), 0))
+  movers.sum(mover => max(mover.segment.at(share), 0))
 }
 
 // Whether each mover has an award of its own.
@@ -30,14 +30,14 @@ pub spec fn floor_of(mover: Mover, share: Ratio) -> Int {
   opaque
 
   claim if share.bottom > 0 {
-    result * lot_at(share) <= mover.line.at(share) < (result + 1) * lot_at(share)
+    result * lot_at(share) <= mover.segment.at(share) < (result + 1) * lot_at(share)
   }
 
-  mover.line.at(share).floor_div(max(lot_at(share), 1))
+  mover.segment.at(share).floor_div(max(lot_at(share), 1))
 }
 
 pub spec fn rest_of(mover: Mover, share: Ratio) -> Int {
-  mover.line.at(share) - floor_of(mover, share) * lot_at(share)
+  mover.segment.at(share) - floor_of(mover, share) * lot_at(share)
 }
 
 // The rest in the units of bounds, rounded down.
@@ -125,7 +125,7 @@ spec fn is_remainder(remainder: Remainder, movers: [Mover], share: Ratio) -> Boo
   mover = movers.get(remainder.mover) else return false
   remainder.bid == mover.bid
     and remainder.rest.is_held(share)
-    and remainder.rest.line.at(share) == rest_of(mover, share)
+    and remainder.rest.segment.at(share) == rest_of(mover, share)
 }
 
 // Whether there's one for each of a side's movers that are in doubt.
@@ -160,9 +160,9 @@ spec fn reaches(remainder: Remainder, last: Remainder, side: Int, share: Ratio) 
   not outranks(
     side,
     last.bid,
-    last.rest.line.at(share),
+    last.rest.segment.at(share),
     remainder.bid,
-    remainder.rest.line.at(share),
+    remainder.rest.segment.at(share),
   )
 }
 
@@ -174,7 +174,7 @@ pub spec fn is_fair_to(side: Int, a: Mover, b: Mover, share: Ratio, awards: [Int
 
 proof fn bounds_give_floor_and_units(mover: Mover, share: Ratio, low: Int, high: Int) {
   require share.bottom > 0,
-    low * lot_at(share) <= mover.line.at(share) * one <= high * lot_at(share)
+    low * lot_at(share) <= mover.segment.at(share) * one <= high * lot_at(share)
 
   units = floor_of(mover, share) * one + units_of(mover, share)
   claim low <= units <= high and 0 <= units_of(mover, share) < one

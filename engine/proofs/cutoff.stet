@@ -181,5 +181,5 @@ proof fn the_rests_make_whole_lots(survey: Survey, lots: Int) {
   claim rests_on(buyers, movers, share) + rests_on(sellers, movers, share) == lots * lot_at(share)
 
   quantities_add_up(movers, share)
-  the_total_is_on_a_line(movers, share)
+  the_total_is_on_a_segment(movers, share)
 }

@@ -67,12 +67,12 @@ proof fn a_quantity_is_near_its_digits(mover: Mover, share: Ratio, low: u64, hig
   require 0 <= share.top < share.bottom, has_digits(share, low, high)
 
   (least, most) = (mover.fall * low / (1 << 64), mover.fall * high / (1 << 64) + 3)
-  claim (mover.start - most) * lot_at(share) <= mover.line.at(share) * one
-  claim mover.line.at(share) * one <= (mover.start + 1 - least) * lot_at(share)
+  claim (mover.start - most) * lot_at(share) <= mover.segment.at(share) * one
+  claim mover.segment.at(share) * one <= (mover.start + 1 - least) * lot_at(share)
 
   // The start is off by less than a unit, and what has fallen from it by less than three.
-  mover.is_near_its_line()
-  a_product_is_near_its_digits(mover.fall, mover.line.exact_fall() * one, share, low, high)
+  mover.is_near_its_segment()
+  a_product_is_near_its_digits(mover.fall, mover.segment.exact_fall() * one, share, low, high)
 }
 
 proof fn a_product_is_near_its_digits(fall: u64, exact: Int, share: Ratio, low: u64, high: u64) {
@@ -115,7 +115,7 @@ proof fn gaps_grow_with_the_fall(movers: [Mover], low: u64, high: u64) {
   }
 }
 
-proof fn a_line_reaches_zero_at_the_share(sum: LongLine, known: Ratio, share: Ratio) {
+proof fn a_segment_reaches_zero_at_the_share(sum: LongSegment, known: Ratio, share: Ratio) {
   require sum.is_exactly(share.top, share.bottom), share.bottom > 0
   require known.is_same_as(Ratio { top: sum.start.value(), bottom: sum.drop.value() })
 
@@ -129,7 +129,7 @@ proof fn the_same_share_gives_the_same_sign(start: Int, drop: Int, known: Ratio,
   claim sign_of(left) == sign_of(right)
 }
 
-proof fn widths_are_crossed(a: Line, b: Line, share: Ratio) {
+proof fn widths_are_crossed(a: Segment, b: Segment, share: Ratio) {
   (start, drop) = (a.start * b.width - b.start * a.width, a.drop * b.width - b.drop * a.width)
   claim sign_of(a.at(share) - b.at(share)) == sign_of(start * share.bottom - drop * share.top)
 
@@ -140,7 +140,7 @@ proof fn widths_are_crossed(a: Line, b: Line, share: Ratio) {
 
 proof fn a_long_sum_rounds_alike(
   movers: [Mover],
-  sum: LongLine,
+  sum: LongSegment,
   known: Ratio,
   share: Ratio,
   nearest: Int,
@@ -152,7 +152,7 @@ proof fn a_long_sum_rounds_alike(
 
   claim is_nearest(nearest, total_at(movers, share), lot_at(share))
 
-  the_total_is_on_a_line(movers, share)
+  the_total_is_on_a_segment(movers, share)
   top = start * share.bottom - drop * share.top
   grains.the_same_ratio_rounds_alike(
     Ratio { top, bottom: width * share.bottom },

@@ -13,9 +13,9 @@ spec fn level_of(bids: [Bid], at: Int, place: Place) -> Int {
   if moves(bid, place) { 0 } else { curve.piece_above(bid.curve(), place.price()).from.lots }
 }
 
-spec fn have_their_lines(movers: [Mover], bids: [Bid], place: Place) -> Bool {
+spec fn have_their_segments(movers: [Mover], bids: [Bid], place: Place) -> Bool {
   every mover in movers {
-    mover.bid < bids.size and is_line_at(mover.line, bids[mover.bid].curve(), place.index)
+    mover.bid < bids.size and is_segment_at(mover.segment, bids[mover.bid].curve(), place.index)
   }
 }
 
@@ -29,7 +29,7 @@ proof fn lanes_match_bids(block: Block, bids: [Bid], first: Size, place: Place) 
 
 proof fn each_bid_is_found(bids: [Bid], place: Place, levels: [Int], movers: [Mover]) {
   require levels.size == bids.size, every at, lots in levels { lots == level_of(bids, at, place) }
-  require have_their_lines(movers, bids, place)
+  require have_their_segments(movers, bids, place)
   require every at, bid in bids { movers_for(movers, at) == Int(moves(bid, place)) }
 
   claim has_each_bid(bids, place.index, levels, movers)
@@ -51,12 +51,12 @@ proof fn levels_and_movers_add_up(bids: [Bid], place: Int, levels: [Int], movers
   (here, next) =
     (bids.map(bid => wanted(bid.curve(), place)), bids.map(bid => wanted(bid.curve(), place + 1)))
   whole = levels.map(lots => lots * lot())
-  movers_make_the_difference(movers, whole, here, mover => mover.line.exact_start())
+  movers_make_the_difference(movers, whole, here, mover => mover.segment.exact_start())
   movers_make_the_difference(
     movers,
     whole,
     next,
-    mover => mover.line.exact_start() - mover.line.exact_fall(),
+    mover => mover.segment.exact_start() - mover.segment.exact_fall(),
   )
 }
 
@@ -92,6 +92,6 @@ proof fn each_mover_loses_under_a_unit(movers: [Mover]) {
 
   if movers.last() is some(last) {
     each_mover_loses_under_a_unit(movers[..movers.size - 1])
-    last.is_near_its_line()
+    last.is_near_its_segment()
   }
 }

@@ -7,7 +7,7 @@ import big { Integer }
 import ../fraction { Fraction, divide_out }
 import ../gcd { gcd }
 import ../grains { Ratio, is_near, lot, lot_at }
-import ../long_line { LongLine }
+import ../long_segment { LongSegment }
 
 // A quantity of `value / per_lot` lots, which needn't be in lowest terms.
 pub data Amount { value: Integer, per_lot: Integer }
@@ -27,31 +27,31 @@ pub fn Flow.whole(lots: Int) -> Flow {
 // Each quantity is its value over `per_lot`, in lots.
 pub data Amounts { values: List<Integer>, per_lot: Integer }
 
-pub spec fn is_value_of(line: LongLine, share: Ratio, value: Int, per_lot: Int) -> Bool {
+pub spec fn is_value_of(segment: LongSegment, share: Ratio, value: Int, per_lot: Int) -> Bool {
   opaque
 
-  value * line.width.value() * share.bottom
-    == (line.start.value() * share.bottom - line.drop.value() * share.top) * per_lot
+  value * segment.width.value() * share.bottom
+    == (segment.start.value() * share.bottom - segment.drop.value() * share.top) * per_lot
 }
 
-// Returns each line's quantity after this share of the way.
-pub fn Amounts.new(lines: [LongLine], share: Fraction) -> Amounts {
-  claim result.values.size == lines.size
-  claim every at, line in lines {
-    is_value_of(line, share.value(), result.values[at].value(), result.per_lot.value())
+// Returns each segment's quantity after this share of the way.
+pub fn Amounts.new(segments: [LongSegment], share: Fraction) -> Amounts {
+  claim result.values.size == segments.size
+  claim every at, segment in segments {
+    is_value_of(segment, share.value(), result.values[at].value(), result.per_lot.value())
   }
 
-  width = common_width(lines)
+  width = common_width(segments)
   per_lot = width.mul(share.denominator)
   passed = width.mul(share.numerator)
   var values = List<Integer>()
-  for at, line in lines {
+  for at, segment in segments {
     invariant values.size == at
     invariant every k in 0..at {
-      is_value_of(lines[k], share.value(), values[k].value(), per_lot.value())
+      is_value_of(segments[k], share.value(), values[k].value(), per_lot.value())
     }
 
-    value = divide_out(line.start.mul(per_lot).sub(line.drop.mul(passed)), line.width)
+    value = divide_out(segment.start.mul(per_lot).sub(segment.drop.mul(passed)), segment.width)
     values.push(value)
   }
 
@@ -60,9 +60,9 @@ pub fn Amounts.new(lines: [LongLine], share: Fraction) -> Amounts {
 
 // Returns the least common multiple. The product would grow with every zone, however plain its
 // bids.
-fn common_width(lines: [LongLine]) -> Integer {
+fn common_width(segments: [LongSegment]) -> Integer {
   var common = Integer.from_int(1)
-  for LongLine { width, .. } in lines {
+  for LongSegment { width, .. } in segments {
     rest = common.div_rem_floor(width)?.remainder else panic("a width is positive")
     common = common.mul(divide_out(width, gcd(width.magnitude, rest.magnitude).to_integer()))
   }

@@ -1,5 +1,5 @@
-fn line(start: Int, drop: Int, width: Int) -> LongLine {
-  LongLine {
+fn segment(start: Int, drop: Int, width: Int) -> LongSegment {
+  LongSegment {
     start: Integer.from_int(start),
     drop: Integer.from_int(drop),
     width: Integer.from_int(width),
@@ -7,8 +7,10 @@ fn line(start: Int, drop: Int, width: Int) -> LongLine {
 }
 
 test "quantities are put over the least common width" {
-  amounts =
-    Amounts([line(1, 0, 4), line(1, 5, 6), line(-2, 0, 1), line(0, 1, 4)], Fraction.of(2, 5))
+  amounts = Amounts(
+    [segment(1, 0, 4), segment(1, 5, 6), segment(-2, 0, 1), segment(0, 1, 4)],
+    Fraction.of(2, 5),
+  )
   expect amounts.per_lot.to_int() == 60
   expect amounts.values == [15, -10, -120, -6].map(value => Integer.from_int(value))
 }

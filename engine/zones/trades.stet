@@ -5,7 +5,7 @@ part proofs/trades
 import ../awards { are_floors, bought_at, extra, floor_of, keeps_levels, raise_to, sold_at }
 import ../bid { Bid }
 import ../grains { Ratio, is_near, lot_at }
-import ../long_line { LongLine }
+import ../long_segment { LongSegment }
 import ../mover { Mover, total_at }
 import ../place { Place }
 import ../share { Share }
@@ -17,8 +17,8 @@ import ./spot { Spot }
 pub type Trades {
   survey: Survey,
   floors: List<Int>,
-  pub readonly buying: LongLine,
-  pub readonly selling: LongLine,
+  pub readonly buying: LongSegment,
+  pub readonly selling: LongSegment,
 }
 
 pub spec fn Trades.is_of(self, bids: [Bid], spot: Spot) -> Bool {
@@ -47,7 +47,11 @@ pub fn Trades.new(bids: [Bid], place: Place, edit share: Share) -> Trades {
 }
 
 // A bid buys if its lots, rounded down, aren't negative.
-fn add_up_sides(survey: Survey, floors: [Int], share: ProofOnly<Ratio>) -> (LongLine, LongLine) {
+fn add_up_sides(
+  survey: Survey,
+  floors: [Int],
+  share: ProofOnly<Ratio>,
+) -> (LongSegment, LongSegment) {
   proved require share.bottom > 0, are_floors(survey, share, floors)
   proved require survey.level_excess == survey.levels.sum()
   proved require survey.level_bought == awards.bought(survey.levels)
@@ -62,11 +66,11 @@ fn add_up_sides(survey: Survey, floors: [Int], share: ProofOnly<Ratio>) -> (Long
   (add_up(buyers, survey.level_bought, share), add_up(sellers, level_selling, share))
 }
 
-fn add_up(movers: [Mover], lots: Int, share: ProofOnly<Ratio>) -> LongLine {
+fn add_up(movers: [Mover], lots: Int, share: ProofOnly<Ratio>) -> LongSegment {
   claim result.is_at(share, lots * lot_at(share) + total_at(movers, share))
 
-  proof mover.the_total_is_on_a_line(movers, share)
-  LongLine.sum(movers, lots)
+  proof mover.the_total_is_on_a_segment(movers, share)
+  LongSegment.sum(movers, lots)
 }
 
 fn round_down(survey: Survey, edit share: Share) -> List<Int> {

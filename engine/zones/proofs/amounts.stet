@@ -1,43 +1,43 @@
-// Why an amount is the quantity of the line that it came from.
+// Why an amount is the quantity of the segment that it came from.
 
 part of amounts
 
 pub proof fn the_same_share_gives_the_same_value(
-  line: LongLine,
+  segment: LongSegment,
   a: Ratio,
   b: Ratio,
   value: Int,
   per_lot: Int,
 ) {
-  require a.is_same_as(b), is_value_of(line, a, value, per_lot)
+  require a.is_same_as(b), is_value_of(segment, a, value, per_lot)
 
-  claim is_value_of(line, b, value, per_lot)
+  claim is_value_of(segment, b, value, per_lot)
 
-  (start, drop, width) = (line.start.value(), line.drop.value(), line.width.value())
+  (start, drop, width) = (segment.start.value(), segment.drop.value(), segment.width.value())
   (at_a, at_b) = (start * a.bottom - drop * a.top, start * b.bottom - drop * b.top)
 
-  // The line is at the same height either way, and the value is in proportion to that height.
+  // The segment is at the same height either way, and the value is in proportion to that height.
   prove at_a * b.bottom == at_b * a.bottom
   proportions_chain(value * width, per_lot, at_a, a.bottom, at_b, b.bottom)
 }
 
-// A line's value is its quantity, so whole lots that are near one are near the other.
+// A segment's value is its quantity, so whole lots that are near one are near the other.
 pub proof fn a_value_rounds_like_its_quantity(
-  line: LongLine,
+  segment: LongSegment,
   share: Ratio,
   quantity: Int,
   amount: Ratio,
   lots: Int,
 ) {
   require share.bottom > 0,
-    line.is_at(share, quantity),
-    is_value_of(line, share, amount.top, amount.bottom)
+    segment.is_at(share, quantity),
+    is_value_of(segment, share, amount.top, amount.bottom)
   require -amount.bottom < lots * amount.bottom - amount.top < amount.bottom
 
   claim amount.top * lot_at(share) == quantity * amount.bottom and is_near(lots, quantity, share)
 
-  along = line.start.value() * share.bottom - line.drop.value() * share.top
-  bottom = line.width.value() * share.bottom
+  along = segment.start.value() * share.bottom - segment.drop.value() * share.top
+  bottom = segment.width.value() * share.bottom
 
   // The amount and the quantity are both `along / bottom` lots.
   prove along * lot_at(share) == quantity * bottom

@@ -12,7 +12,7 @@ proof fn a_survey_has_the_quantities(spot: Spot, survey: Survey, bids: [Bid]) {
   claim every mover in survey.movers {
     mover.bid < bids.size
       and survey.levels[mover.bid] == 0
-      and mover.line.at(spot.share) == spot.quantity(bids[mover.bid])
+      and mover.segment.at(spot.share) == spot.quantity(bids[mover.bid])
   }
 
   claim survey.levels.size == bids.size and every at, bid in bids {
@@ -36,7 +36,7 @@ pub proof fn a_survey_has_the_totals(spot: Spot, survey: Survey, bids: [Bid]) {
     movers,
     buying,
     bids.map(bid => max(spot.quantity(bid), 0)),
-    mover => max(mover.line.at(share), 0),
+    mover => max(mover.segment.at(share), 0),
   )
 
   level = survey.levels.map(lots => lots * lot_at(share))
@@ -44,7 +44,7 @@ pub proof fn a_survey_has_the_totals(spot: Spot, survey: Survey, bids: [Bid]) {
     movers,
     level,
     bids.map(bid => spot.quantity(bid)),
-    mover => mover.line.at(share),
+    mover => mover.segment.at(share),
   )
   prove spot.bought(bids) - spot.sold(bids) == bids.sum(bid => spot.quantity(bid))
 }
@@ -80,8 +80,8 @@ proof fn a_fair_pair_is_in_turn(spot: Spot, bids: [Bid], awards: [Int], a: Mover
   (share, side) = (spot.share, Int(floor_of(a, spot.share) < 0))
 
   require share.bottom > 0, awards.size == bids.size
-  require a.bid < bids.size, a.line.at(share) == spot.quantity(bids[a.bid])
-  require b.bid < bids.size, b.line.at(share) == spot.quantity(bids[b.bid])
+  require a.bid < bids.size, a.segment.at(share) == spot.quantity(bids[a.bid])
+  require b.bid < bids.size, b.segment.at(share) == spot.quantity(bids[b.bid])
   require 0 <= extra(a, share, awards) <= min(1, rest_of(a, share))
   require 0 <= extra(b, share, awards) <= 1
   require if side == Int(floor_of(b, share) < 0) { is_fair_to(side, a, b, share, awards) }

@@ -1,21 +1,21 @@
-// Why lines add up exactly: as fractions in words, limb by limb in a run, and then half by half.
+// Why segments add up exactly: as fractions in words, limb by limb in a run, and then half by half.
 
-part of long_line
+part of long_segment
 
-// The grains that are left of the movers' lines without their whole lots.
+// The grains that are left of the movers' segments without their whole lots.
 spec fn fractional_start(movers: [Mover]) -> Int { movers.sum(mover => start_past_lots(mover)) }
 spec fn fractional_fall(movers: [Mover]) -> Int { movers.sum(mover => fall_past_lots(mover)) }
 
 spec fn start_past_lots(mover: Mover) -> Int {
-  mover.line.exact_start() - (mover.start >> fraction_bits) * lot()
+  mover.segment.exact_start() - (mover.start >> fraction_bits) * lot()
 }
 
 spec fn fall_past_lots(mover: Mover) -> Int {
-  mover.line.exact_fall() - (mover.fall >> fraction_bits) * lot()
+  mover.segment.exact_fall() - (mover.fall >> fraction_bits) * lot()
 }
 
 proof fn a_width_of_one_leaves_no_fraction(mover: Mover) {
-  claim if mover.line.width == 1 { start_past_lots(mover) == 0 and fall_past_lots(mover) == 0 }
+  claim if mover.segment.width == 1 { start_past_lots(mover) == 0 and fall_past_lots(mover) == 0 }
 }
 
 // Whether `top / bottom` lots are `sum` grains, and the two leave room for a word after `done`.

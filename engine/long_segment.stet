@@ -1,10 +1,10 @@
-// Adds up lines exactly, in long integers.
+// Adds up segments exactly, in long integers.
 //
 // The time goes to long multiplication, and then to reducing the price, so it pays to keep the
 // common denominator short. Partial fractions do that. They're packed into 64-bit words, the words
 // are added up in short runs, and only the runs' sums are added as Integers.
 
-part proofs/long_line
+part proofs/long_segment
 
 import big { Integer, Nat, limbs_value, place_value }
 import u128
@@ -17,16 +17,16 @@ import ./partial_fractions { Bins, most_terms }
 
 // After a share `t` of the way, the quantity is `(start - drop * t) / width` lots. The width is
 // positive, and the parts may have a common factor.
-pub data LongLine { start: Integer, drop: Integer, width: Integer }
+pub data LongSegment { start: Integer, drop: Integer, width: Integer }
 
-// Whether the line starts at `start` grains, and falls by `fall`.
-pub spec fn LongLine.is_exactly(self, start: Int, fall: Int) -> Bool {
+// Whether the segment starts at `start` grains, and falls by `fall`.
+pub spec fn LongSegment.is_exactly(self, start: Int, fall: Int) -> Bool {
   width = @width.value()
   width > 0 and @start.value() * lot() == start * width and @drop.value() * lot() == fall * width
 }
 
-// Whether the line has this quantity after a share of the way, in the units of `lot_at`.
-pub spec fn LongLine.is_at(self, share: Ratio, quantity: Int) -> Bool {
+// Whether the segment has this quantity after a share of the way, in the units of `lot_at`.
+pub spec fn LongSegment.is_at(self, share: Ratio, quantity: Int) -> Bool {
   opaque
 
   @width.value() > 0
@@ -34,14 +34,14 @@ pub spec fn LongLine.is_at(self, share: Ratio, quantity: Int) -> Bool {
       == quantity * @width.value()
 }
 
-// Setting up bins takes longer than they save on fewer lines than this.
+// Setting up bins takes longer than they save on fewer segments than this.
 const fewest_for_bins = 100
 
 // The most words in a run.
 const run_size = 16
 
-// Returns the exact sum of the movers' lines and some whole lots.
-pub simd fn LongLine.sum(movers: [Mover], lots: Int = 0) -> LongLine {
+// Returns the exact sum of the movers' segments and some whole lots.
+pub simd fn LongSegment.sum(movers: [Mover], lots: Int = 0) -> LongSegment {
   claim result.is_exactly(lots * lot() + exact_start(movers), exact_fall(movers))
 
   var packer = Packer(lots)
@@ -50,7 +50,7 @@ pub simd fn LongLine.sum(movers: [Mover], lots: Int = 0) -> LongLine {
       == lots * lot() + exact_start(movers[..at]) - fractional_start(movers[..at])
     invariant packer.exact_fall() == exact_fall(movers[..at]) - fractional_fall(movers[..at])
 
-    partial_fractions.prefetch(mover.line.width)
+    partial_fractions.prefetch(mover.segment.width)
     packer.start += mover.start >> fraction_bits
     packer.drop += mover.fall >> fraction_bits
   }
@@ -64,13 +64,13 @@ pub simd fn LongLine.sum(movers: [Mover], lots: Int = 0) -> LongLine {
   sum_of_packed(packer)
 }
 
-inline fn sum_of_packed(take packed: Packer) -> LongLine {
+inline fn sum_of_packed(take packed: Packer) -> LongSegment {
   claim result.is_exactly(packed.exact_start(), packed.exact_fall())
 
   var packer = packed
   packer.close_word()
-  LongLine { start, drop, width } = sum_of_words(packer.words)
-  sum = LongLine {
+  LongSegment { start, drop, width } = sum_of_words(packer.words)
+  sum = LongSegment {
     start: start.add(width.mul(Integer.from_i128(packer.start))),
     drop: drop.add(width.mul(Integer.from_i128(packer.drop))),
     width,
@@ -117,27 +117,27 @@ inline fn fill_bins(movers: [Mover]) -> Bins {
     invariant bins.exact_fall() == fractional_fall(movers[..at])
 
     proof a_width_of_one_leaves_no_fraction(mover)
-    if mover.line.width > 1 { bins.add(fractional_part(mover)) }
+    if mover.segment.width > 1 { bins.add(fractional_part(mover)) }
   }
 
   bins
 }
 
-// Returns the mover's line, less the whole lots in its start and in its fall.
+// Returns the mover's segment, less the whole lots in its start and in its fall.
 inline fn fractional_part(mover: Mover) -> Term {
   claim result.exact_start() == start_past_lots(mover)
     and result.exact_fall() == fall_past_lots(mover)
 
-  width = mover.line.width
+  width = mover.segment.width
   Term {
-    start: mover.line.start - (mover.start >> fraction_bits) * width,
-    drop: mover.line.drop - Int(mover.fall >> fraction_bits) * width,
+    start: mover.segment.start - (mover.start >> fraction_bits) * width,
+    drop: mover.segment.drop - Int(mover.fall >> fraction_bits) * width,
     width,
   }
 }
 
 // Adding halves keeps the factors alike in size, which is when long multiplication is fastest.
-fn sum_of_words(words: [Word]) -> LongLine {
+fn sum_of_words(words: [Word]) -> LongSegment {
   decreases words.size
   claim result.is_exactly(total_start(words), total_fall(words))
 
@@ -158,7 +158,7 @@ fn sum_of_words(words: [Word]) -> LongLine {
     )
   }
 
-  LongLine {
+  LongSegment {
     start: left.start.mul(right.width).add(right.start.mul(left.width)),
     drop: left.drop.mul(right.width).add(right.drop.mul(left.width)),
     width: left.width.mul(right.width),
@@ -166,7 +166,7 @@ fn sum_of_words(words: [Word]) -> LongLine {
 }
 
 // Each word adds less than one lot and 63 bits of width, so `n` of them fit in `n` limbs.
-simd fn sum_of_run(words: [Word]) -> LongLine {
+simd fn sum_of_run(words: [Word]) -> LongSegment {
   require words.size <= run_size
 
   claim result.is_exactly(total_start(words), total_fall(words))
@@ -229,7 +229,7 @@ simd fn sum_of_run(words: [Word]) -> LongLine {
     }
   }
 
-  LongLine { start: integer(start), drop: integer(drop), width: integer(width) }
+  LongSegment { start: integer(start), drop: integer(drop), width: integer(width) }
 }
 
 // Returns the low and high limbs of `a * b + c * d + carry`. `b` and `d` are below 2^63, so it
