@@ -4,12 +4,12 @@ pub module
 
 import big
 
-import ./engine/auction { exact_lot, exact_price, exact_volume, price_near }
+import ./engine/auction { exact_lot, exact_price, exact_volume, price_for_reference }
 import ./engine/bid
 import ./engine/book { Cleared }
 import ./engine/curve { has_a_buyer, has_a_seller }
 import ./engine/fraction
-import ./engine/grains { is_nearest }
+import ./engine/grains { is_rounding_of }
 import ./engine/search
 import ./engine/zones/coupling
 import ./engine/zones/faults {
@@ -74,7 +74,7 @@ pub fn clear(bids: [Bid]) -> Outcome fails ClearError {
   // The volume is those lots, and the nearest whole number to the exact volume.
   claim if succeeds { result.volume == result.awards.sum(lots => max(lots, 0)) }
   claim if succeeds {
-    is_nearest(result.volume, exact_volume(bids), exact_lot(bids))
+    is_rounding_of(result.volume, exact_volume(bids), exact_lot(bids))
   }
 
   // Each award is less than a lot from its exact quantity, and the largest remainders go up.
@@ -94,7 +94,10 @@ pub fn clear_near(bids: [Bid], reference: i32) -> Outcome fails ClearError {
   claim (fails :no_buyers) == not has_a_buyer(bids)
 
   // The price is exact, and the rounded price is the nearest tick to it.
-  claim if succeeds { result.price.value().is_same_as(price_near(bids, reference)) }
+  claim if succeeds {
+    result.price.value().is_same_as(price_for_reference(bids, reference))
+  }
+
   claim if succeeds {
     price = result.price.value()
     big.is_rounded_quotient(result.rounded_price, price.top, price.bottom, :half_up)

@@ -2,8 +2,8 @@
 
 import ./crossing { Bid, Line, clear, clear_near, clear_zones, clear_zones_near }
 import ./engine/auction {
-  clears_at, crossing_share, exact_price, exact_quantity, price_near, traded_two_way, unbought,
-  unsold,
+  clears_at, crossing_share, exact_price, exact_quantity, price_for_reference, traded_two_way,
+  unbought, unsold,
 }
 import ./engine/curve {
   accepts, all_accept, all_offers_for, gap_at, has_a_buyer, has_a_seller, is_two_way, least_at,
@@ -169,9 +169,9 @@ pub proof fn a_reference_keeps_the_balance(bids: [Bid], reference: i32) {
   require has_a_buyer(bids), has_a_seller(bids)
 
   claim every bid in bids {
-    accepts(bid.curve(), price_near(bids, reference), auction.exact_grains(bids, bid))
+    accepts(bid.curve(), price_for_reference(bids, reference), auction.exact_grains(bids, bid))
   } by {
-    auction.a_bid_accepts_the_near_price(bids, bid, reference)
+    auction.a_bid_accepts_the_price_for_a_reference(bids, bid, reference)
   }
 }
 
@@ -185,7 +185,9 @@ pub proof fn no_balance_is_nearer_the_reference(
   require has_a_buyer(bids), has_a_seller(bids)
   require all_accept(bids, other, quantities, scale), quantities.sum() == 0
 
-  claim price_near(bids, reference).distance_to(reference).is_at_most(other.distance_to(reference))
+  claim price_for_reference(bids, reference)
+    .distance_to(reference)
+    .is_at_most(other.distance_to(reference))
 
   curve.a_balance_shows_in_the_excess(bids, other, quantities, scale)
   auction.no_other_price_is_nearer(bids, reference, other)

@@ -9,7 +9,7 @@ import ./curve {
   accepts, all_offers_for, excess_at, gap_at, has_a_buyer, has_a_seller, is_last_with, is_two_way,
   least_at, most_at, offer_for, wanted,
 }
-import ./grains { Ratio, is_nearest, lot, lot_at, sign_of }
+import ./grains { Ratio, is_rounding_of, lot, lot_at, sign_of }
 import ./mover { Mover }
 import ./place { highest, lowest, phases, place_of }
 import ./awards {
@@ -55,7 +55,7 @@ pub spec fn exact_price(bids: [Bid]) -> Ratio {
 }
 
 // The price that balances and is nearest to a reference.
-pub spec fn price_near(bids: [Bid], reference: Int) -> Ratio {
+pub spec fn price_for_reference(bids: [Bid], reference: Int) -> Ratio {
   if crossing_share(bids).top != 0 { return exact_price(bids) }
 
   (first, last) = (last_with(1, bids, highest) + 1, crossing_place(bids))

@@ -8,7 +8,7 @@ part proofs/awards, proofs/cutoff, proofs/raise_to
 import sorted
 
 import ./bounds { Bounds, fraction_bits, one }
-import ./grains { Ratio, is_near, is_nearest, lot_at }
+import ./grains { Ratio, is_within_a_lot, is_rounding_of, lot_at }
 import ./mover { Mover, the_total_is_on_a_segment, total_at }
 import ./share { Quantity, Share, rounding_slack }
 import ./survey { Survey, movers_for, movers_make_the_difference }
@@ -57,7 +57,7 @@ pub fn award(survey: Survey, edit share: Share, edit awards: [Int]) -> Int {
   claim is_fair(buyers, survey.movers, exact, awards)
     and is_fair(sellers, survey.movers, exact, awards)
   claim result == bought(awards)
-  claim is_nearest(
+  claim is_rounding_of(
     result,
     survey.level_bought * lot_at(exact) + exactly_bought(survey.movers, exact),
     lot_at(exact),
@@ -80,7 +80,7 @@ pub fn award(survey: Survey, edit share: Share, edit awards: [Int]) -> Int {
 
   more_bought =
     rest_bought.nearest() else share.rounded_sum(buyers_rests(movers, awards, proof_only(exact)))
-  prove is_nearest(more_bought, rests_on(buyers, movers, exact), lot_at(exact))
+  prove is_rounding_of(more_bought, rests_on(buyers, movers, exact), lot_at(exact))
   proof floors_and_rests_add_up(movers, exact, old awards, floors)
   less_sold = -survey.level_excess - remainders.lots - more_bought
   cutoffs = [
@@ -123,8 +123,8 @@ pub fn raise_to(
 ) {
   spec exact = (old share).value()
   proved require are_floors(survey, exact, awards)
-  proved require is_near(lots_bought, bought_at(survey, exact), exact)
-  proved require is_near(lots_sold, sold_at(survey, exact), exact)
+  proved require is_within_a_lot(lots_bought, bought_at(survey, exact), exact)
+  proved require is_within_a_lot(lots_sold, sold_at(survey, exact), exact)
 
   claim share.is_like(old share) and are_rounded_at(survey, exact, awards)
   claim bought(awards) == lots_bought and awards.sum() == lots_bought - lots_sold

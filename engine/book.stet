@@ -4,7 +4,7 @@ import ./auction { exact_lot, exact_volume }
 import ./awards { award, no_bid_has_two_movers }
 import ./bid { Bid }
 import ./curve { has_a_buyer, has_a_seller }
-import ./grains { is_nearest }
+import ./grains { is_rounding_of }
 import ./place { highest }
 import ./range { Range }
 import ./search { ClearError }
@@ -16,7 +16,7 @@ pub data Cleared { range: Range, volume: Int, awards: List<Int> }
 pub spec fn Cleared.has_the_lots_of(self, bids: [Bid]) -> Bool {
   @awards.sum() == 0
     and @volume == @awards.sum(lots => max(lots, 0))
-    and is_nearest(@volume, exact_volume(bids), exact_lot(bids))
+    and is_rounding_of(@volume, exact_volume(bids), exact_lot(bids))
     and auction.are_within_a_lot(bids, @awards)
     and auction.favor_large_remainders(bids, @awards)
 }

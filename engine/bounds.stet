@@ -1,6 +1,6 @@
 // Fixed-point lower and upper bounds, and the rule for when they may be trusted.
 
-import ./grains { is_nearest }
+import ./grains { is_rounding_of }
 import ./segment { Width }
 
 pub const fraction_bits = 32
@@ -73,7 +73,7 @@ pub proof fn a_trusted_sign_is_right(bounds: Bounds, numerator: Int, denominator
 pub proof fn a_trusted_rounding_is_right(bounds: Bounds, numerator: Int, denominator: Int) {
   require bounds.holds(numerator, denominator)
 
-  claim if bounds.nearest() is some(lots) { is_nearest(lots, numerator, denominator) }
+  claim if bounds.nearest() is some(lots) { is_rounding_of(lots, numerator, denominator) }
 }
 
 // Bounds on two fractions give bounds on their sum and on their difference.

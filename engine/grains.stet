@@ -65,12 +65,12 @@ pub spec fn lot_at(share: Ratio) -> Int {
 }
 
 // Whether `whole` is the nearest whole number to `top / bottom`, with a half going up.
-pub spec fn is_nearest(whole: Int, top: Int, bottom: Int) -> Bool {
+pub spec fn is_rounding_of(whole: Int, top: Int, bottom: Int) -> Bool {
   -bottom < 2 * (whole * bottom - top) <= bottom
 }
 
 // Whether `lots` is less than a lot from a quantity at a share of the way.
-pub spec fn is_near(lots: Int, quantity: Int, share: Ratio) -> Bool {
+pub spec fn is_within_a_lot(lots: Int, quantity: Int, share: Ratio) -> Bool {
   -lot_at(share) < lots * lot_at(share) - quantity < lot_at(share)
 }
 
@@ -106,9 +106,9 @@ pub proof fn a_common_factor_cancels(numerator: Int, width: Int, factor: Int) {
 }
 
 pub proof fn the_same_ratio_rounds_alike(a: Ratio, b: Ratio, whole: Int) {
-  require a.is_same_as(b), is_nearest(whole, a.top, a.bottom)
+  require a.is_same_as(b), is_rounding_of(whole, a.top, a.bottom)
 
-  claim is_nearest(whole, b.top, b.bottom)
+  claim is_rounding_of(whole, b.top, b.bottom)
 }
 
 pub proof fn the_same_ratio_compares_alike(a: Ratio, b: Ratio, whole: Int) {

@@ -66,7 +66,7 @@ test "fixed lots aren't cut beside a bid at the highest price" {
 
   // The buyer gives up 6 of its 10 lots.
   var share = Share(survey)
-  expect share.plus(0) == Fraction.of(6, 10)
+  expect share.fraction() == Fraction.of(6, 10)
 }
 
 test "the guess allows for fixed lots" {

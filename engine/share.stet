@@ -7,7 +7,7 @@ import big { Integer }
 
 import ./bounds { Bounds, fraction_bits, one }
 import ./fraction { Fraction }
-import ./grains { Ratio, is_nearest, lot, lot_at, lot_over, sign_of }
+import ./grains { Ratio, is_rounding_of, lot, lot_at, lot_over, sign_of }
 import ./long_segment { LongSegment }
 import ./mover { Mover, exact_fall, exact_start, the_total_is_on_a_segment, total_at }
 import ./place { Place }
@@ -97,6 +97,13 @@ fn digits(part: i128, whole: i128) -> u64 {
   if part >= whole { u64.max_value() } else { u64(part).div_wide(0, u64(whole)).0 }
 }
 
+// Returns the exact share, in lowest terms.
+pub fn Share.fraction(edit self) -> Fraction {
+  claim result.value().is_same_as(@value())
+
+  @exact()
+}
+
 // Returns the exact share plus a whole number.
 pub fn Share.plus(edit self, whole: Int) -> Fraction {
   claim result.value().is_same_as(@value().plus(whole))
@@ -104,6 +111,7 @@ pub fn Share.plus(edit self, whole: Int) -> Fraction {
   @exact().plus(whole)
 }
 
+// This lends the fraction that the share keeps, so it stays private.
 fn Share.exact(edit self) -> edit Fraction {
   if @known is none { @work_out() }
   @known else panic("it has just been worked out")
@@ -178,7 +186,7 @@ pub fn Share.compare(edit self, a: Quantity, b: Quantity) -> Int {
 
 // Returns the whole number nearest to the sum of some movers, in long integers. A half goes up.
 pub fn Share.rounded_sum(edit self, movers: [Mover]) -> Int {
-  claim is_nearest(result, total_at(movers, @value()), lot_at(@value()))
+  claim is_rounding_of(result, total_at(movers, @value()), lot_at(@value()))
 
   spec share = @value()
   sum = LongSegment.sum(movers)
@@ -191,7 +199,9 @@ pub fn Share.rounded_sum(edit self, movers: [Mover]) -> Int {
 }
 
 fn nearest_whole(numerator: Integer, denominator: Integer) -> Int {
-  claim if denominator.value() > 0 { is_nearest(result, numerator.value(), denominator.value()) }
+  claim if denominator.value() > 0 {
+    is_rounding_of(result, numerator.value(), denominator.value())
+  }
 
   numerator.shl(1).add(denominator).div_rounded(denominator.shl(1), :floor)?.to_int()
     else panic("the exact sum is within its bounds")

@@ -31,21 +31,23 @@ pub fn expect_agreement(zones: [List<Curve>], lines: [Line], references: [i32?] 
   }
 }
 
-fn is_near(lots: Int, exact: Ratio) -> Bool { whole(lots).minus(exact).abs().is_below(whole(1)) }
+fn is_within_a_lot(lots: Int, exact: Ratio) -> Bool {
+  whole(lots).minus(exact).abs().is_below(whole(1))
+}
 
 fn expect_lots(outcome: CoupledOutcome, lines: [Line], exact: Exact) {
   var surplus = outcome.zones.map(zone => zone.sold - zone.bought)
   for at, line in lines {
     flow = outcome.flows[at]
-    expect is_near(flow, exact.flows[at]) and -line.backward <= flow <= line.forward
+    expect is_within_a_lot(flow, exact.flows[at]) and -line.backward <= flow <= line.forward
     surplus[line.first] -= flow
     surplus[line.second] += flow
   }
 
   expect surplus.all(lots => lots == 0)
   for at, zone in outcome.zones {
-    expect is_near(zone.bought, total(exact.quantities[at].map(model.bought)))
-    expect is_near(zone.sold, total(exact.quantities[at].map(model.sold)))
+    expect is_within_a_lot(zone.bought, total(exact.quantities[at].map(model.bought)))
+    expect is_within_a_lot(zone.sold, total(exact.quantities[at].map(model.sold)))
     expect zone.awards == model.awards_for(exact.quantities[at], zone.bought, zone.sold)
     expect_largest_raised(at, outcome, lines, exact)
   }

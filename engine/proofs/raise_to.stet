@@ -41,8 +41,8 @@ proof fn near_totals_raise_no_whole_quantity(
   require is_fair(buyers, movers, share, awards), is_fair(sellers, movers, share, awards)
   require every mover in movers { 0 <= extra(mover, share, awards) <= 1 }
   require bought(awards) == lots_bought, awards.sum() == lots_bought - lots_sold
-  require is_near(lots_bought, bought_at(survey, share), share)
-  require is_near(lots_sold, sold_at(survey, share), share)
+  require is_within_a_lot(lots_bought, bought_at(survey, share), share)
+  require is_within_a_lot(lots_sold, sold_at(survey, share), share)
 
   claim are_rounded_at(survey, share, awards)
 

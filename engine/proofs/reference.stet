@@ -2,10 +2,10 @@
 
 part of auction
 
-pub proof fn a_bid_accepts_the_near_price(bids: [Bid], bid: Bid, reference: Int) {
+pub proof fn a_bid_accepts_the_price_for_a_reference(bids: [Bid], bid: Bid, reference: Int) {
   require has_a_buyer(bids), has_a_seller(bids), bids.has(bid)
 
-  price = price_near(bids, reference)
+  price = price_for_reference(bids, reference)
   claim accepts(bid.curve(), price, exact_grains(bids, bid))
 
   there_is_a_crossing(bids)
@@ -23,7 +23,9 @@ pub proof fn a_bid_accepts_the_near_price(bids: [Bid], bid: Bid, reference: Int)
 pub proof fn no_other_price_is_nearer(bids: [Bid], reference: Int, other: Ratio) {
   require has_a_buyer(bids), has_a_seller(bids), curve.may_balance(bids, other)
 
-  claim price_near(bids, reference).distance_to(reference).is_at_most(other.distance_to(reference))
+  claim price_for_reference(bids, reference)
+    .distance_to(reference)
+    .is_at_most(other.distance_to(reference))
 
   there_is_a_crossing(bids)
   only_a_range_has_other_prices(bids, other)

@@ -148,9 +148,9 @@ proof fn a_long_sum_rounds_alike(
   (start, drop, width) = (sum.start.value(), sum.drop.value(), sum.width.value())
 
   require sum.is_exactly(exact_start(movers), exact_fall(movers)), known.is_same_as(share)
-  require is_nearest(nearest, start * known.bottom - drop * known.top, width * known.bottom)
+  require is_rounding_of(nearest, start * known.bottom - drop * known.top, width * known.bottom)
 
-  claim is_nearest(nearest, total_at(movers, share), lot_at(share))
+  claim is_rounding_of(nearest, total_at(movers, share), lot_at(share))
 
   the_total_is_on_a_segment(movers, share)
   top = start * share.bottom - drop * share.top

@@ -6,7 +6,7 @@ import big { Integer }
 
 import ../fraction { Fraction, divide_out }
 import ../gcd { gcd }
-import ../grains { Ratio, is_near, lot, lot_at }
+import ../grains { Ratio, is_within_a_lot, lot, lot_at }
 import ../long_segment { LongSegment }
 
 // A quantity of `value / per_lot` lots, which needn't be in lowest terms.

@@ -48,7 +48,7 @@ pub fn find_areas(zones: [List<Bid>], groups: [Tree], lines: Size) -> (List<Tree
 
     found = held.cross(whole.area, zones)
     var share = found.share()
-    parts = whole.split_at(found.survey.place, share.plus(0), zones, edit held)
+    parts = whole.split_at(found.survey.place, share.fraction(), zones, edit held)
     if parts.size == 1 {
       areas.push(whole.area)
       continue

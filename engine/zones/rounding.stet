@@ -100,7 +100,7 @@ fn exact_totals(trades: [Trades], edit share: Share) -> Amounts {
     trades[at / 2].selling
   })
 
-  reduced = share.plus(0)
+  reduced = share.fraction()
   totals = Amounts(sums, reduced)
 
   // The share in lowest terms is the same share.
@@ -140,7 +140,9 @@ fn round_zone(
   bids: ProofOnly<List<Bid>>,
   here: ProofOnly<Spot>,
 ) -> Rounded {
-  proved require zone.is_of(bids, here), here.share == share.value(), are_near(lots, parts, per_lot)
+  proved require zone.is_of(bids, here),
+    here.share == share.value(),
+    are_within_a_lot(lots, parts, per_lot)
   proved require parts.size >= 2, has_totals(zone, here.share, parts[0], parts[1], per_lot)
 
   claim share.is_like(old share) and result.is_of(bids, here)
@@ -176,7 +178,7 @@ fn exact_inflows(area: Tree, totals: Amounts, exports: [Int]) -> List<Integer> {
 fn apportion(total: Int, parts: [Integer], per_lot: Integer) -> List<Int> {
   require per_lot.sign() > 0
 
-  claim are_near(result, parts, per_lot)
+  claim are_within_a_lot(result, parts, per_lot)
 
   divided = parts.map(part => part.div_rem_floor(per_lot) else panic("a lot isn't zero"))
   floors = divided.map(part => part.quotient.to_int() else panic("a sum of lots fits an Int"))
@@ -192,7 +194,7 @@ fn apportion(total: Int, parts: [Integer], per_lot: Integer) -> List<Int> {
   lots
 }
 
-spec fn are_near(lots: [Int], parts: [Integer], per_lot: Integer) -> Bool {
+spec fn are_within_a_lot(lots: [Int], parts: [Integer], per_lot: Integer) -> Bool {
   lots.size == parts.size and every at, part in parts {
     -per_lot.value() < lots[at] * per_lot.value() - part.value() < per_lot.value()
   }

@@ -7,7 +7,7 @@ import ../awards {
 }
 import ../bid { Bid }
 import ../curve { accepts, wanted }
-import ../grains { Ratio, is_near, lot_at }
+import ../grains { Ratio, is_within_a_lot, lot_at }
 import ../mover { Mover, total_at }
 import ../place { phases }
 import ../range { Range }
@@ -52,9 +52,9 @@ pub spec fn Spot.rounds_to(self, bids: [Bid], bought: Int, sold: Int, awards: [I
   awards.size == bids.size
     and bought == awards.sum(lots => max(lots, 0))
     and awards.sum() == bought - sold
-    and is_near(bought, @bought(bids), @share)
-    and is_near(sold, @sold(bids), @share)
-    and (every at, bid in bids { is_near(awards[at], @quantity(bid), @share) })
+    and is_within_a_lot(bought, @bought(bids), @share)
+    and is_within_a_lot(sold, @sold(bids), @share)
+    and (every at, bid in bids { is_within_a_lot(awards[at], @quantity(bid), @share) })
     and every up in 0..bids.size {
       every down in 0..bids.size { @is_in_turn(bids, awards, up, down) }
     }

@@ -4,7 +4,7 @@ part proofs/trades
 
 import ../awards { are_floors, bought_at, extra, floor_of, keeps_levels, raise_to, sold_at }
 import ../bid { Bid }
-import ../grains { Ratio, is_near, lot_at }
+import ../grains { Ratio, is_within_a_lot, lot_at }
 import ../long_segment { LongSegment }
 import ../mover { Mover, total_at }
 import ../place { Place }
@@ -101,8 +101,8 @@ pub fn Trades.awards(
   here: ProofOnly<Spot>,
 ) -> List<Int> {
   proved require @is_of(bids, here), here.share == share.value()
-  proved require is_near(bought, here.bought(bids), here.share),
-    is_near(sold, here.sold(bids), here.share)
+  proved require is_within_a_lot(bought, here.bought(bids), here.share),
+    is_within_a_lot(sold, here.sold(bids), here.share)
 
   claim share.is_like(old share) and here.rounds_to(bids, bought, sold, result)
 

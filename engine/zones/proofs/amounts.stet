@@ -34,7 +34,8 @@ pub proof fn a_value_rounds_like_its_quantity(
     is_value_of(segment, share, amount.top, amount.bottom)
   require -amount.bottom < lots * amount.bottom - amount.top < amount.bottom
 
-  claim amount.top * lot_at(share) == quantity * amount.bottom and is_near(lots, quantity, share)
+  claim amount.top * lot_at(share) == quantity * amount.bottom
+    and is_within_a_lot(lots, quantity, share)
 
   along = segment.start.value() * share.bottom - segment.drop.value() * share.top
   bottom = segment.width.value() * share.bottom
@@ -42,7 +43,7 @@ pub proof fn a_value_rounds_like_its_quantity(
   // The amount and the quantity are both `along / bottom` lots.
   prove along * lot_at(share) == quantity * bottom
   proportions_chain(amount.top, amount.bottom, along, bottom, quantity, lot_at(share))
-  the_same_ratio_is_as_near(amount, Ratio { top: quantity, bottom: lot_at(share) }, lots)
+  the_same_ratio_is_within_a_lot(amount, Ratio { top: quantity, bottom: lot_at(share) }, lots)
 }
 
 // If a / b is c / d, and that's e / f, then a / b is e / f.
@@ -52,7 +53,7 @@ proof fn proportions_chain(a: Int, b: Int, c: Int, d: Int, e: Int, f: Int) {
   claim a * f == e * b
 }
 
-proof fn the_same_ratio_is_as_near(a: Ratio, b: Ratio, lots: Int) {
+proof fn the_same_ratio_is_within_a_lot(a: Ratio, b: Ratio, lots: Int) {
   require a.is_same_as(b), -a.bottom < lots * a.bottom - a.top < a.bottom
 
   claim -b.bottom < lots * b.bottom - b.top < b.bottom

@@ -59,7 +59,8 @@ pub proof fn rounding_the_movers_rounds_the_zone(
 ) {
   require spot.is_at(survey, bids), are_rounded_at(survey, spot.share, awards)
   require bought == awards.sum(lots => max(lots, 0)), awards.sum() == bought - sold
-  require is_near(bought, spot.bought(bids), spot.share), is_near(sold, spot.sold(bids), spot.share)
+  require is_within_a_lot(bought, spot.bought(bids), spot.share),
+    is_within_a_lot(sold, spot.sold(bids), spot.share)
 
   claim spot.rounds_to(bids, bought, sold, awards)
 
