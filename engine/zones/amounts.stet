@@ -24,9 +24,6 @@ pub fn Flow.whole(lots: Int) -> Flow {
   Flow { lots, exact: Amount { value: Integer.from_int(lots), per_lot: Integer.from_int(1) } }
 }
 
-// Each quantity is its value over `per_lot`, in lots.
-pub data Amounts { values: List<Integer>, per_lot: Integer }
-
 pub spec fn is_value_of(segment: LongSegment, share: Ratio, value: Int, per_lot: Int) -> Bool {
   opaque
 
@@ -34,28 +31,28 @@ pub spec fn is_value_of(segment: LongSegment, share: Ratio, value: Int, per_lot:
     == (segment.start.value() * share.bottom - segment.drop.value() * share.top) * per_lot
 }
 
-// Returns each segment's quantity after this share of the way.
-pub fn Amounts.new(segments: [LongSegment], share: Fraction) -> Amounts {
-  claim result.values.size == segments.size
-  claim every at, segment in segments {
-    is_value_of(segment, share.value(), result.values[at].value(), result.per_lot.value())
-  }
+// A unit in which some segments all have whole quantities, after a share of the way. A lot is
+// `per_lot` units, and the share is `passed / per_lot`.
+pub type Scale { pub readonly per_lot: Integer, passed: Integer } where per_lot.sign() > 0
+
+pub spec fn Scale.share(self) -> Ratio { Ratio { top: @passed.value(), bottom: @per_lot.value() } }
+
+pub spec fn Scale.measures(self, segment: LongSegment, units: Integer) -> Bool {
+  is_value_of(segment, @share(), units.value(), @per_lot.value())
+}
+
+pub fn Scale.new(segments: [LongSegment], share: Fraction) -> Scale {
+  claim result.share().is_same_as(share.value())
 
   width = common_width(segments)
-  per_lot = width.mul(share.denominator)
-  passed = width.mul(share.numerator)
-  var values = List<Integer>()
-  for at, segment in segments {
-    invariant values.size == at
-    invariant every k in 0..at {
-      is_value_of(segments[k], share.value(), values[k].value(), per_lot.value())
-    }
+  Scale { per_lot: width.mul(share.denominator), passed: width.mul(share.numerator) }
+}
 
-    value = divide_out(segment.start.mul(per_lot).sub(segment.drop.mul(passed)), segment.width)
-    values.push(value)
-  }
+// Returns the quantity of one of the segments that the scale was made for, in its units.
+pub fn Scale.measure(self, segment: LongSegment) -> Integer {
+  claim @measures(segment, result)
 
-  Amounts { values, per_lot }
+  divide_out(segment.start.mul(@per_lot).sub(segment.drop.mul(@passed)), segment.width)
 }
 
 // Returns the least common multiple. The product would grow with every zone, however plain its

@@ -4,12 +4,14 @@
 // above that crossing and some below it, and the lines between those are full in the final answer
 // too. So they're held for good, and each part is cleared again by itself.
 
+import big { Integer }
+
 import ../bid { Bid }
 import ../fraction { Fraction }
 import ../place { Place, highest, lowest }
 import ../search { Crossing }
 import ../survey { Survey }
-import ./amounts { Amounts }
+import ./amounts { Scale }
 import ./tree { Branch, Tree, Way }
 
 // The flow on each line that's held, and 0 on the others. `exports` has each zone's net lots out
@@ -84,7 +86,8 @@ fn Part.split_at(
   edit held: Held,
 ) -> List<Part> {
   excess = @area.zones.map(zone => Survey.of(zones[zone], place, held.exports[zone]).exact())
-  pushes = find_pushes(@area, Amounts(excess, share))
+  scale = Scale(excess, share)
+  pushes = find_pushes(@area, excess.map(zone => scale.measure(zone)), scale.per_lot)
   var parts: List<Part> = [@narrowed(@area.zones[0], pushes[0].side, place)]
   var part_sides: List<Side> = [pushes[0].side]
 
@@ -128,10 +131,9 @@ fn side_of(sign: Int) -> Side { Side.all[sign + 1] }
 // are held in the same split, and don't each wait for another.
 type Push { toward: Side, side: Side }
 
-// `excess` has what each zone would need from the rest of its area at that point.
-fn find_pushes(area: Tree, take excess: Amounts) -> List<Push> {
-  Amounts { values, per_lot } = take excess
-  var needs = values, pushes = List.filled(area.zones.size, Push { toward: :level, side: :level })
+// `needs` has what each zone would need from the rest of its area at that point.
+fn find_pushes(area: Tree, take needs: List<Integer>, per_lot: Integer) -> List<Push> {
+  var pushes = List.filled(area.zones.size, Push { toward: :level, side: :level })
 
   // A zone passes on what it needs, along with those beyond it, but only as much as its line takes.
   // That's why a line that the pooled book would overload may yet have room.

@@ -10,7 +10,9 @@ import ../bid { Bid }
 import ../grains { Ratio }
 import ../place { Place }
 import ../share { Share }
-import ./amounts { Amount, Amounts, Flow, a_value_rounds_like_its_quantity, is_value_of }
+import ./amounts {
+  Amount, Flow, Scale, a_value_rounds_like_its_quantity, the_same_share_gives_the_same_value,
+}
 import ./spot { Spot }
 import ./trades { Trades }
 import ./tree { Branch, Tree }
@@ -21,6 +23,10 @@ pub data Rounded { bought: Int, sold: Int, awards: List<Int>, surplus: Amount }
 pub spec fn Rounded.is_of(self, bids: [Bid], spot: Spot) -> Bool {
   spot.rounds_to(bids, @bought, @sold, @awards) and spot.has_surplus(bids, @surplus.ratio())
 }
+
+// What a zone's bids buy, what they sell, which is negative, and what flows in along its branch.
+// It's in Integers of the area's scale before rounding, and in whole lots after.
+type Balance<Number> { buying: Number, selling: Number, inflow: Number }
 
 // Returns the lots of each of the area's zones, and fills in the flows on its lines.
 pub fn round_area(
@@ -35,6 +41,41 @@ pub fn round_area(
   claim result.size == area.zones.size
   claim every at, zone in area.zones { zone < zones.size and result[at].is_of(zones[zone], here) }
 
+  trades = survey_zones(area, zones, place, edit share)
+  fraction = share.fraction()
+  scale = Scale(trades.flat_map(zone => [zone.buying, zone.selling]), fraction)
+  proof grains.two_ratios_equal_a_third(scale.share(), here.share, fraction.value())
+
+  exact = exact_balances(area, trades, scale, exports)
+  whole = round_balances(area, exact, scale, exports)
+  write_flows(area, exact, whole, scale, edit flows)
+
+  var rounded = List<Rounded>()
+  for at, zone in area.zones {
+    invariant share.is_like(old share) and rounded.size == at
+    invariant every k in 0..at { rounded[k].is_of(zones[area.zones[k]], here) }
+
+    rounded.push(
+      award_zone(
+        trades[at],
+        exact[at],
+        whole[at],
+        scale,
+        edit share,
+        proof_only(zones[zone]),
+        proof_only(here),
+      )
+    )
+  }
+
+  rounded
+}
+
+fn survey_zones(area: Tree, zones: [List<Bid>], place: Place, edit share: Share) -> List<Trades> {
+  spec here = Spot { place: place.index, share: (old share).value() }
+  claim share.is_like(old share) and result.size == area.zones.size
+  claim every at, zone in area.zones { zone < zones.size and result[at].is_of(zones[zone], here) }
+
   var trades = List<Trades>()
   for at, zone in area.zones {
     invariant share.is_like(old share) and trades.size == at
@@ -45,132 +86,129 @@ pub fn round_area(
     trades.push(Trades(zones[zone], place, edit share))
   }
 
-  totals = exact_totals(trades, edit share)
-  exact = exact_inflows(area, totals, exports)
-
-  var onward = List.filled(area.zones.size, List<Size>())
-  for at, branch in area.branches { onward[branch.parent].push(at + 1) }
-
-  var rounded = List<Rounded>(), inflows = List.filled(area.zones.size, 0)
-  for at, zone in area.zones {
-    invariant share.is_like(old share) and rounded.size == at
-    invariant every k in 0..at { rounded[k].is_of(zones[area.zones[k]], here) }
-
-    parts = totals.values[2 * at..2 * at + 2] + onward[at].map(next => exact[next])
-    lots = apportion(inflows[at] - exports[zone], parts, totals.per_lot)
-    for k, next in onward[at] { inflows[next] = lots[2 + k] }
-
-    rounded.push(
-      round_zone(
-        trades[at],
-        parts,
-        totals.per_lot,
-        lots,
-        edit share,
-        proof_only(zones[zone]),
-        proof_only(here),
-      )
-    )
-  }
-
-  for at, Branch { way, .. } in area.branches {
-    flow = Amount { value: exact[at + 1].mul_int(way.sign), per_lot: totals.per_lot }
-    flows[way.line] = Flow { lots: inflows[at + 1] * way.sign, exact: flow }
-  }
-
-  rounded
+  trades
 }
 
-// Returns two amounts for each zone: its lots bought, and then its signed lots sold.
-fn exact_totals(trades: [Trades], edit share: Share) -> Amounts {
-  claim share.is_like(old share) and result.values.size == 2 * trades.size
-  claim every at, zone in trades {
-    has_totals(
-      zone,
-      share.value(),
-      result.values[2 * at],
-      result.values[2 * at + 1],
-      result.per_lot,
-    )
+fn exact_balances(
+  area: Tree,
+  trades: [Trades],
+  scale: Scale,
+  exports: [Int],
+) -> List<Balance<Integer>> {
+  claim result.size == trades.size
+  claim every at, zone in trades { has_totals(zone, result[at], scale) }
+
+  var balances = List<Balance<Integer>>()
+  for at, zone in trades {
+    invariant balances.size == at and every k in 0..at { has_totals(trades[k], balances[k], scale) }
+
+    (buying, selling) = (scale.measure(zone.buying), scale.measure(zone.selling))
+    inflow = buying.add(selling).add(scale.per_lot.mul_int(exports[area.zones[at]]))
+    balances.push(Balance { buying, selling, inflow })
   }
 
-  sums = List.filled_by(2 * trades.size, at => if at % 2 == 0 {
-    trades[at / 2].buying
-  } else {
-    trades[at / 2].selling
-  })
+  // A branch also carries what the zones beyond it need.
+  for Branch { parent, child, .. } in reverse area.branches {
+    invariant balances.size == trades.size
+    invariant every at, zone in trades { has_totals(zone, balances[at], scale) }
 
-  reduced = share.fraction()
-  totals = Amounts(sums, reduced)
-
-  // The share in lowest terms is the same share.
-  prove every at, sum in sums {
-    is_value_of(sum, share.value(), totals.values[at].value(), totals.per_lot.value())
-  } by {
-    amounts.the_same_share_gives_the_same_value(
-      sum,
-      reduced.value(),
-      share.value(),
-      totals.values[at].value(),
-      totals.per_lot.value(),
-    )
+    balances[parent].inflow = balances[parent].inflow.add(balances[child].inflow)
   }
 
-  totals
+  balances
 }
 
-spec fn has_totals(
+spec fn has_totals(zone: Trades, exact: Balance<Integer>, scale: Scale) -> Bool {
+  scale.measures(zone.buying, exact.buying) and scale.measures(zone.selling, exact.selling)
+}
+
+fn round_balances(
+  area: Tree,
+  exact: [Balance<Integer>],
+  scale: Scale,
+  exports: [Int],
+) -> List<Balance<Int>> {
+  claim result.size == exact.size
+  claim every at, zone in exact { rounds_totals(result[at], zone, scale) }
+
+  children = area.children()
+  var whole = List<Balance<Int>>(), inflows = List.filled(exact.size, 0)
+  for at, zone in exact {
+    invariant whole.size == at and every k in 0..at { rounds_totals(whole[k], exact[k], scale) }
+
+    // The parts are in the order that breaks ties.
+    parts = [zone.buying, zone.selling] + children[at].map(child => exact[child].inflow)
+    lots = apportion(inflows[at] - exports[area.zones[at]], parts, scale.per_lot)
+    [buying, selling, ..] = lots else panic("every part is rounded")
+    onward = lots.last_items(children[at].size)
+
+    whole.push(Balance { buying, selling, inflow: inflows[at] })
+    for k, child in children[at] { inflows[child] = onward[k] }
+  }
+
+  whole
+}
+
+spec fn rounds_totals(whole: Balance<Int>, exact: Balance<Integer>, scale: Scale) -> Bool {
+  rounds_part(whole.buying, exact.buying, scale.per_lot)
+    and rounds_part(whole.selling, exact.selling, scale.per_lot)
+}
+
+fn write_flows(
+  area: Tree,
+  exact: [Balance<Integer>],
+  whole: [Balance<Int>],
+  scale: Scale,
+  edit flows: [Flow],
+) {
+  for Branch { child, way, .. } in area.branches {
+    flows[way.line] = Flow {
+      lots: whole[child].inflow * way.sign,
+      exact: Amount { value: exact[child].inflow.mul_int(way.sign), per_lot: scale.per_lot },
+    }
+  }
+}
+
+// Shares a zone's rounded totals among its bids.
+fn award_zone(
   zone: Trades,
-  share: Ratio,
-  buying: Integer,
-  selling: Integer,
-  per_lot: Integer,
-) -> Bool {
-  is_value_of(zone.buying, share, buying.value(), per_lot.value())
-    and is_value_of(zone.selling, share, selling.value(), per_lot.value())
-}
-
-// The first two `parts` are the zone's exact totals, and `lots` has the parts rounded.
-fn round_zone(
-  zone: Trades,
-  parts: [Integer],
-  per_lot: Integer,
-  lots: [Int],
+  exact: Balance<Integer>,
+  whole: Balance<Int>,
+  scale: Scale,
   edit share: Share,
   bids: ProofOnly<List<Bid>>,
   here: ProofOnly<Spot>,
 ) -> Rounded {
-  proved require zone.is_of(bids, here),
-    here.share == share.value(),
-    are_within_a_lot(lots, parts, per_lot)
-  proved require parts.size >= 2, has_totals(zone, here.share, parts[0], parts[1], per_lot)
+  proved require zone.is_of(bids, here), here.share == share.value()
+  proved require scale.share().is_same_as(here.share)
+  proved require has_totals(zone, exact, scale), rounds_totals(whole, exact, scale)
 
   claim share.is_like(old share) and result.is_of(bids, here)
 
   proof {
-    buying = Ratio { top: parts[0].value(), bottom: per_lot.value() }
-    selling = Ratio { ..buying, top: parts[1].value() }
-    a_value_rounds_like_its_quantity(zone.buying, here.share, here.bought(bids), buying, lots[0])
-    a_value_rounds_like_its_quantity(zone.selling, here.share, -here.sold(bids), selling, lots[1])
+    buying = Ratio { top: exact.buying.value(), bottom: scale.per_lot.value() }
+    selling = Ratio { ..buying, top: exact.selling.value() }
+    the_same_share_gives_the_same_value(zone.buying, scale.share(), here.share, buying)
+    the_same_share_gives_the_same_value(zone.selling, scale.share(), here.share, selling)
+    a_value_rounds_like_its_quantity(
+      zone.buying,
+      here.share,
+      here.bought(bids),
+      buying,
+      whole.buying,
+    )
+    a_value_rounds_like_its_quantity(
+      zone.selling,
+      here.share,
+      -here.sold(bids),
+      selling,
+      whole.selling,
+    )
   }
 
-  (bought, sold) = (lots[0], -lots[1])
-  surplus = Amount { value: parts[0].add(parts[1]).neg(), per_lot }
+  (bought, sold) = (whole.buying, -whole.selling)
+  surplus = Amount { value: exact.buying.add(exact.selling).neg(), per_lot: scale.per_lot }
   Rounded { bought, sold, awards: zone.awards(bought, sold, edit share, bids, here), surplus }
-}
-
-// Returns the exact flow into each zone along its branch.
-fn exact_inflows(area: Tree, totals: Amounts, exports: [Int]) -> List<Integer> {
-  Amounts { values, per_lot } = totals
-  var inflows = List.filled_by(area.zones.size, at => {
-    values[2 * at].add(values[2 * at + 1]).add(per_lot.mul_int(exports[area.zones[at]]))
-  })
-
-  for at, Branch { parent, .. } in reverse area.branches {
-    inflows[parent] = inflows[parent].add(inflows[at + 1])
-  }
-
-  inflows
 }
 
 // Rounds signed parts down, and then raises those with the largest remainders until they add up to
@@ -178,7 +216,8 @@ fn exact_inflows(area: Tree, totals: Amounts, exports: [Int]) -> List<Integer> {
 fn apportion(total: Int, parts: [Integer], per_lot: Integer) -> List<Int> {
   require per_lot.sign() > 0
 
-  claim are_within_a_lot(result, parts, per_lot)
+  claim result.size == parts.size
+  claim every at, part in parts { rounds_part(result[at], part, per_lot) }
 
   divided = parts.map(part => part.div_rem_floor(per_lot) else panic("a lot isn't zero"))
   floors = divided.map(part => part.quotient.to_int() else panic("a sum of lots fits an Int"))
@@ -194,8 +233,7 @@ fn apportion(total: Int, parts: [Integer], per_lot: Integer) -> List<Int> {
   lots
 }
 
-spec fn are_within_a_lot(lots: [Int], parts: [Integer], per_lot: Integer) -> Bool {
-  lots.size == parts.size and every at, part in parts {
-    -per_lot.value() < lots[at] * per_lot.value() - part.value() < per_lot.value()
-  }
+// Whether `lots` is less than a lot from the part.
+spec fn rounds_part(lots: Int, part: Integer, per_lot: Integer) -> Bool {
+  -per_lot.value() < lots * per_lot.value() - part.value() < per_lot.value()
 }

@@ -26,6 +26,13 @@ pub fn Tree.grow(edit self, parent: Size, way: Way) {
   @zones.push(way.to)
 }
 
+// Returns the positions that each zone's branches lead out to.
+pub fn Tree.children(self) -> List<List<Size>> {
+  var children = List.filled(@zones.size, List<Size>())
+  for Branch { parent, child, .. } in @branches { children[parent].push(child) }
+  children
+}
+
 // Returns the groups, each from its lowest zone. The lines must have passed `check_lines`.
 pub fn find_groups(zone_count: Size, lines: [Line]) -> List<Tree> {
   var ways_from = List.filled(zone_count, List<Way>())

@@ -6,9 +6,10 @@ pub proof fn the_same_share_gives_the_same_value(
   segment: LongSegment,
   a: Ratio,
   b: Ratio,
-  value: Int,
-  per_lot: Int,
+  amount: Ratio,
 ) {
+  (value, per_lot) = (amount.top, amount.bottom)
+
   require a.is_same_as(b), is_value_of(segment, a, value, per_lot)
 
   claim is_value_of(segment, b, value, per_lot)
