@@ -118,13 +118,14 @@ internal fn Fraction.halfway_to(self, other: Fraction) -> Fraction {
   claim result.value().is_same_as(grains.middle_of(@value(), other.value()))
 
   if self == other { return self }
+
+  // Most ranges are between ticks, and need no long integers.
   if @to_tick() is some(ours) and other.to_tick() is some(theirs) {
     return Fraction.of(Int(ours) + theirs, 2)
   }
 
   sum = @numerator.mul(other.denominator).add(other.numerator.mul(@denominator))
   denominator = @denominator.mul(other.denominator).mul_int(2)
-  if not @is_long() and not other.is_long() { return Fraction(sum, denominator) }
 
   // Both are in lowest terms, so all that can cancel is a 2, and what the denominators share, once
   // from each. That's short if either of them is, which makes the gcd quick.

@@ -38,7 +38,7 @@ pub fn Range.middle(take self) -> Fraction {
   }
 }
 
-pub fn Range.nearest_to(take self, take wanted: Fraction) -> Fraction {
+pub fn Range.nearest_to(take self, wanted: Fraction) -> Fraction {
   match take self {
     :only(price) => price
     :between(lowest, highest) => {

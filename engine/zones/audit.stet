@@ -5,6 +5,7 @@ import big { Integer }
 
 import ../fraction { Fraction }
 import ../grains { Ratio }
+import ../range { Range }
 import ./amounts { Amount, Flow }
 import ./grid { Line }
 
@@ -51,6 +52,19 @@ pub spec fn suits_line(line: Line, exact: Ratio, lots: Int, first: Ratio, second
     and -exact.bottom < lots * exact.bottom - exact.top < exact.bottom
     and (exact.top == line.forward * exact.bottom or second.is_at_most(first))
     and (exact.top == -line.backward * exact.bottom or first.is_at_most(second))
+}
+
+// `ranges` has the prices that each area's own bids accept.
+pub fn check_prices(ranges: [Range], prices: [Fraction]) {
+  require prices.size == ranges.size
+
+  claim every at, range in ranges { range.holds(prices[at].value()) }
+
+  for at, range in ranges {
+    if prices[at].is_below(range.lowest()) or range.highest().is_below(prices[at]) {
+      panic("the lines leave each area a price that its bids accept")
+    }
+  }
 }
 
 // Takes the prices at the line's first and second zones.

@@ -3,26 +3,28 @@
 
 import ../fraction { Fraction }
 import ../range { Range }
+import ./borders { Border }
 import ./middles { Middles }
 
 // A price that one of an area's zones would like.
 pub data Wish { area: Size, price: Fraction }
-
-// A line between two areas that's full one way, and has room the other. The dearer area may also
-// have the same price.
-pub data Border { inner: Size, outer: Size, outer_is_dearer: Bool }
 
 // Returns a price for each area that has a wish. They suit the borders, and their distances from
 // the wishes add up to the least. Where several would, each is the middle of its lowest and its
 // highest.
 //
 // The borders make a forest, and each comes after the one that leads out to its inner area.
-pub fn compromise(areas: Size, take wishes: List<Wish>, borders: [Border]) -> List<Fraction?> {
+pub fn compromise(
+  areas: Size,
+  take wishes: List<Wish>,
+  borders: [Border],
+  edit middles: Middles,
+) -> List<Fraction?> {
   wishes.sort_with((a, b) => a.price.is_below(b.price))
   lowest = best_ranks(areas, wishes, borders, ties_rise: false)
   highest = best_ranks(areas, wishes, borders, ties_rise: true)
 
-  var prices = List<Fraction?>.filled(areas, none), middles = Middles()
+  var prices = List<Fraction?>.filled(areas, none)
   for Wish { area, .. } in wishes {
     if prices[area] is none {
       best = Range.between(wishes[lowest[area]].price, wishes[highest[area]].price)

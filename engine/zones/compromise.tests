@@ -1,7 +1,8 @@
 // Takes (area, price) pairs, and prints a dash for an area with no wish.
 fn agreed(areas: Size, pairs: [(Size, Int)], borders: [Border]) -> Text {
   wishes = pairs.map(((area, price)) => Wish { area, price: Fraction.of(price) })
-  compromise(areas, wishes, borders).map(price => price?.text() else "-").join(" ")
+  var middles = Middles()
+  compromise(areas, wishes, borders, edit middles).map(price => price?.text() else "-").join(" ")
 }
 
 fn rising(inner: Size, outer: Size) -> Border { Border { inner, outer, outer_is_dearer: true } }

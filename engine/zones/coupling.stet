@@ -6,6 +6,7 @@ import ../range { Range }
 import ../search
 import ./amounts { Flow }
 import ./audit
+import ./borders { find_borders }
 import ./congestion { Held, find_areas }
 import ./faults { are_sound }
 import ./grid { Line }
@@ -30,7 +31,7 @@ pub fn couple(
   (areas, held) = find_areas(zones, groups, lines.size)
   var flows = held.flows.map(lots => Flow.whole(lots))
   (settled, ranges) = settle(areas, zones, held, edit flows)
-  prices = choose_prices(ranges, settled.map(zone => zone.area), groups, held.flows, references)
+  prices = price_areas(ranges, settled.map(zone => zone.area), groups, held, references)
   answer = CoupledOutcome {
     zones: price_zones(settled, ranges, prices, proof_only(zones)),
     flows: flows.map(flow => flow.lots),
@@ -115,6 +116,20 @@ spec fn are_settled(settled: [Settled?], zones: [List<Bid>], ranges: [Range]) ->
   settled.size == zones.size and every at, entry in settled {
     if entry is some(zone) { zone.is_of(zones[at], ranges) }
   }
+}
+
+fn price_areas(
+  ranges: [Range],
+  area_of: [Size],
+  groups: [Tree],
+  held: Held,
+  references: [i32?],
+) -> List<Fraction> {
+  claim result.size == ranges.size and every at, range in ranges { range.holds(result[at].value()) }
+
+  prices = choose_prices(ranges, area_of, find_borders(groups, area_of, held.flows), references)
+  audit.check_prices(ranges, prices)
+  prices
 }
 
 fn price_zones(

@@ -9,12 +9,12 @@ pub type Middles { known: Map<Range, Fraction> }
 pub fn Middles.new() -> Middles { Middles { known: Map() } }
 
 pub fn Middles.of(edit self, range: Range) -> Fraction {
-  if range is :between(lowest, highest)
-      and lowest.is_long()
-      and highest.is_long()
-      and lowest != highest {
-    return @known.get_or_insert_by(range, () => (copy range).middle())
-  }
+  if not is_slow(range) { return (copy range).middle() }
 
-  (copy range).middle()
+  @known.get_or_insert_by(range, () => (copy range).middle())
+}
+
+// Any other range's middle is too quick to be worth the memory.
+fn is_slow(range: Range) -> Bool {
+  range is :between(low, high) and low.is_long() and high.is_long() and low != high
 }
