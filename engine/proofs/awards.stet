@@ -205,7 +205,12 @@ proof fn floors_and_rests_add_up(movers: [Mover], share: Ratio, levels: [Int], f
   claim exactly_bought(movers, share)
     == (bought(floors) - bought(levels)) * lot_at(share) + rests_on(buyers, movers, share)
 
-  awards_add_up(movers, share, levels, floors)
+  // A project that imports the package needs this step, though this one doesn't.
+  prove bought(floors) - bought(levels) == movers.sum(mover => max(floor_of(mover, share), 0)) by {
+    prove extras_on(buyers, movers, share, floors) == 0
+    awards_add_up(movers, share, levels, floors)
+  }
+
   quantities_add_up(movers, share)
 }
 
