@@ -1,10 +1,27 @@
 # crossing
-A Stet package that clears an auction of sloped bids, as in a day-ahead power market. It returns
-the exact price as a fraction, the rounded price, and each bid's award in whole lots. It also
-clears [zones](#zones) that trade over lines with limits, and can settle a range of prices by a
-[reference price](#reference-prices).
+This Stet package clears electricity auctions. It takes bids to buy and sell, finds the exact price
+at which supply meets demand, and says how much each bidder trades. It's for programmers who replay
+or simulate a day-ahead power market, where floats could pick the wrong price. It also clears
+[zones](#zones) that trade over power lines with limits.
 
-Add it to your project with `stet add PATH/TO/THIS/FOLDER power/crossing`.
+Bids are written in whole numbers, in units that you choose:
+- A **tick** is the unit of price, such as a cent for each MWh. Prices may be negative.
+- A **lot** is the unit of quantity, such as a MW. **Positive lots buy, and negative lots sell.**
+
+The auction's price is a fraction, since it often falls between two ticks. A bid's **award** is the
+whole number of lots that it trades at that price.
+
+## A first auction
+Make an empty project, and add this package to it:
+
+```sh
+stet new auction tool empty
+cd auction
+stet add PATH/TO/THIS/FOLDER power/crossing
+```
+
+Replace src/main.stet with this program. Its buyer wants 1,000 lots at a price of 0, and steadily
+fewer until it wants none at 10. Its seller offers none at 0, and 2,000 lots at 10.
 
 ```stet
 import power/crossing { Bid, Point }
@@ -14,38 +31,43 @@ fn main() {
   seller = Bid([Point { price: 0, lots: 0 }, Point { price: 10, lots: -2000 }])
 
   outcome = crossing.clear([buyer, seller])
-  Console.print("{outcome.price}, or about {outcome.rounded_price}")  // 10/3, or about 3
-  Console.print("{outcome.awards}")  // [667, -667]
-  Console.print("{outcome}")  // price 10/3 (about 3), volume 667, awards [667, -667]
+  Console.print("{outcome}")
 }
 ```
 
-demo/main.stet is a small market to start from: `stet build demo/main.stet -o tmp/demo && tmp/demo`.
+Then `stet run` prints:
+
+```text
+price 10/3 (about 3), volume 667, awards [667, -667]
+```
+
+The bids meet at 10/3 ticks, where each would trade 666 2/3 lots, so the buyer gets 667 lots from the
+seller. demo/main.stet has a market of six bidders to try next.
 
 ## Bids
-A bid is a list of points, joined by straight lines. Prices are in ticks, such as cents, and may be
-negative. **Positive lots buy, and negative lots sell,** and one bid may do both. Both numbers are
-`i32`s, and there's no limit on the number of bids or points.
+A bid is a list of points, and its quantity slopes evenly from each to the next. Two points at one
+price make a step, and one bid may both buy and sell. A bid buys nothing above its last price and
+sells nothing below its first, so a single point is a limit order. Prices and lots are `i32`s, and
+there's no limit on the number of bids or points.
 
-From each point to the next, the price can't fall and the lots can't rise, or `Bid(points)` fails
-with a `BidError` that has the point's index. Two points at one price make a step. A bid buys
-nothing above its last price and sells nothing below its first, so a single point is a limit order.
-A `Bid` can be reused, so a replay need only rebuild the bids that it changes.
+`Bid(points)` fails with a `BidError` if there are no points, or if the price falls or the lots rise
+from one point to the next. The error names the first such point. A `Bid` can be reused, so a replay
+need only rebuild the bids that it changes.
 
 ## The outcome
-`clear(bids)` fails with a `ClearError` if no bid ever buys or no bid ever sells. Otherwise it gives:
+A list of bids is a *book*. `clear(bids)` fails with a `ClearError` if no bid in the book ever buys,
+or none ever sells. Otherwise it returns these fields:
 
-| Field | What it is |
-|-|-|
-| `price` | A `Fraction` in lowest terms, with `numerator`, `denominator`, `round(rounding)` and `to_float()`. If a range of prices balances, it's the middle. |
-| `rounded_price` | The nearest tick. A half goes away from zero. |
-| `volume` | The lots bought, and so also sold. It's the exact volume rounded to the nearest lot, and a half goes up. |
-| `awards` | Each bid's signed lots, in the order of the bids. |
+- `price` is a `Fraction` in lowest terms, with `numerator`, `denominator`, `round(rounding)` and
+  `to_float()`. If a range of prices balances, it's the middle of that range.
+- `rounded_price` is the nearest tick, with a half going away from zero.
+- `volume` is the lots bought, which always equal the lots sold. It's the exact volume rounded to the
+  nearest lot, with a half going up.
+- `awards` has each bid's award, in the order of the bids.
 
-Awards come from the exact price, and not the rounded one. A bid is *two-way* if it steps from buying
-to selling at just that price. Every other bid is *ordinary*, even one that slopes through zero.
-Ordinary bids go first. The *gap* is the difference between the most that they'd buy at the price
-and the most that they'd sell.
+**Steps at the price.** A bid is *two-way* if it steps from buying to selling at just the exact
+price. Every other bid is *ordinary*, even one that slopes through zero. Ordinary bids go first. The
+*gap* is the difference between the most that they'd buy at the price and the most that they'd sell.
 
 - Two-way bids only fill the gap, so they all sell, all buy or all get nothing. **They never trade
   with themselves or with each other, even where that would add volume.**
@@ -54,12 +76,13 @@ and the most that they'd sell.
 - If they can't, or there are none, they trade all that they offer on that side. The ordinary steps
   on the side with too many lots are cut pro rata, and the other side's are filled.
 
-On each side, the largest remainders are rounded away from zero until the volume is reached, and in
-a tie the earlier bid trades more. Those ties are all that the bids' order decides.
+**Rounding.** Each award is less than one lot from the bid's quantity at the exact price. On each
+side, the largest remainders are rounded away from zero until the volume is reached, and in a tie the
+earlier bid trades more. Those ties are all that the bids' order decides.
 
 ## Zones
 `clear_zones(zones, lines)` clears any number of zones together. Each zone is a list of bids, which
-may be empty. This example is demo/zones.stet:
+may be empty. Here a cheap zone exports to a dear one until their line is full:
 
 ```stet
 import power/crossing { Bid, Line, Point }
@@ -76,14 +99,13 @@ fn main() {
   line = Line { first: 0, second: 1, forward: 100, backward: 1000 }
 
   outcome = crossing.clear_zones([north, south], [line])
-  Console.print("{outcome.zones[0].price} and {outcome.flows}")  // 100/3 and [100]
+  Console.print("{outcome.zones[0].price} and {outcome.flows}")
   Console.print("{outcome}")
 }
 ```
 
-Its last line prints:
-
-```
+```text
+100/3 and [100]
 zone 0: price 100/3 (about 33), bought 200, sold 300, awards [-300, 200]
 zone 1: price 60 (about 60), bought 400, sold 300, awards [-300, 400]
 line 0: flow 100
@@ -93,35 +115,33 @@ Zones and lines count from 0. A `Line` carries at most `forward` lots from its `
 `second`, and at most `backward` the other way. The limits are `i32`s, and zero closes a direction.
 Lines lose nothing and may form no loop, and they needn't join all the zones.
 
-The outcome's `zones` each have a `price`, a `rounded_price` and `awards`, as above, and their lots
-`bought` and `sold`. Its `flows` have each line's lots, positive from its first zone to its second.
-A zone with no lines gets the same answer as from `clear`.
+The outcome's `zones` each have a `price`, a `rounded_price` and `awards`, and their lots `bought`
+and `sold`. Its `flows` have each line's lots, positive from its first zone to its second. A zone
+with no lines gets the same answer as from `clear`.
 
-**Exact quantities.** Some lines are held at a limit, and the others join the zones into *areas*.
-Each area clears as one book, so pro rata steps and two-way bids share across all of it. Held flows
-count in the gap, and are never cut. Every other line's flow is within its limits. A line is held
-only if clearing its two areas as one would overload it, which can happen with one price at both
-ends.
+**Exact quantities.** Some lines are *held* at a limit, and the others join the zones into *areas*.
+Each area clears as one book, so steps and two-way bids share across all of it. Held flows count in
+the gap, and are never cut. A line is held only if clearing its two areas as one would overload it,
+which can happen with one price at both ends.
 
 **Prices.** Every bid accepts its exact quantity at its zone's price. If a line has room for more
 exact flow from one zone to another, the second is no dearer. Where that allows a zone several
 prices, it gets the middle of its lowest and its highest, with the other zones' prices free to move.
 
-**Whole lots.** Each flow, award and total is less than one lot from its exact value, and every zone
+**Rounding.** Each flow, award and total is less than one lot from its exact value, and every zone
 still balances. Rounding starts at the lowest-numbered zone of each joined group, and works outward:
 
 1. A zone keeps the flow on the line by which it was reached.
 2. It counts its lots bought and its other exports as positive, and its lots sold and its other
    imports as negative. Those are rounded down, and then the ones with the largest remainders go up
-   a lot until the zone balances. In a tie, lots bought go up first, then lots sold, and then the
-   lines in order.
-3. On each side, its bids' largest remainders are rounded away from zero until that total is
-   reached. In a tie, the earlier bid trades more.
+   by one lot until the zone balances. In a tie, lots bought go up first, then lots sold, and then
+   the lines in order.
+3. Its awards are rounded to reach those totals, as a book's are to reach its volume.
 
-So awards may differ from the pooled book's, and renumbering zones or lines may move a lot.
+So awards may differ from those of one pooled book, and renumbering zones or lines may move a lot.
 
-**Refusals** are a `CouplingError`, which prints as a sentence. It names the first line at fault, or
-else the first zone, with its first fault in this order:
+**Refusals.** A `CouplingError` names the first line at fault, or else the first zone, with its first
+fault in this order. Like every error here, it prints as a sentence.
 
 | Case | Why |
 |-|-|
@@ -132,12 +152,10 @@ else the first zone, with its first fault in this order:
 | `no_buyers(zone)` | The zone can reach no bid that ever buys, either its own or along open directions. |
 | `no_sellers(zone)` | No bid that ever sells can reach it. |
 
-Those last two never name a zone that has a [reference price](#reference-prices).
-
 ## Reference prices
-Where several prices would do, `clear` and `clear_zones` take the middle, which in a thin book can be
-absurd. `clear_near` and `clear_zones_near` get as near as they can to a reference instead, such as
-the last price traded. It's an `i32`, in whole ticks. This example is demo/references.stet:
+In a thin book, the middle of a range of prices can be absurd. `clear_near` and `clear_zones_near`
+instead get as near as they can to a *reference*, such as the last price traded. A reference is an
+`i32`, in whole ticks.
 
 ```stet
 import power/crossing { Bid, Line, Point }
@@ -145,203 +163,136 @@ import power/crossing { Bid, Line, Point }
 fn main() {
   seller = Bid([Point { price: -50_000, lots: -10 }])
   buyer = Bid([Point { price: 400_000, lots: 10 }])
-  Console.print("{crossing.clear([seller, buyer]).price}")  // 175000
-  Console.print("{crossing.clear_near([seller, buyer], 8_000).price}")  // 8000
+  Console.print("{crossing.clear([seller, buyer]).price}")
+  Console.print("{crossing.clear_near([seller, buyer], 8_000).price}")
 
   line = Line { first: 0, second: 1, forward: 10, backward: 10 }
   outcome = crossing.clear_zones_near([[seller], [buyer]], [line], [8_000, none])
-  Console.print("{outcome.zones[0].price} and {outcome.zones[1].price}")  // 8000 and 175000
+  Console.print("{outcome.zones[0].price} and {outcome.zones[1].price}")
 }
 ```
 
+```text
+175000
+8000
+8000 and 175000
+```
+
 **A reference changes no award, flow or total,** and where only one price would do, it changes
-nothing. Prices are still exact and in lowest terms, and are rounded in the same way.
+nothing. `clear_near` clears at the reference if that's inside the book's range, and otherwise at the
+nearer end.
 
-`clear_near(bids, reference)` clears at the reference if that's inside the book's range, and
-otherwise at the nearer end.
-
-`clear_zones_near(zones, lines, references)` takes a reference or `none` for each zone, in order.
-Zones past the end of that list have none. Prices still differ across a line only when it's full
-toward the dearer zone, so:
+`clear_zones_near` takes a reference or `none` for each zone, in order. Zones past the end of that
+list have none. Prices still differ across a line only when it's full toward the dearer zone, so
+they're chosen in three steps:
 
 1. A zone with a reference gets the nearest price to it that the bids and lines allow.
 2. If those prices clash, the zones get the ones whose distances from their references add up to the
    least. Every zone counts alike, even one with no bids. Where several would do, each gets the
    middle of its lowest and its highest. So zones that must share a price get the median of their
    references, and two that clash meet halfway between the prices that step 1 gave them.
-3. A zone with no reference keeps its middle, as in `clear_zones`, unless the prices above rule that
-   out. Then it gets the nearest that they allow. **If you want no middles, give every zone a
-   reference.**
+3. A zone with no reference keeps its middle, unless the prices above rule that out. Then it gets the
+   nearest that they allow. **If you want no middles, give every zone a reference.**
 
 **A zone with a reference is never refused for lack of buyers or sellers,** as when an outage cuts
-it off. If it lacks either, it trades nothing and its lines carry nothing. Its range then has no
-lowest price, no highest, or neither, but its own bids and any open direction of its lines still
-bound it, and the steps above settle it. So over an open direction, its reference can move a
-neighbor's price. A single book that lacks a side is refused even with a reference, which is the one
-case where a zone with no lines differs from it.
+it off. If it lacks either, it trades nothing and its lines carry nothing. Its own bids and any open
+direction of its lines still bound its price, so its reference can move a neighbor's price. A single
+book that lacks a side is refused even with a reference.
 
-Otherwise `clear_zones_near` refuses all that `clear_zones` does, and names the first zone that lacks
-both a side and a reference. After that, a reference for a zone that isn't there fails with a
-`ReferenceError`, which has the first such `zone` and prints as a sentence.
+Otherwise `clear_zones_near` refuses all that `clear_zones` does. After that, a reference for a zone
+that isn't there fails with a `ReferenceError`, which has the first such `zone`.
 
-## How it works, and how fast
-Floats guess where the bids cross, and decide nothing. Lower and upper bounds on demand minus
-supply, in 128-bit fixed point, then bracket the crossing, and the search moves on if the guess was
-wrong. It turns to long integers only where those bounds allow a tie, and to solve the last segment
-of a slope. Awards are rounded in the same way, by bounds first.
+## Speed
+The package runs on one thread, and keeps nothing between calls. These times are for one core of a
+shared server, and can double when it's busy. The benchmarks are in bench/ and test/long_chains.sh.
 
-Slopes are added up as partial fractions, which keeps their common denominator short. That uses a
-constant table of 256 KB. The package runs on one thread, and keeps nothing between calls.
+An auction of two bids takes about 1 µs. A month's replay takes **0.32 s** and 1.9 MB, for 744
+auctions of 5,000 bids that are each made, cleared, and cleared again with one bid changed.
 
-These times are for one core of a shared server, and can double when it's busy. bench/replay.stet
-replays a month: 744 auctions of 5,000 bids, each made, cleared, and cleared again with one bid
-changed. That takes **0.32 s**, in a process of 1.9 MB. An auction of two bids takes about 1 µs
-(bench/tiny.stet), and these are times for `clear` alone (bench/main.stet):
-
-| Book | 5,000 bids | 100,000 bids |
+| Auction | 5,000 bids | 100,000 bids |
 |-|-:|-:|
-| 64 points a bid, as in a day-ahead market | 0.4 ms | 30 ms |
-| One long slope a bid, all across the crossing | 1.1 ms | 35 ms |
+| Day-ahead bids of 64 points | 0.4 ms | 30 ms |
+| Steps at one price | 0.2 ms | 10 ms |
+| One long slope in each bid | 1.1 ms | 35 ms |
 | The same, with the largest prices and lots | 6 ms | 1.5 s |
-| Equal steps, so every remainder ties | 0.2 ms | 9 ms |
-| Buyers, and two-way steps that sell to them | 0.2 ms | 10 ms |
+| Eight zones with day-ahead bids | 1.5 to 2.5 ms | under 0.1 s |
+| Eight zones with those largest slopes | 30 ms | 2.4 s |
 
-In the third row the price's denominator has 100,000 and 1,600,000 bits. Putting it in lowest terms
-takes time that grows with the square of its length. So does rounding, if most quantities are within
-a billionth of a lot of a tie or of a whole number, since each then needs the long fraction. Such a
-book, of two-lot slopes that are billions of ticks wide, takes 80 ms for 5,000 bids and 22 s for
-100,000.
+A chain of 10,000 zones whose lines are idle or just full takes under 0.1 s, and one of 50,000 takes
+0.4 s. References add about 30 ms to that.
 
-`clear_zones` clears each joined group as one book. If that fills any lines, it holds those that have
-to be full in the final answer too, and clears each part again. Flows are always worked out in long
-integers. **Eight zones with 5,000 day-ahead bids among them take 1.5 to 2.5 ms,** however many
-lines are full, and with 100,000 bids under 0.1 s (bench/zones.stet). With the third row's bids,
-those times are about 30 ms and 2.4 s. Each zone keeps several numbers as long as its price, so
-1,000 zones with 5,000 day-ahead bids take about 20 ms, and 50,000 zones with 100,000 take up to 4 s
-and 3.4 GB.
-
-References add little: about 30 ms if 50,000 zones each have one, and a range to settle.
-
-These are times for long chains of zones (test/long_chains.sh has the first three shapes, and
-bench/zones.stet the last):
-
-| Chain | 1,000 zones | 10,000 zones | 50,000 zones |
-|-|-:|-:|-:|
-| Idle lines that are one-way or closed | | 0.07 s | 0.4 s |
-| Empty zones, and lines that are all just full | | 0.05 s | 0.3 s |
-| Empty zones between two long prices, each set by 2,500 wide slopes | 0.13 s | 0.8 s | 4 s |
-| Each zone dearer than the last | 0.06 s | | 3 s |
-
-Three shapes are still slow:
-- **Many zones with long prices.** Time and memory grow with the number of zones times the length of
-  their prices, so the third chain takes 2.6 GB with 50,000 zones. If every zone of an area has
-  slopes of new widths, that's the square of the number of zones: 10,000 zones with 20,000 slopes of
-  the largest prices and lots take 3 s.
-- **A chain with a different price in every zone,** as in the last row. It's split many times over,
-  though its time grows only a little faster than its length.
-- **Zones between two long prices that are less than 2^-62 ticks apart.** Comparing those takes long
-  multiplications, which with references can add up to about half a millisecond a zone.
+**Some shapes are slow.** Most of them have a *long* price, which is a fraction with thousands of
+digits. It comes from many slopes of different widths.
+- **Many slopes that are billions of ticks wide** take time that grows with the square of their
+  number. It's worst if most quantities are within a billionth of a lot of a tie or a whole number.
+  Such a book of two-lot slopes takes 80 ms for 5,000 bids, and 22 s for 100,000.
+- **Many zones with long prices** cost time and memory for each zone. With 5,000 day-ahead bids,
+  1,000 zones take 20 ms, but 50,000 zones with 100,000 bids take up to 4 s and 3.4 GB. A chain of
+  50,000 empty zones between two long prices takes 4 s and 2.6 GB. If every zone of an area has wide
+  slopes, the time grows with the square of the number of zones, and is 3 s for 10,000.
+- **A chain with a different price in every zone** takes 0.06 s for 1,000 zones, and 3 s for 50,000.
+- **Zones between two long prices that are less than 2^-62 ticks apart** can each add about half a
+  millisecond, if there are references.
 
 ## What's proved
-The claims are on `clear`, `clear_zones`, their `_near` forms and `Bid.new`, and in proved.stet.
-engine/curve.stet says what a bid's points mean, engine/auction.stet what the exact price and
-quantities are, and engine/zones/outcome.stet what a right answer for zones is.
+The claims are in crossing.stet and proved.stet, and on `Bid.new`. They rely on those of Stet's
+library of long integers. A project that imports the package may repeat some of the proofs in its
+first `stet prove`, which takes up to about a minute.
 
-`Bid(points)` never panics, accepts just the points that are in line, and keeps their curve. A
-refusal names the first point that's out of line.
+`Bid(points)` never panics, accepts just the points that are in order, keeps their curve, and names
+the first point at fault. The rest holds for every call that doesn't panic.
 
-`clear` never loops forever. Unless it panics, then for any book, and whatever the floats guessed:
-- It refuses the book just if a side is missing, and says which.
-- The price is exact. Every bid accepts its exact quantity there, and those quantities add up to
-  zero. If other prices balance too, it's their middle. The rounded price is the nearest tick, with
-  a half going away from zero.
-- Before rounding, no buyer is left wanting more while a seller has more to sell, unless both are
-  two-way. Two ordinary steps on one side are filled in the same proportion.
-- Before rounding, every two-way bid is on the side that fills the gap, and trades the same
-  proportion of what it offers there. Together they trade just the gap, or all that they offer if
-  that's less. If they can cover the gap, every ordinary step is filled.
-- Every bid has an award, and lots bought equal lots sold. `volume` is those lots, and is the exact
-  volume rounded to the nearest lot, with a half going up.
-- Each award is less than one lot from its exact quantity. On each side, it's the largest remainders
-  that are rounded away from zero, and in a tie the earlier bid trades more.
-- The order of the bids changes neither the price's value nor the volume.
+For a single book:
+- The call never loops forever. It refuses a book just if a side is missing, and says which.
+- The price is exact: every bid accepts its exact quantity there, and those quantities add up to
+  zero. If other prices balance too, it's their middle, or the nearest of them to the reference.
+- Before rounding, steps and two-way bids are filled as [The outcome](#the-outcome) says. No buyer is
+  left wanting more while a seller has more to sell, unless both are two-way.
+- Lots bought equal lots sold, and the price, volume and awards are rounded as that section says.
 - Nobody buys above their last price or sells below their first.
+- The order of the bids changes neither the value of `clear`'s price nor its volume.
+- A reference changes no award, and doesn't change the volume.
+- A quick comparison is trusted only when its bounds exclude a tie.
 
-Whenever `clear_zones` returns or refuses:
-- It refuses an empty list of zones, and a line with an unknown zone or a negative limit. If it
-  names a line, no earlier one has either fault. It refuses no zone for lack of a side that the
-  zone's own bids have. That it finds loops and the bids that a zone can reach over lines, refuses
-  the zones that lack a side, and refuses nothing else, is only tested.
+For zones, with or without references:
 - Every bid accepts its exact quantity at its zone's price, and the rounded price is the nearest
-  tick.
-- A zone's lots bought and sold are the sums of its awards. Each of those totals, and each award, is
-  less than one lot from its exact value. On each side, it's the largest remainders that are rounded
-  away from zero, and in a tie the earlier bid trades more.
-- Those same quantities and prices keep the rules for lines, but only because those are checked on
-  every call, as the next section says.
+  tick. Where steps in several zones are at one price, the proof allows any exact quantities that
+  keep the rules for lines.
+- A zone's totals are the sums of its awards. Each total and award is less than one lot from its
+  exact value, and awards are rounded by their remainders, as a book's are.
+- An empty list of zones is refused, and so is a line with an unknown zone or a negative limit. If a
+  line is named, no earlier one has either fault.
+- No zone is refused for lack of a side if it has a reference, or a bid of its own on that side.
+- A reference for a zone that isn't there is refused, and a `ReferenceError` names the first.
+- If zones clear both with references and without, they get the same awards, flows and totals.
 
-Where steps in different zones are at one price, several sets of exact quantities may keep those
-rules, and the proofs allow any of them. So it's only tested that no trade between those steps is
-missed, and that they're shared as [Zones](#zones) says.
-
-With references, for calls that don't panic:
-- `clear_near` never loops forever, refuses the same books as `clear`, and gives the same awards and
-  volume. Every bid accepts its exact quantity at the price, and no price that balances is nearer to
-  the reference. The rounded price is the nearest tick.
-- `clear_zones_near` keeps all that's listed for `clear_zones`, even with zones cut off, and never
-  refuses a zone that has a reference for lack of a side. Where both give an answer, they have the
-  same awards, flows and totals. It gives no answer if a reference is for a zone that isn't there,
-  and a `ReferenceError` names the first such zone. That zones get as near to their references as
-  they can is only tested.
-
-Those proofs go through the tuned code, including the partial fractions. They show that the 128-bit
-bounds hold the exact sums and quantities, that the rounding's allowance for error is enough, and
-that a quick comparison is trusted only when its bounds exclude a tie. The search for a price
-compares demand with supply in long integers only if the bounds allow a tie. The proofs rely on the
-claims of Stet's library of long integers. A project that imports the package repeats some of the
-proofs in its own first `stet prove`, which takes about a minute.
-
-## What's checked at run time
-Three steps of `clear` aren't proved, so their answers are checked on every call that takes them, and the
-proofs go on from the checks. A slip there would panic, and not give a wrong price or award.
-- The gcd divides both parts of the price.
-- The two parts that a wide slope's width is split into multiply to it, and have no common factor.
-- The library's selection picks the remainder of the right rank.
-
-`clear_zones` takes those steps too. Its search for the lines to hold isn't proved, nor how it adds
-up and rounds flows or chooses prices. So every call checks these, with or without references, and
-it's proved that no answer is returned unless they hold:
+## What's checked on each call
+These rules are checked as the package runs, so a slip would panic instead of breaking one:
 - In every zone, lots bought plus exports equal lots sold plus imports, and no flow passes its limit,
   both before and after rounding. Each flow is less than one lot from its exact value.
 - Prices differ across a line only when it's full toward the dearer zone.
-- Each price is in the range that its area's bids accept, and no whole total is rounded.
+- Each zone's price is in the range that its area's bids accept, and no whole total is rounded.
 
-Overflow and indexes are checked in the same way, wherever they aren't proved safe.
+The proofs above build on those checks, and on three more in the arithmetic, where it divides by a
+common factor, factors a slope's width and picks a remainder by its rank. Overflow and indexes are
+checked wherever they aren't proved safe.
 
 ## What's only tested
-- `clear` doesn't panic, which includes that none of those checks fails.
-- The price is in lowest terms, which `==` on fractions relies on. No claim says that the gcd is the
-  greatest divisor.
-- The bounds are tight enough to round an ordinary market without long integers.
-- Printing a fraction, an error or an outcome, and `to_float`. test/importing.sh checks that a project
-  which imports the package can print them too.
-- `clear_zones` ends, doesn't panic, and refuses just the loops and zones that it should.
+- No auction panics, and clearing zones always ends.
+- A price is in lowest terms, which `==` on fractions relies on.
+- Fractions, errors and outcomes print correctly, and `to_float` is right.
+- An ordinary market is rounded without long integers, and long chains clear quickly.
+- Loops are refused, as are zones that can reach no buyer or seller and have no reference. Nothing is
+  refused without cause, and a `ReferenceError` comes after every other refusal.
 - No trade is missed between zones at one price, steps and two-way bids share across a whole area,
   and a line is held only where it has to be.
-- A zone with several prices gets their middle, and a zone with no lines gets `clear`'s answer.
-- Which flows and totals are rounded up.
-- The order of the bids changes no price, flow or zone's total, and the order of the zones and lines
-  changes no price.
-- With references, neither call panics, and `clear_zones_near` ends, picks its prices by the three
-  steps above in any order of the zones and lines, and puts every other refusal first.
-- A zone that lacks a side trades nothing, and its lines carry nothing.
+- Zones get their middles, or with references the prices that the three steps give.
+- The right flows and totals are rounded up.
+- A zone with no lines gets a single book's answer. One that lacks a side trades nothing, and its
+  lines carry nothing.
+- With zones, the order of the bids changes no price, flow or total, and the order of the zones and
+  lines changes no price.
 
-The tests compare random books with a plain model in exact fractions, try crossings a hair from a
-corner and the shallowest slopes, and check books of 5,000 bids in long integers. They also compare
-every answer and refusal with those of the plain engine in tests/plain, on day-ahead books and odd
-ones.
-
-Up to six random zones are compared with a model that tries every way of holding their lines, and
-up to five with references and outages with one that tries every pricing. test/many_zones.stet checks
-5,000 bids in 8 and 200 zones, a chain of 50,000 zones, and a star of 50,000 with references.
-test/long_chains.sh limits the time of long chains, including sixty drawn patterns.
+The tests compare random books and zones with slow models in exact fractions, and books with a second,
+plain engine too. Scripts check books of 5,000 bids and grids of up to 50,000 zones.
+`stet test --scripts` runs them all. AGENTS.md has a map of the code.

@@ -1,4 +1,7 @@
 // Finds where demand meets supply.
+//
+// It starts from a guess in floats, brackets the crossing with bounds on demand minus supply, and
+// moves on if the guess was wrong. It turns to long integers only where those bounds allow a tie.
 
 part proofs/search
 
