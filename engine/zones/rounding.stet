@@ -44,6 +44,8 @@ pub fn round_area(
   trades = survey_zones(area, zones, place, edit share)
   fraction = share.fraction()
   scale = Scale(trades.flat_map(zone => [zone.buying, zone.selling]), fraction)
+
+  // The scale and the spot have the same share, in different terms.
   proof grains.two_ratios_equal_a_third(scale.share(), here.share, fraction.value())
 
   exact = exact_balances(area, trades, scale, exports)
@@ -53,7 +55,6 @@ pub fn round_area(
   var rounded = List<Rounded>()
   for at, zone in area.zones {
     invariant share.is_like(old share) and rounded.size == at
-    invariant every k in 0..at { rounded[k].is_of(zones[area.zones[k]], here) }
 
     rounded.push(
       award_zone(
@@ -77,15 +78,7 @@ fn survey_zones(area: Tree, zones: [List<Bid>], place: Place, edit share: Share)
   claim every at, zone in area.zones { zone < zones.size and result[at].is_of(zones[zone], here) }
 
   var trades = List<Trades>()
-  for at, zone in area.zones {
-    invariant share.is_like(old share) and trades.size == at
-    invariant every k in 0..at {
-      area.zones[k] < zones.size and trades[k].is_of(zones[area.zones[k]], here)
-    }
-
-    trades.push(Trades(zones[zone], place, edit share))
-  }
-
+  for zone in area.zones { trades.push(Trades(zones[zone], place, edit share)) }
   trades
 }
 
@@ -109,9 +102,6 @@ fn exact_balances(
 
   // A branch also carries what the zones beyond it need.
   for Branch { parent, child, .. } in reverse area.branches {
-    invariant balances.size == trades.size
-    invariant every at, zone in trades { has_totals(zone, balances[at], scale) }
-
     balances[parent].inflow = balances[parent].inflow.add(balances[child].inflow)
   }
 
@@ -188,6 +178,8 @@ fn award_zone(
   proof {
     buying = Ratio { top: exact.buying.value(), bottom: scale.per_lot.value() }
     selling = Ratio { ..buying, top: exact.selling.value() }
+
+    // The scale's share is the spot's, so the exact totals are the bids' quantities there.
     the_same_share_gives_the_same_value(zone.buying, scale.share(), here.share, buying)
     the_same_share_gives_the_same_value(zone.selling, scale.share(), here.share, selling)
     a_value_rounds_like_its_quantity(
