@@ -5,7 +5,7 @@ import ../crossing { CoupledOutcome, Fraction }
 
 import /bench/books { Shape }
 import /bench/grids { Grid }
-import ./support/wrong { Wrong }
+import /tests/wrong { Wrong }
 
 const size = 5_000
 

@@ -3,10 +3,10 @@
 
 import random
 import tasks
-import /crossing { CoupledOutcome, Fraction }
+import ../crossing { CoupledOutcome, Fraction }
 
 import /bench/grids { Grid }
-import /tests/shorthand { bid }
+import ./shorthand { bid }
 import ./wrong { Wrong }
 
 fn clear_within(limit: Duration, name: Str, grid: Grid, references: [i32?] = []) -> CoupledOutcome {
